@@ -1,0 +1,38 @@
+// These tests run the real server on a simulated network, disk and clock.
+import server/scenarios { anonymous, kill, run_command, start }
+import ./scenes { person, token_of, with_server }
+
+test "every role sees the zones, and a stranger doesn't" with scenarios {
+  with_server(() => {
+    for name in ["eve", "olga", "aud"] {
+      expect person(name).get("/zones").json_at("zones.1")
+        == `{"name":"web","addresses":"10.2.0.0/16","owner":"walt"}`
+    }
+
+    expect anonymous().get("/zones").status() == 401
+    expect person("mallory").get("/zones").status() == 401
+  })
+}
+
+test "a restart takes up the operator's new zones" with scenarios {
+  with_server(() => {
+    kill()
+    start(["ZONES=web_to_nina.json"])
+    expect person("aud").get("/zones").text_at("zones.1.owner") == "nina"
+  })
+}
+
+test "the server won't start with settings that confuse who owns what" with scenarios {
+  (setting, complaint) = each(
+    ("ZONES=unknown_owner.json", "isn't in OWNER_TOKENS"),
+    ("ZONES=same_name.json", "two zones"),
+    ("ENGINEER_TOKENS=olga:{token_of("other")}", "shares a name or a token"),
+    ("AUDITOR_TOKENS=aud:{token_of("walt")}", "shares a name or a token"),
+  )
+
+  with_server(() => {
+    kill()
+    result = run_command(setting)
+    expect result.exit_code == 2 and result.stderr.contains(complaint)
+  })
+}
