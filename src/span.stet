@@ -6,3 +6,12 @@ pub data Span { first: i128, last: i128 } where first <= last
 pub fn Span.has(self, number: i128) -> Bool { @first <= number <= @last }
 
 pub fn Span.overlaps(self, other: Span) -> Bool { @first <= other.last and other.first <= @last }
+
+pub fn Span.contains(self, other: Span) -> Bool { @first <= other.first and other.last <= @last }
+
+// Rounds up, and doesn't overflow.
+pub fn Span.middle(self) -> i128 {
+  claim @has(result)
+
+  if @first == @last { @first } else { (@first >> 1) + (@last >> 1) + 1 }
+}
