@@ -1,5 +1,6 @@
 // A world with three values on each axis, where a test can try every packet.
 import ./addresses { Family }
+import ./rule_list { Rule }
 import ./span { Span }
 import ./traffic { Packet, Traffic }
 
@@ -55,4 +56,10 @@ pub fn matches(traffic: Traffic, packet: Packet) -> Bool {
   ]
 
   traffic.family == packet.family and pairs.all(((span, n)) => n >= span.first and n <= span.last)
+}
+
+// For examples: a rule that differs from the others only in its ports.
+pub fn port_rule(id: Str, first: Int, last: Int) -> Rule {
+  others = SmallTraffic { family: :ipv4, spans: [:whole, :whole, :whole, :whole] }.traffic()
+  Rule { id, action: :allow, traffic: Traffic { ..others, ports: Span { first, last } } }
 }

@@ -1,0 +1,130 @@
+// The ordered list of firewall rules, and the changes that can be made to it.
+import json { Json }
+import ./traffic { Packet, Traffic }
+
+pub type Action is Json = allow | block
+
+// A rule is never edited. Its id is that of the proposal that added it.
+pub data Rule { id: Text, action: Action, traffic: Traffic }
+
+// The rule that decides what happens to a packet.
+pub spec fn first_match(rules: [Rule], packet: Packet) -> Rule? {
+  rules.filter(rule => rule.traffic.has(packet)).first()
+}
+
+// A place names a neighbor and not a number, so it keeps its meaning while other changes land.
+pub type Place is Json = first | last | before(Text) | after(Text)
+
+pub fn Place.neighbor(self) -> Str? {
+  match self {
+    :before(id) | :after(id) => id
+    :first | :last => none
+  }
+}
+
+spec fn is_at(rules: [Rule], at: Int, place: Place) -> Bool {
+  match place {
+    :first => at == 0
+    :last => at == rules.size - 1
+    :before(id) => 0 <= at + 1 < rules.size and rules[at + 1].id == id
+    :after(id) => 0 <= at - 1 < rules.size and rules[at - 1].id == id
+  }
+}
+
+fn Place.position_in(self, rules: [Rule]) -> Int? {
+  match self {
+    :first => 0
+    :last => rules.size
+    :before(id) => rules.find_where(rule => rule.id == id)
+    :after(id) => (try rules.find_where(rule => rule.id == id)) + 1
+  }
+}
+
+pub type Step = add(Place) | move(Place) | remove
+
+// A change holds its whole rule, so the record still shows what was approved once the rule is gone.
+pub data Change { rule: Rule, step: Step }
+
+pub fn Change.place(self) -> Place? {
+  match @step {
+    :add(place) | :move(place) => place
+    :remove => none
+  }
+}
+
+// Returns the list with this change made, or none if a rule that it names isn't there.
+pub fn Change.applied_to(self, rules: [Rule]) -> List<Rule>? {
+  spec has_rule = @step is :add(_) or rules.has(@rule)
+  spec has_neighbor = match @place()?.neighbor() {
+    some(id) => any rule in rules { rule.id == id and rule != @rule }
+    none => true
+  }
+
+  claim if has_rule and has_neighbor { result is not none }
+
+  // The other rules stay, in the same order.
+  claim if result is some(changed) {
+    changed.filter(rule => rule != @rule) == rules.filter(rule => rule != @rule)
+  }
+
+  claim if result is some(changed) {
+    changed.size
+      == rules.size + match @step {
+        :add(_) => 1
+        :move(_) => 0
+        :remove => -1
+      }
+  }
+
+  claim if result is some(changed) and @place() is some(place) {
+    any at in 0..changed.size { changed[at] == @rule and is_at(changed, at, place) }
+  }
+
+  // No other traffic is affected.
+  claim if result is some(changed) {
+    every packet: Packet {
+      if not @rule.traffic.has(packet) {
+        first_match(changed, packet) == first_match(rules, packet)
+      }
+    }
+  }
+
+  var changed = copy rules
+  if @step is not :add(_) {
+    from = try rules.find(@rule)
+    _ = changed.remove(from)
+    proof only_adds(changed, rules, from, @rule)
+  }
+
+  place = @place() else return changed
+  to = try place.position_in(changed)
+  spec others = changed
+  changed.insert(to, @rule)
+  proof only_adds(others, changed, to, @rule)
+  changed
+}
+
+// Putting a rule into a list leaves the other rules, and other traffic, as they were.
+proof fn only_adds(shorter: [Rule], longer: [Rule], at: Int, added: Rule) {
+  require 0 <= at <= shorter.size and longer == shorter[..at] + [added] + shorter[at..]
+  claim longer.filter(rule => rule != added) == shorter.filter(rule => rule != added)
+  claim every packet: Packet {
+    if not added.traffic.has(packet) { first_match(longer, packet) == first_match(shorter, packet) }
+  } by {
+    filter_skips(shorter, at, added, rule => rule.traffic.has(packet))
+  }
+
+  filter_skips(shorter, at, added, rule => rule != added)
+}
+
+proof fn filter_skips(rules: [Rule], at: Int, added: Rule, keep: fn(Rule) -> Bool) {
+  require 0 <= at <= rules.size
+  claim if not keep(added) {
+    (rules[..at] + [added] + rules[at..]).filter(keep) == rules.filter(keep)
+  }
+
+  filter_join(rules[..at] + [added], rules[at..], keep)
+  filter_join(rules[..at], [added], keep)
+  filter_join(rules[..at], rules[at..], keep)
+  prove rules[..at] + rules[at..] == rules
+}
