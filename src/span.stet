@@ -15,3 +15,9 @@ pub fn Span.middle(self) -> i128 {
 
   if @first == @last { @first } else { (@first >> 1) + (@last >> 1) + 1 }
 }
+
+pub fn Span.shared_with(self, other: Span) -> Span {
+  require @overlaps(other)
+
+  Span { first: max(@first, other.first), last: min(@last, other.last) }
+}

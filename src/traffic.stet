@@ -34,6 +34,19 @@ pub fn Traffic.contains(self, other: Traffic) -> Bool {
     and @ports.contains(other.ports)
 }
 
+pub fn Traffic.shared_with(self, other: Traffic) -> Traffic {
+  require @overlaps(other)
+  claim every packet: Packet { result.has(packet) == (@has(packet) and other.has(packet)) }
+
+  Traffic {
+    family: @family,
+    sources: @sources.shared_with(other.sources),
+    destinations: @destinations.shared_with(other.destinations),
+    protocols: @protocols.shared_with(other.protocols),
+    ports: @ports.shared_with(other.ports),
+  }
+}
+
 pub fn Traffic.middle(self) -> Packet {
   claim @has(result)
 

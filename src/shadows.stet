@@ -1,0 +1,104 @@
+// Finds the shadowed rules in a list, and the rules that are responsible.
+import json { Json }
+import ./coverage { find_uncaught }
+import ./rule_list { Rule }
+import ./traffic { Packet, Traffic }
+
+// The rule at `at` is the packet's first match.
+pub spec fn decides(rules: [Rule], at: Int, packet: Packet) -> Bool {
+  0 <= at < rules.size
+    and rules[at].traffic.has(packet)
+    and every earlier in 0..at { not rules[earlier].traffic.has(packet) }
+}
+
+pub spec fn is_shadowed(rules: [Rule], at: Int) -> Bool {
+  every packet: Packet { not decides(rules, at, packet) }
+}
+
+pub spec fn has_no_shadow(rules: [Rule]) -> Bool {
+  every at in 0..rules.size { not is_shadowed(rules, at) }
+}
+
+// The rule at `earlier` is the first match for a packet that the one at `at` would match.
+spec fn takes_from(rules: [Rule], earlier: Int, at: Int) -> Bool {
+  0 <= earlier < at < rules.size and any packet: Packet {
+    decides(rules, earlier, packet) and rules[at].traffic.has(packet)
+  }
+}
+
+// A shadowed rule's id, and the ids of the rules that take its traffic, in the list's order.
+pub data Shadow is Json { rule: Text, caught_by: List<Text> }
+
+spec fn explains(shadow: Shadow, rules: [Rule], at: Int) -> Bool {
+  shadow.rule == rules[at].id and every id: Text {
+    shadow.caught_by.has(id)
+      == any earlier in 0..at { rules[earlier].id == id and takes_from(rules, earlier, at) }
+  }
+}
+
+// `count` is how many rules are shadowed. `shadows` has the first of them, and usually all.
+pub data Report is Json { count: Int, shadows: List<Shadow> }
+
+// One broad rule can shadow thousands, each with thousands of others to blame. A report takes no
+// more shadows once it has blamed this many.
+const enough_names = 10_000
+
+// Returns none if no rule is shadowed.
+pub fn find_shadows(rules: [Rule]) -> Report? {
+  claim (result is none) == has_no_shadow(rules)
+  claim if result is some(report) {
+    report.shadows.size > 0 and every shadow in report.shadows {
+      any at in 0..rules.size { is_shadowed(rules, at) and explains(shadow, rules, at) }
+    }
+  }
+
+  traffics = rules.map(rule => rule.traffic)
+  var count = 0, names = 0, shadows = List<Shadow>()
+  for at, rule in rules {
+    invariant (count == 0) == every done in 0..at { not is_shadowed(rules, done) }
+    invariant 0 <= count and (count == 0) == (shadows.size == 0) and (count > 0 or names == 0)
+    invariant every shadow in shadows {
+      any done in 0..rules.size { is_shadowed(rules, done) and explains(shadow, rules, done) }
+    }
+
+    if decides_any(rules, traffics, at, rule.traffic) { continue }
+    count += 1
+    if names < enough_names {
+      shadow = explain(rules, traffics, at)
+      names += shadow.caught_by.size
+      shadows.push(shadow)
+    }
+  }
+
+  if count == 0 { none } else { Report { count, shadows } }
+}
+
+fn explain(rules: [Rule], traffics: [Traffic], at: Int) -> Shadow {
+  require 0 <= at < rules.size
+  proved require traffics == rules.map(rule => rule.traffic)
+  claim explains(result, rules, at)
+
+  var caught_by = List<Text>()
+  for earlier in 0..at {
+    invariant every id: Text {
+      caught_by.has(id)
+        == any done in 0..earlier { rules[done].id == id and takes_from(rules, done, at) }
+    }
+
+    if decides_any(rules, traffics, earlier, traffics[at]) { caught_by.push(rules[earlier].id) }
+  }
+
+  Shadow { rule: rules[at].id, caught_by }
+}
+
+// Returns whether the rule at `at` is the first match for any of `traffic`.
+fn decides_any(rules: [Rule], traffics: [Traffic], at: Int, traffic: Traffic) -> Bool {
+  require 0 <= at < rules.size
+  proved require traffics == rules.map(rule => rule.traffic)
+  claim result == any packet: Packet { decides(rules, at, packet) and traffic.has(packet) }
+
+  if not traffics[at].overlaps(traffic) { return false }
+  found = find_uncaught(traffics[at].shared_with(traffic), traffics[..at])
+  prove if found is some(packet) { decides(rules, at, packet) }
+  found is not none
+}
