@@ -16,3 +16,8 @@
 4. My approval counts only for the change that I saw, and nobody can give it for me.
 5. A change lands once, at the place that was asked for, and leaves the other rules as they were.
 6. An auditor can always see who approved what. Nothing in the record is edited or lost.
+
+## Other rules
+- An address range may not begin or end with an IPv4-mapped IPv6 address, such as `::ffff:10.0.0.1`,
+  and a network may not have bits set after its prefix, as `10.0.0.1/8` does.
+- Protocol `any` is all 256 IP protocols, so rules for tcp, udp and icmp don't shadow it.
