@@ -1,7 +1,33 @@
 // Zones are named ranges of addresses, each with an owner. They may overlap.
 import json { Json }
 import ./addresses { Addresses }
+import ./traffic { Packet, Traffic }
 
 pub type ZoneName = Text where 1 <= it.size <= 200
 
 pub data Zone is Json { name: ZoneName, addresses: Addresses, owner: Text }
+
+// The packet comes from this zone, or goes to it.
+pub spec fn Zone.is_involved_in(self, packet: Packet) -> Bool {
+  @addresses.family == packet.family
+    and (@addresses.span.has(packet.source) or @addresses.span.has(packet.destination))
+}
+
+pub fn Zone.is_touched_by(self, traffic: Traffic) -> Bool {
+  @addresses.overlaps(Addresses { family: traffic.family, span: traffic.sources })
+    or @addresses.overlaps(Addresses { family: traffic.family, span: traffic.destinations })
+}
+
+// One person's approval, for the zones of theirs that the change touched at the time.
+pub data Approval is Json { by: Text, zones: List<Text>, at: Moment }
+
+// An approval stops counting for a zone that gets another owner, and doesn't extend to a zone that
+// its giver is handed later.
+pub fn Zone.has_approved(self, approvals: [Approval]) -> Bool {
+  approvals.any(approval => approval.by == @owner and approval.zones.has(@name))
+}
+
+// The zones whose owners have yet to approve a change to this traffic.
+pub fn awaited(zones: [Zone], traffic: Traffic, approvals: [Approval]) -> List<Zone> {
+  zones.filter(zone => zone.is_touched_by(traffic) and not zone.has_approved(approvals))
+}

@@ -1,0 +1,61 @@
+// The one decision that every change goes through: reject it, wait for approvals, or land it.
+import json { Json }
+import ./rule_list { Change, Rule, first_match }
+import ./shadows { Report, find_shadows, has_no_shadow }
+import ./traffic { Packet }
+import ./zones { Approval, Zone, awaited }
+
+// The whole list is rechecked while other writers wait, so it can't grow without limit.
+pub const max_rules = 5_000
+
+pub type Rejection =
+  | shadowed(Report)
+  | missing_rule  // The rule, or the neighbor that gives its place, has been removed.
+  | no_zone       // It touches no zone, so nobody could approve it.
+  | list_full
+
+pub Rejection is Json { tag = :member("code") }
+
+// `land` holds the new list.
+pub type Ruling = reject(Rejection) | wait | land(List<Rule>)
+
+pub fn rule_on(change: Change, approvals: [Approval], rules: [Rule], zones: [Zone]) -> Ruling {
+  claim if result is :land(changed) {
+    change.applied_to(rules) == changed and has_no_shadow(changed)
+  }
+
+  // Nothing lands with no approval at all.
+  claim if result is :land(_) { approvals.size > 0 }
+
+  // If a packet is now decided differently, the owners of the zones at both its ends approved.
+  claim if result is :land(changed) {
+    every packet: Packet {
+      if first_match(changed, packet) != first_match(rules, packet) {
+        every zone in zones {
+          if zone.is_involved_in(packet) {
+            any approval in approvals { approval.by == zone.owner }
+          }
+        }
+      }
+    }
+  }
+
+  // A change is held up only for the reason that's given.
+  claim match result {
+    :reject(:shadowed(report)) =>
+      change.applied_to(rules) is some(changed) and find_shadows(changed) == report
+    :reject(:missing_rule) => change.applied_to(rules) is none
+    :reject(:no_zone) => every zone in zones { not zone.is_touched_by(change.rule.traffic) }
+    :reject(:list_full) => rules.size >= max_rules
+    :wait => any zone in zones {
+      zone.is_touched_by(change.rule.traffic) and not zone.has_approved(approvals)
+    }
+    :land(_) => true
+  }
+
+  changed = change.applied_to(rules) else return :reject(:missing_rule)
+  if changed.size > max_rules { return :reject(:list_full) }
+  if find_shadows(changed) is some(report) { return :reject(:shadowed(report)) }
+  if not zones.any(zone => zone.is_touched_by(change.rule.traffic)) { return :reject(:no_zone) }
+  if awaited(zones, change.rule.traffic, approvals).is_empty() { :land(changed) } else { :wait }
+}

@@ -1,0 +1,66 @@
+import ./notation { WrittenRule }
+
+fn rule(id: Str, source: Str, destination: Str) -> Rule {
+  written = json.object()
+    .put("action", "allow")
+    .put("source", source)
+    .put("destination", destination)
+    .put("protocol", "tcp")
+  json.decode<WrittenRule>(written.finish()).to_rule(id)
+}
+
+// The database is inside the servers' zone.
+fn nested_zones() -> List<Zone> {
+  json.decode<List<Zone>>(
+    `[{"name":"office","addresses":"10.1.0.0/16","owner":"olga"},`
+      + `{"name":"servers","addresses":"10.2.0.0/16","owner":"sam"},`
+      + `{"name":"database","addresses":"10.2.0.10-10.2.0.19","owner":"dana"}]`
+  )
+}
+
+fn approval(by: Str, zone: Str) -> Approval { Approval { by, zones: [zone], at: Moment.epoch() } }
+
+fn add(source: Str, destination: Str) -> Change {
+  Change { rule: rule("new", source, destination), step: :add(:last) }
+}
+
+fn owners_needed(source: Str, destination: Str) -> List<Text> {
+  awaited(nested_zones(), rule("new", source, destination).traffic, []).map(zone => copy zone.owner)
+}
+
+test "a change touches each zone that shares an address with either of its ends" {
+  expect owners_needed("10.1.0.1", "8.8.8.8") == ["olga"]
+  expect owners_needed("8.8.8.8", "10.2.0.20") == ["sam"]
+  expect owners_needed("8.8.8.8", "10.2.0.19-10.2.0.20") == ["sam", "dana"]
+  expect owners_needed("0.0.0.0/0", "8.8.8.8") == ["olga", "sam", "dana"]
+  expect owners_needed("::/0", "::/0").is_empty()
+}
+
+test "a change lands only once the owner of each zone has approved for it" {
+  (change, olga) = (add("10.1.0.1", "10.2.0.1"), approval("olga", "office"))
+  expect rule_on(change, [olga], [], nested_zones()) == :wait
+  expect rule_on(change, [olga, approval("olga", "servers")], [], nested_zones()) == :wait
+  expect rule_on(change, [olga, approval("sam", "other")], [], nested_zones()) == :wait
+  expect rule_on(change, [olga, approval("sam", "servers")], [], nested_zones())
+    == :land([change.rule])
+}
+
+test "a change that nobody could approve is rejected" {
+  expect rule_on(add("8.8.8.8", "9.9.9.9"), [], [], nested_zones()) == :reject(:no_zone)
+  expect rule_on(add("10.1.0.1", "10.2.0.1"), [], [], []) == :reject(:no_zone)
+}
+
+test "approvals don't save a change that leaves a shadow or names a missing rule" {
+  (wide, olga) = (rule("wide", "10.1.0.0/24", "8.8.8.8"), approval("olga", "office"))
+  expect rule_on(add("10.1.0.1", "8.8.8.8"), [olga], [wide], nested_zones())
+    is :reject(:shadowed(_))
+  expect rule_on(Change { rule: wide, step: :remove }, [olga], [], nested_zones())
+    == :reject(:missing_rule)
+}
+
+test "a full list takes no more rules, but they can still be moved" {
+  set_time_limit(120s)
+  full = List.filled_by(5_000, n => rule("{n}", "10.1.{n / 256}.{n % 256}", "8.8.8.8"))
+  expect rule_on(add("10.1.0.1", "9.9.9.9"), [], full, nested_zones()) == :reject(:list_full)
+  expect rule_on(Change { rule: full[0], step: :move(:last) }, [], full, nested_zones()) == :wait
+}
