@@ -1,8 +1,10 @@
 // Who is calling, and in which role.
+import error
 import settings
 import server/auth
 import server/config
-import server/http
+import server/http { SignedIn }
+import server/verbs
 
 // Roles aren't ranks: each person has exactly one, and none includes another.
 pub type Role = engineer | owner | auditor
@@ -44,4 +46,21 @@ pub fn People.sign_in(self, request: http.SignInRequest) -> auth.SignIn<Text> {
   }
 
   auth.by_proof(auth.verify_token(request.bearer(), @auditors), Int(Role.auditor))
+}
+
+fn require_role(caller: SignedIn<Text>, role: Role) {
+  if caller.role != Int(role) {
+    fail error.forbidden("Only an {role} may do this.", code: "wrong_role")
+  }
+}
+
+// A handler that takes one of these runs only for a caller in that role.
+pub check Engineer { pub caller: SignedIn<Text> }
+
+pub Engineer is verbs.Caller<Text> {
+  checks = ["engineer"]
+  fn admit(take by: SignedIn<Text>, _given: (), edit _tx: verbs.NoDatabase) -> Engineer {
+    require_role(by, :engineer)
+    Engineer { caller: by }
+  }
 }

@@ -1,12 +1,20 @@
-// The HTTP API.
+// The HTTP API. A handler's first parameter says who may call it.
+import error
 import json { Json }
-import server/http { Request, SignedIn }
+import server/http { Request, Response, SignedIn }
 import server/verbs { Verbs }
-import ./state { database }
+import ./access { Engineer }
+import ./messages { Draft, ShownProposal, show_proposal }
+import ./proposal { Proposal, Stage }
+import ./state { database, State }
+import ./tribunal
 import ./zones { Zone }
 
 pub fn add_routes(edit router: http.Router<Text>) {
   router.read("GET /zones", list_zones)
+  router.read("GET /proposals", list_proposals)
+  router.read("GET /proposals/:id", get_proposal)
+  router.write("POST /proposals", propose)
   router.health("/healthz", () => true)
 }
 
@@ -14,4 +22,55 @@ data Zones is Json { zones: List<Zone> }
 
 fn list_zones(_: SignedIn<Text>, request: Request) -> Zones {
   database.read(request, state => Zones { zones: state.zones })
+}
+
+type PageSize = Int where 1 <= it <= 200
+
+data ProposalQuery is http.Query {
+  status: Stage? = none,
+  waiting_for: Text? = none,  // an owner's name
+  from: Text = "",
+  limit: PageSize = 50,
+}
+
+data Proposals { proposals: List<ShownProposal>, next: Text? }
+Proposals is Json { writes_null = true }
+
+fn list_proposals(_: SignedIn<Text>, request: Request, query: ProposalQuery) -> Proposals {
+  database.read(request, state => {
+    page = if query.status is some(stage) {
+      state.proposals
+        .all_with_key(it => it.stage, stage.name)
+        .page(query.from, query.limit, (id, proposal) => query.show(id, proposal, state.zones))
+    } else {
+      state.proposals.all()
+        .page(query.from, query.limit, (id, proposal) => query.show(id, proposal, state.zones))
+    }
+
+    Proposals { proposals: page.items, next: page.next }
+  })
+}
+
+// Returns none if the query leaves this proposal out.
+fn ProposalQuery.show(self, id: Str, proposal: Proposal, zones: [Zone]) -> ShownProposal? {
+  shown = show_proposal(id, proposal, zones)
+  owner = @waiting_for else return shown
+  if shown.waiting_for.any(zone => zone.owner == owner) { shown } else { none }
+}
+
+fn get_proposal(_: SignedIn<Text>, request: Request, id: Str) -> ShownProposal {
+  database.read(request, state => shown(state, id))
+}
+
+fn shown(state: State, id: Str) -> ShownProposal {
+  show_proposal(id, error.found(state.proposals.get(id)), state.zones)
+}
+
+// A proposal that's rejected is saved too, so it gets 201, and its status says what happened.
+fn propose(engineer: Engineer, request: Request, draft: Draft) -> Response {
+  database.write(request, engineer.caller, (state, tx) => {
+    id = tx.new_id()
+    tribunal.propose(edit state, tx, id, draft.change.resolve(state.rules, id), draft.reason)
+    http.json_of(201, shown(state, id))
+  })
 }

@@ -1,5 +1,6 @@
 // What the tests that run the whole server share: its settings, and its callers.
-import server/scenarios { TestClient, as_user }
+import json
+import server/scenarios { Reply, TestClient, as_user }
 import ./main
 
 pub const three_zones = """
@@ -36,3 +37,35 @@ pub fn with_server(scene: fn()) {
 pub fn person(name: Str) -> TestClient {
   as_user(name).with_header("authorization", "Bearer {token_of(name)}")
 }
+
+// Only Olga has to approve this traffic, which goes from the office to the outside.
+pub const outside = "8.8.8.8"
+
+// Olga and Walt both have to approve traffic to here.
+pub const web = "10.2.0.1"
+
+// A draft that allows tcp from the office. `place` is JSON.
+pub fn adding(destination: Str, ports: Str, place: Str = `"last"`) -> Text {
+  rule = json.object()
+    .put("action", "allow")
+    .put("source", "10.1.0.0/16")
+    .put("destination", destination)
+    .put("protocol", "tcp")
+    .put("ports", ports)
+  `{"change":{"kind":"add","rule":` + rule.finish() + `,"place":` + place + "}}"
+}
+
+pub fn removing(id: Str) -> Text { `{"change":{"kind":"remove","rule":"` + id + `"}}` }
+
+pub fn before(id: Str) -> Text { json.object().put("before", id).finish() }
+
+pub fn propose(draft: Str) -> Reply { person("eve").post("/proposals", draft) }
+
+// Returns the id of a new proposal that passed its first check.
+pub fn pending(draft: Str) -> Text {
+  reply = propose(draft)
+  expect reply.status() == 201 and reply.text_at("status") == "pending"
+  reply.text_at("id")
+}
+
+pub fn look_up(id: Str) -> Reply { person("aud").get("/proposals/{id}") }

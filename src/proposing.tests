@@ -1,0 +1,63 @@
+// Making proposals, and finding them again.
+import server/scenarios
+import ./scenes {
+  adding, before, look_up, outside, pending, person, propose, removing, web, with_server,
+}
+
+test "a proposal waits for the owner of each zone that it touches" with scenarios {
+  with_server(() => {
+    shown = look_up(pending(adding(web, "443")))
+    expect shown.text_at("author") == "eve" and shown.int_at("revision") == 1
+    expect shown.text_at("change.rule.ports") == "443" and shown.text_at("change.place") == "last"
+    expect shown.int_at("waiting_for.size") == 2
+    expect shown.text_at("waiting_for.0.owner") == "olga"
+    expect shown.text_at("waiting_for.1.owner") == "walt"
+  })
+}
+
+test "a proposal that touches no zone is saved as rejected" with scenarios {
+  with_server(() => {
+    reply = propose(adding(outside, "53").replace("10.1.0.0/16", "9.9.9.9"))
+    expect reply.status() == 201 and reply.text_at("status") == "rejected"
+    expect look_up(reply.text_at("id")).json_at("rejection") == `{"code":"no_zone"}`
+  })
+}
+
+test "a draft that makes no sense is refused, and isn't saved" with scenarios {
+  with_server(() => {
+    expect propose(adding(web, "70000")).text_at("field") == "change.rule.ports"
+    expect propose(adding("fd00::1", "80")).text_at("error") == "mixed_families"
+    expect propose(adding(web, "80").replace("ports", "port")).status() == 400
+    expect propose(adding(web, "80", `"middle"`)).status() == 400
+    expect propose(adding(web, "80", before("nothing"))).text_at("error") == "missing_rule"
+    expect propose(removing("nothing")).status() == 409
+    expect person("aud").get("/proposals").int_at("proposals.size") == 0
+    expect look_up("nothing").status() == 404
+  })
+}
+
+test "only engineers propose" with scenarios {
+  with_server(() => {
+    for name in ["olga", "aud"] {
+      expect person(name).post("/proposals", adding(web, "80")).status() == 403
+    }
+  })
+}
+
+test "proposals are listed in pages, by status and by whom they wait for" with scenarios {
+  with_server(() => {
+    (first, second) = (pending(adding(outside, "80")), pending(adding(web, "80")))
+    _ = propose(adding(outside, "53").replace("10.1.0.0/16", "9.9.9.9"))
+
+    walt = person("walt")
+    expect walt.get("/proposals").int_at("proposals.size") == 3
+    expect walt.get("/proposals?status=rejected").int_at("proposals.size") == 1
+    inbox = walt.get("/proposals?waiting_for=walt")
+    expect inbox.int_at("proposals.size") == 1 and inbox.text_at("proposals.0.id") == second
+
+    page = walt.get("/proposals?status=pending&limit=1")
+    expect page.text_at("proposals.0.id") == first
+    last_page = walt.get("/proposals?status=pending&limit=1&from={page.text_at("next")}")
+    expect last_page.text_at("proposals.0.id") == second and last_page.json_at("next") == "null"
+  })
+}
