@@ -64,3 +64,13 @@ pub Engineer is verbs.Caller<Text> {
     Engineer { caller: by }
   }
 }
+
+pub check Owner { pub caller: SignedIn<Text> }
+
+pub Owner is verbs.Caller<Text> {
+  checks = ["owner"]
+  fn admit(take by: SignedIn<Text>, _given: (), edit _tx: verbs.NoDatabase) -> Owner {
+    require_role(by, :owner)
+    Owner { caller: by }
+  }
+}

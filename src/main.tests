@@ -24,7 +24,7 @@ test "a restart takes up the operator's new zones" with scenarios {
 
 test "the server won't start with settings that confuse who owns what" with scenarios {
   (setting, complaint) = each(
-    ("ZONES=unknown_owner.json", "isn't in OWNER_TOKENS"),
+    ("ZONES=web_to_eve.json", "isn't in OWNER_TOKENS"),
     ("ZONES=same_name.json", "two zones"),
     ("ENGINEER_TOKENS=olga:{token_of("other")}", "shares a name or a token"),
     ("AUDITOR_TOKENS=aud:{token_of("walt")}", "shares a name or a token"),

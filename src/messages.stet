@@ -61,6 +61,7 @@ pub data ShownProposal is Json {
   reason: Text,
   approvals: List<Approval>,
   waiting_for: List<Zone>,
+  version: Int? = none,
   rejection: Rejection? = none,
 }
 
@@ -78,6 +79,7 @@ pub fn show_proposal(id: Str, proposal: Proposal, zones: [Zone]) -> ShownProposa
 
   match proposal.status {
     :pending => shown.waiting_for = awaited(zones, proposal.change.rule.traffic, proposal.approvals)
+    :applied(version) => shown.version = version
     :rejected(why) => shown.rejection = why
   }
 

@@ -5,14 +5,16 @@ import ./zones { Approval }
 
 pub type Reason = Text where it.size <= 2_000
 
-pub type Status = pending | rejected(Rejection)
+// `applied` holds the version of the list that the change made.
+pub type Status = pending | applied(Int) | rejected(Rejection)
 
 // A status without its details, for lists and replies.
-pub type Stage = pending | rejected
+pub type Stage = pending | applied | rejected
 
 pub fn Status.stage(self) -> Stage {
   match self {
     :pending => :pending
+    :applied(_) => :applied
     :rejected(_) => :rejected
   }
 }

@@ -3,8 +3,9 @@ import error
 import json { Json }
 import server/http { Request, Response, SignedIn }
 import server/verbs { Verbs }
-import ./access { Engineer }
+import ./access { Engineer, Owner }
 import ./messages { Draft, ShownProposal, show_proposal }
+import ./notation { ShownRule, show_rule }
 import ./proposal { Proposal, Stage }
 import ./state { database, State }
 import ./tribunal
@@ -12,9 +13,11 @@ import ./zones { Zone }
 
 pub fn add_routes(edit router: http.Router<Text>) {
   router.read("GET /zones", list_zones)
+  router.read("GET /rules", list_rules)
   router.read("GET /proposals", list_proposals)
   router.read("GET /proposals/:id", get_proposal)
   router.write("POST /proposals", propose)
+  router.write("POST /proposals/:id/approve", approve)
   router.health("/healthz", () => true)
 }
 
@@ -22,6 +25,16 @@ data Zones is Json { zones: List<Zone> }
 
 fn list_zones(_: SignedIn<Text>, request: Request) -> Zones {
   database.read(request, state => Zones { zones: state.zones })
+}
+
+// The list comes whole, since its pages could be from different versions.
+data Rules is Json { version: Int, rules: List<ShownRule> }
+
+fn list_rules(_: SignedIn<Text>, request: Request) -> Rules {
+  database.read(request, state => Rules {
+    version: state.version,
+    rules: state.rules.map(show_rule),
+  })
 }
 
 type PageSize = Int where 1 <= it <= 200
@@ -72,5 +85,15 @@ fn propose(engineer: Engineer, request: Request, draft: Draft) -> Response {
     id = tx.new_id()
     tribunal.propose(edit state, tx, id, draft.change.resolve(state.rules, id), draft.reason)
     http.json_of(201, shown(state, id))
+  })
+}
+
+// Owners say which revision they read, so that one made in the meantime doesn't get their answer.
+data Approving is Json { revision: Int }
+
+fn approve(owner: Owner, request: Request, id: Str, body: Approving) -> Response {
+  database.write(request, owner.caller, (state, tx) => {
+    tribunal.approve(edit state, tx, id, body.revision)
+    http.json_of(200, shown(state, id))
   })
 }

@@ -27,7 +27,7 @@ pub fn with_server(scene: fn()) {
     files: [
       ("zones.json", three_zones),
       ("web_to_nina.json", three_zones.replace("walt", "nina")),
-      ("unknown_owner.json", three_zones.replace("walt", "eve")),
+      ("web_to_eve.json", three_zones.replace("walt", "eve")),
       ("same_name.json", three_zones.replace("lab", "web")),
     ],
     scene,
@@ -57,6 +57,10 @@ pub fn adding(destination: Str, ports: Str, place: Str = `"last"`) -> Text {
 
 pub fn removing(id: Str) -> Text { `{"change":{"kind":"remove","rule":"` + id + `"}}` }
 
+pub fn moving(id: Str, place: Str) -> Text {
+  `{"change":{"kind":"move","rule":"` + id + `","place":` + place + "}}"
+}
+
 pub fn before(id: Str) -> Text { json.object().put("before", id).finish() }
 
 pub fn propose(draft: Str) -> Reply { person("eve").post("/proposals", draft) }
@@ -69,3 +73,20 @@ pub fn pending(draft: Str) -> Text {
 }
 
 pub fn look_up(id: Str) -> Reply { person("aud").get("/proposals/{id}") }
+
+pub fn approve(owner: Str, id: Str, revision: Int = 1) -> Reply {
+  person(owner).post("/proposals/{id}/approve", json.object().put("revision", revision).finish())
+}
+
+// Proposes a change that only Olga has to approve, and lands it. Returns the proposal's id.
+pub fn land(draft: Str) -> Text {
+  id = pending(draft)
+  expect approve("olga", id).text_at("status") == "applied"
+  id
+}
+
+// The ids of the rules, in order.
+pub fn order() -> List<Text> {
+  reply = person("aud").get("/rules")
+  List.filled_by(reply.int_at("rules.size"), at => reply.text_at("rules.{at}.id"))
+}

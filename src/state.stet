@@ -3,12 +3,14 @@ import server/saved_state { Tx }
 import server/store
 import ./proposal { Proposal }
 import ./rule_list { Rule }
-import ./zones { Zone }
+import ./shadows { has_no_shadow }
+import ./zones { Approval, Zone, awaited }
 
 pub type State {
   // A copy of the operator's file, which is brought up to date at each start.
   pub zones: List<Zone> = [],
   pub rules: List<Rule> = [],
+  pub version: Int = 0,  // how many changes have landed
   pub proposals: store.Table<Text, Proposal, store.InMemory, ProposalIndexes> = store.Table(),
 }
 
@@ -28,7 +30,43 @@ pub const database = saved_state.Database<State>.new()
 pub State is saved_state.Stored {
   fn rules(before: State, after: State, edit tx: Tx) {
     // A new field won't compile until it's listed here.
-    State { zones, rules: _, proposals } = after
+    State { zones, rules, version: _, proposals } = after
+
+    // The list starts empty, so no rule in it is ever shadowed. This is proved, and never run.
+    if not tx.skips_proof {
+      proved require rules == before.rules or has_no_shadow(rules)
+    }
+
+    none_landed =
+      proposals.all_changes(before.proposals, (_, _, now) => now?.status is not some(:applied(_)))
+    tx.guard_rule(
+      "the list changes only when a proposal lands",
+      rules == before.rules or not none_landed,
+    )
+
+    as_approved = proposals.all_changes(before.proposals, (_, _, now) => {
+      proposal = now else return true
+      proposal.status is not :applied(_)
+        or (awaited(zones, proposal.change.rule.traffic, proposal.approvals).is_empty()
+          and proposal.change.applied_to(before.rules) == rules)
+    })
+
+    tx.guard_rule("what lands is what every owner approved", as_approved)
+
+    own_approvals = proposals.all_changes(before.proposals, (_, was, now) => {
+      proposal = now else return true
+      proposal.approvals.all(
+        approval => approval.by == tx.user_id or stands(approval, was, proposal)
+      )
+    })
+
+    tx.guard_rule("an approval comes from its giver, for this very change", own_approvals)
+
+    is_kept = proposals.all_changes(before.proposals, (_, was, now) => {
+      now is not none and was?.status is not some(:applied(_))
+    })
+
+    tx.guard_rule("a proposal is never deleted, or edited once it's final", is_kept)
 
     tx.guard_rule("no caller changes the zones", zones == before.zones or tx.user_id == "")
 
@@ -39,4 +77,9 @@ pub State is saved_state.Stored {
       message: "You have too many pending proposals.",
     )
   }
+}
+
+// The approval was given earlier, and what it was given for hasn't changed.
+fn stands(approval: Approval, was: Proposal?, now: Proposal) -> Bool {
+  was is some(earlier) and earlier.approvals.has(approval) and earlier.change == now.change
 }

@@ -1,10 +1,12 @@
 // What each act does to the state. Each runs inside one change to the store, so it sees the newest
 // order, and nothing lands between its checks and its edits.
+import error
 import server/saved_state { Tx }
 import ./proposal { Proposal, Reason }
 import ./rule_list { Change }
 import ./ruling { rule_on }
 import ./state { State }
+import ./zones { Approval }
 
 pub fn propose(edit state: State, tx: Tx, id: Str, change: Change, reason: Reason) {
   proposal = Proposal {
@@ -16,13 +18,56 @@ pub fn propose(edit state: State, tx: Tx, id: Str, change: Change, reason: Reaso
     approvals: [],
   }
 
-  state.proposals.insert(id, hear(state, proposal))
+  hear(edit state, id, proposal)
 }
 
-fn hear(state: State, proposal: Proposal) -> Proposal {
-  match rule_on(proposal.change, proposal.approvals, state.rules, state.zones) {
-    :reject(why) => Proposal { ..proposal, status: :rejected(why) }
-    :wait => proposal
-    :land(_) => panic("nothing lands without an approval")
+// An owner who approves twice adds nothing, but the proposal is checked again.
+pub fn approve(edit state: State, tx: Tx, id: Str, revision: Int) {
+  var proposal = error.found(state.proposals.get(id))
+  zones = zones_to_answer_for(state, tx.user_id, proposal, revision)
+  if not proposal.approvals.any(given => given.by == tx.user_id and given.zones == zones) {
+    proposal.approvals.push(Approval { by: tx.user_id, zones, at: tx.now })
   }
+
+  hear(edit state, id, proposal)
+}
+
+// Returns the names of the owner's zones that the proposal touches. Fails if they have no say.
+fn zones_to_answer_for(state: State, owner: Str, proposal: Proposal, revision: Int) -> List<Text> {
+  zones = state.zones.filter(
+    zone => zone.owner == owner and zone.is_touched_by(proposal.change.rule.traffic)
+  )
+  if zones.is_empty() {
+    fail error.forbidden("This change touches no zone of yours.", code: "not_your_zone")
+  }
+
+  // An engineer may since have been made an owner.
+  if proposal.author == owner {
+    fail error.forbidden("You can't decide on your own proposal.", code: "own_proposal")
+  }
+
+  if proposal.status is not :pending {
+    fail error.conflict("The proposal is {proposal.status.stage()}.", code: "not_pending")
+  }
+
+  if proposal.revision != revision {
+    fail error.conflict("The proposal is at revision {proposal.revision}.", code: "stale_revision")
+  }
+
+  zones.map(zone => copy zone.name)
+}
+
+// Checks a pending proposal against the list as it is now, and saves it with the outcome.
+fn hear(edit state: State, id: Str, take proposal: Proposal) {
+  match rule_on(proposal.change, proposal.approvals, state.rules, state.zones) {
+    :wait => {}
+    :reject(why) => proposal.status = :rejected(why)
+    :land(changed) => {
+      state.rules = changed
+      state.version += 1
+      proposal.status = :applied(state.version)
+    }
+  }
+
+  state.proposals.put(id, proposal)
 }

@@ -1,0 +1,95 @@
+// Approving proposals, and what then lands.
+import json
+import server/scenarios { kill, start }
+import ./scenes {
+  adding, approve, before, land, moving, order, outside, pending, person, propose, removing, tokens,
+  web, with_server,
+}
+
+test "a change lands with the last owner's approval, and no sooner" with scenarios {
+  with_server(() => {
+    id = pending(adding(web, "443"))
+    for _ in 0..2 {
+      reply = approve("olga", id)
+      expect reply.int_at("approvals.size") == 1 and reply.text_at("waiting_for.0.owner") == "walt"
+    }
+
+    expect order().is_empty()
+    expect approve("walt", id).int_at("version") == 1 and order() == [id]
+    expect approve("walt", id).text_at("error") == "not_pending"
+  })
+}
+
+test "only the owner of a touched zone approves, and only the current revision" with scenarios {
+  with_server(() => {
+    id = pending(adding(outside, "443"))
+    for name in ["eve", "aud", "walt", "nina"] { expect approve(name, id).status() == 403 }
+    expect approve("olga", id, 2).text_at("error") == "stale_revision"
+    expect approve("olga", "nothing").status() == 404
+    expect order().is_empty()
+  })
+}
+
+test "rules are added, moved and removed" with scenarios {
+  with_server(() => {
+    a = land(adding(outside, "1"))
+    b = land(adding(outside, "2", `"first"`))
+    c = land(adding(outside, "3", before(a)))
+    expect order() == [b, c, a]
+    _ = land(moving(a, before(c)))
+    expect order() == [b, a, c]
+    _ = land(removing(b))
+    expect order() == [a, c] and person("eve").get("/rules").int_at("version") == 5
+    expect propose(moving(a, before(a))).text_at("error") == "own_neighbor"
+  })
+}
+
+test "a proposal that leaves any rule shadowed is rejected, with the rules named" with scenarios {
+  with_server(() => {
+    (low, high) = (land(adding(outside, "0-99")), land(adding(outside, "100-199")))
+    wide = land(adding(outside, "0-299"))
+
+    added = propose(adding(outside, "50-150"))
+    expect added.text_at("rejection.code") == "shadowed"
+    expect added.text_at("rejection.shadows.0.rule") == added.text_at("id")
+    expect added.json_at("rejection.shadows.0.caught_by") == json.encode([low, high])
+
+    moved = propose(moving(wide, `"first"`))
+    expect moved.int_at("rejection.count") == 2
+    expect moved.text_at("rejection.shadows.1.rule") == high
+    expect moved.json_at("rejection.shadows.1.caught_by") == json.encode([wide])
+    expect approve("olga", moved.text_at("id")).status() == 409
+  })
+}
+
+test "a change whose rule or neighbor has gone is rejected" with scenarios {
+  with_server(() => {
+    rule = land(adding(outside, "1"))
+    late = pending(each(removing(rule), moving(rule, `"last"`), adding(outside, "2", before(rule))))
+    _ = land(removing(rule))
+    expect approve("olga", late).text_at("rejection.code") == "missing_rule" and order().is_empty()
+  })
+}
+
+test "a zone's new owner has to approve for themselves" with scenarios {
+  with_server(() => {
+    id = pending(adding(web, "443"))
+    _ = approve("walt", id)
+    kill()
+    start(["ZONES=web_to_nina.json"])
+    expect approve("olga", id).text_at("waiting_for.0.owner") == "nina"
+    expect approve("nina", id).text_at("status") == "applied"
+  })
+}
+
+test "an engineer who becomes an owner can't approve their own proposal" with scenarios {
+  with_server(() => {
+    id = pending(adding(web, "443"))
+    start([
+      "ZONES=web_to_eve.json",
+      "ENGINEER_TOKENS={tokens(["ed"])}",
+      "OWNER_TOKENS={tokens(["olga", "eve"])}",
+    ])
+    expect approve("eve", id).text_at("error") == "own_proposal"
+  })
+}
