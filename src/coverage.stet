@@ -18,6 +18,9 @@ pub fn find_uncaught(traffic: Traffic, catchers: [Traffic]) -> Packet? {
     }
   }
 
+  claim terminates
+  decreases traffic.extent()
+
   // In a real list nearly any packet gets through, so one guess usually settles it.
   guess = traffic.middle()
   if not catchers.any(catcher => catcher.has(guess)) { return guess }
@@ -26,6 +29,8 @@ pub fn find_uncaught(traffic: Traffic, catchers: [Traffic]) -> Packet? {
   near = catchers.filter(catcher => catcher.overlaps(traffic))
   axis = axis_to_cut(traffic, near)
   (lower, upper) = traffic.split(axis, median_edge(traffic, near, axis))
+
+  // allow(deep-input): each cut halves the edges on one axis, so the depth is logarithmic.
   find_uncaught(lower, near) else find_uncaught(upper, near)
 }
 

@@ -68,6 +68,11 @@ pub fn Traffic.along(self, axis: Axis) -> Span {
   }
 }
 
+// The sum of the box's sides, which gets smaller with each split.
+pub spec fn Traffic.extent(self) -> Int {
+  [@sources, @destinations, @protocols, @ports].sum(span => span.last - span.first)
+}
+
 // Returns the packets that are below `at` on this axis, and the rest.
 pub fn Traffic.split(self, axis: Axis, at: i128) -> (Traffic, Traffic) {
   require @along(axis).first < at <= @along(axis).last
