@@ -74,3 +74,14 @@ pub Owner is verbs.Caller<Text> {
     Owner { caller: by }
   }
 }
+
+pub check Auditor {}
+
+pub Auditor is verbs.Caller<Text> {
+  checks = ["auditor"]
+  may_write = false
+  fn admit(take by: SignedIn<Text>, _given: (), edit _tx: verbs.NoDatabase) -> Auditor {
+    require_role(by, :auditor)
+    Auditor {}
+  }
+}

@@ -10,6 +10,7 @@ import server/saved_state
 import ./access { People }
 import ./routes
 import ./state { database }
+import ./tribunal
 import ./zones { Zone }
 
 fn read_zones(people: People) -> List<Zone> {
@@ -42,7 +43,7 @@ fn main() {
   http_config.validate(host)
   with saved_state.Store = database.open() {
     if database.state().zones != zones {
-      database.change(rules.no_caller(), (state, _) => { state.zones = zones })
+      database.change(rules.no_caller(), (state, tx) => tribunal.set_zones(edit state, tx, zones))
     }
 
     cores.each(config.core_count(port), _ => {

@@ -3,7 +3,8 @@ import error
 import json { Json }
 import server/http { Request, Response, SignedIn }
 import server/verbs { Verbs }
-import ./access { Engineer, Owner }
+import ./access { Auditor, Engineer, Owner }
+import ./audit { Entry, ShownEntry, show_entry }
 import ./messages { Draft, ShownProposal, show_proposal }
 import ./notation { ShownRule, show_rule }
 import ./proposal { Proposal, Stage }
@@ -16,6 +17,7 @@ pub fn add_routes(edit router: http.Router<Text>) {
   router.read("GET /rules", list_rules)
   router.read("GET /proposals", list_proposals)
   router.read("GET /proposals/:id", get_proposal)
+  router.read("GET /audit", list_entries)
   router.write("POST /proposals", propose)
   router.write("POST /proposals/:id/approve", approve)
   router.health("/healthz", () => true)
@@ -77,6 +79,33 @@ fn get_proposal(_: SignedIn<Text>, request: Request, id: Str) -> ShownProposal {
 
 fn shown(state: State, id: Str) -> ShownProposal {
   show_proposal(id, error.found(state.proposals.get(id)), state.zones)
+}
+
+data AuditQuery is http.Query {
+  proposal: Text? = none,
+  by: Text? = none,
+  from: Text = "",
+  limit: PageSize = 50,
+}
+
+data Entries { entries: List<ShownEntry>, next: Text? }
+Entries is Json { writes_null = true }
+
+fn list_entries(_: Auditor, request: Request, query: AuditQuery) -> Entries {
+  database.read(request, state => {
+    page = if query.proposal is some(id) {
+      rows = state.log.all_with_key(it => it.proposal, id)
+      rows.page(query.from, query.limit, (number, entry) => query.show(number, entry))
+    } else {
+      state.log.all().page(query.from, query.limit, (number, entry) => query.show(number, entry))
+    }
+
+    Entries { entries: page.items, next: page.next }
+  })
+}
+
+fn AuditQuery.show(self, number: Int, entry: Entry) -> ShownEntry? {
+  if @by is some(name) and name != entry.by { none } else { show_entry(number, entry) }
 }
 
 // A proposal that's rejected is saved too, so it gets 201, and its status says what happened.

@@ -90,3 +90,13 @@ pub fn order() -> List<Text> {
   reply = person("aud").get("/rules")
   List.filled_by(reply.int_at("rules.size"), at => reply.text_at("rules.{at}.id"))
 }
+
+// What the log says of a proposal, as in "eve proposed, olga approved".
+pub fn story(id: Str) -> Text {
+  log = person("aud").get("/audit?proposal={id}")
+  lines = List.filled_by(log.int_at("entries.size"), at => {
+    "{log.text_at("entries.{at}.by")} {log.text_at("entries.{at}.event.kind")}"
+  })
+
+  lines.join(", ")
+}

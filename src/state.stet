@@ -1,6 +1,7 @@
 // The stored data, and the rules that every change to it has to pass.
 import server/saved_state { Tx }
 import server/store
+import ./audit { Entry, ZoneNames }
 import ./proposal { Proposal }
 import ./rule_list { Rule }
 import ./shadows { has_no_shadow }
@@ -12,6 +13,8 @@ pub type State {
   pub rules: List<Rule> = [],
   pub version: Int = 0,  // how many changes have landed
   pub proposals: store.Table<Text, Proposal, store.InMemory, ProposalIndexes> = store.Table(),
+  // numbered from 1
+  pub log: store.Table<Int, Entry, store.InMemory, EntryIndexes> = store.Table(),
 }
 
 pub State is store.Tables
@@ -25,12 +28,20 @@ ProposalIndexes is store.Indexes<Text, Proposal> {
   }
 }
 
+pub data EntryIndexes { proposal: store.Index<Text> }
+
+EntryIndexes is store.Indexes<Int, Entry> {
+  fn add_keys(edit self, _number: Int, entry: Entry) {
+    if entry.subject is some(subject) { @proposal.add(subject.proposal) }
+  }
+}
+
 pub const database = saved_state.Database<State>.new()
 
 pub State is saved_state.Stored {
   fn rules(before: State, after: State, edit tx: Tx) {
     // A new field won't compile until it's listed here.
-    State { zones, rules, version: _, proposals } = after
+    State { zones, rules, version: _, proposals, log } = after
 
     // The list starts empty, so no rule in it is ever shadowed. This is proved, and never run.
     if not tx.skips_proof {
@@ -68,6 +79,18 @@ pub State is saved_state.Stored {
 
     tx.guard_rule("a proposal is never deleted, or edited once it's final", is_kept)
 
+    tx.guard_rule("the log is only added to", log.all_old_rows(before.log, _ => false))
+
+    is_logged = proposals.all_changes(before.proposals, (id, was, now) => {
+      proposal = now else return true
+      entries = log.all_with_key(it => it.proposal, id).after(before.log.size()).values()
+      not entries.is_empty() and proposal.approvals.all(approval => {
+        stands(approval, was, proposal) or entries.any(entry => records(entry, approval, proposal))
+      })
+    })
+
+    tx.guard_rule("every approval, and every edit of a proposal, is in the log", is_logged)
+
     tx.guard_rule("no caller changes the zones", zones == before.zones or tx.user_id == "")
 
     pending = proposals.count_by(it => it.pending_author, tx.user_id)
@@ -82,4 +105,10 @@ pub State is saved_state.Stored {
 // The approval was given earlier, and what it was given for hasn't changed.
 fn stands(approval: Approval, was: Proposal?, now: Proposal) -> Bool {
   was is some(earlier) and earlier.approvals.has(approval) and earlier.change == now.change
+}
+
+fn records(entry: Entry, approval: Approval, proposal: Proposal) -> Bool {
+  entry.by == approval.by
+    and entry.event == :approved(ZoneNames { zones: approval.zones })
+    and entry.subject?.change == proposal.change
 }

@@ -2,11 +2,17 @@
 // order, and nothing lands between its checks and its edits.
 import error
 import server/saved_state { Tx }
+import ./audit { Entry, Event, Grounds, Remark, Subject, Version, ZoneList, ZoneNames }
 import ./proposal { Proposal, Reason }
 import ./rule_list { Change }
 import ./ruling { rule_on }
 import ./state { State }
-import ./zones { Approval }
+import ./zones { Approval, Zone }
+
+pub fn set_zones(edit state: State, tx: Tx, zones: [Zone]) {
+  state.zones = zones
+  log(edit state, tx, none, :zones_set(ZoneList { zones }))
+}
 
 pub fn propose(edit state: State, tx: Tx, id: Str, change: Change, reason: Reason) {
   proposal = Proposal {
@@ -18,7 +24,8 @@ pub fn propose(edit state: State, tx: Tx, id: Str, change: Change, reason: Reaso
     approvals: [],
   }
 
-  hear(edit state, id, proposal)
+  record(edit state, tx, id, proposal, :proposed(Remark { reason }))
+  hear(edit state, tx, id, proposal)
 }
 
 // An owner who approves twice adds nothing, but the proposal is checked again.
@@ -27,9 +34,10 @@ pub fn approve(edit state: State, tx: Tx, id: Str, revision: Int) {
   zones = zones_to_answer_for(state, tx.user_id, proposal, revision)
   if not proposal.approvals.any(given => given.by == tx.user_id and given.zones == zones) {
     proposal.approvals.push(Approval { by: tx.user_id, zones, at: tx.now })
+    record(edit state, tx, id, proposal, :approved(ZoneNames { zones }))
   }
 
-  hear(edit state, id, proposal)
+  hear(edit state, tx, id, proposal)
 }
 
 // Returns the names of the owner's zones that the proposal touches. Fails if they have no say.
@@ -58,16 +66,29 @@ fn zones_to_answer_for(state: State, owner: Str, proposal: Proposal, revision: I
 }
 
 // Checks a pending proposal against the list as it is now, and saves it with the outcome.
-fn hear(edit state: State, id: Str, take proposal: Proposal) {
+fn hear(edit state: State, tx: Tx, id: Str, take proposal: Proposal) {
   match rule_on(proposal.change, proposal.approvals, state.rules, state.zones) {
     :wait => {}
-    :reject(why) => proposal.status = :rejected(why)
+    :reject(why) => {
+      proposal.status = :rejected(why)
+      record(edit state, tx, id, proposal, :rejected(Grounds { rejection: why }))
+    }
     :land(changed) => {
       state.rules = changed
       state.version += 1
       proposal.status = :applied(state.version)
+      record(edit state, tx, id, proposal, :applied(Version { version: state.version }))
     }
   }
 
   state.proposals.put(id, proposal)
+}
+
+fn record(edit state: State, tx: Tx, id: Str, proposal: Proposal, event: Event) {
+  subject = Subject { proposal: id, revision: proposal.revision, change: proposal.change }
+  log(edit state, tx, subject, event)
+}
+
+fn log(edit state: State, tx: Tx, subject: Subject?, event: Event) {
+  state.log.insert(state.log.size() + 1, Entry { at: tx.now, by: tx.user_id, subject, event })
 }
