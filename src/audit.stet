@@ -14,7 +14,10 @@ pub data Subject { proposal: Text, revision: Int, change: Change }
 pub type Event =
   | zones_set(ZoneList)
   | proposed(Remark)
+  | revised(Remark)
+  | withdrawn
   | approved(ZoneNames)
+  | declined(Remark)
   | rejected(Grounds)
   | applied(Version)
 

@@ -2,7 +2,7 @@
 import error
 import json { Json }
 import ./notation { ShownRule, WrittenRule, show_rule }
-import ./proposal { Proposal, Reason, Stage }
+import ./proposal { Proposal, Reason, Refusal, Stage }
 import ./rule_list { Change, Place, Rule }
 import ./ruling { Rejection }
 import ./zones { Approval, Zone, awaited }
@@ -63,6 +63,7 @@ pub data ShownProposal is Json {
   waiting_for: List<Zone>,
   version: Int? = none,
   rejection: Rejection? = none,
+  declined: Refusal? = none,
 }
 
 pub fn show_proposal(id: Str, proposal: Proposal, zones: [Zone]) -> ShownProposal {
@@ -81,6 +82,8 @@ pub fn show_proposal(id: Str, proposal: Proposal, zones: [Zone]) -> ShownProposa
     :pending => shown.waiting_for = awaited(zones, proposal.change.rule.traffic, proposal.approvals)
     :applied(version) => shown.version = version
     :rejected(why) => shown.rejection = why
+    :declined(refusal) => shown.declined = refusal
+    :withdrawn => {}
   }
 
   shown

@@ -1,21 +1,33 @@
 // An engineer's request for a change, and where it stands.
+import json { Json }
 import ./rule_list { Change }
 import ./ruling { Rejection }
 import ./zones { Approval }
 
 pub type Reason = Text where it.size <= 2_000
 
+pub data Refusal is Json { by: Text, reason: Reason }
+
 // `applied` holds the version of the list that the change made.
-pub type Status = pending | applied(Int) | rejected(Rejection)
+pub type Status = pending | applied(Int) | rejected(Rejection) | declined(Refusal) | withdrawn
 
 // A status without its details, for lists and replies.
-pub type Stage = pending | applied | rejected
+// Its author can still revise or withdraw a proposal that isn't final.
+pub table Stage | is_final: Bool {
+  pending       | false
+  applied       | true
+  rejected      | false
+  declined      | false
+  withdrawn     | true
+}
 
 pub fn Status.stage(self) -> Stage {
   match self {
     :pending => :pending
     :applied(_) => :applied
     :rejected(_) => :rejected
+    :declined(_) => :declined
+    :withdrawn => :withdrawn
   }
 }
 

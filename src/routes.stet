@@ -7,7 +7,7 @@ import ./access { Auditor, Engineer, Owner }
 import ./audit { Entry, ShownEntry, show_entry }
 import ./messages { Draft, ShownProposal, show_proposal }
 import ./notation { ShownRule, show_rule }
-import ./proposal { Proposal, Stage }
+import ./proposal { Proposal, Reason, Stage }
 import ./state { database, State }
 import ./tribunal
 import ./zones { Zone }
@@ -19,7 +19,10 @@ pub fn add_routes(edit router: http.Router<Text>) {
   router.read("GET /proposals/:id", get_proposal)
   router.read("GET /audit", list_entries)
   router.write("POST /proposals", propose)
+  router.write("POST /proposals/:id/revise", revise)
+  router.write("POST /proposals/:id/withdraw", withdraw)
   router.write("POST /proposals/:id/approve", approve)
+  router.write("POST /proposals/:id/decline", decline)
   router.health("/healthz", () => true)
 }
 
@@ -117,12 +120,34 @@ fn propose(engineer: Engineer, request: Request, draft: Draft) -> Response {
   })
 }
 
+fn revise(engineer: Engineer, request: Request, id: Str, draft: Draft) -> Response {
+  database.write(request, engineer.caller, (state, tx) => {
+    tribunal.revise(edit state, tx, id, draft.change.resolve(state.rules, id), draft.reason)
+    http.json_of(200, shown(state, id))
+  })
+}
+
+fn withdraw(engineer: Engineer, request: Request, id: Str) -> Response {
+  database.write(request, engineer.caller, (state, tx) => {
+    tribunal.withdraw(edit state, tx, id)
+    http.json_of(200, shown(state, id))
+  })
+}
+
 // Owners say which revision they read, so that one made in the meantime doesn't get their answer.
 data Approving is Json { revision: Int }
+data Declining is Json { revision: Int, reason: Reason = "" }
 
 fn approve(owner: Owner, request: Request, id: Str, body: Approving) -> Response {
   database.write(request, owner.caller, (state, tx) => {
     tribunal.approve(edit state, tx, id, body.revision)
+    http.json_of(200, shown(state, id))
+  })
+}
+
+fn decline(owner: Owner, request: Request, id: Str, body: Declining) -> Response {
+  database.write(request, owner.caller, (state, tx) => {
+    tribunal.decline(edit state, tx, id, body.revision, body.reason)
     http.json_of(200, shown(state, id))
   })
 }

@@ -78,6 +78,15 @@ pub fn approve(owner: Str, id: Str, revision: Int = 1) -> Reply {
   person(owner).post("/proposals/{id}/approve", json.object().put("revision", revision).finish())
 }
 
+pub fn decline(owner: Str, id: Str, revision: Int = 1) -> Reply {
+  body = json.object().put("revision", revision).put("reason", "too broad")
+  person(owner).post("/proposals/{id}/decline", body.finish())
+}
+
+pub fn revise(id: Str, draft: Str) -> Reply { person("eve").post("/proposals/{id}/revise", draft) }
+
+pub fn withdraw(id: Str) -> Reply { person("eve").post("/proposals/{id}/withdraw", "") }
+
 // Proposes a change that only Olga has to approve, and lands it. Returns the proposal's id.
 pub fn land(draft: Str) -> Text {
   id = pending(draft)

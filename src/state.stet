@@ -73,8 +73,17 @@ pub State is saved_state.Stored {
 
     tx.guard_rule("an approval comes from its giver, for this very change", own_approvals)
 
+    by_author = proposals.all_changes(before.proposals, (_, was, now) => {
+      proposal = now else return true
+      is_authors_act = was?.change != proposal.change or proposal.status is :withdrawn
+      (was?.author else tx.user_id) == proposal.author
+        and (proposal.author == tx.user_id or not is_authors_act)
+    })
+
+    tx.guard_rule("only its author writes or withdraws a proposal", by_author)
+
     is_kept = proposals.all_changes(before.proposals, (_, was, now) => {
-      now is not none and was?.status is not some(:applied(_))
+      now is not none and was?.status.stage().is_final != true
     })
 
     tx.guard_rule("a proposal is never deleted, or edited once it's final", is_kept)
@@ -104,7 +113,10 @@ pub State is saved_state.Stored {
 
 // The approval was given earlier, and what it was given for hasn't changed.
 fn stands(approval: Approval, was: Proposal?, now: Proposal) -> Bool {
-  was is some(earlier) and earlier.approvals.has(approval) and earlier.change == now.change
+  was is some(earlier)
+    and earlier.approvals.has(approval)
+    and earlier.change == now.change
+    and earlier.revision == now.revision
 }
 
 fn records(entry: Entry, approval: Approval, proposal: Proposal) -> Bool {

@@ -3,7 +3,7 @@
 import error
 import server/saved_state { Tx }
 import ./audit { Entry, Event, Grounds, Remark, Subject, Version, ZoneList, ZoneNames }
-import ./proposal { Proposal, Reason }
+import ./proposal { Proposal, Reason, Refusal }
 import ./rule_list { Change }
 import ./ruling { rule_on }
 import ./state { State }
@@ -28,6 +28,36 @@ pub fn propose(edit state: State, tx: Tx, id: Str, change: Change, reason: Reaso
   hear(edit state, tx, id, proposal)
 }
 
+// A revision starts again with no approvals, even if only its reason is new.
+pub fn revise(edit state: State, tx: Tx, id: Str, change: Change, reason: Reason) {
+  earlier = editable(state, tx.user_id, id)
+  revision = earlier.revision + 1
+  proposal = Proposal { ..earlier, revision, change, reason, status: :pending, approvals: [] }
+  record(edit state, tx, id, proposal, :revised(Remark { reason }))
+  hear(edit state, tx, id, proposal)
+}
+
+pub fn withdraw(edit state: State, tx: Tx, id: Str) {
+  proposal = Proposal { ..editable(state, tx.user_id, id), status: :withdrawn }
+  record(edit state, tx, id, proposal, :withdrawn)
+  state.proposals.put(id, proposal)
+}
+
+// Returns the proposal, if this engineer may revise or withdraw it.
+fn editable(state: State, engineer: Str, id: Str) -> Proposal {
+  proposal = error.found(state.proposals.get(id))
+  if proposal.author != engineer {
+    fail error.forbidden("Only its author may do this.", code: "not_your_proposal")
+  }
+
+  stage = proposal.status.stage()
+  if stage.is_final {
+    fail error.conflict("The proposal is {stage}.", code: "final")
+  }
+
+  proposal
+}
+
 // An owner who approves twice adds nothing, but the proposal is checked again.
 pub fn approve(edit state: State, tx: Tx, id: Str, revision: Int) {
   var proposal = error.found(state.proposals.get(id))
@@ -38,6 +68,15 @@ pub fn approve(edit state: State, tx: Tx, id: Str, revision: Int) {
   }
 
   hear(edit state, tx, id, proposal)
+}
+
+// Any owner with a say can stop a proposal until it lands, even one that they've approved.
+pub fn decline(edit state: State, tx: Tx, id: Str, revision: Int, reason: Reason) {
+  var proposal = error.found(state.proposals.get(id))
+  _ = zones_to_answer_for(state, tx.user_id, proposal, revision)
+  proposal.status = :declined(Refusal { by: tx.user_id, reason })
+  record(edit state, tx, id, proposal, :declined(Remark { reason }))
+  state.proposals.put(id, proposal)
 }
 
 // Returns the names of the owner's zones that the proposal touches. Fails if they have no say.

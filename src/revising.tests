@@ -1,0 +1,70 @@
+// Declining, revising and withdrawing proposals.
+import server/scenarios
+import ./scenes {
+  adding, approve, decline, land, order, outside, pending, person, propose, revise, story, web,
+  withdraw, with_server,
+}
+
+test "a revision needs every approval again, and an approval of the old one is refused"
+    with scenarios {
+  with_server(() => {
+    id = pending(adding(web, "443"))
+    _ = approve("olga", id)
+    revised = revise(id, adding(web, "any"))
+    expect revised.int_at("revision") == 2 and revised.int_at("approvals.size") == 0
+    expect approve("walt", id, 1).text_at("error") == "stale_revision"
+    expect decline("walt", id, 1).text_at("error") == "stale_revision"
+    expect approve("walt", id, 2).text_at("status") == "pending"
+    expect approve("olga", id, 2).text_at("status") == "applied"
+
+    log = person("aud").get("/audit?by=olga")
+    expect log.text_at("entries.0.change.rule.ports") == "443"
+    expect log.text_at("entries.1.change.rule.ports") == "any"
+  })
+}
+
+test "one owner's refusal stops a proposal until it's revised" with scenarios {
+  with_server(() => {
+    id = pending(adding(web, "any"))
+    _ = approve("walt", id)
+    for name in ["nina", "eve", "aud"] { expect decline(name, id).status() == 403 }
+    expect decline("walt", id).json_at("declined") == `{"by":"walt","reason":"too broad"}`
+    expect approve("olga", id).text_at("error") == "not_pending"
+    expect revise(id, adding(web, "443")).int_at("waiting_for.size") == 2
+    expect story(id) == "eve proposed, walt approved, walt declined, eve revised"
+  })
+}
+
+test "a rejected proposal can be revised, and each revision is checked" with scenarios {
+  with_server(() => {
+    wide = land(adding(outside, "any"))
+    id = propose(adding(outside, "80")).text_at("id")
+    expect revise(id, adding(outside, "81")).text_at("status") == "rejected"
+    expect revise(id, adding(outside, "81", `"first"`)).text_at("status") == "pending"
+    _ = approve("olga", id, 3)
+    expect order() == [id, wide]
+  })
+}
+
+test "a proposal that's withdrawn or applied is final" with scenarios {
+  with_server(() => {
+    (gone, landed) = (pending(adding(outside, "1")), land(adding(outside, "2")))
+    expect withdraw(gone).text_at("status") == "withdrawn"
+    for id in [gone, landed] {
+      expect approve("olga", id).status() == 409 and decline("olga", id).status() == 409
+      expect withdraw(id).status() == 409 and revise(id, adding(outside, "3")).status() == 409
+    }
+
+    expect story(gone) == "eve proposed, eve withdrawn" and order() == [landed]
+  })
+}
+
+test "only its author revises or withdraws a proposal" with scenarios {
+  with_server(() => {
+    id = pending(adding(outside, "1"))
+    for name in ["ed", "olga", "aud"] {
+      expect person(name).post("/proposals/{id}/revise", adding(outside, "2")).status() == 403
+      expect person(name).post("/proposals/{id}/withdraw", "").status() == 403
+    }
+  })
+}
