@@ -2,8 +2,8 @@
 import json
 import server/scenarios { kill, start }
 import ./scenes {
-  adding, approve, before, land, moving, order, outside, pending, person, propose, removing, tokens,
-  web, with_server,
+  adding, approve, before, land, moving, order, outside, pending, person, propose, removing, story,
+  tokens, web, with_server,
 }
 
 test "a change lands with the last owner's approval, and no sooner" with scenarios {
@@ -91,5 +91,37 @@ test "an engineer who becomes an owner can't approve their own proposal" with sc
       "OWNER_TOKENS={tokens(["olga", "eve"])}",
     ])
     expect approve("eve", id).text_at("error") == "own_proposal"
+  })
+}
+
+fn land_with_both(draft: Str) -> Text {
+  id = pending(draft)
+  _ = approve("olga", id)
+  expect approve("walt", id).text_at("status") == "applied"
+  id
+}
+
+test "approvals lapse when a change to the same traffic lands, and not otherwise" with scenarios {
+  with_server(() => {
+    id = pending(adding(web, "20-30", `"first"`))
+    _ = approve("olga", id)
+    _ = land_with_both(adding(web, "80"))
+    expect story(id) == "eve proposed, olga approved"
+
+    // Olga hasn't agreed to override this block.
+    block = land_with_both(adding(web, "10-22").replace("allow", "block"))
+    expect approve("walt", id).text_at("waiting_for.0.owner") == "olga"
+    expect person("aud").get("/audit?proposal={id}").text_at("entries.2.event.because_of") == block
+    expect approve("olga", id).text_at("status") == "applied"
+  })
+}
+
+test "approvals lapse when the neighbor that gives the place is moved" with scenarios {
+  with_server(() => {
+    (_, neighbor) = (land(adding(outside, "1")), land(adding(outside, "2")))
+    id = pending(adding(web, "443", before(neighbor)))
+    _ = approve("walt", id)
+    _ = land(moving(neighbor, `"first"`))
+    expect story(id) == "eve proposed, walt approved, olga approvals_lapsed"
   })
 }

@@ -18,6 +18,7 @@ pub type Event =
   | withdrawn
   | approved(ZoneNames)
   | declined(Remark)
+  | approvals_lapsed(Lapse)
   | rejected(Grounds)
   | applied(Version)
 
@@ -26,6 +27,7 @@ pub Event is Json { tag = :member("kind") }
 pub data ZoneList { zones: List<Zone> }
 pub data Remark { reason: Text }
 pub data ZoneNames { zones: List<Text> }
+pub data Lapse { owners: List<Text>, because_of: Text }  // the id of the proposal that landed
 pub data Grounds { rejection: Rejection }
 pub data Version { version: Int }
 

@@ -52,6 +52,12 @@ pub fn Change.place(self) -> Place? {
   }
 }
 
+// Returns whether this change may do something else once `other` has landed. It may if the two
+// rules share traffic, or if `other` moves or removes the neighbor that gives this one its place.
+pub fn Change.depends_on(self, other: Change) -> Bool {
+  @rule.traffic.overlaps(other.rule.traffic) or @place()?.neighbor() == other.rule.id
+}
+
 // Returns the list with this change made, or none if a rule that it names isn't there.
 pub fn Change.applied_to(self, rules: [Rule]) -> List<Rule>? {
   spec has_rule = @step is :add(_) or rules.has(@rule)

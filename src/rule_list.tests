@@ -1,4 +1,4 @@
-import ./small_world { port_rule }
+import ./small_world { SmallTraffic, all_packets, matches, port_rule }
 
 fn named(id: Str) -> Rule { port_rule(id, 0, 0) }
 
@@ -30,4 +30,51 @@ test "a change that names a missing rule can't be made" {
   expect order_after("x", :move(:first)) is none
   expect order_after("x", :add(:before("y"))) is none
   expect order_after("a", :move(:after("a"))) is none
+}
+
+type Id = a | b | c | d
+type Spot = first | last | before(Id) | after(Id)
+type Plan = add(SmallTraffic, Spot) | move(Id, Spot) | remove(Id)
+
+fn Spot.place(self) -> Place {
+  match self {
+    :first => :first
+    :last => :last
+    :before(id) => :before(id.name)
+    :after(id) => :after(id.name)
+  }
+}
+
+fn Plan.change(self, rules: [Rule], new_id: Str) -> Change {
+  match self {
+    :add(small, spot) => Change {
+      rule: Rule { id: new_id, action: :block, traffic: small.traffic() },
+      step: :add(spot.place()),
+    }
+    :move(id, spot) => Change { rule: rules[Int(id)], step: :move(spot.place()) }
+    :remove(id) => Change { rule: rules[Int(id)], step: :remove }
+  }
+}
+
+// The rules that each packet of the change's traffic would meet, before and after the change.
+fn effect(change: Change, rules: [Rule]) -> List<(List<Rule>, List<Rule>)>? {
+  changed = try change.applied_to(rules)
+  all_packets().filter(packet => matches(change.rule.traffic, packet)).map(packet => {
+    (
+      rules.filter(rule => matches(rule.traffic, packet)),
+      changed.filter(rule => matches(rule.traffic, packet)),
+    )
+  })
+}
+
+test "a change does just the same after one that it doesn't depend on" (
+  smalls: [SmallTraffic; 4],
+  mine: Plan,
+  theirs: Plan,
+) {
+  rules = Id.all.map(id => Rule { id: id.name, action: :allow, traffic: smalls[Int(id)].traffic() })
+  (change, other) = (mine.change(rules, "mine"), theirs.change(rules, "theirs"))
+  if not change.depends_on(other) and other.applied_to(rules) is some(newer) {
+    expect effect(change, newer) == effect(change, rules)
+  }
 }

@@ -2,8 +2,8 @@
 // order, and nothing lands between its checks and its edits.
 import error
 import server/saved_state { Tx }
-import ./audit { Entry, Event, Grounds, Remark, Subject, Version, ZoneList, ZoneNames }
-import ./proposal { Proposal, Reason, Refusal }
+import ./audit { Entry, Event, Grounds, Lapse, Remark, Subject, Version, ZoneList, ZoneNames }
+import ./proposal { Proposal, Reason, Refusal, Stage }
 import ./rule_list { Change }
 import ./ruling { rule_on }
 import ./state { State }
@@ -121,6 +121,20 @@ fn hear(edit state: State, tx: Tx, id: Str, take proposal: Proposal) {
   }
 
   state.proposals.put(id, proposal)
+  if proposal.status is :applied(_) { lapse_approvals(edit state, tx, id, proposal.change) }
+}
+
+// Owners approved against the list as it was, so they're asked again wherever the change that has
+// just landed may alter what theirs would do.
+fn lapse_approvals(edit state: State, tx: Tx, landed_id: Str, landed: Change) {
+  for id in state.proposals.all_with_key(it => it.stage, Stage.pending.name).keys() {
+    var proposal = state.proposals.get(id) else panic("the index has only stored proposals")
+    if proposal.approvals.is_empty() or not proposal.change.depends_on(landed) { continue }
+    owners = proposal.approvals.map(approval => copy approval.by)
+    proposal.approvals.clear()
+    record(edit state, tx, id, proposal, :approvals_lapsed(Lapse { owners, because_of: landed_id }))
+    state.proposals.put(id, proposal)
+  }
 }
 
 fn record(edit state: State, tx: Tx, id: Str, proposal: Proposal, event: Event) {
