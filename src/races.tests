@@ -1,0 +1,84 @@
+// Several callers at once, with the server's tasks in many orders, and then with faults too.
+import tasks
+import server/scenarios { Reply }
+import ./scenes {
+  adding, approve, land, look_up, order, outside, pending, person, revise, story, web, withdraw,
+  with_server,
+}
+
+// Each of these is fine alone, but together they would shadow the rule for 0-199.
+fn two_halves() -> List<Text> {
+  _ = land(adding(outside, "0-199"))
+  [pending(adding(outside, "0-99", `"first"`)), pending(adding(outside, "100-199", `"first"`))]
+}
+
+test "of two changes that are only bad together, just one lands" with scenarios {
+  with_server(() => {
+    ids = two_halves()
+    replies = simulate(only: [], () => tasks.map_index(2, i => approve("olga", ids[i])))
+    expect replies.map(reply => reply.text_at("status")).sorted() == ["applied", "rejected"]
+    for reply in replies.filter(it => it.text_at("status") == "rejected") {
+      expect reply.text_at("rejection.shadows.0.rule") == order()[1]
+      expect reply.int_at("rejection.shadows.0.caught_by.size") == 2
+    }
+
+    expect order().size == 2
+  })
+}
+
+test "changes that don't conflict all land, once each, when owners approve at once" with scenarios {
+  with_server(() => {
+    ids = [pending(adding(web, "80", `"first"`)), pending(adding(web, "443", `"first"`))]
+    _ = simulate(
+      only: [],
+      () => tasks.map_index(4, i => approve(["olga", "walt"][i % 2], ids[i / 2])),
+    )
+    expect order().sorted() == ids.sorted() and person("aud").get("/rules").int_at("version") == 2
+  })
+}
+
+test "an approval that races a revision or a withdrawal never lands what wasn't approved"
+    with scenarios {
+  is_revision = each(true, false)
+  with_server(() => {
+    id = pending(adding(outside, "443"))
+    statuses = simulate(only: [], () => tasks.map_index(2, i => {
+      if i == 0 { return approve("olga", id).status() }
+      (if is_revision { revise(id, adding(outside, "any")) } else { withdraw(id) }).status()
+    }))
+
+    expect statuses.sorted() == [200, 409]
+    if statuses[0] == 200 {
+      expect person("aud").get("/rules").text_at("rules.0.ports") == "443"
+    } else {
+      expect order().is_empty()
+    }
+  })
+}
+
+fn approve_with_key(id: Str) -> Reply {
+  person("olga")
+    .with_header("idempotency-key", id)
+    .post("/proposals/{id}/approve", `{"revision":1}`)
+}
+
+test "whatever fails, an acknowledged decision is kept, and the list and the log agree"
+    with scenarios {
+  set_time_limit(5m)
+  with_server(() => {
+    ids = two_halves()
+    replies = simulate(() => tasks.map_index(2, i => approve_with_key(ids[i])))
+    for i, reply in replies {
+      status = look_up(ids[i]).text_at("status")
+      if reply.end is :status(200) { expect status == reply.text_at("status") }
+      expect order().has(ids[i]) == (status == "applied")
+      expect story(ids[i]).contains("olga approved") == (status != "pending")
+    }
+
+    // An owner who got no reply tries again, and nothing is done twice.
+    for id in ids { expect approve_with_key(id).status() == 200 }
+    expect ids.map(id => story(id)).sorted()
+      == ["eve proposed, olga approved, olga applied", "eve proposed, olga approved, olga rejected"]
+    expect order().size == 2
+  })
+}
