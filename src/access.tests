@@ -1,0 +1,46 @@
+// These tests find each route by themselves, including any that are added later.
+import server/access_test { Customer }
+import server/request_search
+import server/scenarios
+import ./scenes {
+  adding, approve, before, decline, land, moving, outside, pending, person, propose, removing,
+  revise, web, withdraw, with_server,
+}
+
+// Everyone shares one list, so what's tested is the roles. The set-up passes through each status.
+fn set_up(name: Str) -> Customer {
+  port = if name == access_test.names[0] { "80" } else { "81" }
+  rule = land(adding(outside, port))
+  _ = propose(adding(outside, port))
+  _ = pending(moving(rule, `"first"`))
+  _ = decline("olga", pending(removing(rule)))
+  _ = withdraw(pending(adding(web, port)))
+  open = pending(adding(web, port, before(rule)))
+  for place in [`"first"`, `"last"`, before(rule), before(rule).replace("before", "after")] {
+    _ = revise(open, adding(web, port, place))
+  }
+
+  _ = approve("walt", open, 5)
+
+  (eve, olga, aud) = (person("eve"), person("olga"), person("aud"))
+  Customer {
+    people: [eve, olga, aud, person("walt"), person("ed")],
+    refused: [
+      (eve, "POST /proposals/:id/approve"),
+      (eve, "POST /proposals/:id/decline"),
+      (eve, "GET /audit"),
+      (olga, "POST /* except /proposals/:id/approve /proposals/:id/decline"),
+      (olga, "GET /audit"),
+      (aud, "POST PUT PATCH DELETE /*"),
+    ],
+  }
+}
+
+test "each role is kept to its own routes, and a stranger to none" with scenarios {
+  set_time_limit(5m)
+  access_test.run(with_server, set_up, [:shared("/*")])
+}
+
+test "no sequence of requests breaks a rule" (seed: request_search.Seed) with scenarios {
+  request_search.run(with_server, seed, set_up)
+}

@@ -1,0 +1,115 @@
+// These tests break each rule in `State.rules` on purpose. The routes never do, so nothing else
+// would notice if a rule were weakened or removed.
+import json
+import ./audit { Remark, Subject }
+import ./rule_list { Change }
+import ./small_world { port_rule }
+import ./tribunal
+
+// Eve's proposal "p" needs Olga and Walt, and Olga has approved it.
+fn half_approved() -> State {
+  var state = State {}
+  state.zones = json.decode<List<Zone>>(
+    `[{"name":"a","addresses":"0.0.0.1","owner":"olga"},{"name":"b","addresses":"0.0.0.2","owner":"walt"}]`
+  )
+  tribunal.propose(edit state, tx_of("eve"), "p", adding(80), "")
+  tribunal.approve(edit state, tx_of("olga"), "p", 1)
+  state
+}
+
+fn adding(port: Int) -> Change {
+  Change { rule: port_rule("p", port, port), step: :add(:last) }
+}
+
+fn tx_of(name: Str) -> Tx { saved_state.fake_tx(name, Moment.epoch()) }
+
+// Returns the rule that refuses this edit, or "" if it's allowed.
+fn broken(name: Str, make_edit: fn(edit State), start: State? = none) -> Text {
+  before = start else half_approved()
+  var after = copy before, tx = tx_of(name)
+  make_edit(edit after)
+  saved_state.run_rules(before, after, edit tx)
+  tx.broken_rule.map(failure => "{failure.text()}") else ""
+}
+
+// Edits "p" and logs something about it, as a route with a bug might.
+fn tamper(edit state: State, change: fn(edit Proposal)) {
+  _ = state.proposals.update("p", change)
+  subject = Subject { proposal: "p", revision: 1, change: adding(80) }
+  entry = Entry { at: Moment.epoch(), by: "", subject, event: :revised(Remark { reason: "" }) }
+  state.log.insert(state.log.size() + 1, entry)
+}
+
+fn walt_approves(edit state: State) { tribunal.approve(edit state, tx_of("walt"), "p", 1) }
+
+test "the list changes only by what every owner approved" {
+  expect broken("walt", state => walt_approves(edit state)) == ""
+  expect broken("eve", state => state.rules.push(adding(80).rule))
+    .contains("only when a proposal lands")
+
+  too_soon = broken("olga", state => {
+    tamper(edit state, it => it.status = :applied(1))
+    state.rules.push(adding(80).rule)
+  })
+
+  expect too_soon.contains("every owner approved")
+
+  swapped = broken("walt", state => {
+    walt_approves(edit state)
+    state.rules[0].action = :block
+  })
+
+  expect swapped.contains("every owner approved")
+}
+
+test "an approval can't be forged, or carried over to another change" {
+  expect broken("eve", state => walt_approves(edit state)).contains("comes from its giver")
+  expect broken("eve", state => tamper(edit state, it => it.change = adding(22)))
+    .contains("this very change")
+  expect broken("eve", state => tamper(edit state, it => it.revision = 2))
+    .contains("this very change")
+}
+
+test "only its author writes or withdraws a proposal" {
+  expect broken("eve", state => tribunal.withdraw(edit state, tx_of("eve"), "p")) == ""
+  expect broken("ed", state => tribunal.withdraw(edit state, tx_of("eve"), "p"))
+    .contains("its author")
+  expect broken("ed", state => tribunal.revise(edit state, tx_of("eve"), "p", adding(22), ""))
+    .contains("its author")
+  expect broken("ed", state => tamper(edit state, it => it.author = "ed")).contains("its author")
+}
+
+test "a proposal is never deleted, or edited once it's final" {
+  expect broken("eve", state => state.proposals.remove("p")).contains("never deleted")
+  var landed = half_approved()
+  walt_approves(edit landed)
+  expect broken("eve", state => tamper(edit state, it => it.status = :pending), landed)
+    .contains("final")
+}
+
+test "the log misses nothing, and is only added to" {
+  expect broken("aud", state => state.log.remove(2)).contains("only added to")
+  expect broken("aud", state => { _ = state.log.update(2, it => it.by = "walt") })
+    .contains("only added to")
+  expect broken("eve", state => { _ = state.proposals.update("p", it => it.reason = "x") })
+    .contains("in the log")
+  unlogged = Approval { by: "walt", zones: ["b"], at: Moment.epoch() }
+  expect broken("walt", state => tamper(edit state, it => it.approvals.push(unlogged)))
+    .contains("in the log")
+}
+
+test "no caller changes the zones" {
+  expect broken("", state => state.zones.clear()) == ""
+  expect broken("olga", state => state.zones.clear()).contains("zones")
+}
+
+fn propose_more(edit state: State, count: Int) {
+  for n in 0..count {
+    tribunal.propose(edit state, tx_of("eve"), "{n}", adding(80), "")
+  }
+}
+
+test "an engineer has at most 1,000 pending proposals" {
+  expect broken("eve", state => propose_more(edit state, 999)) == ""
+  expect broken("eve", state => propose_more(edit state, 1_000)).contains("too many")
+}
