@@ -18,12 +18,16 @@ pub fn add_routes(edit router: http.Router<Text>) {
   router.read("GET /proposals", list_proposals)
   router.read("GET /proposals/:id", get_proposal)
   router.read("GET /audit", list_entries)
-  router.write("POST /proposals", propose)
-  router.write("POST /proposals/:id/revise", revise)
   router.write("POST /proposals/:id/withdraw", withdraw)
-  router.write("POST /proposals/:id/approve", approve)
   router.write("POST /proposals/:id/decline", decline)
   router.health("/healthz", () => true)
+
+  // These check the whole list, which can take a second if it's full and its rules all cross.
+  router.with(http.Options { cpu: 10s, time_limit: 60s }, group => {
+    group.write("POST /proposals", propose)
+    group.write("POST /proposals/:id/revise", revise)
+    group.write("POST /proposals/:id/approve", approve)
+  })
 }
 
 data Zones is Json { zones: List<Zone> }
