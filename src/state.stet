@@ -13,7 +13,7 @@ pub type State {
   pub rules: List<Rule> = [],
   pub version: Int = 0,  // how many changes have landed
   pub proposals: store.Table<Text, Proposal, store.InMemory, ProposalIndexes> = store.Table(),
-  // numbered from 1
+  // Entries are numbered from 1, with no gaps.
   pub log: store.Table<Int, Entry, store.InMemory, EntryIndexes> = store.Table(),
 }
 
@@ -43,17 +43,17 @@ pub State is saved_state.Stored {
     // A new field won't compile until it's listed here.
     State { zones, rules, version: _, proposals, log } = after
 
-    // The list starts empty, so no rule in it is ever shadowed. This is proved, and never run.
+    // The list starts empty and no change adds a shadow, so it never has one. This is proved, and
+    // not run, which saves checking the whole list twice.
     if not tx.skips_proof {
       proved require rules == before.rules or has_no_shadow(rules)
     }
 
-    none_landed =
-      proposals.all_changes(before.proposals, (_, _, now) => now?.status is not some(:applied(_)))
-    tx.guard_rule(
-      "the list changes only when a proposal lands",
-      rules == before.rules or not none_landed,
-    )
+    landings =
+      proposals.total_change(before.proposals, it => if it.status is :applied(_) { 1 } else { 0 })
+    by_landing = rules == before.rules or landings == 1
+    kept_by_landing = tx.keeps_rule("the list changes only when a proposal lands", by_landing)
+    proved require kept_by_landing
 
     as_approved = proposals.all_changes(before.proposals, (_, _, now) => {
       proposal = now else return true
@@ -62,7 +62,8 @@ pub State is saved_state.Stored {
           and proposal.change.applied_to(before.rules) == rules)
     })
 
-    tx.guard_rule("what lands is what every owner approved", as_approved)
+    kept_as_approved = tx.keeps_rule("what lands is what every owner approved", as_approved)
+    proved require kept_as_approved
 
     own_approvals = proposals.all_changes(before.proposals, (_, was, now) => {
       proposal = now else return true
@@ -71,7 +72,9 @@ pub State is saved_state.Stored {
       )
     })
 
-    tx.guard_rule("an approval comes from its giver, for this very change", own_approvals)
+    kept_own_approvals =
+      tx.keeps_rule("an approval comes from its giver, for this very change", own_approvals)
+    proved require kept_own_approvals
 
     by_author = proposals.all_changes(before.proposals, (_, was, now) => {
       proposal = now else return true
@@ -80,15 +83,19 @@ pub State is saved_state.Stored {
         and (proposal.author == tx.user_id or not is_authors_act)
     })
 
-    tx.guard_rule("only its author writes or withdraws a proposal", by_author)
+    kept_by_author = tx.keeps_rule("only its author writes or withdraws a proposal", by_author)
+    proved require kept_by_author
 
-    is_kept = proposals.all_changes(before.proposals, (_, was, now) => {
+    stays_final = proposals.all_changes(before.proposals, (_, was, now) => {
       now is not none and was?.status.stage().is_final != true
     })
 
-    tx.guard_rule("a proposal is never deleted, or edited once it's final", is_kept)
+    kept_final =
+      tx.keeps_rule("a proposal is never deleted, or edited once it's final", stays_final)
+    proved require kept_final
 
-    tx.guard_rule("the log is only added to", log.all_old_rows(before.log, _ => false))
+    kept_log = tx.keeps_rule("the log is only added to", log.all_old_rows(before.log, _ => false))
+    proved require kept_log
 
     is_logged = proposals.all_changes(before.proposals, (id, was, now) => {
       proposal = now else return true

@@ -24,6 +24,7 @@ pub fn propose(edit state: State, tx: Tx, id: Str, change: Change, reason: Reaso
     approvals: [],
   }
 
+  state.proposals.insert(id, proposal)
   record(edit state, tx, id, proposal, :proposed(Remark { reason }))
   hear(edit state, tx, id, proposal)
 }
@@ -117,17 +118,18 @@ fn hear(edit state: State, tx: Tx, id: Str, take proposal: Proposal) {
       state.version += 1
       proposal.status = :applied(state.version)
       record(edit state, tx, id, proposal, :applied(Version { version: state.version }))
+      lapse_approvals(edit state, tx, id, proposal.change)
     }
   }
 
   state.proposals.put(id, proposal)
-  if proposal.status is :applied(_) { lapse_approvals(edit state, tx, id, proposal.change) }
 }
 
 // Owners approved against the list as it was, so they're asked again wherever the change that has
 // just landed may alter what theirs would do.
 fn lapse_approvals(edit state: State, tx: Tx, landed_id: Str, landed: Change) {
   for id in state.proposals.all_with_key(it => it.stage, Stage.pending.name).keys() {
+    if id == landed_id { continue }
     var proposal = state.proposals.get(id) else panic("the index has only stored proposals")
     if proposal.approvals.is_empty() or not proposal.change.depends_on(landed) { continue }
     owners = proposal.approvals.map(approval => copy approval.by)
