@@ -7,6 +7,9 @@
   could change the firewall alone. We take the safer reading, and reject it.
 - **Which rules are "responsible" for a shadow?** We name every earlier rule that's the first match
   for some of the shadowed rule's traffic, and not just the fewest that would be enough.
+- **Can two changes be bad together without a shadow?** They can, as when one adds a block and the
+  other puts an allow above it. Approvals given before the first lands then lapse. But the approval
+  that lands a change is taken as given for the newest list, even if its owner last read an older one.
 
 ## Rules that must always hold
 1. No rule in the list is ever shadowed, however approvals race.
@@ -21,3 +24,19 @@
 - An address range may not begin or end with an IPv4-mapped IPv6 address, such as `::ffff:10.0.0.1`,
   and a network may not have bits set after its prefix, as `10.0.0.1/8` does.
 - Protocol `any` is all 256 IP protocols, so rules for tcp, udp and icmp don't shadow it.
+- A change touches each zone that shares an address with its rule's source or destination. Zones may
+  overlap, and then all of their owners have to approve. A move touches only its own rule's zones.
+- Each person has one role, and each zone has one owner. The server won't start if two roles share a
+  name or a token, two zones share a name, or a zone's owner has no token.
+- Nobody approves or declines their own proposal, even after becoming an owner.
+- Any owner of a touched zone can decline a pending proposal, even after approving it.
+- Approving twice adds nothing, but checks the proposal again. That's also how to land one whose
+  last awaited zone the operator has removed.
+- A pending proposal that another change has spoiled stays pending until its next approval or
+  revision. One whose author has left stays pending until an owner decides it.
+- A draft that names a rule which isn't in the list gets 409, and isn't saved.
+- The list holds 5,000 rules, an engineer has at most 1,000 pending proposals, and a reason has at
+  most 2,000 bytes. A check that takes over 10 s of CPU time fails, and saves nothing.
+- A rejection counts every shadowed rule, but stops listing them once it has named 10,000 rules as
+  responsible.
+- The log also records each change to the zones. It's kept for good, and has no quota.

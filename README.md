@@ -1,3 +1,80 @@
 # Rule Change Tribunal
 
-An HTTP service where zone owners approve changes to an ordered list of firewall rules.
+An HTTP service where zone owners approve changes to an ordered list of firewall rules. Engineers
+propose adding, moving or removing a rule. A change lands when the owner of every zone that it
+touches has approved, and is rejected if it would leave any rule shadowed. Auditors read the log.
+
+## Running it
+Build it with `stet build`. List the zones in zones.json, and give each role its `name:token` pairs:
+
+    echo '[{"name": "office", "addresses": "10.1.0.0/16", "owner": "olga"}]' > zones.json
+    export EVE=$(openssl rand -hex 16) OLGA=$(openssl rand -hex 16) AUD=$(openssl rand -hex 16)
+    ENGINEER_TOKENS=eve:$EVE OWNER_TOKENS=olga:$OLGA AUDITOR_TOKENS=aud:$AUD tmp/main &
+
+Separate several pairs with commas. To change people or zones, restart it. `HOST` and `PORT` default
+to 127.0.0.1 and 8080, `DATA` to data, and `ZONES` to zones.json. It speaks plain HTTP, so put it
+behind a proxy for TLS.
+
+    ID=$(curl -s 127.0.0.1:8080/proposals -H "Authorization: Bearer $EVE" --json '{
+      "reason": "Let the office browse",
+      "change": {"kind": "add", "place": "last", "rule": {"action": "allow",
+        "source": "10.1.0.0/16", "destination": "0.0.0.0/0", "protocol": "tcp", "ports": "443"}}
+    }' | cut -d'"' -f4)
+    curl 127.0.0.1:8080/proposals/$ID/approve -H "Authorization: Bearer $OLGA" --json '{"revision": 1}'
+    curl 127.0.0.1:8080/rules -H "Authorization: Bearer $EVE"
+    curl "127.0.0.1:8080/audit?by=olga" -H "Authorization: Bearer $AUD"
+
+## The API
+| Route | Who | Body or filters |
+|-|-|-|
+| `GET /rules`, `GET /zones`, `GET /proposals/:id` | any role | |
+| `GET /proposals` | any role | `?status=`, `?waiting_for=OWNER` |
+| `POST /proposals` | an engineer | `change`, optional `reason` |
+| `POST /proposals/:id/revise` | its author | `change`, optional `reason` |
+| `POST /proposals/:id/withdraw` | its author | |
+| `POST /proposals/:id/approve` | a touched zone's owner | `revision` |
+| `POST /proposals/:id/decline` | a touched zone's owner | `revision`, optional `reason` |
+| `GET /audit` | an auditor | `?proposal=ID`, `?by=NAME` |
+| `GET /healthz` | anyone | |
+
+Proposals and the log come in pages, oldest first. Pass `?limit=` (up to 200), and a page's `next`
+as `?from=`. A write that repeats an `Idempotency-Key` header is done once.
+
+- **A change** is `{"kind": "add", "rule": {…}, "place": …}`, `{"kind": "move", "rule": ID,
+  "place": …}` or `{"kind": "remove", "rule": ID}`. A rule's id is that of the proposal that added it.
+- **A place** is `"first"`, `"last"`, `{"before": ID}` or `{"after": ID}`.
+- **A rule** has an `action` (`allow` or `block`), a `source` and a `destination` (`10.0.0.1`,
+  `10.0.0.0/8` or `10.0.0.5-10.0.0.9`, both IPv4 or both IPv6), and a `protocol` (`tcp`, `udp`,
+  `sctp`, `icmp`, `icmpv6`, `any` or a number). For tcp, udp and sctp it may have destination `ports`
+  (`443`, `8000-8099`, or by default `any`).
+
+**Every write answers with the proposal, so read its `status`:** `pending`, `applied`, `rejected`,
+`declined` or `withdrawn`. A rejection is a saved decision, and not an HTTP error. Its `code` is
+`shadowed`, `missing_rule`, `no_zone` or `list_full`, as in:
+
+    "rejection": {"code": "shadowed", "count": 1, "shadows": [{"rule": ID, "caught_by": [ID, ID]}]}
+
+A proposal is checked against the newest order when it's made, revised or approved. Its author may
+revise or withdraw it until it's applied or withdrawn. **Approvals have to be given again** after
+any revision, and when another change lands whose rule shares traffic with this one's, or is the
+neighbor that gives its place. A zone's new owner has to approve for themselves.
+
+## What's proved, and what's tested
+Proved for every input and every route, trusting the store to save changes one at a time:
+- No change leaves a shadowed rule in the list.
+- The list changes only when a proposal lands, and then by just that proposal's change. Its rule
+  goes to the place that it names, and the other rules keep their order.
+- If a change alters which rule decides a packet, the owners of all zones at either end of that
+  packet have approved it.
+- An approval is added only by its giver, and doesn't carry over to another revision or change.
+- Proposals are never deleted, and log entries are never edited or deleted.
+
+Proved of the function that rules on a change: it reports a shadow only if there is one, and for
+each shadowed rule that it lists, it names exactly the earlier rules that take its traffic.
+
+Checked on every write: each approval, and each edit of a proposal, has an entry in the log.
+
+Only tested: reading and showing addresses, protocols and ports, and the rest of the JSON; that the
+change which is saved is the one that was sent; a rejection's count, and that it lists every shadow;
+sign-in and roles; refusing an approval of an old revision; approvals lapsing when another change
+lands; racing requests, crashes and disk faults.
