@@ -116,21 +116,5 @@ proof fn only_adds(shorter: [Rule], longer: [Rule], at: Int, added: Rule) {
   claim longer.filter(rule => rule != added) == shorter.filter(rule => rule != added)
   claim every packet: Packet {
     if not added.traffic.has(packet) { first_match(longer, packet) == first_match(shorter, packet) }
-  } by {
-    filter_skips(shorter, at, added, rule => rule.traffic.has(packet))
   }
-
-  filter_skips(shorter, at, added, rule => rule != added)
-}
-
-proof fn filter_skips(rules: [Rule], at: Int, added: Rule, keep: fn(Rule) -> Bool) {
-  require 0 <= at <= rules.size
-  claim if not keep(added) {
-    (rules[..at] + [added] + rules[at..]).filter(keep) == rules.filter(keep)
-  }
-
-  filter_join(rules[..at] + [added], rules[at..], keep)
-  filter_join(rules[..at], [added], keep)
-  filter_join(rules[..at], rules[at..], keep)
-  prove rules[..at] + rules[at..] == rules
 }

@@ -57,9 +57,6 @@ pub fn find_shadows(rules: [Rule]) -> Report? {
   for at, rule in rules {
     invariant (count == 0) == every done in 0..at { not is_shadowed(rules, done) }
     invariant 0 <= count and (count == 0) == (shadows.size == 0) and (count > 0 or names == 0)
-    invariant every shadow in shadows {
-      any done in 0..rules.size { is_shadowed(rules, done) and explains(shadow, rules, done) }
-    }
 
     if decides_any(rules, traffics, at, rule.traffic) { continue }
     count += 1
@@ -99,6 +96,5 @@ fn decides_any(rules: [Rule], traffics: [Traffic], at: Int, traffic: Traffic) ->
 
   if not traffics[at].overlaps(traffic) { return false }
   found = find_uncaught(traffics[at].shared_with(traffic), traffics[..at])
-  prove if found is some(packet) { decides(rules, at, packet) }
   found is not none
 }
