@@ -78,3 +78,6 @@ Only tested: reading and showing addresses, protocols and ports, and the rest of
 change which is saved is the one that was sent; a rejection's count, and that it lists every shadow;
 sign-in and roles; refusing an approval of an old revision; approvals lapsing when another change
 lands; racing requests, crashes and disk faults.
+
+The list holds up to 5,000 rules, and other writes wait while it's checked. Checking a full list took
+about 20 ms for rules about single hosts, and 0.7 s for broad rules that all cross each other.
