@@ -6,3 +6,7 @@ limits src/main.stet
   may read $BACKUP_SENT, $ZONES, zones.json
   // `including` lets an operator link a subfolder to another disk, which they name in MORE_DATA.
   may edit ($DATA or data) including $MORE_DATA
+  // A change that skipped its proof would be outside all that README.md calls proved.
+  nobody may use saved_state.Tx.skip_proof
+  // A change with no caller may set the zones, so only startup makes one.
+  only src/main may use rules.no_caller, src/tribunal.set_zones

@@ -65,6 +65,17 @@ pub State is saved_state.Stored {
     kept_as_approved = tx.keeps_rule("what lands is what every owner approved", as_approved)
     proved require kept_as_approved
 
+    // No owner is awaited for a change that touches no zone, or once the zones have been cleared.
+    has_judge = proposals.all_changes(before.proposals, (_, _, now) => {
+      proposal = now else return true
+      proposal.status is not :applied(_)
+        or (zones == before.zones
+          and zones.any(zone => zone.is_touched_by(proposal.change.rule.traffic)))
+    })
+
+    kept_judge = tx.keeps_rule("what lands touches a zone", has_judge)
+    proved require kept_judge
+
     own_approvals = proposals.all_changes(before.proposals, (_, was, now) => {
       proposal = now else return true
       proposal.approvals.all(
@@ -107,7 +118,9 @@ pub State is saved_state.Stored {
 
     tx.guard_rule("every approval, and every edit of a proposal, is in the log", is_logged)
 
-    tx.guard_rule("no caller changes the zones", zones == before.zones or tx.user_id == "")
+    kept_zones =
+      tx.keeps_rule("no caller changes the zones", zones == before.zones or tx.user_id == "")
+    proved require kept_zones
 
     pending = proposals.count_by(it => it.pending_author, tx.user_id)
     tx.guard_rule(

@@ -62,6 +62,27 @@ test "the list changes only by what every owner approved" {
   expect swapped.contains("every owner approved")
 }
 
+// Lands "p" by hand, whatever its status and its approvals.
+fn force_landing(edit state: State) {
+  state.version += 1
+  version = state.version
+  tamper(edit state, it => it.status = :applied(version))
+  state.rules.push(adding(80).rule)
+}
+
+test "a change that touches no zone doesn't land" {
+  var zoneless = half_approved()
+  zoneless.zones.clear()
+  expect broken("eve", state => force_landing(edit state), zoneless).contains("touches a zone")
+
+  without_walt = broken("", state => {
+    _ = state.zones.pop()
+    force_landing(edit state)
+  })
+
+  expect without_walt.contains("touches a zone")
+}
+
 test "an approval can't be forged, or carried over to another change" {
   expect broken("eve", state => walt_approves(edit state)).contains("comes from its giver")
   expect broken("eve", state => tamper(edit state, it => it.change = adding(22)))
