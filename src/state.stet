@@ -3,6 +3,7 @@ import server/saved_state { Tx }
 import server/store
 import ./audit { Entry, ZoneNames }
 import ./proposal { Proposal }
+import ./proposal_rules { is_numbered_in_order, is_rewritten, stands, stays_stopped }
 import ./rule_list { Rule }
 import ./shadows { has_no_shadow }
 import ./zones { Approval, Zone, awaited }
@@ -89,7 +90,9 @@ pub State is saved_state.Stored {
 
     by_author = proposals.all_changes(before.proposals, (_, was, now) => {
       proposal = now else return true
-      is_authors_act = was?.change != proposal.change or proposal.status is :withdrawn
+      is_authors_act = is_rewritten(was, proposal)
+        or was?.change != proposal.change
+        or proposal.status is :withdrawn
       (was?.author else tx.user_id) == proposal.author
         and (proposal.author == tx.user_id or not is_authors_act)
     })
@@ -104,6 +107,20 @@ pub State is saved_state.Stored {
     kept_final =
       tx.keeps_rule("a proposal is never deleted, or edited once it's final", stays_final)
     proved require kept_final
+
+    in_order = proposals.all_changes(before.proposals, (_, was, now) => {
+      is_numbered_in_order(was, now else return true)
+    })
+
+    kept_in_order = tx.keeps_rule("each new text is the next revision", in_order)
+    proved require kept_in_order
+
+    stopped = proposals.all_changes(before.proposals, (_, was, now) => {
+      stays_stopped(was, now else return true)
+    })
+
+    kept_stopped = tx.keeps_rule("a declined or rejected proposal waits for its author", stopped)
+    proved require kept_stopped
 
     kept_log = tx.keeps_rule("the log is only added to", log.all_old_rows(before.log, _ => false))
     proved require kept_log
@@ -129,14 +146,6 @@ pub State is saved_state.Stored {
       message: "You have too many pending proposals.",
     )
   }
-}
-
-// The approval was given earlier, and what it was given for hasn't changed.
-fn stands(approval: Approval, was: Proposal?, now: Proposal) -> Bool {
-  was is some(earlier)
-    and earlier.approvals.has(approval)
-    and earlier.change == now.change
-    and earlier.revision == now.revision
 }
 
 fn records(entry: Entry, approval: Approval, proposal: Proposal) -> Bool {

@@ -2,6 +2,7 @@
 // would notice if a rule were weakened or removed.
 import json
 import ./audit { Remark, Subject }
+import ./proposal { Refusal, Status }
 import ./rule_list { Change }
 import ./small_world { port_rule }
 import ./tribunal
@@ -108,12 +109,66 @@ test "a proposal is never deleted, or edited once it's final" {
     .contains("final")
 }
 
+// Edits "p", and drops its approvals so that they aren't what's wrong.
+fn rewrite(edit state: State, change: fn(edit Proposal)) {
+  tamper(edit state, it => {
+    it.approvals.clear()
+    change(edit it)
+  })
+}
+
+test "a revision's number stands for one text" {
+  expect broken("eve", state => tribunal.revise(edit state, tx_of("eve"), "p", adding(22), ""))
+    == ""
+  expect broken("eve", state => rewrite(edit state, it => it.change = adding(22)))
+    .contains("next revision")
+  expect broken("eve", state => rewrite(edit state, it => it.reason = "x"))
+    .contains("next revision")
+  expect broken("eve", state => rewrite(edit state, it => it.revision = each(0, 3)))
+    .contains("next revision")
+}
+
+// Both owners have approved "p", but it has this status.
+fn stopped_as(status: Status) -> State {
+  var state = half_approved()
+  _ = state.proposals.update("p", it => {
+    it.approvals.push(Approval { by: "walt", zones: ["b"], at: Moment.epoch() })
+    it.status = status
+  })
+
+  state
+}
+
+test "only its author's revision brings back a declined or rejected proposal" {
+  status = each(Status.declined(Refusal { by: "walt", reason: "" }), :rejected(:list_full))
+  start = some(stopped_as(status))
+  expect broken("olga", state => force_landing(edit state), start).contains("waits for its author")
+  for name in ["olga", "eve"] {
+    expect broken(name, state => tamper(edit state, it => it.status = :pending), start)
+      .contains("waits for its author")
+  }
+
+  revised_by_olga = broken("olga", start: start, make_edit: state => {
+    tribunal.revise(edit state, tx_of("eve"), "p", adding(80), "")
+  })
+
+  expect revised_by_olga.contains("only its author")
+  expect broken(
+    "eve",
+    state => tribunal.revise(edit state, tx_of("eve"), "p", adding(80), ""),
+    start,
+  ) == ""
+  expect broken("eve", state => tribunal.withdraw(edit state, tx_of("eve"), "p"), start) == ""
+}
+
 test "the log misses nothing, and is only added to" {
   expect broken("aud", state => state.log.remove(2)).contains("only added to")
   expect broken("aud", state => { _ = state.log.update(2, it => it.by = "walt") })
     .contains("only added to")
-  expect broken("eve", state => { _ = state.proposals.update("p", it => it.reason = "x") })
-    .contains("in the log")
+  expect broken("eve", state => {
+    _ = state.proposals.update("p", it => it.status = :withdrawn)
+  }).contains("in the log")
+
   unlogged = Approval { by: "walt", zones: ["b"], at: Moment.epoch() }
   expect broken("walt", state => tamper(edit state, it => it.approvals.push(unlogged)))
     .contains("in the log")
