@@ -3,7 +3,7 @@
 //
 // They don't call src/tribunal.stet, so a slip there can't hide in a rule too.
 import ./proposal { Proposal }
-import ./zones { Approval }
+import ./zones { Approval, Zone }
 
 // The author has written this revision in this change.
 pub fn is_rewritten(was: Proposal?, now: Proposal) -> Bool { was?.revision != now.revision }
@@ -33,4 +33,26 @@ pub fn stands(approval: Approval, was: Proposal?, now: Proposal) -> Bool {
     and earlier.approvals.has(approval)
     and earlier.change == now.change
     and earlier.revision == now.revision
+}
+
+// Each new approval is for zones that its giver owns now. One for any other zone would start to
+// count on the day that they were handed it.
+pub fn is_approved_by_owners(was: Proposal?, now: Proposal, zones: [Zone]) -> Bool {
+  now.approvals.all(approval => {
+    stands(approval, was, now)
+      or (not approval.zones.is_empty() and approval.zones.all(name => {
+        zones.any(zone => zone.name == name and has_say(approval.by, zone, now))
+      }))
+  })
+}
+
+pub fn is_declined_by_owner(now: Proposal, caller: Str, zones: [Zone]) -> Bool {
+  :declined(refusal) = now.status else return true
+  refusal.by == caller and zones.any(zone => has_say(caller, zone, now))
+}
+
+fn has_say(person: Str, zone: Zone, proposal: Proposal) -> Bool {
+  person == zone.owner
+    and person != proposal.author
+    and zone.is_touched_by(proposal.change.rule.traffic)
 }

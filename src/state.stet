@@ -3,7 +3,10 @@ import server/saved_state { Tx }
 import server/store
 import ./audit { Entry, ZoneNames }
 import ./proposal { Proposal }
-import ./proposal_rules { is_numbered_in_order, is_rewritten, stands, stays_stopped }
+import ./proposal_rules {
+  is_approved_by_owners, is_declined_by_owner, is_numbered_in_order, is_rewritten, stands,
+  stays_stopped,
+}
 import ./rule_list { Rule }
 import ./shadows { has_no_shadow }
 import ./zones { Approval, Zone, awaited }
@@ -121,6 +124,16 @@ pub State is saved_state.Stored {
 
     kept_stopped = tx.keeps_rule("a declined or rejected proposal waits for its author", stopped)
     proved require kept_stopped
+
+    by_owner = proposals.all_changes(before.proposals, (_, was, now) => {
+      proposal = now else return true
+      is_approved_by_owners(was, proposal, before.zones)
+        and is_declined_by_owner(proposal, tx.user_id, before.zones)
+    })
+
+    kept_by_owner =
+      tx.keeps_rule("only a touched zone's owner decides, and never the author", by_owner)
+    proved require kept_by_owner
 
     kept_log = tx.keeps_rule("the log is only added to", log.all_old_rows(before.log, _ => false))
     proved require kept_log

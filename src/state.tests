@@ -161,6 +161,38 @@ test "only its author's revision brings back a declined or rejected proposal" {
   expect broken("eve", state => tribunal.withdraw(edit state, tx_of("eve"), "p"), start) == ""
 }
 
+fn approve_for(edit state: State, by: Str, zones: [Text]) {
+  tamper(edit state, it => it.approvals.push(Approval { by, zones, at: Moment.epoch() }))
+}
+
+fn decline_as(edit state: State, by: Str) {
+  tamper(edit state, it => it.status = :declined(Refusal { by, reason: "" }))
+}
+
+test "only a touched zone's owner approves or declines, and never the author" {
+  var state = half_approved()
+  state.zones += json.decode<List<Zone>>(
+    `[{"name":"far","addresses":"9.9.9.9","owner":"nina"},{"name":"own","addresses":"0.0.0.0","owner":"eve"}]`
+  )
+  start = some(state)
+  expect broken("walt", it => walt_approves(edit it), start) == ""
+  expect broken("walt", it => tribunal.decline(edit it, tx_of("walt"), "p", 1, ""), start) == ""
+
+  approvals: List<(Str, List<Text>)> = [
+    ("walt", ["b", "a"]),
+    ("walt", []),
+    ("nina", ["far"]),
+    ("eve", ["own"]),
+  ]
+  for (name, zones) in approvals {
+    expect broken(name, it => approve_for(edit it, name, zones), start).contains("owner decides")
+  }
+
+  for (name, signed) in [("nina", "nina"), ("eve", "eve"), ("olga", "walt")] {
+    expect broken(name, it => decline_as(edit it, signed), start).contains("owner decides")
+  }
+}
+
 test "the log misses nothing, and is only added to" {
   expect broken("aud", state => state.log.remove(2)).contains("only added to")
   expect broken("aud", state => { _ = state.log.update(2, it => it.by = "walt") })
