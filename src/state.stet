@@ -45,7 +45,7 @@ pub const database = saved_state.Database<State>.new()
 pub State is saved_state.Stored {
   fn rules(before: State, after: State, edit tx: Tx) {
     // A new field won't compile until it's listed here.
-    State { zones, rules, version: _, proposals, log } = after
+    State { zones, rules, version, proposals, log } = after
 
     // The list starts empty and no change adds a shadow, so it never has one. This is proved, and
     // not run, which saves checking the whole list twice.
@@ -134,6 +134,16 @@ pub State is saved_state.Stored {
     kept_by_owner =
       tx.keeps_rule("only a touched zone's owner decides, and never the author", by_owner)
     proved require kept_by_owner
+
+    is_counted = landings <= 1
+      and i128(version) - i128(before.version) == landings
+      and proposals.all_changes(before.proposals, (_, _, now) => {
+        some(:applied(made)) = now?.status else return true
+        made == version
+      })
+
+    kept_counted = tx.keeps_rule("each landing makes the list's next version", is_counted)
+    proved require kept_counted
 
     kept_log = tx.keeps_rule("the log is only added to", log.all_old_rows(before.log, _ => false))
     proved require kept_log

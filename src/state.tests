@@ -193,6 +193,19 @@ test "only a touched zone's owner approves or declines, and never the author" {
   }
 }
 
+test "each landing makes the list's next version, and nothing else does" {
+  expect broken("eve", state => state.version += 1).contains("next version")
+  for (version, made) in [(0, 0), (2, 2), (1, 0), (1, 2)] {
+    miscounted = broken("walt", state => {
+      walt_approves(edit state)
+      state.version = version
+      _ = state.proposals.update("p", it => it.status = :applied(made))
+    })
+
+    expect miscounted.contains("next version")
+  }
+}
+
 test "the log misses nothing, and is only added to" {
   expect broken("aud", state => state.log.remove(2)).contains("only added to")
   expect broken("aud", state => { _ = state.log.update(2, it => it.by = "walt") })
