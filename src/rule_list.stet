@@ -55,6 +55,21 @@ pub fn Change.place(self) -> Place? {
 // Returns whether this change may do something else once `other` has landed. It may if the two
 // rules share traffic, or if `other` moves or removes the neighbor that gives this one its place.
 pub fn Change.depends_on(self, other: Change) -> Bool {
+  spec shares_traffic = any packet: Packet {
+    @rule.traffic.has(packet) and other.rule.traffic.has(packet)
+  }
+
+  spec is_neighbor = match @step {
+    :add(place) | :move(place) => place == :before(other.rule.id) or place == :after(other.rule.id)
+    :remove => false
+  }
+
+  claim result == (shares_traffic or is_neighbor)
+
+  prove if @rule.traffic.overlaps(other.rule.traffic) {
+    other.rule.traffic.has(@rule.traffic.shared_with(other.rule.traffic).middle())
+  }
+
   @rule.traffic.overlaps(other.rule.traffic) or @place()?.neighbor() == other.rule.id
 }
 

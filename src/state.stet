@@ -2,7 +2,7 @@
 import server/saved_state { Tx }
 import server/store
 import ./audit { Entry, ZoneNames }
-import ./proposal { Proposal }
+import ./proposal { Proposal, Stage }
 import ./proposal_rules {
   is_approved_by_owners, is_declined_by_owner, is_numbered_in_order, is_rewritten, stands,
   stays_stopped,
@@ -144,6 +144,20 @@ pub State is saved_state.Stored {
 
     kept_counted = tx.keeps_rule("each landing makes the list's next version", is_counted)
     proved require kept_counted
+
+    have_lapsed = proposals.all_changes(before.proposals, (_, _, now) => {
+      landed = now else return true
+      landed.status is not :applied(_)
+        or proposals.all_with_key(it => it.stage, Stage.pending.name).values().all(waiting => {
+          waiting.status is not :pending
+            or waiting.approvals.is_empty()
+            or not waiting.change.depends_on(landed.change)
+        })
+    })
+
+    kept_lapsed =
+      tx.keeps_rule("approvals lapse when a change that they rest on lands", have_lapsed)
+    proved require kept_lapsed
 
     kept_log = tx.keeps_rule("the log is only added to", log.all_old_rows(before.log, _ => false))
     proved require kept_log

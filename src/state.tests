@@ -18,8 +18,8 @@ fn half_approved() -> State {
   state
 }
 
-fn adding(port: Int) -> Change {
-  Change { rule: port_rule("p", port, port), step: :add(:last) }
+fn adding(port: Int, id: Str = "p") -> Change {
+  Change { rule: port_rule(id, port, port), step: :add(:last) }
 }
 
 fn tx_of(name: Str) -> Tx { saved_state.fake_tx(name, Moment.epoch()) }
@@ -204,6 +204,27 @@ test "each landing makes the list's next version, and nothing else does" {
 
     expect miscounted.contains("next version")
   }
+}
+
+// Like `half_approved`, but Olga has also approved "q", which makes this change.
+fn with_rival(change: Change) -> State {
+  var state = half_approved()
+  tribunal.propose(edit state, tx_of("ed"), "q", change, "")
+  tribunal.approve(edit state, tx_of("olga"), "q", 1)
+  state
+}
+
+test "approvals don't outlast a landing that they rest on" {
+  start = with_rival(adding(80, "q"))
+  rival = start.proposals.get("q") else panic("it was proposed")
+  expect broken("walt", state => walt_approves(edit state), copy start) == ""
+
+  kept = broken("walt", start: start, make_edit: state => {
+    walt_approves(edit state)
+    state.proposals.put("q", rival)
+  })
+
+  expect kept.contains("approvals lapse")
 }
 
 test "the log misses nothing, and is only added to" {

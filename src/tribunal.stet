@@ -118,18 +118,28 @@ fn hear(edit state: State, tx: Tx, id: Str, take proposal: Proposal) {
       state.version += 1
       proposal.status = :applied(state.version)
       record(edit state, tx, id, proposal, :applied(Version { version: state.version }))
-      lapse_approvals(edit state, tx, id, proposal.change)
     }
   }
 
   state.proposals.put(id, proposal)
+  if proposal.status is :applied(_) { lapse_approvals(edit state, tx, id, proposal.change) }
 }
 
 // Owners approved against the list as it was, so they're asked again wherever the change that has
 // just landed may alter what theirs would do.
 fn lapse_approvals(edit state: State, tx: Tx, landed_id: Str, landed: Change) {
-  for id in state.proposals.all_with_key(it => it.stage, Stage.pending.name).keys() {
-    if id == landed_id { continue }
+  claim every id: Text {
+    state.proposals.row(id) == (old state).proposals.row(id).map(it => after_landing(it, landed))
+  }
+
+  ids = state.proposals.all_with_key(it => it.stage, Stage.pending.name).keys()
+  for done, id in ids {
+    invariant every other: Text {
+      state.proposals.row(other) == (old state).proposals.row(other).map(it => {
+        if ids[..done].has(other) { after_landing(it, landed) } else { it }
+      })
+    }
+
     var proposal = state.proposals.get(id) else panic("the index has only stored proposals")
     if proposal.approvals.is_empty() or not proposal.change.depends_on(landed) { continue }
     owners = proposal.approvals.map(approval => copy approval.by)
@@ -137,6 +147,11 @@ fn lapse_approvals(edit state: State, tx: Tx, landed_id: Str, landed: Change) {
     record(edit state, tx, id, proposal, :approvals_lapsed(Lapse { owners, because_of: landed_id }))
     state.proposals.put(id, proposal)
   }
+}
+
+spec fn after_landing(proposal: Proposal, landed: Change) -> Proposal {
+  lapses = proposal.status is :pending and proposal.change.depends_on(landed)
+  if lapses { Proposal { ..proposal, approvals: [] } } else { proposal }
 }
 
 fn record(edit state: State, tx: Tx, id: Str, proposal: Proposal, event: Event) {
