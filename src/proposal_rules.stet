@@ -27,6 +27,10 @@ pub fn stays_stopped(was: Proposal?, now: Proposal) -> Bool {
     or (now.status is :withdrawn and now.approvals == earlier.approvals)
 }
 
+pub fn adds_under_own_id(id: Str, proposal: Proposal) -> Bool {
+  proposal.change.step is not :add(_) or proposal.change.rule.id == id
+}
+
 // The approval was given earlier, and what it was given for hasn't changed.
 pub fn stands(approval: Approval, was: Proposal?, now: Proposal) -> Bool {
   was is some(earlier)

@@ -12,6 +12,13 @@ pub spec fn first_match(rules: [Rule], packet: Packet) -> Rule? {
   rules.filter(rule => rule.traffic.has(packet)).first()
 }
 
+// A place, a move and a removal name a rule by its id, so an id mustn't stand for two.
+pub spec fn ids_differ(rules: [Rule]) -> Bool {
+  every at in 0..rules.size {
+    every earlier in 0..at { rules[earlier].id != rules[at].id }
+  }
+}
+
 // A place names a neighbor and not a number, so it keeps its meaning while other changes land.
 pub type Place is Json = first | last | before(Text) | after(Text)
 
@@ -99,6 +106,14 @@ pub fn Change.applied_to(self, rules: [Rule]) -> List<Rule>? {
 
   claim if result is some(changed) and @place() is some(place) {
     any at in 0..changed.size { changed[at] == @rule and is_at(changed, at, place) }
+  }
+
+  // No id comes to stand for two rules, unless an added rule reuses one.
+  spec reuses_id = @step is :add(_) and any rule in rules { rule.id == @rule.id }
+  claim if result is some(changed) and ids_differ(rules) and not reuses_id { ids_differ(changed) }
+
+  claim if result is some(changed) {
+    every rule in changed { rule == @rule or rules.has(rule) }
   }
 
   // No other traffic is affected.

@@ -4,10 +4,10 @@ import server/store
 import ./audit { Entry, ZoneNames }
 import ./proposal { Proposal, Stage }
 import ./proposal_rules {
-  is_approved_by_owners, is_declined_by_owner, is_numbered_in_order, is_rewritten, stands,
-  stays_stopped,
+  adds_under_own_id, is_approved_by_owners, is_declined_by_owner, is_numbered_in_order,
+  is_rewritten, stands, stays_stopped,
 }
-import ./rule_list { Rule }
+import ./rule_list { Rule, ids_differ }
 import ./shadows { has_no_shadow }
 import ./zones { Approval, Zone, awaited }
 
@@ -40,6 +40,20 @@ EntryIndexes is store.Indexes<Int, Entry> {
   }
 }
 
+// No two rules share an id. That lasts because a rule has the id of the proposal that added it,
+// and a proposal lands only once.
+spec fn State.has_sound_ids(self) -> Bool {
+  ids_differ(@rules)
+    and (every rule in @rules { @proposals.row(rule.id)?.status is some(:applied(_)) })
+    and every id: Text {
+      if @proposals.row(id) is some(proposal) { adds_under_own_id(id, proposal) }
+    }
+}
+
+pub proof fn new_state_is_sound() {
+  claim State {}.has_sound_ids() and has_no_shadow(State {}.rules)
+}
+
 pub const database = saved_state.Database<State>.new()
 
 pub State is saved_state.Stored {
@@ -47,10 +61,11 @@ pub State is saved_state.Stored {
     // A new field won't compile until it's listed here.
     State { zones, rules, version, proposals, log } = after
 
-    // The list starts empty and no change adds a shadow, so it never has one. This is proved, and
-    // not run, which saves checking the whole list twice.
+    // The list starts empty, and no change adds a shadow or repeats an id, so it never has either.
+    // These are proved, and not run, which saves checking the whole list twice.
     if not tx.skips_proof {
       proved require rules == before.rules or has_no_shadow(rules)
+      proved require if before.has_sound_ids() { after.has_sound_ids() }
     }
 
     landings =
@@ -158,6 +173,14 @@ pub State is saved_state.Stored {
     kept_lapsed =
       tx.keeps_rule("approvals lapse when a change that they rest on lands", have_lapsed)
     proved require kept_lapsed
+
+    own_id = proposals.all_changes(before.proposals, (id, was, now) => {
+      proposal = now else return true
+      was?.change == proposal.change or adds_under_own_id(id, proposal)
+    })
+
+    kept_own_id = tx.keeps_rule("an added rule takes its proposal's id", own_id)
+    proved require kept_own_id
 
     kept_log = tx.keeps_rule("the log is only added to", log.all_old_rows(before.log, _ => false))
     proved require kept_log

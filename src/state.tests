@@ -227,6 +227,11 @@ test "approvals don't outlast a landing that they rest on" {
   expect kept.contains("approvals lapse")
 }
 
+test "an added rule takes its proposal's id" {
+  expect broken("eve", state => tribunal.propose(edit state, tx_of("eve"), "q", adding(22), ""))
+    .contains("its proposal's id")
+}
+
 test "the log misses nothing, and is only added to" {
   expect broken("aud", state => state.log.remove(2)).contains("only added to")
   expect broken("aud", state => { _ = state.log.update(2, it => it.by = "walt") })
@@ -247,7 +252,7 @@ test "no caller changes the zones" {
 
 fn propose_more(edit state: State, count: Int) {
   for n in 0..count {
-    tribunal.propose(edit state, tx_of("eve"), "{n}", adding(80), "")
+    tribunal.propose(edit state, tx_of("eve"), "{n}", adding(80, "{n}"), "")
   }
 }
 
