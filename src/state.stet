@@ -2,12 +2,13 @@
 import server/saved_state { Tx }
 import server/store
 import ./audit { Entry, ZoneNames }
+import ./log_rules { is_true }
 import ./proposal { Proposal, Stage }
 import ./proposal_rules {
   adds_under_own_id, is_approved_by_owners, is_declined_by_owner, is_numbered_in_order,
   is_rewritten, stands, stays_stopped,
 }
-import ./rule_list { Rule, ids_differ }
+import ./rule_list { Change, Rule, ids_differ }
 import ./shadows { has_no_shadow }
 import ./zones { Approval, Zone, awaited }
 
@@ -52,6 +53,14 @@ spec fn State.has_sound_ids(self) -> Bool {
 
 pub proof fn new_state_is_sound() {
   claim State {}.has_sound_ids() and has_no_shadow(State {}.rules)
+}
+
+pub fn State.has_no_approval_resting_on(self, landed: Change) -> Bool {
+  @proposals.all_with_key(it => it.stage, Stage.pending.name).values().all(proposal => {
+    proposal.status is not :pending
+      or proposal.approvals.is_empty()
+      or not proposal.change.depends_on(landed)
+  })
 }
 
 pub const database = saved_state.Database<State>.new()
@@ -162,12 +171,7 @@ pub State is saved_state.Stored {
 
     have_lapsed = proposals.all_changes(before.proposals, (_, _, now) => {
       landed = now else return true
-      landed.status is not :applied(_)
-        or proposals.all_with_key(it => it.stage, Stage.pending.name).values().all(waiting => {
-          waiting.status is not :pending
-            or waiting.approvals.is_empty()
-            or not waiting.change.depends_on(landed.change)
-        })
+      landed.status is not :applied(_) or after.has_no_approval_resting_on(landed.change)
     })
 
     kept_lapsed =
@@ -184,6 +188,20 @@ pub State is saved_state.Stored {
 
     kept_log = tx.keeps_rule("the log is only added to", log.all_old_rows(before.log, _ => false))
     proved require kept_log
+
+    is_stamped = log.all_changes(before.log, (number, _, now) => {
+      entry = now else return true
+      before.log.size() < number <= log.size() and entry.by == tx.user_id and entry.at == tx.now
+    })
+
+    kept_stamped =
+      tx.keeps_rule("an entry has the next number, its caller and its time", is_stamped)
+    proved require kept_stamped
+
+    is_truthful =
+      log.all_changes(before.log, (_, _, now) => is_true(now else return true, before, after))
+    kept_truthful = tx.keeps_rule("the log tells only of what happened", is_truthful)
+    proved require kept_truthful
 
     is_logged = proposals.all_changes(before.proposals, (id, was, now) => {
       proposal = now else return true

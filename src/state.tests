@@ -1,7 +1,7 @@
 // These tests break each rule in `State.rules` on purpose. The routes never do, so nothing else
 // would notice if a rule were weakened or removed.
 import json
-import ./audit { Remark, Subject }
+import ./audit { Event, Grounds, Lapse, Remark, Subject, Version, ZoneList }
 import ./proposal { Refusal, Status }
 import ./rule_list { Change }
 import ./small_world { port_rule }
@@ -241,8 +241,115 @@ test "the log misses nothing, and is only added to" {
   }).contains("in the log")
 
   unlogged = Approval { by: "walt", zones: ["b"], at: Moment.epoch() }
-  expect broken("walt", state => tamper(edit state, it => it.approvals.push(unlogged)))
-    .contains("in the log")
+  expect broken("walt", state => {
+    _ = state.proposals.update("p", it => it.approvals.push(unlogged))
+  }).contains("in the log")
+}
+
+// Each kind of act, by the person who may do it to `with_rival`'s proposals.
+table Act   | by: Str {
+  set_zones | ""
+  propose   | "eve"
+  reject    | "eve"
+  revise    | "eve"
+  withdraw  | "eve"
+  decline   | "walt"
+  land      | "walt"
+}
+
+fn Act.run(self, edit state: State) {
+  tx = tx_of(@by)
+  match self {
+    :set_zones => tribunal.set_zones(edit state, tx, [])
+    :propose => tribunal.propose(edit state, tx, "r", adding(22, "r"), "why")
+    :reject => tribunal.propose(edit state, tx, "r", Change { ..adding(22), step: :remove }, "why")
+    :revise => tribunal.revise(edit state, tx, "p", adding(22), "why")
+    :withdraw => tribunal.withdraw(edit state, tx, "p")
+    :decline => tribunal.decline(edit state, tx, "p", 1, "why")
+    :land => tribunal.approve(edit state, tx, "p", 1)  // The rival's approval lapses too.
+  }
+}
+
+// Does the act, and then rewrites the entries that it logged. Returns the rule that refuses that.
+fn Act.broken_by(self, rewrite_log: fn(edit List<Entry>)) -> Text {
+  broken(@by, start: with_rival(adding(80, "q")), make_edit: state => {
+    size = state.log.size()
+    @run(edit state)
+    var entries = state.log.all().after(size).values()
+    for number in state.log.all().after(size).keys() { state.log.remove(number) }
+    rewrite_log(edit entries)
+    for entry in entries { state.log.insert(state.log.size() + 1, entry) }
+  })
+}
+
+test "each act's own entries pass" {
+  expect each(Act.all).broken_by(_ => {}) == ""
+}
+
+test "an entry isn't under another name, time or number" {
+  act = each(Act.all)
+  expect act.broken_by(entries => entries[0].by = "olga").contains("its caller")
+  expect act.broken_by(entries => entries[0].at += 1ms).contains("its time")
+
+  misnumbered = broken("eve", state => {
+    tribunal.withdraw(edit state, tx_of("eve"), "p")
+    last = state.log.size()
+    entry = state.log.get(last) else panic("it was logged")
+    state.log.remove(last)
+    state.log.insert(each(0, last + 1), entry)
+  })
+
+  expect misnumbered.contains("next number")
+}
+
+test "an entry isn't about another proposal, revision or change" {
+  act = each(Act.all.filter(it => it != :set_zones))
+  for wrong in 0..4 {
+    expect act
+      .broken_by(entries => {
+        edit subject = entries[0].subject else panic("it's about a proposal")
+        match wrong {
+          0 => subject.proposal = "q"
+          1 => subject.proposal = "nothing"
+          2 => subject.revision += 1
+          else => subject.change.rule.action = :block
+        }
+      })
+      .contains("only of what happened")
+  }
+}
+
+// These differ from what the acts log by one detail each.
+const false_events: List<Event> = [
+  :zones_set(ZoneList {
+    zones: json.decode<List<Zone>>(`[{"name":"a","addresses":"::1","owner":"x"}]`),
+  }),
+  :proposed(Remark { reason: "other" }),
+  :revised(Remark { reason: "other" }),
+  :declined(Remark { reason: "other" }),
+  :approved(ZoneNames { zones: ["a"] }),
+  :approvals_lapsed(Lapse { owners: ["walt"], because_of: "p" }),
+  :approvals_lapsed(Lapse { owners: ["olga"], because_of: "q" }),
+  :rejected(Grounds { rejection: :no_zone }),
+  :applied(Version { version: 2 }),
+]
+
+test "an entry doesn't tell of something that didn't happen" {
+  (act, event) = (each(Act.all), each(false_events))
+  expect act
+    .broken_by(entries => entries.push(Entry { ..entries[entries.size - 1], event }))
+    .contains("only of what happened")
+  expect act
+    .broken_by(entries => entries.push(Entry { ..entries[0], event }))
+    .contains("only of what happened")
+}
+
+test "the log doesn't have an approval that nobody gave, or an old one as new" {
+  subject = Subject { proposal: "p", revision: 1, change: adding(80) }
+  (by, zone) = each(("walt", "b"), ("olga", "a"))
+  entry = Entry { at: Moment.epoch(), by, subject, event: :approved(ZoneNames { zones: [zone] }) }
+  expect broken(by, state => state.log.insert(state.log.size() + 1, entry))
+    .contains("only of what happened")
 }
 
 test "no caller changes the zones" {

@@ -132,6 +132,9 @@ fn lapse_approvals(edit state: State, tx: Tx, landed_id: Str, landed: Change) {
     state.proposals.row(id) == (old state).proposals.row(id).map(it => after_landing(it, landed))
   }
 
+  claim state.has_no_approval_resting_on(landed)
+  claim only_adds_lapses(state, old state, tx, landed_id, landed)
+
   ids = state.proposals.all_with_key(it => it.stage, Stage.pending.name).keys()
   for done, id in ids {
     invariant every other: Text {
@@ -139,6 +142,8 @@ fn lapse_approvals(edit state: State, tx: Tx, landed_id: Str, landed: Change) {
         if ids[..done].has(other) { after_landing(it, landed) } else { it }
       })
     }
+
+    invariant only_adds_lapses(state, old state, tx, landed_id, landed)
 
     var proposal = state.proposals.get(id) else panic("the index has only stored proposals")
     if proposal.approvals.is_empty() or not proposal.change.depends_on(landed) { continue }
@@ -149,9 +154,36 @@ fn lapse_approvals(edit state: State, tx: Tx, landed_id: Str, landed: Change) {
   }
 }
 
+spec fn lapses(proposal: Proposal, landed: Change) -> Bool {
+  proposal.status is :pending and proposal.approvals.size > 0 and proposal.change.depends_on(landed)
+}
+
 spec fn after_landing(proposal: Proposal, landed: Change) -> Proposal {
-  lapses = proposal.status is :pending and proposal.change.depends_on(landed)
-  if lapses { Proposal { ..proposal, approvals: [] } } else { proposal }
+  if lapses(proposal, landed) { Proposal { ..proposal, approvals: [] } } else { proposal }
+}
+
+// The log has only grown, by entries about the approvals that lapse.
+spec fn only_adds_lapses(now: State, was: State, tx: Tx, landed_id: Str, landed: Change) -> Bool {
+  was.log.size() <= now.log.size() and every number: Int {
+    now.log.row(number) == was.log.row(number)
+      or (was.log.row(number) is none
+        and was.log.size() < number <= now.log.size()
+        and now.log.row(number) is some(entry)
+        and entry.by == tx.user_id
+        and entry.at == tx.now
+        and tells_of_lapse(entry, was, landed_id, landed))
+  }
+}
+
+spec fn tells_of_lapse(entry: Entry, was: State, landed_id: Str, landed: Change) -> Bool {
+  entry.subject is some(subject)
+    and was.proposals.row(subject.proposal) is some(proposal)
+    and lapses(proposal, landed)
+    and subject.revision == proposal.revision
+    and subject.change == proposal.change
+    and entry.event is :approvals_lapsed(lapse)
+    and lapse.because_of == landed_id
+    and lapse.owners == proposal.approvals.map(approval => copy approval.by)
 }
 
 fn record(edit state: State, tx: Tx, id: Str, proposal: Proposal, event: Event) {
