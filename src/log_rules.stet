@@ -47,3 +47,42 @@ fn is_cause(id: Str, waiting: Proposal, before: State, after: State) -> Bool {
     and before.proposals.get(id) != landed
     and waiting.change.depends_on(landed.change)
 }
+
+// The entries about this proposal that were added between `before` and `after`, in order.
+pub fn new_entries(id: Str, before: State, after: State) -> List<Entry> {
+  claim every number: Int {
+    if number > before.log.size() and after.log.row(number) is some(entry) {
+      if entry.subject?.proposal == id { result.has(entry) }
+    }
+  }
+
+  after.log.all_with_key(it => it.proposal, id).after(before.log.size()).values()
+}
+
+// Each thing that happened to the proposal has an entry. `is_true` sees to their details.
+pub fn tells_all(entries: [Entry], was: Proposal?, now: Proposal) -> Bool {
+  tells_text =
+    not is_rewritten(was, now) or entries.any(entry => entry.event is :proposed(_) | :revised(_))
+  tells_approvals = now.approvals.all(approval => {
+    stands(approval, was, now)
+      or entries.any(entry => entry.event is :approved(names) and names.zones == approval.zones)
+  })
+
+  tells_lapse =
+    not has_lost_approval(was, now) or entries.any(entry => entry.event is :approvals_lapsed(_))
+  tells_outcome = match now.status {
+    :pending => not entries.is_empty()
+    :applied(_) => entries.any(entry => entry.event is :applied(_))
+    :rejected(_) => entries.any(entry => entry.event is :rejected(_))
+    :declined(_) => entries.any(entry => entry.event is :declined(_))
+    :withdrawn => entries.any(entry => entry.event is :withdrawn)
+  }
+
+  tells_text and tells_approvals and tells_lapse and tells_outcome
+}
+
+fn has_lost_approval(was: Proposal?, now: Proposal) -> Bool {
+  was is some(earlier)
+    and not is_rewritten(was, now)
+    and earlier.approvals.any(approval => not now.approvals.has(approval))
+}

@@ -2,7 +2,7 @@
 import server/saved_state { Tx }
 import server/store
 import ./audit { Entry, ZoneNames }
-import ./log_rules { is_true }
+import ./log_rules { is_true, new_entries, tells_all }
 import ./proposal { Proposal, Stage }
 import ./proposal_rules {
   adds_under_own_id, is_approved_by_owners, is_declined_by_owner, is_numbered_in_order,
@@ -204,18 +204,20 @@ pub State is saved_state.Stored {
     proved require kept_truthful
 
     is_logged = proposals.all_changes(before.proposals, (id, was, now) => {
-      proposal = now else return true
-      entries = log.all_with_key(it => it.proposal, id).after(before.log.size()).values()
-      not entries.is_empty() and proposal.approvals.all(approval => {
-        stands(approval, was, proposal) or entries.any(entry => records(entry, approval, proposal))
-      })
+      tells_all(new_entries(id, before, after), was, now else return true)
     })
 
-    tx.guard_rule("every approval, and every edit of a proposal, is in the log", is_logged)
+    kept_logged = tx.keeps_rule("all that happens to a proposal is in the log", is_logged)
+    proved require kept_logged
 
     kept_zones =
       tx.keeps_rule("no caller changes the zones", zones == before.zones or tx.user_id == "")
     proved require kept_zones
+
+    are_zones_logged = zones == before.zones
+      or (log.size() > before.log.size() and log.get(log.size())?.event is some(:zones_set(_)))
+    kept_zones_logged = tx.keeps_rule("each change to the zones is in the log", are_zones_logged)
+    proved require kept_zones_logged
 
     pending = proposals.count_by(it => it.pending_author, tx.user_id)
     tx.guard_rule(
@@ -224,10 +226,4 @@ pub State is saved_state.Stored {
       message: "You have too many pending proposals.",
     )
   }
-}
-
-fn records(entry: Entry, approval: Approval, proposal: Proposal) -> Bool {
-  entry.by == approval.by
-    and entry.event == :approved(ZoneNames { zones: approval.zones })
-    and entry.subject?.change == proposal.change
 }

@@ -246,15 +246,15 @@ test "the log misses nothing, and is only added to" {
   }).contains("in the log")
 }
 
-// Each kind of act, by the person who may do it to `with_rival`'s proposals.
-table Act   | by: Str {
-  set_zones | ""
-  propose   | "eve"
-  reject    | "eve"
-  revise    | "eve"
-  withdraw  | "eve"
-  decline   | "walt"
-  land      | "walt"
+// Each kind of act, by the person who may do it to `with_rival`'s proposals, and what it logs.
+table Act   | by: Str | entries: Int {
+  set_zones | ""      | 1
+  propose   | "eve"   | 1
+  reject    | "eve"   | 2
+  revise    | "eve"   | 1
+  withdraw  | "eve"   | 1
+  decline   | "walt"  | 1
+  land      | "walt"  | 3
 }
 
 fn Act.run(self, edit state: State) {
@@ -284,6 +284,23 @@ fn Act.broken_by(self, rewrite_log: fn(edit List<Entry>)) -> Text {
 
 test "each act's own entries pass" {
   expect each(Act.all).broken_by(_ => {}) == ""
+}
+
+test "no entry of an act can be left out" {
+  for act in Act.all {
+    for at in 0..act.entries {
+      expect act.broken_by(entries => { _ = entries.remove(at) }).contains("is in the log")
+    }
+  }
+}
+
+test "an approval isn't dropped in silence" {
+  dropped = broken("walt", state => {
+    _ = state.proposals.update("p", it => it.approvals.clear())
+    walt_approves(edit state)
+  })
+
+  expect dropped.contains("is in the log")
 }
 
 test "an entry isn't under another name, time or number" {
@@ -353,7 +370,7 @@ test "the log doesn't have an approval that nobody gave, or an old one as new" {
 }
 
 test "no caller changes the zones" {
-  expect broken("", state => state.zones.clear()) == ""
+  expect broken("", state => tribunal.set_zones(edit state, tx_of(""), [])) == ""
   expect broken("olga", state => state.zones.clear()).contains("zones")
 }
 

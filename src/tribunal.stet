@@ -134,6 +134,7 @@ fn lapse_approvals(edit state: State, tx: Tx, landed_id: Str, landed: Change) {
 
   claim state.has_no_approval_resting_on(landed)
   claim only_adds_lapses(state, old state, tx, landed_id, landed)
+  claim logs_each_lapse(state, old state)
 
   ids = state.proposals.all_with_key(it => it.stage, Stage.pending.name).keys()
   for done, id in ids {
@@ -144,6 +145,7 @@ fn lapse_approvals(edit state: State, tx: Tx, landed_id: Str, landed: Change) {
     }
 
     invariant only_adds_lapses(state, old state, tx, landed_id, landed)
+    invariant logs_each_lapse(state, old state)
 
     var proposal = state.proposals.get(id) else panic("the index has only stored proposals")
     if proposal.approvals.is_empty() or not proposal.change.depends_on(landed) { continue }
@@ -184,6 +186,17 @@ spec fn tells_of_lapse(entry: Entry, was: State, landed_id: Str, landed: Change)
     and entry.event is :approvals_lapsed(lapse)
     and lapse.because_of == landed_id
     and lapse.owners == proposal.approvals.map(approval => copy approval.by)
+}
+
+spec fn logs_each_lapse(now: State, was: State) -> Bool {
+  every id: Text {
+    now.proposals.row(id) == was.proposals.row(id) or any number: Int {
+      number > was.log.size()
+        and now.log.row(number) is some(entry)
+        and entry.subject?.proposal == id
+        and entry.event is :approvals_lapsed(_)
+    }
+  }
 }
 
 fn record(edit state: State, tx: Tx, id: Str, proposal: Proposal, event: Event) {
