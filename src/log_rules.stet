@@ -86,3 +86,20 @@ fn has_lost_approval(was: Proposal?, now: Proposal) -> Bool {
     and not is_rewritten(was, now)
     and earlier.approvals.any(approval => not now.approvals.has(approval))
 }
+
+// One change may tell of a proposal's text, then of an approval, and then of what became of it.
+pub fn is_told_once(entries: [Entry]) -> Bool {
+  for at in 1..entries.size {
+    if turn_of(entries[at - 1].event) >= turn_of(entries[at].event) { return false }
+  }
+
+  true
+}
+
+fn turn_of(event: Event) -> Int {
+  match event {
+    :zones_set(_) | :proposed(_) | :revised(_) => 0
+    :approved(_) => 1
+    :withdrawn | :declined(_) | :approvals_lapsed(_) | :rejected(_) | :applied(_) => 2
+  }
+}

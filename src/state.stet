@@ -2,7 +2,7 @@
 import server/saved_state { Tx }
 import server/store
 import ./audit { Entry, ZoneNames }
-import ./log_rules { is_true, new_entries, tells_all }
+import ./log_rules { is_told_once, is_true, new_entries, tells_all }
 import ./proposal { Proposal, Stage }
 import ./proposal_rules {
   adds_under_own_id, is_approved_by_owners, is_declined_by_owner, is_numbered_in_order,
@@ -209,6 +209,12 @@ pub State is saved_state.Stored {
 
     kept_logged = tx.keeps_rule("all that happens to a proposal is in the log", is_logged)
     proved require kept_logged
+
+    is_once = proposals.all_changes(
+      before.proposals,
+      (id, _, _) => is_told_once(new_entries(id, before, after)),
+    )
+    tx.guard_rule("the log tells each thing once, and in order", is_once)
 
     kept_zones =
       tx.keeps_rule("no caller changes the zones", zones == before.zones or tx.user_id == "")

@@ -294,6 +294,18 @@ test "no entry of an act can be left out" {
   }
 }
 
+test "no entry is repeated, or comes before its cause" {
+  for act in Act.all.filter(it => it != :set_zones) {
+    for at in 0..act.entries {
+      expect act.broken_by(entries => entries.insert(at, copy entries[at])).contains("once")
+    }
+  }
+
+  for act in [Act.reject, :land] {
+    expect act.broken_by(entries => entries.swap(0, 1)).contains("in order")
+  }
+}
+
 test "an approval isn't dropped in silence" {
   dropped = broken("walt", state => {
     _ = state.proposals.update("p", it => it.approvals.clear())
