@@ -13,6 +13,15 @@ import ./state { database }
 import ./tribunal
 import ./zones { Zone }
 
+// Whichever route passes on an owner's answer, it's for the revision that their request names.
+claim before tribunal.approve(_, _, _, revision) inside http.run_route {
+  any http.has_read<routes.Approving>(_, _, body) returned _ { body.revision == revision }
+}
+
+claim before tribunal.decline(_, _, _, revision, _) inside http.run_route {
+  any http.has_read<routes.Declining>(_, _, body) returned _ { body.revision == revision }
+}
+
 fn read_zones(people: People) -> List<Zone> {
   // allow(mass-assignment): the operator sets every field of a zone.
   zones = settings.json_file<List<Zone>>(settings.path("ZONES") else "zones.json")

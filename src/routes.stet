@@ -139,8 +139,8 @@ fn withdraw(engineer: Engineer, request: Request, id: Str) -> Response {
 }
 
 // Owners say which revision they read, so that one made in the meantime doesn't get their answer.
-data Approving is Json { revision: Int }
-data Declining is Json { revision: Int, reason: Reason = "" }
+pub data Approving is Json { revision: Int }
+pub data Declining is Json { revision: Int, reason: Reason = "" }
 
 fn approve(owner: Owner, request: Request, id: Str, body: Approving) -> Response {
   database.write(request, owner.caller, (state, tx) => {

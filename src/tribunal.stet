@@ -61,6 +61,24 @@ fn editable(state: State, engineer: Str, id: Str) -> Proposal {
 
 // An owner who approves twice adds nothing, but the proposal is checked again.
 pub fn approve(edit state: State, tx: Tx, id: Str, revision: Int) {
+  claim succeeds == may_decide(old state, tx.user_id, id, revision)
+
+  // The approval is saved, and the proposal waits only if another is needed.
+  claim if succeeds {
+    state.proposals.row(id) is some(now)
+      and now.revision == revision
+      and (any approval in now.approvals { approval.by == tx.user_id })
+      and match now.status {
+        :pending => any zone in state.zones {
+          zone.owner != tx.user_id
+            and zone.is_touched_by(now.change.rule.traffic)
+            and not zone.has_approved(now.approvals)
+        }
+        :applied(_) | :rejected(_) => true
+        :declined(_) | :withdrawn => false
+      }
+  }
+
   var proposal = error.found(state.proposals.get(id))
   zones = zones_to_answer_for(state, tx.user_id, proposal, revision)
   if not proposal.approvals.any(given => given.by == tx.user_id and given.zones == zones) {
@@ -73,11 +91,25 @@ pub fn approve(edit state: State, tx: Tx, id: Str, revision: Int) {
 
 // Any owner with a say can stop a proposal until it lands, even one that they've approved.
 pub fn decline(edit state: State, tx: Tx, id: Str, revision: Int, reason: Reason) {
+  claim succeeds == may_decide(old state, tx.user_id, id, revision)
+  claim if succeeds { state.proposals.row(id)?.status is some(:declined(_)) }
+
   var proposal = error.found(state.proposals.get(id))
   _ = zones_to_answer_for(state, tx.user_id, proposal, revision)
   proposal.status = :declined(Refusal { by: tx.user_id, reason })
   record(edit state, tx, id, proposal, :declined(Remark { reason }))
   state.proposals.put(id, proposal)
+}
+
+// The proposal is pending at the revision that the owner read, and they have a say in it.
+spec fn may_decide(state: State, owner: Str, id: Str, revision: Int) -> Bool {
+  state.proposals.row(id) is some(proposal)
+    and proposal.status is :pending
+    and proposal.revision == revision
+    and proposal.author != owner
+    and any zone in state.zones {
+      zone.owner == owner and zone.is_touched_by(proposal.change.rule.traffic)
+    }
 }
 
 // Returns the names of the owner's zones that the proposal touches. Fails if they have no say.
