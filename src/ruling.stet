@@ -19,6 +19,19 @@ pub Rejection is Json { tag = :member("code") }
 // `land` holds the new list.
 pub type Ruling = reject(Rejection) | wait | land(List<Rule>)
 
+// If a packet is now decided differently, the owners of the zones at both its ends approved.
+pub spec fn has_consent(was: [Rule], now: [Rule], zones: [Zone], approvals: [Approval]) -> Bool {
+  every packet: Packet {
+    if first_match(now, packet) != first_match(was, packet) {
+      every zone in zones {
+        if zone.is_involved_in(packet) {
+          any approval in approvals { approval.by == zone.owner }
+        }
+      }
+    }
+  }
+}
+
 pub fn rule_on(change: Change, approvals: [Approval], rules: [Rule], zones: [Zone]) -> Ruling {
   claim if result is :land(changed) {
     change.applied_to(rules) == changed and has_no_shadow(changed)
@@ -27,18 +40,7 @@ pub fn rule_on(change: Change, approvals: [Approval], rules: [Rule], zones: [Zon
   // Nothing lands with no approval at all.
   claim if result is :land(_) { approvals.size > 0 }
 
-  // If a packet is now decided differently, the owners of the zones at both its ends approved.
-  claim if result is :land(changed) {
-    every packet: Packet {
-      if first_match(changed, packet) != first_match(rules, packet) {
-        every zone in zones {
-          if zone.is_involved_in(packet) {
-            any approval in approvals { approval.by == zone.owner }
-          }
-        }
-      }
-    }
-  }
+  claim if result is :land(changed) { has_consent(rules, changed, zones, approvals) }
 
   // A change is held up only for the reason that's given.
   claim match result {

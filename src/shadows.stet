@@ -39,6 +39,17 @@ spec fn explains(shadow: Shadow, rules: [Rule], at: Int) -> Bool {
 // `count` is how many rules are shadowed. `shadows` has the first of them, and usually all.
 pub data Report is Json { count: Int, shadows: List<Shadow> }
 
+spec fn names_in(shadows: [Shadow]) -> Int { shadows.sum(shadow => shadow.caught_by.size) }
+
+// Each shadowed rule before `end` is among `shadows`.
+spec fn lists_all(shadows: [Shadow], rules: [Rule], end: Int) -> Bool {
+  every at in 0..min(end, rules.size) {
+    if is_shadowed(rules, at) {
+      any shadow in shadows { shadow.rule == rules[at].id }
+    }
+  }
+}
+
 // One broad rule can shadow thousands, each with thousands of others to blame. A report takes no
 // more shadows once it has blamed this many.
 const enough_names = 10_000
@@ -52,11 +63,20 @@ pub fn find_shadows(rules: [Rule]) -> Report? {
     }
   }
 
+  // It counts every shadowed rule, and lists them all unless it has run out of room.
+  claim if result is some(report) {
+    report.count == range_list(0, rules.size).count(at => is_shadowed(rules, at))
+      and (names_in(report.shadows) >= 10_000 or lists_all(report.shadows, rules, rules.size))
+  }
+
   traffics = rules.map(rule => rule.traffic)
   var count = 0, names = 0, shadows = List<Shadow>()
   for at, rule in rules {
     invariant (count == 0) == every done in 0..at { not is_shadowed(rules, done) }
     invariant 0 <= count and (count == 0) == (shadows.size == 0) and (count > 0 or names == 0)
+    invariant count == range_list(0, at).count(done => is_shadowed(rules, done))
+    invariant names == names_in(shadows)
+    invariant names >= enough_names or lists_all(shadows, rules, at)
 
     if decides_any(rules, traffics, at, rule.traffic) { continue }
     count += 1

@@ -9,6 +9,7 @@ import ./proposal_rules {
   is_rewritten, stands, stays_stopped,
 }
 import ./rule_list { Change, Rule, ids_differ }
+import ./ruling { has_consent, rule_on }
 import ./shadows { has_no_shadow }
 import ./zones { Approval, Zone, awaited }
 
@@ -75,6 +76,20 @@ pub State is saved_state.Stored {
     if not tx.skips_proof {
       proved require rules == before.rules or has_no_shadow(rules)
       proved require if before.has_sound_ids() { after.has_sound_ids() }
+    }
+
+    // A saved outcome is right for the list and the zones as they were. This isn't run either.
+    if not tx.skips_proof {
+      proved require every id: Text {
+        if proposals.row(id) is some(now) and before.proposals.row(id) != now {
+          match now.status {
+            :applied(_) => has_consent(before.rules, rules, before.zones, now.approvals)
+            :rejected(why) =>
+              rule_on(now.change, now.approvals, before.rules, before.zones) == :reject(why)
+            :pending | :declined(_) | :withdrawn => true
+          }
+        }
+      }
     }
 
     landings =
