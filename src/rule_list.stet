@@ -1,4 +1,6 @@
 // The ordered list of firewall rules, and the changes that can be made to it.
+part independence
+
 import json { Json }
 import ./traffic { Packet, Traffic }
 
