@@ -1,8 +1,8 @@
 // Declining, revising and withdrawing proposals.
 import server/scenarios
 import ./scenes {
-  adding, approve, decline, land, order, outside, pending, person, propose, revise, story, web,
-  withdraw, with_server,
+  adding, approve, before, decline, land, order, outside, pending, person, propose, removing,
+  revise, story, web, withdraw, with_server,
 }
 
 test "a revision needs every approval again, and an approval of the old one is refused"
@@ -56,6 +56,16 @@ test "a proposal that's withdrawn or applied is final" with scenarios {
     }
 
     expect story(gone) == "eve proposed, eve withdrawn" and order() == [landed]
+  })
+}
+
+test "a revision that isn't allowed is refused as such, whatever its draft names" with scenarios {
+  with_server(() => {
+    landed = land(adding(outside, "2"))
+    expect revise(landed, adding(outside, "1-2", before(landed))).text_at("error") == "final"
+    expect revise("nothing", removing("nothing")).status() == 404
+    id = pending(adding(outside, "1"))
+    expect person("ed").post("/proposals/{id}/revise", removing("nothing")).status() == 403
   })
 }
 

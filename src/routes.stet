@@ -126,6 +126,8 @@ fn propose(engineer: Engineer, request: Request, draft: Draft) -> Response {
 
 fn revise(engineer: Engineer, request: Request, id: Str, draft: Draft) -> Response {
   database.write(request, engineer.caller, (state, tx) => {
+    // This comes first, since a draft's faults are beside the point if it couldn't be saved anyway.
+    _ = tribunal.editable(state, tx.user_id, id)
     tribunal.revise(edit state, tx, id, draft.change.resolve(state.rules, id), draft.reason)
     http.json_of(200, shown(state, id))
   })

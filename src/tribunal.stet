@@ -45,7 +45,7 @@ pub fn withdraw(edit state: State, tx: Tx, id: Str) {
 }
 
 // Returns the proposal, if this engineer may revise or withdraw it.
-fn editable(state: State, engineer: Str, id: Str) -> Proposal {
+pub fn editable(state: State, engineer: Str, id: Str) -> Proposal {
   proposal = error.found(state.proposals.get(id))
   if proposal.author != engineer {
     fail error.forbidden("Only its author may do this.", code: "not_your_proposal")
