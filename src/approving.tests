@@ -2,8 +2,8 @@
 import json
 import server/scenarios { kill, start }
 import ./scenes {
-  adding, approve, before, land, moving, order, outside, pending, person, propose, removing, story,
-  tokens, web, with_server,
+  adding, approve, before, land, look_up, moving, order, outside, pending, person, propose,
+  removing, story, tokens, web, with_server,
 }
 
 test "a change lands with the last owner's approval, and no sooner" with scenarios {
@@ -79,6 +79,28 @@ test "a zone's new owner has to approve for themselves" with scenarios {
     start(["ZONES=web_to_nina.json"])
     expect approve("olga", id).text_at("waiting_for.0.owner") == "nina"
     expect approve("nina", id).text_at("status") == "applied"
+  })
+}
+
+test "a proposal whose last awaited zone is removed lands at its next approval" with scenarios {
+  with_server(() => {
+    id = pending(adding(web, "443"))
+    _ = approve("olga", id)
+    start(["ZONES=web_moved.json"])
+    expect order().is_empty()
+    expect approve("olga", id).text_at("status") == "applied"
+    expect story(id) == "eve proposed, olga approved, olga applied"
+  })
+}
+
+test "an owner who is handed another zone approves again for it" with scenarios {
+  with_server(() => {
+    id = pending(adding(web, "443"))
+    _ = approve("olga", id)
+    start(["ZONES=web_to_olga.json"])
+    expect look_up(id).text_at("waiting_for.0.name") == "web"
+    expect approve("olga", id).json_at("approvals.1.zones") == `["office","web"]`
+    expect story(id) == "eve proposed, olga approved, olga approved, olga applied"
   })
 }
 

@@ -1,6 +1,7 @@
-import server/scenarios { power_loss, start }
+import server/scenarios { power_loss, start, wait }
 import ./scenes {
-  adding, approve, land, outside, pending, person, propose, removing, story, web, with_server,
+  adding, approve, land, outside, pending, person, propose, removing, revise, story, web,
+  with_server,
 }
 
 test "an auditor sees who approved what, even after the rule is gone and the power fails"
@@ -19,6 +20,38 @@ test "an auditor sees who approved what, even after the rule is gone and the pow
     expect log.text_at("entries.0.change.kind") == "remove"
     expect log.text_at("entries.0.change.rule.destination") == web
     expect person("aud").get("/audit?by=walt").int_at("entries.size") == 3
+  })
+}
+
+test "an auditor is shown when each approval was given, and for which revision" with scenarios {
+  with_server(() => {
+    id = pending(adding(web, "443"))
+    first = approve("olga", id).text_at("approvals.0.at")
+    wait(1h)
+    _ = revise(id, adding(web, "80"))
+    second = approve("olga", id, 2).text_at("approvals.0.at")
+
+    log = person("aud").get("/audit?by=olga")
+    expect first != second
+    for at, time in [first, second] {
+      expect log.text_at("entries.{at}.at") == time and log.text_at("entries.{at}.proposal") == id
+      expect log.int_at("entries.{at}.revision") == at + 1
+    }
+  })
+}
+
+test "paging through one person's entries misses none" with scenarios {
+  with_server(() => {
+    ids = List.filled_by(5, n => land(adding(outside, "{n}")))
+    var seen = List<Text>(), from = ""
+    loop {
+      page = person("aud").get("/audit?by=eve&limit=2&from={from}")
+      for at in 0..page.int_at("entries.size") { seen.push(page.text_at("entries.{at}.proposal")) }
+      if page.json_at("next") == "null" { break }
+      from = page.text_at("next")
+    }
+
+    expect seen == ids
   })
 }
 

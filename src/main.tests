@@ -28,6 +28,9 @@ test "the server won't start with settings that confuse who owns what" with scen
     ("ZONES=same_name.json", "two zones"),
     ("ENGINEER_TOKENS=olga:{token_of("other")}", "shares a name or a token"),
     ("AUDITOR_TOKENS=aud:{token_of("walt")}", "shares a name or a token"),
+    ("AUDITOR_TOKENS=eve:{token_of("other")}", "shares a name or a token"),
+    // The log and the rules take an empty name for the operator's.
+    ("ENGINEER_TOKENS=:{token_of("other")}", "ENGINEER_TOKENS"),
   )
 
   with_server(() => {

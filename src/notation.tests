@@ -10,6 +10,22 @@ test "a rule is shown as it was written" {
       + `"protocol":"udp","ports":"53-54"}`
 }
 
+test "each protocol's name stands for its own numbers, and is shown again" {
+  (name, first, last) = each(
+    ("icmp", 1, 1),
+    ("tcp", 6, 6),
+    ("udp", 17, 17),
+    ("icmpv6", 58, 58),
+    ("sctp", 132, 132),
+    ("0", 0, 0),
+    ("any", 0, 255),
+  )
+
+  rule = parse(`"protocol":` + json.quote(name))
+  expect rule.traffic.protocols == Span { first, last }
+  expect json.parse(json.encode(show_rule(rule))).at("protocol").text() == name
+}
+
 test "different spellings give the same rule" {
   expect parse(`"protocol":6,"ports":443`) == parse(`"protocol":"tcp","ports":"443-443"`)
   expect parse(`"protocol":"tcp"`) == parse(`"protocol":"tcp","ports":"0-65535"`)

@@ -28,6 +28,8 @@ pub fn with_server(scene: fn()) {
       ("zones.json", three_zones),
       ("web_to_nina.json", three_zones.replace("walt", "nina")),
       ("web_to_eve.json", three_zones.replace("walt", "eve")),
+      ("web_to_olga.json", three_zones.replace("walt", "olga")),
+      ("web_moved.json", three_zones.replace("10.2.", "10.3.")),
       ("same_name.json", three_zones.replace("lab", "web")),
     ],
     scene,
