@@ -63,6 +63,7 @@ proof fn ignores(change: Change, rules: [Rule], other: Rule) {
 
   taking_ignores(rules, change.rule, other)
   if change.place() is some(place) {
+    // An addition puts its rule into the whole list, and a move into the list without it.
     putting_ignores(rules, change.rule, place, other)
     putting_ignores(taken_out(rules, change.rule), change.rule, place, other)
   }
@@ -104,8 +105,6 @@ proof fn splits(rules: [Rule], at: Int, other: Rule) {
   require 0 <= at < rules.size and rules[at] != other
   claim without(rules, other)
     == without(rules[..at], other) + [rules[at]] + without(rules[at + 1..], other)
-
-  prove rules == rules[..at] + [rules[at]] + rules[at + 1..]
 }
 
 proof fn skips(rules: [Rule], other: Rule, packet: Packet) {

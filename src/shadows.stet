@@ -72,8 +72,6 @@ pub fn find_shadows(rules: [Rule]) -> Report? {
   traffics = rules.map(rule => rule.traffic)
   var count = 0, names = 0, shadows = List<Shadow>()
   for at, rule in rules {
-    invariant (count == 0) == every done in 0..at { not is_shadowed(rules, done) }
-    invariant 0 <= count and (count == 0) == (shadows.size == 0) and (count > 0 or names == 0)
     invariant count == range_list(0, at).count(done => is_shadowed(rules, done))
     invariant names == names_in(shadows)
     invariant names >= enough_names or lists_all(shadows, rules, at)
