@@ -1,7 +1,7 @@
 // The stored data, and the rules that every change to it has to pass.
 import server/saved_state { Tx }
 import server/store
-import ./audit { Entry, ZoneNames }
+import ./audit { Entry }
 import ./log_rules { is_told_once, is_true, new_entries, tells_all }
 import ./proposal { Proposal, Stage }
 import ./proposal_rules {
@@ -11,7 +11,7 @@ import ./proposal_rules {
 import ./rule_list { Change, Rule, ids_differ }
 import ./ruling { has_consent, rule_on }
 import ./shadows { has_no_shadow }
-import ./zones { Approval, Zone, awaited }
+import ./zones { Zone, awaited }
 
 pub type State {
   // A copy of the operator's file, which is brought up to date at each start.

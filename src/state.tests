@@ -1,11 +1,11 @@
 // These tests break each rule in `State.rules` on purpose. The routes never do, so nothing else
 // would notice if a rule were weakened or removed.
 import json
-import ./audit { Event, Grounds, Lapse, Remark, Subject, Version, ZoneList }
+import ./audit { Event, Grounds, Lapse, Remark, Subject, Version, ZoneList, ZoneNames }
 import ./proposal { Refusal, Status }
-import ./rule_list { Change }
 import ./small_world { port_rule }
 import ./tribunal
+import ./zones { Approval }
 
 // Eve's proposal "p" needs Olga and Walt, and Olga has approved it.
 fn half_approved() -> State {
