@@ -16,9 +16,12 @@
 2. A proposal is rejected for a shadow only if there really is one, and the rules that it names
    are the ones that take the traffic.
 3. Nothing changes what happens to my zone's traffic unless I approved it.
-4. My approval counts only for the change that I saw, and nobody can give it for me.
+4. My approval counts only for the change that I saw, and nobody can give it for me. A change that
+   I declined doesn't land unless its author revises it, and I'm asked again.
 5. A change lands once, at the place that was asked for, and leaves the other rules as they were.
-6. An auditor can always see who approved what. Nothing in the record is edited or lost.
+   It makes the list's next version, and no two rules in the list share an id.
+6. An auditor can always see who approved what. All that happens is in the record, all that's in the
+   record happened, and nothing in it is edited or lost.
 
 ## Other rules
 - An address range may not begin or end with an IPv4-mapped IPv6 address, such as `::ffff:10.0.0.1`,
@@ -34,7 +37,8 @@
   last awaited zone the operator has removed.
 - A pending proposal that another change has spoiled stays pending until its next approval or
   revision. One whose author has left stays pending until an owner decides it.
-- A draft that names a rule which isn't in the list gets 409, and isn't saved.
+- A draft that names a rule which isn't in the list gets 409, and isn't saved. But a revision is
+  first refused if its proposal is unknown, another's or final.
 - The list holds 5,000 rules, an engineer has at most 1,000 pending proposals, and a reason has at
   most 2,000 bytes. A check that takes over 10 s of CPU time fails, and saves nothing.
 - A rejection counts every shadowed rule, but stops listing them once it has named 10,000 rules as

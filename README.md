@@ -60,24 +60,50 @@ any revision, and when another change lands whose rule shares traffic with this 
 neighbor that gives its place. A zone's new owner has to approve for themselves.
 
 ## What's proved, and what's tested
-Proved for every input and every route, trusting the store to save changes one at a time:
-- No change leaves a shadowed rule in the list.
+**Proved of the saved data,** for every input and every route, including any that's added later:
+- No change leaves a shadowed rule in the list, or two rules with one id.
 - The list changes only when a proposal lands, and then by just that proposal's change. Its rule
-  goes to the place that it names, and the other rules keep their order.
-- If a change alters which rule decides a packet, the owners of all zones at either end of that
-  packet have approved it.
-- An approval is added only by its giver, and doesn't carry over to another revision or change.
-- Proposals are never deleted, and log entries are never edited or deleted.
+  goes to the place that it names, the other rules keep their order, and the version goes up by one.
+- What lands touches a zone. If it alters which rule decides a packet, the owners of all zones at
+  either end of that packet have approved it.
+- An approval is added only by its giver, for touched zones that they own, and doesn't carry over to
+  another revision or change. Only a touched zone's owner declines. Its author does neither.
+- Only its author revises or withdraws a proposal, and each new text gets the next revision number.
+  A declined or rejected proposal can't land, or be pending again, without such a revision.
+- When a change lands, each pending proposal that shares traffic with it, or takes its place from
+  its rule, loses its approvals. Any other that can still land takes the same packets from the same
+  rules as it would have before.
+- A proposal is rejected only for the reason that's saved. For shadows, that counts every shadowed
+  rule, lists them all until it has named 10,000 rules as responsible, and for each one names
+  exactly the earlier rules that take its traffic.
+- Each new log entry is true. It has its caller's name, its time, the next number, and the right
+  proposal, revision, change and details.
+- Each proposal, revision, withdrawal, approval, refusal, lapse, rejection and landing has an entry,
+  and so does each change to the zones, which no signed-in caller can make.
+- Proposals are never deleted, or edited once applied or withdrawn. Log entries are never edited or
+  deleted.
 
-Proved of the function that rules on a change: it reports a shadow only if there is one, and for
-each shadowed rule that it lists, it names exactly the earlier rules that take its traffic.
+**Proved of approving and declining:** an answer is accepted exactly when the proposal is pending at
+the revision that the request's body names, and the caller owns a touched zone and isn't its author.
+After an approval, a proposal is still pending only if another owner is awaited. This covers any
+route that calls `tribunal.approve` or `tribunal.decline`. One that saved an approval by itself would
+have to keep the rules above, but those can't see which revision a request named.
 
-Checked on every write: each approval, and each edit of a proposal, has an entry in the log.
+**Where the proofs stop.** They trust the store to save changes one at a time and to keep its
+indexes, and sign-in to name the caller. They say nothing of a request that panics or runs out of
+time, which saves nothing. They're about each change, so rows that were saved before a rule was
+written aren't checked against it, and "no shadow" and "no two rules with one id" rest on the list
+having started empty. `Traffic.has` and `Zone.is_involved_in` define which packets a rule matches and
+which are a zone's, so read those as part of the claims.
 
-Only tested: reading and showing addresses, protocols and ports, and the rest of the JSON; that the
-change which is saved is the one that was sent; a rejection's count, and that it lists every shadow;
-sign-in and roles; refusing an approval of an old revision; approvals lapsing when another change
-lands; racing requests, crashes and disk faults.
+**Checked on every write, and not proved:** the log tells each thing about a proposal once, and in
+order, and an engineer has at most 1,000 pending proposals.
+
+**Only tested:** reading and showing addresses, protocols and ports, and the rest of the JSON; that
+what's saved is the change that was sent, and an answer goes to the proposal in its path; that a valid
+proposal, revision or withdrawal is accepted; that replies, lists and the log's pages show what's
+saved; that the list stops at 5,000 rules; sign-in, roles and settings; racing requests, crashes and
+disk faults. src/model.tests compares the whole server with a plain model on generated requests.
 
 The list holds up to 5,000 rules, and other writes wait while it's checked. Checking a full list took
 about 20 ms for rules about single hosts, and 0.7 s for broad rules that all cross each other.
