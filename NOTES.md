@@ -17,7 +17,7 @@
    are the ones that take the traffic.
 3. Nothing changes what happens to my zone's traffic unless I approved it.
 4. My approval counts only for the change that I saw, and nobody can give it for me. A change that
-   I declined doesn't land unless its author revises it, and I'm asked again.
+   I declined doesn't land unless its author revises it, and approvals start again.
 5. A change lands once, at the place that was asked for, and leaves the other rules as they were.
    It makes the list's next version, and no two rules in the list share an id.
 6. An auditor can always see who approved what. All that happens is in the record, all that's in the
