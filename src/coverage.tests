@@ -1,3 +1,4 @@
+import ./large_world { Band, Direction, Reach, all_traffic, quickly }
 import ./small_world { SmallTraffic, all_packets, matches }
 
 const widest = Span { first: i128.min_value(), last: i128.max_value() }
@@ -59,4 +60,21 @@ test "the search ends without a panic, whatever the ranges" (
   if find_uncaught(traffic, catchers) is some(packet) {
     expect matches(traffic, packet) and not catchers.any(it => matches(it, packet))
   }
+}
+
+test "a cover, or the one gap in it, is found quickly whatever bands cross it" (
+  direction: Direction,
+  others: [Band; 2],
+  is_in_halves: Bool,
+  has_gap: Bool,
+) {
+  reaches: List<Reach> = if is_in_halves { [:low_half, :high_half] } else { [:whole] }
+  var cover =
+    reaches.flat_map(reach => Band { count: :many, reaches: [reach, :whole] }.along(direction, 0))
+  if has_gap { _ = cover.pop() }
+
+  // These leave gaps, so they can't fill one in the cover.
+  catchers =
+    others[0].along((direction + 1) % 3, 1) + others[1].along((direction + 2) % 3, 1) + cover
+  expect (quickly(() => find_uncaught(all_traffic, catchers)) is not none) == has_gap
 }

@@ -1,4 +1,4 @@
-import tasks
+import ./large_world { quickly }
 import ./notation { WrittenRule }
 import ./shadows { Shadow }
 
@@ -68,17 +68,11 @@ test "a full list takes no more rules, but they can still be moved" {
   expect rule_on(Change { rule: full[0], step: :move(:last) }, [], full, nested_zones()) == :wait
 }
 
-// Rules on a change within a second of CPU time, since every other writer waits for it.
-fn rule_quickly(change: Change, rules: [Rule]) -> Ruling {
-  limits = tasks.Limits { cpu: :total(1s) }
-  tasks.isolated(limits: limits, f: () => rule_on(change, [], rules, nested_zones()))
-}
-
 test "a rule that's shadowed port by port is rejected quickly, though blocked networks cross it" {
   rules = List.filled_by(120, n => rule("from {n}", "10.1.{2 * n}.0/24", "0.0.0.0/0"))
     + List.filled_by(120, n => rule("to {n}", "0.0.0.0/0", "10.2.{2 * n}.0/24"))
     + List.filled_by(1_024, n => rule("port {n}", "10.0.0.0/8", "10.0.0.0/8", "{n}"))
   change = Change { rule: rule("new", "10.1.0.0/16", "10.2.0.0/16", "0-1023"), step: :add(:last) }
   shadow = Shadow { rule: "new", caught_by: rules.map(it => copy it.id) }
-  expect rule_quickly(change, rules) == :reject(:shadowed(Report { count: 1, shadows: [shadow] }))
+  expect quickly(() => rule_on(change, [], rules, nested_zones())) == :reject(:shadowed(Report { count: 1, shadows: [shadow] }))
 }
