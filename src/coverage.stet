@@ -1,8 +1,11 @@
 // Decides whether some rules, alone or together, catch all of another's traffic.
 //
 // There are too many packets to try, so the search cuts the traffic in two along the rules' edges,
-// until each piece is inside one rule or has a packet that no rule catches.
-import ./span { Span }
+// until each piece is caught or has a packet that no rule catches.
+//
+// A *slab* is a rule that takes all of a piece on every axis but one, as a rule for one port does.
+// Slabs are settled without a cut, by sweeping along each axis. Cutting at their edges would make a
+// piece for each way that they cross, which is millions for a few hundred rules.
 import ./traffic { Axis, Packet, Traffic }
 
 pub spec fn is_caught(packet: Packet, catchers: [Traffic]) -> Bool {
@@ -27,49 +30,67 @@ pub fn find_uncaught(traffic: Traffic, catchers: [Traffic]) -> Packet? {
   if catchers.any(catcher => catcher.contains(traffic)) { return none }
 
   near = catchers.filter(catcher => catcher.overlaps(traffic))
-  axis = axis_to_cut(traffic, near)
-  (lower, upper) = traffic.split(axis, median_edge(traffic, near, axis))
+  past_slabs = Packet {
+    family: traffic.family,
+    source: try gap_in_slabs(traffic, near, :source),
+    destination: try gap_in_slabs(traffic, near, :destination),
+    protocol: try gap_in_slabs(traffic, near, :protocol),
+    port: try gap_in_slabs(traffic, near, :port),
+  }
+
+  if not near.any(catcher => catcher.has(past_slabs)) { return past_slabs }
+
+  (axis, at) = choose_cut(traffic, near)
+  (lower, upper) = traffic.split(axis, at)
 
   // allow(deep-input): each cut halves the edges on one axis, so the depth is logarithmic.
   find_uncaught(lower, near) else find_uncaught(upper, near)
 }
 
-// The functions below choose where to cut. That changes the search's speed, but not its answer.
-
-// Cuts across the catcher that takes the most, so that small ones don't shred a piece that a few
-// large ones would cover.
-fn axis_to_cut(traffic: Traffic, near: [Traffic]) -> Axis {
-  largest = near.max_by(catcher => share_caught(traffic, catcher)) else panic("one has the guess")
-  Axis.all.first_where(axis => not largest.along(axis).contains(traffic.along(axis)))
-    else panic("none contains the traffic")
+fn is_slab(catcher: Traffic, traffic: Traffic, axis: Axis) -> Bool {
+  catcher.contains(traffic.with_span(axis, catcher.along(axis)))
 }
 
-fn share_caught(traffic: Traffic, catcher: Traffic) -> F64 {
-  var share = 1.0
-  for axis in Axis.all {
-    (whole, part) = (traffic.along(axis), catcher.along(axis))
-    share *= width(max(whole.first, part.first), min(whole.last, part.last))
-      / width(whole.first, whole.last)
+// Returns a value on this axis that its slabs leave out, or none if they catch all of `traffic`.
+fn gap_in_slabs(traffic: Traffic, near: [Traffic], axis: Axis) -> i128? {
+  claim if result is some(gap) { traffic.along(axis).has(gap) }
+  claim if result is none {
+    every packet: Packet {
+      if traffic.has(packet) { is_caught(packet, near) }
+    }
   }
 
-  share
+  slabs = near.filter(catcher => is_slab(catcher, traffic, axis))
+  spans = slabs.map(slab => slab.along(axis))
+  prove every packet: Packet {
+    if traffic.has(packet) {
+      traffic.along(axis).has(packet.along(axis)) and every at in 0..spans.size {
+        if spans[at].has(packet.along(axis)) { slabs[at].has(packet) and is_caught(packet, near) }
+      }
+    }
+  }
+
+  traffic.along(axis).find_outside(spans)
 }
 
-// A span may be too wide for an i128, and too far from zero to subtract as floats.
-fn width(first: i128, last: i128) -> F64 {
-  (last.checked_sub(first).map(gap => F64(gap)) else F64(last) - F64(first)) + 1.0
+// Halves the edges on the axis that has the most, leaving out the slabs'. That changes the search's
+// speed, but not its answer.
+fn choose_cut(traffic: Traffic, near: [Traffic]) -> (Axis, i128) {
+  others = near.filter(catcher => not Axis.all.any(axis => is_slab(catcher, traffic, axis)))
+  axis = Axis.all.max_by(it => edges_on(it, traffic, others).size) else panic("there are four axes")
+  edges = edges_on(axis, traffic, others).sorted()
+  (axis, edges[edges.size / 2])
 }
 
-// Each piece gets at most half of the edges on this axis, so the search is never deep.
-fn median_edge(traffic: Traffic, near: [Traffic], axis: Axis) -> i128 {
+// The places inside `traffic` where a catcher begins, or has just ended.
+fn edges_on(axis: Axis, traffic: Traffic, catchers: [Traffic]) -> List<i128> {
   whole = traffic.along(axis)
   var edges = List<i128>()
-  for catcher in near {
+  for catcher in catchers {
     part = catcher.along(axis)
     if part.first > whole.first { edges.push(part.first) }
     if part.last < whole.last { edges.push(part.last + 1) }
   }
 
-  edges.sort()
-  edges[edges.size / 2]
+  edges
 }

@@ -1,5 +1,6 @@
 import ./large_world { Band, Direction, Reach, all_traffic, quickly }
 import ./small_world { SmallTraffic, all_packets, matches }
+import ./span { Span }
 
 const widest = Span { first: i128.min_value(), last: i128.max_value() }
 

@@ -74,5 +74,6 @@ test "a rule that's shadowed port by port is rejected quickly, though blocked ne
     + List.filled_by(1_024, n => rule("port {n}", "10.0.0.0/8", "10.0.0.0/8", "{n}"))
   change = Change { rule: rule("new", "10.1.0.0/16", "10.2.0.0/16", "0-1023"), step: :add(:last) }
   shadow = Shadow { rule: "new", caught_by: rules.map(it => copy it.id) }
-  expect quickly(() => rule_on(change, [], rules, nested_zones())) == :reject(:shadowed(Report { count: 1, shadows: [shadow] }))
+  expect quickly(() => rule_on(change, [], rules, nested_zones()))
+    == :reject(:shadowed(Report { count: 1, shadows: [shadow] }))
 }

@@ -21,3 +21,32 @@ pub fn Span.shared_with(self, other: Span) -> Span {
 
   Span { first: max(@first, other.first), last: min(@last, other.last) }
 }
+
+// Returns one of these numbers that none of `spans` has, if there is one.
+pub fn Span.find_outside(self, spans: [Span]) -> i128? {
+  claim if result is some(number) { @has(number) and not spans.any(span => span.has(number)) }
+  claim if result is none {
+    every number: i128 {
+      if @has(number) {
+        any span in spans { span.has(number) }
+      }
+    }
+  }
+
+  var next = @first
+  in_order = spans.sorted_by(it => it.first)
+  for at, span in in_order {
+    invariant every done in 0..at { in_order[done].last < next }
+    invariant @has(next) and every number: i128 {
+      if @first <= number < next {
+        any it in spans { it.has(number) }
+      }
+    }
+
+    if span.first > next { break }
+    if span.last >= @last { return none }
+    next = max(next, span.last + 1)
+  }
+
+  next
+}

@@ -10,6 +10,15 @@ pub data Traffic { family: Family, sources: Span, destinations: Span, protocols:
 
 pub type Axis = source | destination | protocol | port
 
+pub spec fn Packet.along(self, axis: Axis) -> i128 {
+  match axis {
+    :source => @source
+    :destination => @destination
+    :protocol => @protocol
+    :port => @port
+  }
+}
+
 pub fn Traffic.has(self, packet: Packet) -> Bool {
   @family == packet.family
     and @sources.has(packet.source)
@@ -84,7 +93,7 @@ pub fn Traffic.split(self, axis: Axis, at: i128) -> (Traffic, Traffic) {
   (@with_span(axis, Span { ..whole, last: at - 1 }), @with_span(axis, Span { ..whole, first: at }))
 }
 
-fn Traffic.with_span(self, axis: Axis, span: Span) -> Traffic {
+pub fn Traffic.with_span(self, axis: Axis, span: Span) -> Traffic {
   match axis {
     :source => Traffic { ..self, sources: span }
     :destination => Traffic { ..self, destinations: span }
