@@ -77,3 +77,21 @@ test "a rule that's shadowed port by port is rejected quickly, though blocked ne
   expect quickly(() => rule_on(change, [], rules, nested_zones()))
     == :reject(:shadowed(Report { count: 1, shadows: [shadow] }))
 }
+
+test "a broad rule in the middle of a long list is rejected quickly, naming all that it shadows" {
+  above = List.filled_by(800, n => rule("dns {n}", "10.1.{n / 256}.{n % 256}", "8.8.8.8", "53"))
+  below = List.filled_by(800, n => {
+    host = "10.2.{n / 256}.{n % 256}"
+    if n % 2 == 0 {
+      rule("from {n}", host, "0.0.0.0/0", "443")
+    } else {
+      rule("to {n}", "0.0.0.0/0", host, "443")
+    }
+  })
+
+  change = Change { rule: rule("new", "0.0.0.0/0", "0.0.0.0/0"), step: :add(:before("from 0")) }
+  rules = above + below
+  shadows = below.map(it => Shadow { rule: it.id, caught_by: ["new"] })
+  expect quickly(() => rule_on(change, [], rules, nested_zones()))
+    == :reject(:shadowed(Report { count: 800, shadows }))
+}
