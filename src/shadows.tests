@@ -1,4 +1,6 @@
+import ./large_world { Band, Direction, all_traffic, quickly }
 import ./small_world { SmallTraffic, all_packets, matches, port_rule }
+import ./span { Span }
 
 test "a rule that's only partly caught isn't shadowed" {
   expect find_shadows([]) is none
@@ -54,5 +56,33 @@ test "the report agrees with sending every packet down the list" (smalls: List<S
     some(report) => expect report.count > 0
       and report == Report { count: expected.size, shadows: expected }
     none => expect expected.is_empty()
+  }
+}
+
+test "the rules responsible are found quickly, whatever lies above and below them" (
+  direction: Direction,
+  bands: [Band; 3],
+  is_in_halves: Bool,
+) {
+  unrelated = List.filled_by(600, n => Traffic {
+    ..all_traffic,
+    family: :ipv6,
+    ports: Span { first: n, last: n },
+  })
+
+  (low, high) = all_traffic.split(:port, 1_000)
+  cover: List<Traffic> = if is_in_halves { [low, high] } else { [all_traffic] }
+  below = [0, 1, 2].flat_map(at => bands[at].along((direction + at) % 3, 1))
+  traffics = unrelated + cover + below
+  rules =
+    List.filled_by(traffics.size, at => Rule { id: "{at}", action: :block, traffic: traffics[at] })
+
+  report = quickly(() => find_shadows(rules)) else panic("the cover shadows all below it")
+  expect report.count == below.size and report.shadows.size == below.size
+  for at, shadow in report.shadows {
+    expect shadow.caught_by
+      == rules[600..600 + cover.size]
+        .filter(it => it.traffic.overlaps(below[at]))
+        .map(it => copy it.id)
   }
 }
