@@ -1,6 +1,6 @@
 // Finds the shadowed rules in a list, and the rules that are responsible.
 import json { Json }
-import ./coverage { find_uncaught }
+import ./coverage { find_uncaught, is_caught }
 import ./rule_list { Rule }
 import ./traffic { Packet, Traffic }
 
@@ -71,15 +71,15 @@ pub fn find_shadows(rules: [Rule]) -> Report? {
 
   traffics = rules.map(rule => rule.traffic)
   var count = 0, names = 0, shadows = List<Shadow>()
-  for at, rule in rules {
+  for at in 0..rules.size {
     invariant count == range_list(0, at).count(done => is_shadowed(rules, done))
     invariant names == names_in(shadows)
     invariant names >= enough_names or lists_all(shadows, rules, at)
 
-    if decides_any(rules, traffics, at, rule.traffic) { continue }
+    if find_uncaught(traffics[at], traffics[..at]) is not none { continue }
     count += 1
     if names < enough_names {
-      shadow = explain(rules, traffics, at)
+      shadow = explain(rules, at)
       names += shadow.caught_by.size
       shadows.push(shadow)
     }
@@ -88,31 +88,33 @@ pub fn find_shadows(rules: [Rule]) -> Report? {
   if count == 0 { none } else { Report { count, shadows } }
 }
 
-fn explain(rules: [Rule], traffics: [Traffic], at: Int) -> Shadow {
+fn explain(rules: [Rule], at: Int) -> Shadow {
   require 0 <= at < rules.size
-  proved require traffics == rules.map(rule => rule.traffic)
   claim explains(result, rules, at)
 
-  var caught_by = List<Text>()
+  // A rule that takes none of the traffic can't keep any from a later one. So each rule is tried
+  // against just the ones that have been named, which are few, and not against the whole list.
+  traffic = rules[at].traffic
+  var caught_by = List<Text>(), named = List<Traffic>()
   for earlier in 0..at {
     invariant every id: Text {
       caught_by.has(id)
         == any done in 0..earlier { rules[done].id == id and takes_from(rules, done, at) }
     }
 
-    if decides_any(rules, traffics, earlier, traffics[at]) { caught_by.push(rules[earlier].id) }
+    invariant every packet: Packet {
+      if traffic.has(packet) {
+        is_caught(packet, named) == any done in 0..earlier { rules[done].traffic.has(packet) }
+      }
+    }
+
+    rule = rules[earlier]
+    if rule.traffic.overlaps(traffic)
+        and find_uncaught(rule.traffic.shared_with(traffic), named) is not none {
+      caught_by.push(rule.id)
+      named.push(rule.traffic)
+    }
   }
 
   Shadow { rule: rules[at].id, caught_by }
-}
-
-// Returns whether the rule at `at` is the first match for any of `traffic`.
-fn decides_any(rules: [Rule], traffics: [Traffic], at: Int, traffic: Traffic) -> Bool {
-  require 0 <= at < rules.size
-  proved require traffics == rules.map(rule => rule.traffic)
-  claim result == any packet: Packet { decides(rules, at, packet) and traffic.has(packet) }
-
-  if not traffics[at].overlaps(traffic) { return false }
-  found = find_uncaught(traffics[at].shared_with(traffic), traffics[..at])
-  found is not none
 }
