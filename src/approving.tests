@@ -104,6 +104,17 @@ test "an owner who is handed another zone approves again for it" with scenarios 
   })
 }
 
+test "approving twice adds nothing, even if one of the owner's zones has gone" with scenarios {
+  with_server(() => {
+    start(["ZONES=olga_has_two.json"])
+    id = pending(adding(web, "443"))
+    expect approve("olga", id).json_at("approvals.0.zones") == `["office","lab"]`
+    start(["ZONES=zones.json"])
+    expect approve("olga", id).int_at("approvals.size") == 1
+    expect story(id) == "eve proposed, olga approved"
+  })
+}
+
 test "an engineer who becomes an owner can't approve their own proposal" with scenarios {
   with_server(() => {
     id = pending(adding(web, "443"))

@@ -29,6 +29,7 @@ pub fn with_server(scene: fn()) {
       ("web_to_nina.json", three_zones.replace("walt", "nina")),
       ("web_to_eve.json", three_zones.replace("walt", "eve")),
       ("web_to_olga.json", three_zones.replace("walt", "olga")),
+      ("olga_has_two.json", three_zones.replace("fd00::/16", "10.1.0.0/24")),
       ("web_moved.json", three_zones.replace("10.2.", "10.3.")),
       ("same_name.json", three_zones.replace("lab", "web")),
     ],
