@@ -50,6 +50,16 @@ pub fn is_approved_by_owners(was: Proposal?, now: Proposal, zones: [Zone]) -> Bo
   })
 }
 
+// Each new approval is for some zone that its giver hadn't yet approved this revision for.
+pub fn repeats_no_approval(was: Proposal?, now: Proposal) -> Bool {
+  earlier = was else return true
+  is_rewritten(was, now) or now.approvals.all(approval => {
+    stands(approval, was, now) or approval.zones.any(name => {
+      not earlier.approvals.any(given => given.by == approval.by and given.zones.has(name))
+    })
+  })
+}
+
 pub fn is_declined_by_owner(now: Proposal, caller: Str, zones: [Zone]) -> Bool {
   :declined(refusal) = now.status else return true
   refusal.by == caller and zones.any(zone => has_say(caller, zone, now))

@@ -6,7 +6,7 @@ import ./log_rules { is_told_once, is_true, new_entries, tells_all }
 import ./proposal { Proposal, Stage }
 import ./proposal_rules {
   adds_under_own_id, is_approved_by_owners, is_declined_by_owner, is_numbered_in_order,
-  is_rewritten, stands, stays_stopped,
+  is_rewritten, repeats_no_approval, stands, stays_stopped,
 }
 import ./rule_list { Change, Rule, ids_differ }
 import ./ruling { has_consent, rule_on }
@@ -173,6 +173,13 @@ pub State is saved_state.Stored {
     kept_by_owner =
       tx.keeps_rule("only a touched zone's owner decides, and never the author", by_owner)
     proved require kept_by_owner
+
+    no_repeats = proposals.all_changes(before.proposals, (_, was, now) => {
+      repeats_no_approval(was, now else return true)
+    })
+
+    kept_no_repeats = tx.keeps_rule("approving twice adds nothing", no_repeats)
+    proved require kept_no_repeats
 
     is_counted = landings <= 1
       and i128(version) - i128(before.version) == landings

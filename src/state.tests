@@ -193,6 +193,12 @@ test "only a touched zone's owner approves or declines, and never the author" {
   }
 }
 
+test "an owner's approval isn't added again" {
+  again = Approval { by: "olga", zones: ["a"], at: Moment.epoch() + 1s }
+  expect broken("olga", state => tamper(edit state, it => it.approvals.push(again)))
+    .contains("twice adds nothing")
+}
+
 test "each landing makes the list's next version, and nothing else does" {
   expect broken("eve", state => state.version += 1).contains("next version")
   for (version, made) in [(0, 0), (2, 2), (1, 0), (1, 2)] {
