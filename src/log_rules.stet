@@ -5,6 +5,14 @@ import ./proposal { Proposal }
 import ./proposal_rules { is_rewritten, stands }
 import ./state { State }
 
+pub spec fn logs_truly(before: State, after: State) -> Bool {
+  every number: Int {
+    if after.log.row(number) is some(entry) and before.log.row(number) != entry {
+      is_true(entry, before, after)
+    }
+  }
+}
+
 // What the entry tells of happened between `before` and `after`.
 pub fn is_true(entry: Entry, before: State, after: State) -> Bool {
   subject = entry.subject
@@ -59,8 +67,15 @@ pub fn new_entries(id: Str, before: State, after: State) -> List<Entry> {
   after.log.all_with_key(it => it.proposal, id).after(before.log.size()).values()
 }
 
+// Whatever happened to this proposal between `before` and `after` is in the log.
+pub fn is_told(id: Str, before: State, after: State) -> Bool {
+  was = before.proposals.get(id)
+  now = after.proposals.get(id) else return true
+  was == now or tells_all(new_entries(id, before, after), was, now)
+}
+
 // Each thing that happened to the proposal has an entry. `is_true` sees to their details.
-pub fn tells_all(entries: [Entry], was: Proposal?, now: Proposal) -> Bool {
+fn tells_all(entries: [Entry], was: Proposal?, now: Proposal) -> Bool {
   tells_text =
     not is_rewritten(was, now) or entries.any(entry => entry.event is :proposed(_) | :revised(_))
   tells_approvals = now.approvals.all(approval => {

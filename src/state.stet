@@ -2,7 +2,7 @@
 import server/saved_state { Tx }
 import server/store
 import ./audit { Entry }
-import ./log_rules { is_told_once, is_true, new_entries, tells_all }
+import ./log_rules { is_told, is_told_once, is_true, new_entries }
 import ./proposal { Proposal, Stage }
 import ./proposal_rules {
   adds_under_own_id, is_approved_by_owners, is_declined_by_owner, is_numbered_in_order,
@@ -174,13 +174,6 @@ pub State is saved_state.Stored {
       tx.keeps_rule("only a touched zone's owner decides, and never the author", by_owner)
     proved require kept_by_owner
 
-    no_repeats = proposals.all_changes(before.proposals, (_, was, now) => {
-      repeats_no_approval(was, now else return true)
-    })
-
-    kept_no_repeats = tx.keeps_rule("approving twice adds nothing", no_repeats)
-    proved require kept_no_repeats
-
     is_counted = landings <= 1
       and i128(version) - i128(before.version) == landings
       and proposals.all_changes(before.proposals, (_, _, now) => {
@@ -225,10 +218,7 @@ pub State is saved_state.Stored {
     kept_truthful = tx.keeps_rule("the log tells only of what happened", is_truthful)
     proved require kept_truthful
 
-    is_logged = proposals.all_changes(before.proposals, (id, was, now) => {
-      tells_all(new_entries(id, before, after), was, now else return true)
-    })
-
+    is_logged = proposals.all_changes(before.proposals, (id, _, _) => is_told(id, before, after))
     kept_logged = tx.keeps_rule("all that happens to a proposal is in the log", is_logged)
     proved require kept_logged
 
@@ -246,6 +236,13 @@ pub State is saved_state.Stored {
       or (log.size() > before.log.size() and log.get(log.size())?.event is some(:zones_set(_)))
     kept_zones_logged = tx.keeps_rule("each change to the zones is in the log", are_zones_logged)
     proved require kept_zones_logged
+
+    no_repeats = proposals.all_changes(before.proposals, (_, was, now) => {
+      repeats_no_approval(was, now else return true)
+    })
+
+    kept_no_repeats = tx.keeps_rule("approving twice adds nothing", no_repeats)
+    proved require kept_no_repeats
 
     pending = proposals.count_by(it => it.pending_author, tx.user_id)
     tx.guard_rule(

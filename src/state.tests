@@ -193,12 +193,6 @@ test "only a touched zone's owner approves or declines, and never the author" {
   }
 }
 
-test "an owner's approval isn't added again" {
-  again = Approval { by: "olga", zones: ["a"], at: Moment.epoch() + 1s }
-  expect broken("olga", state => tamper(edit state, it => it.approvals.push(again)))
-    .contains("twice adds nothing")
-}
-
 test "each landing makes the list's next version, and nothing else does" {
   expect broken("eve", state => state.version += 1).contains("next version")
   for (version, made) in [(0, 0), (2, 2), (1, 0), (1, 2)] {
@@ -390,6 +384,19 @@ test "the log doesn't have an approval that nobody gave, or an old one as new" {
 test "no caller changes the zones" {
   expect broken("", state => tribunal.set_zones(edit state, tx_of(""), [])) == ""
   expect broken("olga", state => state.zones.clear()).contains("zones")
+}
+
+test "an owner's approval isn't added again" {
+  var start = half_approved()
+  _ = start.proposals.update("p", it => it.approvals[0].at += 1s)
+  earlier = start.proposals.get("p")?.approvals else panic("it was proposed")
+  again = broken("olga", start: start, make_edit: state => {
+    _ = state.proposals.update("p", it => it.approvals.clear())
+    tribunal.approve(edit state, tx_of("olga"), "p", 1)
+    _ = state.proposals.update("p", it => it.approvals += earlier)
+  })
+
+  expect again.contains("twice adds nothing")
 }
 
 fn propose_more(edit state: State, count: Int) {

@@ -3,11 +3,12 @@
 import error
 import server/saved_state { Tx }
 import ./audit { Entry, Event, Grounds, Lapse, Remark, Subject, Version, ZoneList, ZoneNames }
+import ./log_rules { is_told, logs_truly }
 import ./proposal { Proposal, Reason, Refusal, Stage }
 import ./rule_list { Change }
 import ./ruling { rule_on }
 import ./state { State }
-import ./zones { Approval, Zone }
+import ./zones { Approval, Zone, has_approved_for }
 
 pub fn set_zones(edit state: State, tx: Tx, zones: [Zone]) {
   state.zones = zones
@@ -79,14 +80,29 @@ pub fn approve(edit state: State, tx: Tx, id: Str, revision: Int) {
       }
   }
 
+  // What `State.rules` asks of the log, since that's too much to work out for the route at once.
+  claim if succeeds { logs_truly(old state, state) }
+  claim if succeeds {
+    every any_id: Text { is_told(any_id, old state, state) }
+  }
+
   var proposal = error.found(state.proposals.get(id))
   zones = zones_to_answer_for(state, tx.user_id, proposal, revision)
-  if not proposal.approvals.any(given => given.by == tx.user_id and given.zones == zones) {
-    proposal.approvals.push(Approval { by: tx.user_id, zones, at: tx.now })
+  if not zones.all(name => has_approved_for(tx.user_id, name, proposal.approvals)) {
+    approval = Approval { by: tx.user_id, zones, at: tx.now }
+    prove not proposal.approvals.has(approval)
+    proposal.approvals.push(approval)
     record(edit state, tx, id, proposal, :approved(ZoneNames { zones }))
   }
 
+  spec approved = state
   hear(edit state, tx, id, proposal)
+  prove approved.log.size() == (old state).log.size()
+    or state.log.row(approved.log.size()) == approved.log.row(approved.log.size())
+  prove is_told(id, old state, state)
+  prove every other: Text {
+    if other != id { is_told(other, old state, state) }
+  }
 }
 
 // Any owner with a say can stop a proposal until it lands, even one that they've approved.

@@ -21,10 +21,14 @@ pub fn Zone.is_touched_by(self, traffic: Traffic) -> Bool {
 // One person's approval, for the zones of theirs that the change touched at the time.
 pub data Approval is Json { by: Text, zones: List<Text>, at: Moment }
 
+pub fn has_approved_for(person: Str, zone_name: Text, approvals: [Approval]) -> Bool {
+  approvals.any(approval => approval.by == person and approval.zones.has(zone_name))
+}
+
 // An approval stops counting for a zone that gets another owner, and doesn't extend to a zone that
 // its giver is handed later.
 pub fn Zone.has_approved(self, approvals: [Approval]) -> Bool {
-  approvals.any(approval => approval.by == @owner and approval.zones.has(@name))
+  has_approved_for(@owner, @name, approvals)
 }
 
 // The zones whose owners have yet to approve a change to this traffic.
