@@ -61,3 +61,18 @@ pub fn rule_on(change: Change, approvals: [Approval], rules: [Rule], zones: [Zon
   if not zones.any(zone => zone.is_touched_by(change.rule.traffic)) { return :reject(:no_zone) }
   if awaited(zones, change.rule.traffic, approvals).is_empty() { :land(changed) } else { :wait }
 }
+
+// More of what `rule_on` guarantees. It's stated apart, since no route's proof needs it, and every
+// claim that they can see makes them longer.
+pub proof fn ruling_is_fair(change: Change, approvals: [Approval], rules: [Rule], zones: [Zone]) {
+  claim if rule_on(change, approvals, rules, zones) returns ruling {
+    match ruling {
+      // Owners aren't asked about a change that couldn't land.
+      :wait => change.applied_to(rules) is some(changed) and has_no_shadow(changed)
+      // A full list takes no more rules, but those in it can still be moved or removed.
+      :reject(:list_full) => rules.size > 5_000 or (rules.size == 5_000 and change.step is :add(_))
+      :land(changed) => changed.size <= 5_000
+      :reject(_) => true
+    }
+  }
+}

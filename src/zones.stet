@@ -18,6 +18,22 @@ pub fn Zone.is_touched_by(self, traffic: Traffic) -> Bool {
     or @addresses.overlaps(Addresses { family: traffic.family, span: traffic.destinations })
 }
 
+// Who has a say rests on `is_touched_by`, both in the code and in the store's rules.
+pub proof fn is_touched_only_by_its_packets(zone: Zone, traffic: Traffic) {
+  claim zone.is_touched_by(traffic)
+    == any packet: Packet { traffic.has(packet) and zone.is_involved_in(packet) }
+
+  // If any packet is the zone's, then this one is, since each of its ends is as near as can be.
+  first = zone.addresses.span.first
+  nearest = Packet {
+    ..traffic.middle(),
+    source: min(max(first, traffic.sources.first), traffic.sources.last),
+    destination: min(max(first, traffic.destinations.first), traffic.destinations.last),
+  }
+
+  prove traffic.has(nearest)
+}
+
 // One person's approval, for the zones of theirs that the change touched at the time.
 pub data Approval is Json { by: Text, zones: List<Text>, at: Moment }
 
