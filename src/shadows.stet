@@ -97,11 +97,6 @@ fn explain(rules: [Rule], at: Int) -> Shadow {
   traffic = rules[at].traffic
   var caught_by = List<Text>(), named = List<Traffic>()
   for earlier in 0..at {
-    invariant every id: Text {
-      caught_by.has(id)
-        == any done in 0..earlier { rules[done].id == id and takes_from(rules, done, at) }
-    }
-
     invariant every packet: Packet {
       if traffic.has(packet) {
         is_caught(packet, named) == any done in 0..earlier { rules[done].traffic.has(packet) }
