@@ -1,23 +1,33 @@
 # Notes
 
 ## Open questions about the spec
+- **Should an approval name the version of the list that its owner read?** Today it names only the
+  revision. Approvals that were given before a related change lands lapse, but one that arrives
+  after it counts, whatever its owner last read. Say Olga reads "allow ports 20-30, before rule N",
+  and N is below her block of ports 10-22. Walt alone then approves moving N to the top. Olga's
+  approval now opens port 22, with no shadow and no warning. A required `version` would refuse it,
+  but every client would have to send one, and to read again when it's refused.
+- **Should an engineer have a quota?** Proposals and the log are kept for good, in memory, and only
+  pending proposals are capped. A rejection can take over 1 MB, so a script that repeats one filled
+  a server of 512 MB in 315 requests. Every write then gets 507, including approvals, until the
+  operator restarts it with more memory (`STET_MEMORY`). A daily allowance would slow that, but
+  could refuse a large import.
+- **Does your firewall match IPv4 packets against IPv4-mapped IPv6 addresses?** We assume not. So
+  an IPv6 range that has them inside it, such as `::/0`, touches no IPv4 zone and shadows no IPv4 rule.
 - **Who sets up people and zones?** The spec has no administrator, so the operator does, in
   settings that are read at startup. No request can change a role or a zone.
 - **Who approves a change that touches no zone?** Read literally, nobody has to, and an engineer
   could change the firewall alone. We take the safer reading, and reject it.
 - **Which rules are "responsible" for a shadow?** We name every earlier rule that's the first match
   for some of the shadowed rule's traffic, and not just the fewest that would be enough.
-- **Can two changes be bad together without a shadow?** They can, as when one adds a block and the
-  other puts an allow above it. Approvals given before the first lands then lapse. But the approval
-  that lands a change is taken as given for the newest list, even if its owner last read an older one.
 
 ## Rules that must always hold
 1. No rule in the list is ever shadowed, however approvals race.
 2. A proposal is rejected for a shadow only if there really is one, and the rules that it names
    are the ones that take the traffic.
 3. Nothing changes what happens to my zone's traffic unless I approved it.
-4. My approval counts only for the change that I saw, and nobody can give it for me. A change that
-   I declined doesn't land unless its author revises it, and approvals start again.
+4. My approval counts only for the revision that I named, and nobody can give it for me. A change
+   that I declined doesn't land unless its author revises it, and approvals start again.
 5. A change lands once, at the place that was asked for, and leaves the other rules as they were.
    It makes the list's next version, and no two rules in the list share an id.
 6. An auditor can always see who approved what. All that happens is in the record, all that's in the
@@ -33,14 +43,20 @@
   name or a token, two zones share a name, or a zone's owner has no token.
 - Nobody approves or declines their own proposal, even after becoming an owner.
 - Any owner of a touched zone can decline a pending proposal, even after approving it.
-- Approving twice adds nothing, but checks the proposal again. That's also how to land one whose
-  last awaited zone the operator has removed.
+- Approving twice adds nothing, unless the owner has since been given another touched zone, but it
+  checks the proposal again. That's also how to land one whose last awaited zone the operator has
+  removed.
+- An approval goes by its giver's name and its zones' names. So it stands if a zone's addresses
+  change, and counts again if the zone is handed away and then back.
 - A pending proposal that another change has spoiled stays pending until its next approval or
-  revision. One whose author has left stays pending until an owner decides it.
+  revision. One whose author has left stays pending until an owner decides it, and one that no
+  longer touches a zone stays pending until its author revises or withdraws it.
 - A draft that names a rule which isn't in the list gets 409, and isn't saved. But a revision is
   first refused if its proposal is unknown, another's or final.
 - The list holds 5,000 rules, an engineer has at most 1,000 pending proposals, and a reason has at
-  most 2,000 bytes. A check that takes over 10 s of CPU time fails, and saves nothing.
+  most 2,000 bytes.
+- A check that takes over 60 s gets 503, and saves nothing. So does one of over 10 s if another write
+  is waiting, which then goes first.
 - A rejection counts every shadowed rule, but stops listing them once it has named 10,000 rules as
   responsible.
-- The log also records each change to the zones. It's kept for good, and has no quota.
+- The log also records each change to the zones.

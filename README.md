@@ -57,7 +57,8 @@ as `?from=`. A write that repeats an `Idempotency-Key` header is done once.
 A proposal is checked against the newest order when it's made, revised or approved. Its author may
 revise or withdraw it until it's applied or withdrawn. **Approvals have to be given again** after
 any revision, and when another change lands whose rule shares traffic with this one's, or is the
-neighbor that gives its place. A zone's new owner has to approve for themselves.
+neighbor that gives its place. A zone's new owner has to approve for themselves. An approval counts
+for the list as it is when the approval arrives, so read the list just before you give one.
 
 ## What's proved, and what's tested
 **Proved of the saved data,** for every input and every route, including any that's added later:
@@ -67,7 +68,8 @@ neighbor that gives its place. A zone's new owner has to approve for themselves.
 - What lands touches a zone. If it alters which rule decides a packet, the owners of all zones at
   either end of that packet have approved it.
 - An approval is added only by its giver, for touched zones that they own, and doesn't carry over to
-  another revision or change. Only a touched zone's owner declines. Its author does neither.
+  another revision or change. Approving again for the same zones adds nothing. Only a touched zone's
+  owner declines. Its author does neither.
 - Only its author revises or withdraws a proposal, and each new text gets the next revision number.
   A declined or rejected proposal can't land, or be pending again, without such a revision.
 - When a change lands, each pending proposal that shares traffic with it, or takes its place from
@@ -89,6 +91,10 @@ After an approval, a proposal is still pending only if another owner is awaited.
 route that calls `tribunal.approve` or `tribunal.decline`. One that saved an approval by itself would
 have to keep the rules above, but those can't see which revision a request named.
 
+**Proved of the check** that proposing, revising and approving call: it leaves no proposal pending
+that would shadow a rule or names a missing one. It lets the list reach 5,000 rules and no more, and
+doesn't refuse a move or a removal because the list is full.
+
 **Where the proofs stop.** They trust the store to save changes one at a time and to keep its
 indexes, and sign-in to name the caller. They say nothing of a request that panics or runs out of
 time, which saves nothing. They're about each change, so rows that were saved before a rule was
@@ -102,8 +108,11 @@ order, and an engineer has at most 1,000 pending proposals.
 **Only tested:** reading and showing addresses, protocols and ports, and the rest of the JSON; that
 what's saved is the change that was sent, and an answer goes to the proposal in its path; that a valid
 proposal, revision or withdrawal is accepted; that replies, lists and the log's pages show what's
-saved; that the list stops at 5,000 rules; sign-in, roles and settings; racing requests, crashes and
-disk faults. src/model.tests compares the whole server with a plain model on generated requests.
+saved; that a proposal is checked as soon as it's made or revised; how long a check takes; sign-in,
+roles and settings; racing requests, crashes and disk faults. src/model.tests compares the whole
+server with a plain model on generated requests.
 
-The list holds up to 5,000 rules, and other writes wait while it's checked. Checking a full list took
-about 20 ms for rules about single hosts, and 0.7 s for broad rules that all cross each other.
+The list holds up to 5,000 rules. Each proposal, revision and approval checks all of it, and other
+writes wait meanwhile. A nearly full list took about 0.1 s for mixed rules about hosts and networks,
+and about a second for broad rules that all cross each other. The slowest lists found, of thousands
+of ranges that each reach just past the last, took 3 to 15 s.
