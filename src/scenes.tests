@@ -41,17 +41,19 @@ pub fn person(name: Str) -> TestClient {
   as_user(name).with_header("authorization", "Bearer {token_of(name)}")
 }
 
+pub const office = "10.1.0.0/16"
+
 // Only Olga has to approve this traffic, which goes from the office to the outside.
 pub const outside = "8.8.8.8"
 
 // Olga and Walt both have to approve traffic to here.
 pub const web = "10.2.0.1"
 
-// A draft that allows tcp from the office. `place` is JSON.
-pub fn adding(destination: Str, ports: Str, place: Str = `"last"`) -> Text {
+// A draft that allows tcp, by default from the office. `place` is JSON.
+pub fn adding(destination: Str, ports: Str, place: Str = `"last"`, source: Str = office) -> Text {
   rule = json.object()
     .put("action", "allow")
-    .put("source", "10.1.0.0/16")
+    .put("source", source)
     .put("destination", destination)
     .put("protocol", "tcp")
     .put("ports", ports)
@@ -94,6 +96,13 @@ pub fn withdraw(id: Str) -> Reply { person("eve").post("/proposals/{id}/withdraw
 pub fn land(draft: Str) -> Text {
   id = pending(draft)
   expect approve("olga", id).text_at("status") == "applied"
+  id
+}
+
+// Like `land`, but Ed proposes it, so that it's none of Eve's doing.
+pub fn ed_lands(draft: Str, owner: Str = "olga") -> Text {
+  id = person("ed").post("/proposals", draft).text_at("id")
+  expect approve(owner, id).text_at("status") == "applied"
   id
 }
 
