@@ -64,6 +64,15 @@ pub fn State.has_no_approval_resting_on(self, landed: Change) -> Bool {
   })
 }
 
+// The list has had this version, and no change that landed after it may alter what `change` does.
+pub spec fn State.is_fresh(self, version: Int, change: Change) -> Bool {
+  0 <= version <= @version and every id: Text {
+    if @proposals.row(id) is some(other) and other.status is :applied(made) and made > version {
+      not change.depends_on(other.change)
+    }
+  }
+}
+
 pub const database = saved_state.Database<State>.new()
 
 pub State is saved_state.Stored {
@@ -87,6 +96,19 @@ pub State is saved_state.Stored {
             :rejected(why) =>
               rule_on(now.change, now.approvals, before.rules, before.zones) == :reject(why)
             :pending | :declined(_) | :withdrawn => true
+          }
+        }
+      }
+    }
+
+    // No related change landed between an owner's reading of the list and their approval. One that
+    // lands later makes it lapse, below. This isn't run either.
+    if not tx.skips_proof {
+      proved require every id: Text {
+        if proposals.row(id) is some(now) and before.proposals.row(id) != now {
+          every approval in now.approvals {
+            stands(approval, before.proposals.row(id), now)
+              or (approval.version is some(named) and before.is_fresh(named, now.change))
           }
         }
       }

@@ -35,7 +35,13 @@ pub proof fn is_touched_only_by_its_packets(zone: Zone, traffic: Traffic) {
 }
 
 // One person's approval, for the zones of theirs that the change touched at the time.
-pub data Approval is Json { by: Text, zones: List<Text>, at: Moment }
+pub data Approval is Json {
+  by: Text,
+  zones: List<Text>,
+  at: Moment,
+  // The version of the list that they read. It's none if this was saved before owners had to say.
+  version: Int? = none,
+}
 
 pub fn has_approved_for(person: Str, zone_name: Text, approvals: [Approval]) -> Bool {
   approvals.any(approval => approval.by == person and approval.zones.has(zone_name))
