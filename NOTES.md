@@ -1,12 +1,6 @@
 # Notes
 
 ## Open questions about the spec
-- **Should an approval name the version of the list that its owner read?** Today it names only the
-  revision. Approvals that were given before a related change lands lapse, but one that arrives
-  after it counts, whatever its owner last read. Say Olga reads "allow ports 20-30, before rule N",
-  and N is below her block of ports 10-22. Walt alone then approves moving N to the top. Olga's
-  approval now opens port 22, with no shadow and no warning. A required `version` would refuse it,
-  but every client would have to send one, and to read again when it's refused.
 - **Should an engineer have a quota?** Proposals and the log are kept for good, in memory, and only
   pending proposals are capped. A rejection can take over 1 MB, so a script that repeats one filled
   a server of 512 MB in 315 requests. Every write then gets 507, including approvals, until the
@@ -32,6 +26,9 @@
    It makes the list's next version, and no two rules in the list share an id.
 6. An auditor can always see who approved what. All that happens is in the record, all that's in the
    record happened, and nothing in it is edited or lost.
+7. My approval never counts if a related change landed after the version that I read, whether it
+   landed before or after my approval arrived. A change is related if its rule shares traffic with
+   the proposal's, or is the neighbor that gives its place.
 
 ## Other rules
 - An address range may not begin or end with an IPv4-mapped IPv6 address, such as `::ffff:10.0.0.1`,
@@ -46,6 +43,9 @@
 - Approving twice adds nothing, unless the owner has since been given another touched zone, but it
   checks the proposal again. That's also how to land one whose last awaited zone the operator has
   removed.
+- A repeated approval that adds nothing leaves the first one's `version` as it was.
+- An approval of a version that the list has never had gets 400 `unknown_version` before its
+  proposal is looked at.
 - An approval goes by its giver's name and its zones' names. So it stands if a zone's addresses
   change, and counts again if the zone is handed away and then back.
 - A pending proposal that another change has spoiled stays pending until its next approval or

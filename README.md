@@ -20,7 +20,9 @@ behind a proxy for TLS.
       "change": {"kind": "add", "place": "last", "rule": {"action": "allow",
         "source": "10.1.0.0/16", "destination": "0.0.0.0/0", "protocol": "tcp", "ports": "443"}}
     }' | cut -d'"' -f4)
-    curl 127.0.0.1:8080/proposals/$ID/approve -H "Authorization: Bearer $OLGA" --json '{"revision": 1}'
+    curl 127.0.0.1:8080/rules -H "Authorization: Bearer $OLGA"
+    curl 127.0.0.1:8080/proposals/$ID/approve -H "Authorization: Bearer $OLGA" \
+      --json '{"revision": 1, "version": 0}'
     curl 127.0.0.1:8080/rules -H "Authorization: Bearer $EVE"
     curl "127.0.0.1:8080/audit?by=olga" -H "Authorization: Bearer $AUD"
 
@@ -32,7 +34,7 @@ behind a proxy for TLS.
 | `POST /proposals` | an engineer | `change`, optional `reason` |
 | `POST /proposals/:id/revise` | its author | `change`, optional `reason` |
 | `POST /proposals/:id/withdraw` | its author | |
-| `POST /proposals/:id/approve` | a touched zone's owner | `revision` |
+| `POST /proposals/:id/approve` | a touched zone's owner | `revision`, `version` |
 | `POST /proposals/:id/decline` | a touched zone's owner | `revision`, optional `reason` |
 | `GET /audit` | an auditor | `?proposal=ID`, `?by=NAME` |
 | `GET /healthz` | anyone | |
@@ -57,8 +59,15 @@ as `?from=`. A write that repeats an `Idempotency-Key` header is done once.
 A proposal is checked against the newest order when it's made, revised or approved. Its author may
 revise or withdraw it until it's applied or withdrawn. **Approvals have to be given again** after
 any revision, and when another change lands whose rule shares traffic with this one's, or is the
-neighbor that gives its place. A zone's new owner has to approve for themselves. An approval counts
-for the list as it is when the approval arrives, so read the list just before you give one.
+neighbor that gives its place. A zone's new owner has to approve for themselves.
+
+**An approval names the `version` of the list** that its owner read from `GET /rules`. One that's
+missing, or that the list has never had, gets 400. If a change that would lapse the approval has
+landed since that version, it gets 409 `stale_version` and saves nothing, even if that change was
+undone or is older than the proposal. The message gives the current version and the newest such
+proposal, so read the list again and decide afresh. Any other 403, 404 or 409 comes first, and an
+unrelated change refuses nothing. The proposal and the log show each approval's `version`. Those that
+were saved before it was needed show none, and still count.
 
 ## What's proved, and what's tested
 **Proved of the saved data,** for every input and every route, including any that's added later:

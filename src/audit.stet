@@ -16,7 +16,7 @@ pub type Event =
   | proposed(Remark)
   | revised(Remark)
   | withdrawn
-  | approved(ZoneNames)
+  | approved(Consent)
   | declined(Remark)
   | approvals_lapsed(Lapse)
   | rejected(Grounds)
@@ -26,8 +26,8 @@ pub Event is Json { tag = :member("kind") }
 
 pub data ZoneList { zones: List<Zone> }
 pub data Remark { reason: Text }
-pub data ZoneNames { zones: List<Text> }
-pub data Lapse { owners: List<Text>, because_of: Text }  // the id of the proposal that landed
+pub data Consent { zones: List<Text>, version: Int? = none }  // as in its `Approval`
+pub data Lapse { owners: List<Text>, because_of: Text }       // the id of the proposal that landed
 pub data Grounds { rejection: Rejection }
 pub data Version { version: Int }
 

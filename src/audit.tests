@@ -16,7 +16,7 @@ test "an auditor sees who approved what, even after the rule is gone and the pow
 
     expect story(id) == "eve proposed, walt approved, olga approved, olga applied"
     log = person("aud").get("/audit?by=walt&proposal={removal}")
-    expect log.json_at("entries.0.event") == `{"kind":"approved","zones":["web"]}`
+    expect log.json_at("entries.0.event") == `{"kind":"approved","zones":["web"],"version":1}`
     expect log.text_at("entries.0.change.kind") == "remove"
     expect log.text_at("entries.0.change.rule.destination") == web
     expect person("aud").get("/audit?by=walt").int_at("entries.size") == 3

@@ -27,11 +27,12 @@ pub fn is_true(entry: Entry, before: State, after: State) -> Bool {
     :proposed(remark) => was is none and remark.reason == now.reason
     :revised(remark) => was is not none and is_rewritten(was, now) and remark.reason == now.reason
     :withdrawn => now.status is :withdrawn
-    :approved(names) => now.approvals.any(approval => {
+    :approved(given) => now.approvals.any(approval => {
       not stands(approval, was, now)
         and approval.by == entry.by
         and approval.at == entry.at
-        and approval.zones == names.zones
+        and approval.zones == given.zones
+        and approval.version == given.version
     })
     :declined(remark) => now.status is :declined(refusal) and refusal.reason == remark.reason
     :approvals_lapsed(lapse) => was is some(earlier)
@@ -80,7 +81,7 @@ fn tells_all(entries: [Entry], was: Proposal?, now: Proposal) -> Bool {
     not is_rewritten(was, now) or entries.any(entry => entry.event is :proposed(_) | :revised(_))
   tells_approvals = now.approvals.all(approval => {
     stands(approval, was, now)
-      or entries.any(entry => entry.event is :approved(names) and names.zones == approval.zones)
+      or entries.any(entry => entry.event is :approved(given) and given.zones == approval.zones)
   })
 
   tells_lapse =

@@ -13,9 +13,12 @@ import ./state { database }
 import ./tribunal
 import ./zones { Zone }
 
-// Whichever route passes on an owner's answer, it's for the revision that their request names.
-claim before tribunal.approve(_, _, _, revision) inside http.run_route {
-  any http.has_read<routes.Approving>(_, _, body) returned _ { body.revision == revision }
+// Whichever route passes on an owner's answer, it's for the revision that their request names, and
+// an approval is for the version that it names.
+claim before tribunal.approve(_, _, _, revision, version) inside http.run_route {
+  any http.has_read<routes.Approving>(_, _, body) returned _ {
+    body.revision == revision and body.version == version
+  }
 }
 
 claim before tribunal.decline(_, _, _, revision, _) inside http.run_route {

@@ -32,6 +32,7 @@ type Action =
   | withdraw(Pick)
   | approve(Pick, Owner)
   | approve_old(Pick, Owner)
+  | approve_late(Pick, Owner, Pick)  // The last is which of the older versions they read.
   | decline(Pick, Owner)
   | crash
 
@@ -51,7 +52,8 @@ data Case {
   story: List<Text> = [],
 }
 
-data Model { lines: List<Line> = [], version: Int = 0, cases: List<Case> = [] }
+// `landed` has the rule of each change that has landed, so its size is the version.
+data Model { lines: List<Line> = [], landed: List<Line> = [], cases: List<Case> = [] }
 
 fn Sketch.catches(self, is_to_web: Bool, port: Int) -> Bool {
   @is_to_web == is_to_web and @ports.first <= port <= @ports.last
@@ -148,7 +150,7 @@ fn Model.hear(edit self, at: Int, by: Str) {
   if not request.line.sketch.owners().all(owner => approvers.has(owner)) { return }
 
   @lines = lines
-  @version += 1
+  @landed.push(request.line)
   @conclude(at, by, "applied")
   for edit other in @cases {
     if other.status == "pending"
@@ -161,9 +163,9 @@ fn Model.hear(edit self, at: Int, by: Str) {
 }
 
 // Checks the status of an owner's reply, and returns whether their answer counts.
-fn Case.accepts(self, owner: Owner, revision: Int, reply: Reply) -> Bool {
+fn Case.accepts(self, owner: Owner, revision: Int, reply: Reply, is_stale: Bool = false) -> Bool {
   has_say = @request.line.sketch.owners().has(owner.name)
-  counts = has_say and @status == "pending" and revision == @revision
+  counts = has_say and @status == "pending" and revision == @revision and not is_stale
   expect reply.status() == if counts { 200 } else if has_say { 409 } else { 403 }
   counts
 }
@@ -182,11 +184,25 @@ fn Model.propose(edit self, plan: Plan, approvers: [Owner]) {
   for owner in approvers { @approve(0, owner, 0) }
 }
 
-fn Model.approve(edit self, pick: Pick, owner: Owner, revisions_behind: Int) {
+fn Model.approve(
+  edit self,
+  pick: Pick,
+  owner: Owner,
+  revisions_behind: Int,
+  versions_behind: Int = 0,
+) {
   at = picked(@cases.size, pick) else return
   edit case = @cases[at]
   revision = case.revision - revisions_behind
-  if not case.accepts(owner, revision, approve(owner.name, case.id, revision)) { return }
+  version = @landed.size - versions_behind
+  reply = approve(owner.name, case.id, revision, version)
+  if version < 0 {
+    expect reply.status() == 400
+    return
+  }
+
+  is_stale = @landed[version..].any(line => case.request.rests_on(line))
+  if not case.accepts(owner, revision, reply, is_stale) { return }
   if not case.approvers.has(owner.name) {
     case.approvers.push(owner.name)
     case.story.push("{owner} approved")
@@ -202,6 +218,7 @@ fn Model.act(edit self, action: Action) {
     :land(plan) => @propose(plan, Owner.all)
     :approve(pick, owner) => @approve(pick, owner, 0)
     :approve_old(pick, owner) => @approve(pick, owner, 1)
+    :approve_late(pick, owner, older) => @approve(pick, owner, 0, older + 1)
     :revise(pick, plan) => {
       at = picked(@cases.size, pick) else return
       request = @edit_for(plan) else return
@@ -237,7 +254,7 @@ fn Line.expect_at(self, reply: Reply, path: Str) {
 
 fn Model.expect_shown(self) {
   listed = person("aud").get("/rules")
-  expect listed.int_at("version") == @version and listed.int_at("rules.size") == @lines.size
+  expect listed.int_at("version") == @landed.size and listed.int_at("rules.size") == @lines.size
   for at, line in @lines { line.expect_at(listed, "rules.{at}") }
 
   for case in @cases {

@@ -2,8 +2,8 @@
 import tasks
 import server/scenarios { Reply }
 import ./scenes {
-  adding, approve, land, look_up, order, outside, pending, person, revise, story, web, withdraw,
-  with_server,
+  adding, approve, before, land, look_up, moving, order, outside, pending, person, revise, story,
+  web, withdraw, with_server,
 }
 
 // Each of these is fine alone, but together they would shadow the rule for 0-199.
@@ -56,10 +56,28 @@ test "an approval that races a revision or a withdrawal never lands what wasn't 
   })
 }
 
+test "an approval that races a related change doesn't count, whichever comes first" with scenarios {
+  with_server(() => {
+    (_, neighbor) = (land(adding(outside, "1")), land(adding(outside, "2")))
+    ids = [pending(adding(web, "443", before(neighbor))), pending(moving(neighbor, `"first"`))]
+    replies = simulate(
+      only: [],
+      () => tasks.map_index(2, i => approve(["walt", "olga"][i], ids[i], version: 2)),
+    )
+    expect replies[1].text_at("status") == "applied"
+    expect look_up(ids[0]).int_at("approvals.size") == 0
+    if replies[0].status() == 200 {
+      expect story(ids[0]) == "eve proposed, walt approved, olga approvals_lapsed"
+    } else {
+      expect replies[0].text_at("error") == "stale_version" and story(ids[0]) == "eve proposed"
+    }
+  })
+}
+
 fn approve_with_key(id: Str) -> Reply {
   person("olga")
     .with_header("idempotency-key", id)
-    .post("/proposals/{id}/approve", `{"revision":1}`)
+    .post("/proposals/{id}/approve", `{"revision":1,"version":1}`)
 }
 
 test "whatever fails, an acknowledged decision is kept, and the list and the log agree"

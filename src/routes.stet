@@ -141,12 +141,13 @@ fn withdraw(engineer: Engineer, request: Request, id: Str) -> Response {
 }
 
 // Owners say which revision they read, so that one made in the meantime doesn't get their answer.
-pub data Approving is Json { revision: Int }
+// An approval says which version of the list they read too, for the same reason.
+pub data Approving is Json { revision: Int, version: Int }
 pub data Declining is Json { revision: Int, reason: Reason = "" }
 
 fn approve(owner: Owner, request: Request, id: Str, body: Approving) -> Response {
   database.write(request, owner.caller, (state, tx) => {
-    tribunal.approve(edit state, tx, id, body.revision)
+    tribunal.approve(edit state, tx, id, body.revision, body.version)
     http.json_of(200, shown(state, id))
   })
 }

@@ -68,6 +68,8 @@ pub fn moving(id: Str, place: Str) -> Text {
 
 pub fn before(id: Str) -> Text { json.object().put("before", id).finish() }
 
+pub fn after(id: Str) -> Text { json.object().put("after", id).finish() }
+
 pub fn propose(draft: Str) -> Reply { person("eve").post("/proposals", draft) }
 
 // Returns the id of a new proposal that passed its first check.
@@ -79,8 +81,12 @@ pub fn pending(draft: Str) -> Text {
 
 pub fn look_up(id: Str) -> Reply { person("aud").get("/proposals/{id}") }
 
-pub fn approve(owner: Str, id: Str, revision: Int = 1) -> Reply {
-  person(owner).post("/proposals/{id}/approve", json.object().put("revision", revision).finish())
+pub fn current_version() -> Int { person("aud").get("/rules").int_at("version") }
+
+// Without a `version`, the owner reads the list first.
+pub fn approve(owner: Str, id: Str, revision: Int = 1, version: Int? = none) -> Reply {
+  body = json.object().put("revision", revision).put("version", version else current_version())
+  person(owner).post("/proposals/{id}/approve", body.finish())
 }
 
 pub fn decline(owner: Str, id: Str, revision: Int = 1) -> Reply {

@@ -25,12 +25,17 @@ pub type State {
 
 pub State is store.Tables
 
-pub data ProposalIndexes { stage: store.Index<Text>, pending_author: store.Index<Text> }
+pub data ProposalIndexes {
+  stage: store.Index<Text>,
+  pending_author: store.Index<Text>,
+  version_made: store.Index<Int>,
+}
 
 ProposalIndexes is store.Indexes<Text, Proposal> {
   fn add_keys(edit self, _id: Text, proposal: Proposal) {
     @stage.add(proposal.status.stage().name)
     if proposal.status is :pending { @pending_author.add(proposal.author) }
+    if proposal.status is :applied(version) { @version_made.add(version) }
   }
 }
 
@@ -71,6 +76,19 @@ pub spec fn State.is_fresh(self, version: Int, change: Change) -> Bool {
       not change.depends_on(other.change)
     }
   }
+}
+
+// Returns the id of the newest proposal that landed after `version` and may alter what `change`
+// does.
+pub fn State.newest_related(self, version: Int, change: Change) -> Text? {
+  claim if 0 <= version <= @version { (result is none) == @is_fresh(version, change) }
+
+  for id in @proposals.all_by(it => it.version_made).after(version).reversed().keys() {
+    landed = @proposals.get(id) else panic("the index has only stored proposals")
+    if change.depends_on(landed.change) { return id }
+  }
+
+  none
 }
 
 pub const database = saved_state.Database<State>.new()

@@ -1,7 +1,7 @@
 // These tests break each rule in `State.rules` on purpose. The routes never do, so nothing else
 // would notice if a rule were weakened or removed.
 import json
-import ./audit { Event, Grounds, Lapse, Remark, Subject, Version, ZoneList, ZoneNames }
+import ./audit { Event, Grounds, Lapse, Remark, Subject, Version, ZoneList, Consent }
 import ./proposal { Refusal, Status }
 import ./small_world { port_rule }
 import ./tribunal
@@ -14,7 +14,7 @@ fn half_approved() -> State {
     `[{"name":"a","addresses":"0.0.0.1","owner":"olga"},{"name":"b","addresses":"0.0.0.2","owner":"walt"}]`
   )
   tribunal.propose(edit state, tx_of("eve"), "p", adding(80), "")
-  tribunal.approve(edit state, tx_of("olga"), "p", 1)
+  tribunal.approve(edit state, tx_of("olga"), "p", 1, 0)
   state
 }
 
@@ -41,7 +41,7 @@ fn tamper(edit state: State, change: fn(edit Proposal)) {
   state.log.insert(state.log.size() + 1, entry)
 }
 
-fn walt_approves(edit state: State) { tribunal.approve(edit state, tx_of("walt"), "p", 1) }
+fn walt_approves(edit state: State) { tribunal.approve(edit state, tx_of("walt"), "p", 1, 0) }
 
 test "the list changes only by what every owner approved" {
   expect broken("walt", state => walt_approves(edit state)) == ""
@@ -210,7 +210,7 @@ test "each landing makes the list's next version, and nothing else does" {
 fn with_rival(change: Change) -> State {
   var state = half_approved()
   tribunal.propose(edit state, tx_of("ed"), "q", change, "")
-  tribunal.approve(edit state, tx_of("olga"), "q", 1)
+  tribunal.approve(edit state, tx_of("olga"), "q", 1, 0)
   state
 }
 
@@ -266,7 +266,7 @@ fn Act.run(self, edit state: State) {
     :revise => tribunal.revise(edit state, tx, "p", adding(22), "why")
     :withdraw => tribunal.withdraw(edit state, tx, "p")
     :decline => tribunal.decline(edit state, tx, "p", 1, "why")
-    :land => tribunal.approve(edit state, tx, "p", 1)  // The rival's approval lapses too.
+    :land => tribunal.approve(edit state, tx, "p", 1, 0)  // The rival's approval lapses too.
   }
 }
 
@@ -356,7 +356,9 @@ const false_events: List<Event> = [
   :proposed(Remark { reason: "other" }),
   :revised(Remark { reason: "other" }),
   :declined(Remark { reason: "other" }),
-  :approved(ZoneNames { zones: ["a"] }),
+  :approved(Consent { zones: ["a"], version: 0 }),
+  :approved(Consent { zones: ["b"], version: 1 }),
+  :approved(Consent { zones: ["b"], version: none }),
   :approvals_lapsed(Lapse { owners: ["walt"], because_of: "p" }),
   :approvals_lapsed(Lapse { owners: ["olga"], because_of: "q" }),
   :rejected(Grounds { rejection: :no_zone }),
@@ -376,7 +378,13 @@ test "an entry doesn't tell of something that didn't happen" {
 test "the log doesn't have an approval that nobody gave, or an old one as new" {
   subject = Subject { proposal: "p", revision: 1, change: adding(80) }
   (by, zone) = each(("walt", "b"), ("olga", "a"))
-  entry = Entry { at: Moment.epoch(), by, subject, event: :approved(ZoneNames { zones: [zone] }) }
+  entry = Entry {
+    at: Moment.epoch(),
+    by,
+    subject,
+    event: :approved(Consent { zones: [zone], version: 0 }),
+  }
+
   expect broken(by, state => state.log.insert(state.log.size() + 1, entry))
     .contains("only of what happened")
 }
@@ -392,11 +400,22 @@ test "an owner's approval isn't added again" {
   earlier = start.proposals.get("p")?.approvals else panic("it was proposed")
   again = broken("olga", start: start, make_edit: state => {
     _ = state.proposals.update("p", it => it.approvals.clear())
-    tribunal.approve(edit state, tx_of("olga"), "p", 1)
+    tribunal.approve(edit state, tx_of("olga"), "p", 1, 0)
     _ = state.proposals.update("p", it => it.approvals += earlier)
   })
 
   expect again.contains("twice adds nothing")
+}
+
+test "an approval that was saved without a version shows none, and still counts" {
+  var state = half_approved()
+  _ = state.proposals.update("p", it => it.approvals[0].version = none)
+  expect broken("walt", it => walt_approves(edit it), copy state) == ""
+
+  walt_approves(edit state)
+  landed = state.proposals.get("p") else panic("it was proposed")
+  expect landed.status == :applied(1)
+  expect landed.approvals.map(it => json.encode(it).contains("version")) == [false, true]
 }
 
 fn propose_more(edit state: State, count: Int) {

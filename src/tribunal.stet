@@ -2,7 +2,7 @@
 // order, and nothing lands between its checks and its edits.
 import error
 import server/saved_state { Tx }
-import ./audit { Entry, Event, Grounds, Lapse, Remark, Subject, Version, ZoneList, ZoneNames }
+import ./audit { Entry, Event, Grounds, Lapse, Remark, Subject, Version, ZoneList, Consent }
 import ./log_rules { is_told, logs_truly }
 import ./proposal { Proposal, Reason, Refusal, Stage }
 import ./rule_list { Change }
@@ -61,8 +61,11 @@ pub fn editable(state: State, engineer: Str, id: Str) -> Proposal {
 }
 
 // An owner who approves twice adds nothing, but the proposal is checked again.
-pub fn approve(edit state: State, tx: Tx, id: Str, revision: Int) {
-  claim succeeds == may_decide(old state, tx.user_id, id, revision)
+pub fn approve(edit state: State, tx: Tx, id: Str, revision: Int, version: Int) {
+  claim succeeds
+    == (may_decide(old state, tx.user_id, id, revision)
+      and (old state).proposals.row(id) is some(was)
+      and (old state).is_fresh(version, was.change))
 
   // The approval is saved, and the proposal waits only if another is needed.
   claim if succeeds {
@@ -86,13 +89,21 @@ pub fn approve(edit state: State, tx: Tx, id: Str, revision: Int) {
     every any_id: Text { is_told(any_id, old state, state) }
   }
 
+  if not (0 <= version <= state.version) {
+    fail error.bad_request("The list has never had version {version}.", code: "unknown_version")
+  }
+
   var proposal = error.found(state.proposals.get(id))
   zones = zones_to_answer_for(state, tx.user_id, proposal, revision)
+  if state.newest_related(version, proposal.change) is some(related) {
+    fail stale_version(state.version, related)
+  }
+
   if not zones.all(name => has_approved_for(tx.user_id, name, proposal.approvals)) {
-    approval = Approval { by: tx.user_id, zones, at: tx.now }
+    approval = Approval { by: tx.user_id, zones, at: tx.now, version }
     prove not proposal.approvals.has(approval)
     proposal.approvals.push(approval)
-    record(edit state, tx, id, proposal, :approved(ZoneNames { zones }))
+    record(edit state, tx, id, proposal, :approved(Consent { zones, version }))
   }
 
   spec approved = state
@@ -103,6 +114,14 @@ pub fn approve(edit state: State, tx: Tx, id: Str, revision: Int) {
   prove every other: Text {
     if other != id { is_told(other, old state, state) }
   }
+}
+
+// The id is safe in a reply and in the server's log, since the store made it.
+fn stale_version(current: Int, related_id: Str) -> error.Error {
+  message = error.any_text(
+    "The list is at version {current}. Proposal {related_id} landed after you read it, and may alter this one."
+  )
+  error.conflict(message, code: "stale_version")
 }
 
 // Any owner with a say can stop a proposal until it lands, even one that they've approved.

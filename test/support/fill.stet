@@ -48,10 +48,10 @@ fn propose(source: Str, destination: Str, ports: Str, place: Str) -> Answer {
   client("eve").post_json<Answer>("/proposals", draft.finish())
 }
 
-fn approve(id: Str) -> Answer {
+fn approve(id: Str, version: Int) -> Answer {
   client("olga").post_json<Answer>(
     "/proposals/{id}/approve",
-    json.object().put("revision", 1).finish(),
+    json.object().put("revision", 1).put("version", version).finish(),
   )
 }
 
@@ -74,7 +74,7 @@ pub fn fill_and_restart(size: Int) {
   var server = start(), landed = List<Listed>()
   for n in 0..size - 1 {
     id = propose_crossing(n).id
-    if approve(id).status != "applied" { panic("a good rule didn't land") }
+    if approve(id, landed.size).status != "applied" { panic("a good rule didn't land") }
     landed.push(Listed { id })
   }
 
@@ -85,7 +85,7 @@ pub fn fill_and_restart(size: Int) {
   began = Clock.monotonic()
   last = propose(anywhere, anywhere, "any", "last")
   Console.print("checking {size} rules took {Clock.monotonic() - began}")
-  if approve(last.id).status != "applied" { panic("the last rule didn't land") }
+  if approve(last.id, landed.size).status != "applied" { panic("the last rule didn't land") }
   landed.push(Listed { id: last.id })
 
   _ = exec.stop(server, :kill, 0s)
