@@ -39,7 +39,7 @@ spec fn explains(shadow: Shadow, rules: [Rule], at: Int) -> Bool {
 // `count` is how many rules are shadowed. `shadows` has the first of them, and usually all.
 pub data Report is Json { count: Int, shadows: List<Shadow> }
 
-spec fn names_in(shadows: [Shadow]) -> Int { shadows.sum(shadow => shadow.caught_by.size) }
+pub spec fn names_in(shadows: [Shadow]) -> Int { shadows.sum(shadow => shadow.caught_by.size) }
 
 // Each shadowed rule before `end` is among `shadows`.
 spec fn lists_all(shadows: [Shadow], rules: [Rule], end: Int) -> Bool {

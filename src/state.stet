@@ -1,4 +1,5 @@
 // The stored data, and the rules that every change to it has to pass.
+import time { Date }
 import server/saved_state { Tx }
 import server/store
 import ./audit { Entry }
@@ -10,7 +11,8 @@ import ./proposal_rules {
 }
 import ./rule_list { Change, Rule, ids_differ }
 import ./ruling { has_consent, rule_on }
-import ./shadows { has_no_shadow }
+import ./shadows { has_no_shadow, names_in }
+import ./usage { Usage }
 import ./zones { Zone, awaited }
 
 pub type State {
@@ -21,6 +23,8 @@ pub type State {
   pub proposals: store.Table<Text, Proposal, store.InMemory, ProposalIndexes> = store.Table(),
   // Entries are numbered from 1, with no gaps.
   pub log: store.Table<Int, Entry, store.InMemory, EntryIndexes> = store.Table(),
+  // By engineer and UTC day. Past days are kept, since the clock may be set back to one.
+  pub usage: store.Table<(Text, Date), Usage> = store.Table(),
 }
 
 pub State is store.Tables
@@ -91,12 +95,24 @@ pub fn State.newest_related(self, version: Int, change: Change) -> Text? {
   none
 }
 
+pub spec fn State.has_allowance(self, engineer: Text, day: Date) -> Bool {
+  if @usage.row((engineer, day)) is some(used) { used.drafts < 10_000 and used.names < 100_000 }
+}
+
+// The counts have gone up by this draft, and by the rules that its rejection names.
+spec fn counts_draft(was: Usage?, now: Usage?, draft: Proposal) -> Bool {
+  names = if draft.status is :rejected(:shadowed(report)) { names_in(report.shadows) } else { 0 }
+  now is some(used)
+    and used.drafts == (was?.drafts else 0) + 1
+    and used.names == (was?.names else 0) + names
+}
+
 pub const database = saved_state.Database<State>.new()
 
 pub State is saved_state.Stored {
   fn rules(before: State, after: State, edit tx: Tx) {
     // A new field won't compile until it's listed here.
-    State { zones, rules, version, proposals, log } = after
+    State { zones, rules, version, proposals, log, usage } = after
 
     // The list starts empty, and no change adds a shadow or repeats an id, so it never has either.
     // These are proved, and not run, which saves checking the whole list twice.
@@ -283,6 +299,28 @@ pub State is saved_state.Stored {
 
     kept_no_repeats = tx.keeps_rule("approving twice adds nothing", no_repeats)
     proved require kept_no_repeats
+
+    // A draft is saved only while its author has some of the day's allowance left, and is counted
+    // against it. Nothing else alters anyone's counts. These aren't run.
+    today = time.date(tx.now)
+    drafts = proposals.total_change(before.proposals, it => it.revision)
+    if not tx.skips_proof {
+      proved require drafts <= 1
+      proved require every id: Text {
+        if proposals.row(id) is some(now) and is_rewritten(before.proposals.row(id), now) {
+          before.has_allowance(now.author, today)
+            and counts_draft(
+              before.usage.row((now.author, today)),
+              usage.row((now.author, today)),
+              now,
+            )
+        }
+      }
+
+      proved require every key: (Text, Date) {
+        usage.row(key) == before.usage.row(key) or (drafts == 1 and key == (tx.user_id, today))
+      }
+    }
 
     pending = proposals.count_by(it => it.pending_author, tx.user_id)
     tx.guard_rule(
