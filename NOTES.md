@@ -1,19 +1,7 @@
 # Notes
 
 ## Open questions about the spec
-- **Should an engineer have a quota?** Proposals and the log are kept for good, in memory, and only
-  pending proposals are capped. A rejection can take over 1 MB, so a script that repeats one filled
-  a server of 512 MB in 315 requests. Every write then gets 507, including approvals, until the
-  operator restarts it with more memory (`STET_MEMORY`). A daily allowance would slow that, but
-  could refuse a large import.
-- **Does your firewall match IPv4 packets against IPv4-mapped IPv6 addresses?** We assume not. So
-  an IPv6 range that has them inside it, such as `::/0`, touches no IPv4 zone and shadows no IPv4 rule.
-- **Who sets up people and zones?** The spec has no administrator, so the operator does, in
-  settings that are read at startup. No request can change a role or a zone.
-- **Who approves a change that touches no zone?** Read literally, nobody has to, and an engineer
-  could change the firewall alone. We take the safer reading, and reject it.
-- **Which rules are "responsible" for a shadow?** We name every earlier rule that's the first match
-  for some of the shadowed rule's traffic, and not just the fewest that would be enough.
+None.
 
 ## Rules that must always hold
 1. No rule in the list is ever shadowed, however approvals race.
@@ -29,8 +17,20 @@
 7. My approval never counts if a related change landed after the version that I read, whether it
    landed before or after my approval arrived. A change is related if its rule shares traffic with
    the proposal's, or is the neighbor that gives its place.
+8. No engineer saves more in a UTC day than the limits allow, and reaching them stops nobody else.
+   A draft is saved only while its author has saved fewer than 10,000 that day, and their rejections
+   have fewer than 100,000 ids in `caught_by`.
 
 ## Other rules
+The owner has decided these four:
+- The firewall keeps IPv4 and IPv6 apart. So an IPv6 range that has the IPv4-mapped addresses inside
+  it, such as `::/0`, touches no IPv4 zone and shadows no IPv4 rule.
+- The operator sets people and zones, in settings that are read at startup. No request changes them.
+- A change that touches no zone is rejected.
+- A rejection names every earlier rule that's the first match for some of a shadowed rule's traffic,
+  and not just the fewest that would be enough.
+
+The rest:
 - An address range may not begin or end with an IPv4-mapped IPv6 address, such as `::ffff:10.0.0.1`,
   and a network may not have bits set after its prefix, as `10.0.0.1/8` does.
 - Protocol `any` is all 256 IP protocols, so rules for tcp, udp and icmp don't shadow it.
@@ -55,6 +55,9 @@
   first refused if its proposal is unknown, another's or final.
 - The list holds 5,000 rules, an engineer has at most 1,000 pending proposals, and a reason has at
   most 2,000 bytes.
+- The daily counts go by an engineer's name and the server's clock. A clock that's set back to an
+  earlier day finds that day's counts as they were left. If both limits are reached, the 429 names
+  the one on drafts.
 - A check that takes over 60 s gets 503, and saves nothing. So does one of over 10 s if another write
   is waiting, which then goes first.
 - A rejection counts every shadowed rule, but stops listing them once it has named 10,000 rules as

@@ -13,7 +13,8 @@ Build it with `stet build`. List the zones in zones.json, and give each role its
 
 Separate several pairs with commas. To change people or zones, restart it. `HOST` and `PORT` default
 to 127.0.0.1 and 8080, `DATA` to data, and `ZONES` to zones.json. It speaks plain HTTP, so put it
-behind a proxy for TLS.
+behind a proxy for TLS. **We rely on your firewall to keep IPv4 and IPv6 apart:** an IPv6 rule, even
+for `::/0`, needs no IPv4 zone's approval, so it must never match an IPv4 packet.
 
     ID=$(curl -s 127.0.0.1:8080/proposals -H "Authorization: Bearer $EVE" --json '{
       "reason": "Let the office browse",
@@ -25,6 +26,13 @@ behind a proxy for TLS.
       --json '{"revision": 1, "version": 0}'
     curl 127.0.0.1:8080/rules -H "Authorization: Bearer $EVE"
     curl "127.0.0.1:8080/audit?by=olga" -H "Authorization: Bearer $AUD"
+
+**If writes get 507,** the disk is full, or three quarters of the memory limit is in use. Reads still
+work, and nothing saved is lost. Proposals and the log are kept for good, in memory too, so the daily
+limits below only slow their growth. Make room on `DATA`'s disk, or restart the server with more
+memory, as in `STET_MEMORY=2G`. Without that setting its limit is the container's or the machine's.
+Aim for twice what it uses, and don't delete anything in `DATA`. If one engineer's script is the
+cause, which `GET /audit` will show, take their token out of `ENGINEER_TOKENS` until it's mended.
 
 ## The API
 | Route | Who | Body or filters |
@@ -69,6 +77,14 @@ proposal, so read the list again and decide afresh. Any other 403, 404 or 409 co
 unrelated change refuses nothing. The proposal and the log show each approval's `version`. Those that
 were saved before it was needed show none, and still count.
 
+**Each engineer has two limits in a UTC day:** 10,000 drafts, counting proposals and revisions
+together, and 100,000 ids in the `caught_by` lists of those drafts' rejections, repeats included. The
+request that reaches one is saved whole. After it, their proposals and revisions get 429
+`daily_limit` and save nothing until 00:00 UTC, even after a restart. The message says which limit
+and when it ends, and `Retry-After` gives the seconds left. A refused request, a repeated
+`Idempotency-Key` and a rejection that an approval brings about cost nothing. Withdrawing, approving,
+declining and reading are never limited.
+
 ## What's proved, and what's tested
 **Proved of the saved data,** for every input and every route, including any that's added later:
 - No change leaves a shadowed rule in the list, or two rules with one id.
@@ -79,6 +95,10 @@ were saved before it was needed show none, and still count.
 - An approval is added only by its giver, for touched zones that they own, and doesn't carry over to
   another revision or change. Approving again for the same zones adds nothing. Only a touched zone's
   owner declines. Its author does neither.
+- A new approval holds a version that the list has had. No change has landed since that version
+  whose rule shares traffic with the proposal's, or gives it its place.
+- A draft is saved only while its author's counts for the day are under both limits. It adds one
+  draft and its rejection's ids to them, and nothing else alters anyone's counts.
 - Only its author revises or withdraws a proposal, and each new text gets the next revision number.
   A declined or rejected proposal can't land, or be pending again, without such a revision.
 - When a change lands, each pending proposal that shares traffic with it, or takes its place from
@@ -95,10 +115,14 @@ were saved before it was needed show none, and still count.
   deleted.
 
 **Proved of approving and declining:** an answer is accepted exactly when the proposal is pending at
-the revision that the request's body names, and the caller owns a touched zone and isn't its author.
-After an approval, a proposal is still pending only if another owner is awaited. This covers any
-route that calls `tribunal.approve` or `tribunal.decline`. One that saved an approval by itself would
-have to keep the rules above, but those can't see which revision a request named.
+the revision that the request's body names, the caller owns a touched zone and isn't its author, and,
+for an approval, the list has had the body's version and no related change has landed since. After an
+approval, a proposal is still pending only if another owner is awaited. This covers any route that
+calls `tribunal.approve` or `tribunal.decline`. One that saved an approval by itself would have to
+keep the rules above, but those can't see which revision or version a request named.
+
+**Proved of proposing, revising and withdrawing:** the daily limits refuse a draft only if its own
+author has reached one that day, and never refuse a withdrawal.
 
 **Proved of the check** that proposing, revising and approving call: it leaves no proposal pending
 that would shadow a rule or names a missing one. It lets the list reach 5,000 rules and no more, and
@@ -115,11 +139,12 @@ which are a zone's, so read those as part of the claims.
 order, and an engineer has at most 1,000 pending proposals.
 
 **Only tested:** reading and showing addresses, protocols and ports, and the rest of the JSON; that
-what's saved is the change that was sent, and an answer goes to the proposal in its path; that a valid
-proposal, revision or withdrawal is accepted; that replies, lists and the log's pages show what's
-saved; that a proposal is checked as soon as it's made or revised; how long a check takes; sign-in,
-roles and settings; racing requests, crashes and disk faults. src/model.tests compares the whole
-server with a plain model on generated requests.
+what's saved is the change or the version that was sent, and an answer goes to the proposal in its
+path; that a valid proposal, revision or withdrawal is accepted; each refusal's status, code and
+message, including which proposal `stale_version` names; that replies, lists and the log's pages show
+what's saved; that a proposal is checked as soon as it's made or revised; how long a check takes;
+sign-in, roles and settings; repeated and racing requests, crashes and disk faults. src/model.tests
+compares the whole server with a plain model on generated requests, too few to reach a daily limit.
 
 The list holds up to 5,000 rules. Each proposal, revision and approval checks all of it, and other
 writes wait meanwhile. A nearly full list took about 0.1 s for mixed rules about hosts and networks,

@@ -1,7 +1,12 @@
 // How much one engineer may save in a day.
 import json
-import server/scenarios { Reply }
-import ./scenes { adding, ed_lands, person, propose, with_server }
+import tasks
+import time
+import server/scenarios { Reply, move_clock, power_loss, start }
+import ./scenes {
+  adding, approve, decline, ed_lands, outside, pending, person, propose, removing, revise, withdraw,
+  with_server,
+}
 import ./shadows { Shadow }
 
 // 100 rules for one source each, and then 100 for one destination each, which cross them all.
@@ -21,6 +26,8 @@ fn shadowing() -> Text {
     .replace("allow", "block")
     .replace("tcp", "any")
 }
+
+fn harmless() -> Text { adding("192.0.2.200", "any", source: "10.1.9.9") }
 
 fn ids_named(reply: Reply) -> Int {
   rejection = json.parse(reply.json_at("rejection"))
@@ -43,7 +50,81 @@ test "an engineer who repeats a large rejection is stopped for the day, and nobo
       expect reply.status() == 201 and ids_named(reply) == 10_100
     }
 
+    rejected = person("eve").get("/proposals?status=rejected&limit=1").text_at("proposals.0.id")
     expect_limited(propose(shadowing()), "100000 rules")
-    _ = ed_lands(adding("192.0.2.200", "any", source: "10.1.9.9"))
+
+    power_loss()
+    start([])
+    expect_limited(revise(rejected, harmless()), "100000 rules")
+    expect withdraw(rejected).int_at("revision") == 1
+
+    // The zones, the grid and the ten rejections are all that came before the withdrawal.
+    expect person("aud").get("/audit?proposal={rejected}").int_at("entries.2.number")
+      == 1 + 200 * 3 + 10 * 2 + 1
+    _ = ed_lands(harmless())
+  })
+}
+
+test "a limit lasts until midnight UTC, and owners still decide that engineer's proposals"
+    with scenarios {
+  set_time_limit(5m)
+  with_server(() => {
+    land_grid()
+    (first, second, revised) = (pending(harmless()), pending(harmless()), pending(harmless()))
+    for _ in 0..10 { expect ids_named(revise(revised, shadowing())) == 10_100 }
+    expect decline("olga", first).text_at("status") == "declined"
+    landed = approve("olga", second)
+    expect landed.text_at("status") == "applied"
+
+    now = time.parse(landed.text_at("approvals.0.at")) else panic("it's a time")
+    move_clock(time.date(now).start_of_day() + 24h - now - 1s)
+    refusal = propose(adding(outside, "80"))
+    expect_limited(refusal, "100000 rules")
+    expect refusal.header("retry-after") == "1"
+
+    move_clock(1s)
+    expect propose(adding(outside, "80")).status() == 201
+
+    // A clock that's set back doesn't give that day a second allowance.
+    move_clock(-1h)
+    expect_limited(propose(adding(outside, "80")), "100000 rules")
+  })
+}
+
+test "refused and repeated requests cost nothing" with scenarios {
+  set_time_limit(5m)
+  with_server(() => {
+    land_grid()
+    for key in 0..10 {
+      expect propose(removing("nothing")).status() == 409
+      eve = person("eve").with_header("idempotency-key", "key-{key}")
+      first = eve.post("/proposals", shadowing())
+      expect first.status() == 201 and eve.post("/proposals", shadowing()).body == first.body
+    }
+
+    expect_limited(propose(harmless()), "100000 rules")
+  })
+}
+
+test "requests that are sent at once don't get past a limit" with scenarios {
+  set_time_limit(5m)
+  with_server(() => {
+    land_grid()
+    statuses = tasks.map_index(
+      16,
+      i => person(if i < 13 { "eve" } else { "ed" }).post("/proposals", shadowing()).status(),
+    )
+    expect statuses[..13].sorted() == List.filled(10, 201) + [429, 429, 429]
+    expect statuses[13..] == [201, 201, 201]
+  })
+}
+
+test "an engineer saves 10,000 drafts in a day, and the last can still land" with scenarios {
+  set_time_limit(10m)
+  with_server(() => {
+    id = pending(harmless())
+    for _ in 0..9_999 { expect revise(id, harmless()).status() == 200 }
+    expect_limited(revise(id, harmless()), "10000 drafts")
+    expect approve("olga", id, 10_000, version: 0).text_at("status") == "applied"
   })
 }

@@ -1,5 +1,6 @@
 // These tests break each rule in `State.rules` on purpose. The routes never do, so nothing else
 // would notice if a rule were weakened or removed.
+import error
 import json
 import ./audit { Event, Grounds, Lapse, Remark, Subject, Version, ZoneList, Consent }
 import ./proposal { Refusal, Status }
@@ -427,4 +428,28 @@ fn propose_more(edit state: State, count: Int) {
 test "an engineer has at most 1,000 pending proposals" {
   expect broken("eve", state => propose_more(edit state, 999)) == ""
   expect broken("eve", state => propose_more(edit state, 1_000)).contains("too many")
+}
+
+fn eves_usage(state: State) -> Usage? { state.usage.get(("eve", time.date(Moment.epoch()))) }
+
+test "the draft that just reaches a daily limit is the last to be saved" {
+  var state = half_approved()
+  walt_approves(edit state)
+  used = each(Usage { drafts: 9_999 }, Usage { names: 99_999 })
+  state.usage.put(("eve", time.date(Moment.epoch())), used)
+  tribunal.propose(edit state, tx_of("eve"), "q", adding(80, "q"), "")
+  tribunal.propose(edit state, tx_of("ed"), "r", adding(80, "r"), "")
+  expect eves_usage(state) == Usage { drafts: used.drafts + 1, names: used.names + 1 }
+  expect tribunal.revise(edit state, tx_of("eve"), "q", adding(22, "q"), "") fails error.Error {
+    status: 429,
+    ..,
+  }
+}
+
+test "a rejection that an approval brings about counts against nobody" {
+  var state = with_rival(adding(80, "q"))
+  walt_approves(edit state)
+  tribunal.approve(edit state, tx_of("olga"), "q", 1, 1)
+  expect state.proposals.get("q")?.status is some(:rejected(:shadowed(_)))
+  expect state.usage.all().values() == [Usage { drafts: 1 }, Usage { drafts: 1 }]
 }

@@ -1,6 +1,7 @@
 // What each act does to the state. Each runs inside one change to the store, so it sees the newest
 // order, and nothing lands between its checks and its edits.
 import error
+import time
 import server/saved_state { Tx }
 import ./audit { Entry, Event, Grounds, Lapse, Remark, Subject, Version, ZoneList, Consent }
 import ./log_rules { is_told, logs_truly }
@@ -8,6 +9,7 @@ import ./proposal { Proposal, Reason, Refusal, Stage }
 import ./rule_list { Change }
 import ./ruling { rule_on }
 import ./state { State }
+import ./usage { Usage }
 import ./zones { Approval, Zone, has_approved_for }
 
 pub fn set_zones(edit state: State, tx: Tx, zones: [Zone]) {
@@ -16,6 +18,8 @@ pub fn set_zones(edit state: State, tx: Tx, zones: [Zone]) {
 }
 
 pub fn propose(edit state: State, tx: Tx, id: Str, change: Change, reason: Reason) {
+  claim succeeds == (old state).has_allowance(tx.user_id, time.date(tx.now))
+
   proposal = Proposal {
     author: tx.user_id,
     revision: 1,
@@ -27,22 +31,34 @@ pub fn propose(edit state: State, tx: Tx, id: Str, change: Change, reason: Reaso
 
   state.proposals.insert(id, proposal)
   record(edit state, tx, id, proposal, :proposed(Remark { reason }))
-  hear(edit state, tx, id, proposal)
+  hear_draft(edit state, tx, id, proposal)
 }
 
 // A revision starts again with no approvals, even if only its reason is new.
 pub fn revise(edit state: State, tx: Tx, id: Str, change: Change, reason: Reason) {
+  claim succeeds
+    == (may_edit(old state, tx.user_id, id)
+      and (old state).has_allowance(tx.user_id, time.date(tx.now)))
+
   earlier = editable(state, tx.user_id, id)
   revision = earlier.revision + 1
   proposal = Proposal { ..earlier, revision, change, reason, status: :pending, approvals: [] }
   record(edit state, tx, id, proposal, :revised(Remark { reason }))
-  hear(edit state, tx, id, proposal)
+  hear_draft(edit state, tx, id, proposal)
 }
 
 pub fn withdraw(edit state: State, tx: Tx, id: Str) {
+  claim succeeds == may_edit(old state, tx.user_id, id)
+
   proposal = Proposal { ..editable(state, tx.user_id, id), status: :withdrawn }
   record(edit state, tx, id, proposal, :withdrawn)
   state.proposals.put(id, proposal)
+}
+
+spec fn may_edit(state: State, engineer: Str, id: Str) -> Bool {
+  state.proposals.row(id) is some(proposal)
+    and proposal.author == engineer
+    and proposal.status is :pending | :rejected(_) | :declined(_)
 }
 
 // Returns the proposal, if this engineer may revise or withdraw it.
@@ -170,6 +186,17 @@ fn zones_to_answer_for(state: State, owner: Str, proposal: Proposal, revision: I
   }
 
   zones.map(zone => copy zone.name)
+}
+
+// Hears a new proposal or revision, and counts it against its author. The limits come first, so
+// that an engineer who has reached one can't keep other writers waiting for the check.
+fn hear_draft(edit state: State, tx: Tx, id: Str, take proposal: Proposal) {
+  today = time.date(tx.now)
+  used = state.usage.get((tx.user_id, today)) else Usage {}
+  used.require_allowance(tx.now)
+  hear(edit state, tx, id, proposal)
+  heard = state.proposals.get(id) else panic("it has just been saved")
+  state.usage.put((tx.user_id, today), used.with_draft(heard.status))
 }
 
 // Checks a pending proposal against the list as it is now, and saves it with the outcome.
