@@ -11,15 +11,19 @@ None.
 4. My approval counts only for the revision that I named, and nobody can give it for me. A change
    that I declined doesn't land unless its author revises it, and approvals start again.
 5. A change lands once, at the place that was asked for, and leaves the other rules as they were.
-   It makes the list's next version, and no two rules in the list share an id.
+   Its proposal makes the list's next version, and no two rules in the list share an id.
 6. An auditor can always see who approved what. All that happens is in the record, all that's in the
    record happened, and nothing in it is edited or lost.
 7. My approval never counts if a related change landed after the version that I read, whether it
    landed before or after my approval arrived. A change is related if its rule shares traffic with
-   the proposal's, or is the neighbor that gives its place.
+   any of the proposal's changes, or is the neighbor that gives one of them its place.
 8. No engineer saves more in a UTC day than the limits allow, and reaching them stops nobody else.
    A draft is saved only while its author has saved fewer than 10,000 that day, and their rejections
-   have fewer than 100,000 ids in `caught_by`.
+   have fewer than 100,000 ids in `caught_by`. Each of a draft's changes counts as one draft.
+9. A proposal lands whole, as one version, or not at all. Nobody ever reads a list with only some of
+   its changes, even after a crash.
+10. Bundling gets nothing past an owner. Each change needs every approval that it would need alone,
+    and those approvals lapse or are refused when a change related to any part lands.
 
 ## Other rules
 The owner has decided these four:
@@ -53,8 +57,13 @@ The rest:
   longer touches a zone stays pending until its author revises or withdraws it.
 - A draft that names a rule which isn't in the list gets 409, and isn't saved. But a revision is
   first refused if its proposal is unknown, another's or final.
+- In `changes`, any name that begins with `#` and isn't exactly an earlier add's number, such as `#01`
+  or `#x`, gets 400. In `change`, it's just a rule that isn't in the list. So is the real id of a rule
+  that the same draft adds. A `change` or `changes` that's null gets 400.
+- A proposal with several grounds for rejection gets the first of `missing_rule`, `list_full`,
+  `shadowed` and `no_zone`.
 - The list holds 5,000 rules, an engineer has at most 1,000 pending proposals, and a reason has at
-  most 2,000 bytes.
+  most 2,000 bytes. A body of over 64 KiB gets 413, whatever it holds.
 - The daily counts go by an engineer's name and the server's clock. A clock that's set back to an
   earlier day finds that day's counts as they were left. If both limits are reached, the 429 names
   the one on drafts.
