@@ -1,5 +1,5 @@
 // The ordered list of firewall rules, and the changes that can be made to it.
-part independence
+part bundle, independence
 
 import json { Json }
 import ./traffic { Packet, Traffic }
@@ -82,11 +82,13 @@ pub fn Change.depends_on(self, other: Change) -> Bool {
   @rule.traffic.overlaps(other.rule.traffic) or @place()?.neighbor() == other.rule.id
 }
 
-// Returns the list with this change made, or none if a rule that it names isn't there.
-pub fn Change.applied_to(self, rules: [Rule]) -> List<Rule>? {
-  spec has_rule = @step is :add(_) or rules.has(@rule)
+// Returns the list with this change made, or none if a rule that it names isn't there. It takes
+// the list, so that a run of changes doesn't copy it for each.
+pub fn Change.applied_to(self, take rules: List<Rule>) -> List<Rule>? {
+  spec was = old rules
+  spec has_rule = @step is :add(_) or was.has(@rule)
   spec has_neighbor = match @place()?.neighbor() {
-    some(id) => any rule in rules { rule.id == id and rule != @rule }
+    some(id) => any rule in was { rule.id == id and rule != @rule }
     none => true
   }
 
@@ -94,12 +96,12 @@ pub fn Change.applied_to(self, rules: [Rule]) -> List<Rule>? {
 
   // The other rules stay, in the same order.
   claim if result is some(changed) {
-    changed.filter(rule => rule != @rule) == rules.filter(rule => rule != @rule)
+    changed.filter(rule => rule != @rule) == was.filter(rule => rule != @rule)
   }
 
   claim if result is some(changed) {
     changed.size
-      == rules.size + match @step {
+      == was.size + match @step {
         :add(_) => 1
         :move(_) => 0
         :remove => -1
@@ -111,35 +113,32 @@ pub fn Change.applied_to(self, rules: [Rule]) -> List<Rule>? {
   }
 
   // No id comes to stand for two rules, unless an added rule reuses one.
-  spec reuses_id = @step is :add(_) and any rule in rules { rule.id == @rule.id }
-  claim if result is some(changed) and ids_differ(rules) and not reuses_id { ids_differ(changed) }
+  spec reuses_id = @step is :add(_) and any rule in was { rule.id == @rule.id }
+  claim if result is some(changed) and ids_differ(was) and not reuses_id { ids_differ(changed) }
 
   claim if result is some(changed) {
-    every rule in changed { rule == @rule or rules.has(rule) }
+    every rule in changed { rule == @rule or was.has(rule) }
   }
 
   // No other traffic is affected.
   claim if result is some(changed) {
     every packet: Packet {
-      if not @rule.traffic.has(packet) {
-        first_match(changed, packet) == first_match(rules, packet)
-      }
+      if not @rule.traffic.has(packet) { first_match(changed, packet) == first_match(was, packet) }
     }
   }
 
-  var changed = copy rules
   if @step is not :add(_) {
     from = try rules.find(@rule)
-    _ = changed.remove(from)
-    proof only_adds(changed, rules, from, @rule)
+    _ = rules.remove(from)
+    proof only_adds(rules, was, from, @rule)
   }
 
-  place = @place() else return changed
-  to = try place.position_in(changed)
-  spec others = changed
-  changed.insert(to, @rule)
-  proof only_adds(others, changed, to, @rule)
-  changed
+  place = @place() else return rules
+  to = try place.position_in(rules)
+  spec others = rules
+  rules.insert(to, @rule)
+  proof only_adds(others, rules, to, @rule)
+  rules
 }
 
 // Putting a rule into a list leaves the other rules, and other traffic, as they were.

@@ -32,6 +32,20 @@ test "a change that names a missing rule can't be made" {
   expect order_after("a", :move(:after("a"))) is none
 }
 
+fn order_after_all(steps: [(Str, Step)]) -> Text? {
+  changes = steps.map(((id, step)) => Change { rule: named(id), step })
+  changed = try Bundle { changes, form: :list }.applied_to([named("a"), named("b"), named("c")])
+  changed.map(rule => copy rule.id).join("")
+}
+
+test "each of a bundle's changes is made to the list as the earlier ones left it" {
+  expect order_after_all([("x", :add(:first)), ("c", :move(:after("x")))]) == "xcab"
+  expect order_after_all([("x", :add(:before("b"))), ("b", :move(:last))]) == "axcb"
+  expect order_after_all([("b", :move(:last)), ("x", :add(:before("b")))]) == "acxb"
+  expect order_after_all([("x", :add(:before("b"))), ("b", :remove)]) == "axc"
+  expect order_after_all([("b", :remove), ("x", :add(:before("b")))]) is none
+}
+
 type Id = a | b | c | d
 type Spot = first | last | before(Id) | after(Id)
 type Plan = add(SmallTraffic, Spot) | move(Id, Spot) | remove(Id)
@@ -76,5 +90,27 @@ test "a change does just the same after one that it doesn't depend on" (
   (change, other) = (mine.change(rules, "mine"), theirs.change(rules, "theirs"))
   if not change.depends_on(other) and other.applied_to(rules) is some(newer) {
     expect effect(change, newer) == effect(change, rules)
+  }
+}
+
+fn bundle_of(plans: [Plan], rules: [Rule], name: Str) -> Bundle {
+  changes = List.filled_by(plans.size, at => plans[at].change(rules, "{name} {at}"))
+  Bundle { changes, form: :list }
+}
+
+test "a bundle does just the same after one that it doesn't depend on" (
+  smalls: [SmallTraffic; 4],
+  mine: [Plan; 2],
+  theirs: [Plan; 2],
+) {
+  rules = Id.all.map(id => Rule { id: id.name, action: :allow, traffic: smalls[Int(id)].traffic() })
+  (bundle, other) = (bundle_of(mine, rules, "mine"), bundle_of(theirs, rules, "theirs"))
+  if not bundle.depends_on(other) and other.applied_to(rules) is some(newer) {
+    (approved, landed) = (bundle.applied_to(rules), bundle.applied_to(newer))
+    for packet in all_packets() {
+      if not bundle.changes.any(change => matches(change.rule.traffic, packet)) { continue }
+      expect landed.map(it => it.filter(rule => matches(rule.traffic, packet)))
+        == approved.map(it => it.filter(rule => matches(rule.traffic, packet)))
+    }
   }
 }
