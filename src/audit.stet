@@ -1,7 +1,8 @@
 // The record of who did what. Entries are only ever added.
 import json { Json }
+import server/store
 import ./messages { ShownChange, show_change }
-import ./rule_list { Change }
+import ./rule_list { Bundle, Change }
 import ./ruling { Rejection }
 import ./zones { Zone }
 
@@ -9,7 +10,18 @@ import ./zones { Zone }
 pub data Entry { at: Moment, by: Text, subject: Subject?, event: Event }
 
 // A proposal as it was at the time, so that one entry says exactly what was approved.
-pub data Subject { proposal: Text, revision: Int, change: Change }
+pub data Subject { proposal: Text, revision: Int, bundle: Bundle }
+
+pub Subject is store.Row {
+  version = 2
+  fn upgrade(take old: SubjectV1) -> Subject {
+    Subject { proposal: old.proposal, revision: old.revision, bundle: Bundle.single(old.change) }
+  }
+}
+
+// As it was saved when a proposal had just one change.
+data SubjectV1 { proposal: Text, revision: Int, change: Change }
+pub SubjectV1 is store.Row
 
 pub type Event =
   | zones_set(ZoneList)
@@ -49,6 +61,6 @@ pub fn show_entry(number: Int, entry: Entry) -> ShownEntry {
     event: entry.event,
     proposal: entry.subject?.proposal,
     revision: entry.subject?.revision,
-    change: entry.subject.map(subject => show_change(subject.change)),
+    change: entry.subject.map(subject => show_change(subject.bundle.changes[0])),
   }
 }

@@ -4,6 +4,15 @@ part of rule_list
 // Whether the author sent `change` or `changes`. A bundle is shown as it was sent.
 pub type Form = single | list
 
+// The id of the rule that a proposal's change adds, where `at` counts its changes from 0. No
+// proposal's id has a hyphen, so no other proposal's rule can get the same one.
+pub fn Form.rule_id(self, proposal_id: Str, at: Size) -> Text {
+  match self {
+    :single => proposal_id
+    :list => "{proposal_id}-{at + 1}"
+  }
+}
+
 pub data Bundle { changes: List<Change>, form: Form }
   where changes.size == 1 or (changes.size > 1 and form is :list)
 

@@ -20,7 +20,7 @@ pub fn is_true(entry: Entry, before: State, after: State) -> Bool {
 
   was = before.proposals.get(subject.proposal)
   now = after.proposals.get(subject.proposal) else return false
-  if was == now or subject.revision != now.revision or subject.change != now.change { return false }
+  if was == now or subject.revision != now.revision or subject.bundle != now.bundle { return false }
 
   match entry.event {
     :zones_set(_) => false
@@ -54,7 +54,7 @@ fn is_cause(id: Str, waiting: Proposal, before: State, after: State) -> Bool {
   after.proposals.get(id) is some(landed)
     and landed.status is :applied(_)
     and before.proposals.get(id) != landed
-    and waiting.change.depends_on(landed.change)
+    and waiting.bundle.depends_on(landed.bundle)
 }
 
 // The entries about this proposal that were added between `before` and `after`, in order.

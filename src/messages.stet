@@ -3,7 +3,7 @@ import error
 import json { Json }
 import ./notation { ShownRule, WrittenRule, show_rule }
 import ./proposal { Proposal, Reason, Refusal, Stage }
-import ./rule_list { Change, Place, Rule }
+import ./rule_list { Bundle, Change, Place, Rule }
 import ./ruling { Rejection }
 import ./zones { Approval, Zone, awaited }
 
@@ -16,8 +16,12 @@ pub data DraftAdd { rule: WrittenRule, place: Place }
 pub data DraftMove { rule: Text, place: Place }
 pub data DraftRemove { rule: Text }
 
+pub fn Draft.resolve(self, rules: [Rule], proposal_id: Str) -> Bundle {
+  Bundle.single(@change.resolve(rules, proposal_id))
+}
+
 // Looks up the rules that the draft names. A rule that it adds gets the id `new_id`.
-pub fn DraftChange.resolve(self, rules: [Rule], new_id: Str) -> Change {
+fn DraftChange.resolve(self, rules: [Rule], new_id: Str) -> Change {
   change = match self {
     :add(draft) => Change { rule: draft.rule.to_rule(new_id), step: :add(draft.place) }
     :move(draft) => Change { rule: find_rule(rules, draft.rule), step: :move(draft.place) }
@@ -72,14 +76,14 @@ pub fn show_proposal(id: Str, proposal: Proposal, zones: [Zone]) -> ShownProposa
     status: proposal.status.stage(),
     author: proposal.author,
     revision: proposal.revision,
-    change: show_change(proposal.change),
+    change: show_change(proposal.bundle.changes[0]),
     reason: proposal.reason,
     approvals: proposal.approvals,
     waiting_for: [],
   }
 
   match proposal.status {
-    :pending => shown.waiting_for = awaited(zones, proposal.change.rule.traffic, proposal.approvals)
+    :pending => shown.waiting_for = awaited(zones, proposal.bundle, proposal.approvals)
     :applied(version) => shown.version = version
     :rejected(why) => shown.rejection = why
     :declined(refusal) => shown.declined = refusal

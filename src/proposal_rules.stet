@@ -12,7 +12,7 @@ pub fn is_rewritten(was: Proposal?, now: Proposal) -> Bool { was?.revision != no
 pub fn is_numbered_in_order(was: Proposal?, now: Proposal) -> Bool {
   earlier = was else return now.revision == 1
   if now.revision == earlier.revision {
-    now.change == earlier.change and now.reason == earlier.reason
+    now.bundle == earlier.bundle and now.reason == earlier.reason
   } else {
     i128(now.revision) == i128(earlier.revision) + 1
   }
@@ -28,14 +28,16 @@ pub fn stays_stopped(was: Proposal?, now: Proposal) -> Bool {
 }
 
 pub fn adds_under_own_id(id: Str, proposal: Proposal) -> Bool {
-  proposal.change.step is not :add(_) or proposal.change.rule.id == id
+  every at, change in proposal.bundle.changes {
+    change.step is not :add(_) or change.rule.id == proposal.bundle.form.rule_id(id, at)
+  }
 }
 
 // The approval was given earlier, and what it was given for hasn't changed.
 pub fn stands(approval: Approval, was: Proposal?, now: Proposal) -> Bool {
   was is some(earlier)
     and earlier.approvals.has(approval)
-    and earlier.change == now.change
+    and earlier.bundle == now.bundle
     and earlier.revision == now.revision
 }
 
@@ -66,7 +68,5 @@ pub fn is_declined_by_owner(now: Proposal, caller: Str, zones: [Zone]) -> Bool {
 }
 
 fn has_say(person: Str, zone: Zone, proposal: Proposal) -> Bool {
-  person == zone.owner
-    and person != proposal.author
-    and zone.is_touched_by(proposal.change.rule.traffic)
+  person == zone.owner and person != proposal.author and zone.is_touched_by_any(proposal.bundle)
 }

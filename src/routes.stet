@@ -119,7 +119,7 @@ fn AuditQuery.show(self, number: Int, entry: Entry) -> ShownEntry? {
 fn propose(engineer: Engineer, request: Request, draft: Draft) -> Response {
   database.write(request, engineer.caller, (state, tx) => {
     id = tx.new_id()
-    tribunal.propose(edit state, tx, id, draft.change.resolve(state.rules, id), draft.reason)
+    tribunal.propose(edit state, tx, id, draft.resolve(state.rules, id), draft.reason)
     http.json_of(201, shown(state, id))
   })
 }
@@ -128,7 +128,7 @@ fn revise(engineer: Engineer, request: Request, id: Str, draft: Draft) -> Respon
   database.write(request, engineer.caller, (state, tx) => {
     // This comes first, since a draft's faults are beside the point if it couldn't be saved anyway.
     _ = tribunal.editable(state, tx.user_id, id)
-    tribunal.revise(edit state, tx, id, draft.change.resolve(state.rules, id), draft.reason)
+    tribunal.revise(edit state, tx, id, draft.resolve(state.rules, id), draft.reason)
     http.json_of(200, shown(state, id))
   })
 }

@@ -6,7 +6,7 @@ import ./traffic { Packet, Traffic }
 
 pub type Action is Json = allow | block
 
-// A rule is never edited. Its id is that of the proposal that added it.
+// A rule is never edited. Its id comes from that of the proposal that added it (`Form.rule_id`).
 pub data Rule { id: Text, action: Action, traffic: Traffic }
 
 // The rule that decides what happens to a packet.
@@ -61,6 +61,15 @@ pub fn Change.place(self) -> Place? {
   }
 }
 
+// How many rules longer it makes the list.
+pub spec fn Change.growth(self) -> Int {
+  match @step {
+    :add(_) => 1
+    :move(_) => 0
+    :remove => -1
+  }
+}
+
 // Returns whether this change may do something else once `other` has landed. It may if the two
 // rules share traffic, or if `other` moves or removes the neighbor that gives this one its place.
 pub fn Change.depends_on(self, other: Change) -> Bool {
@@ -99,14 +108,7 @@ pub fn Change.applied_to(self, take rules: List<Rule>) -> List<Rule>? {
     changed.filter(rule => rule != @rule) == was.filter(rule => rule != @rule)
   }
 
-  claim if result is some(changed) {
-    changed.size
-      == was.size + match @step {
-        :add(_) => 1
-        :move(_) => 0
-        :remove => -1
-      }
-  }
+  claim if result is some(changed) { changed.size == was.size + @growth() }
 
   claim if result is some(changed) and @place() is some(place) {
     any at in 0..changed.size { changed[at] == @rule and is_at(changed, at, place) }

@@ -1,6 +1,6 @@
-// The one decision that every change goes through: reject it, wait for approvals, or land it.
+// The one decision that every proposal goes through: reject it, wait for approvals, or land it.
 import json { Json }
-import ./rule_list { Change, Rule, first_match }
+import ./rule_list { Bundle, Rule, first_match }
 import ./shadows { Report, find_shadows, has_no_shadow }
 import ./traffic { Packet }
 import ./zones { Approval, Zone, awaited }
@@ -10,8 +10,8 @@ pub const max_rules = 5_000
 
 pub type Rejection =
   | shadowed(Report)
-  | missing_rule  // The rule, or the neighbor that gives its place, has been removed.
-  | no_zone       // It touches no zone, so nobody could approve it.
+  | missing_rule  // A change's rule, or the neighbor that gives its place, has been removed.
+  | no_zone       // A change touches no zone, so nobody could approve it.
   | list_full
 
 pub Rejection is Json { tag = :member("code") }
@@ -32,9 +32,9 @@ pub spec fn has_consent(was: [Rule], now: [Rule], zones: [Zone], approvals: [App
   }
 }
 
-pub fn rule_on(change: Change, approvals: [Approval], rules: [Rule], zones: [Zone]) -> Ruling {
+pub fn rule_on(bundle: Bundle, approvals: [Approval], rules: [Rule], zones: [Zone]) -> Ruling {
   claim if result is :land(changed) {
-    change.applied_to(rules) == changed and has_no_shadow(changed)
+    bundle.applied_to(rules) == changed and has_no_shadow(changed)
   }
 
   // Nothing lands with no approval at all.
@@ -42,35 +42,40 @@ pub fn rule_on(change: Change, approvals: [Approval], rules: [Rule], zones: [Zon
 
   claim if result is :land(changed) { has_consent(rules, changed, zones, approvals) }
 
-  // A change is held up only for the reason that's given.
+  // A proposal is held up only for the reason that's given.
   claim match result {
     :reject(:shadowed(report)) =>
-      change.applied_to(rules) is some(changed) and find_shadows(changed) == report
-    :reject(:missing_rule) => change.applied_to(rules) is none
-    :reject(:no_zone) => every zone in zones { not zone.is_touched_by(change.rule.traffic) }
-    :reject(:list_full) => rules.size >= max_rules
+      bundle.applied_to(rules) is some(changed) and find_shadows(changed) == report
+    :reject(:missing_rule) => bundle.applied_to(rules) is none
+    :reject(:no_zone) => any change in bundle.changes {
+      every zone in zones { not zone.is_touched_by(change.rule.traffic) }
+    }
+    :reject(:list_full) => bundle.applied_to(rules) is some(changed) and changed.size > max_rules
     :wait => any zone in zones {
-      zone.is_touched_by(change.rule.traffic) and not zone.has_approved(approvals)
+      zone.is_touched_by_any(bundle) and not zone.has_approved(approvals)
     }
     :land(_) => true
   }
 
-  changed = change.applied_to(rules) else return :reject(:missing_rule)
+  changed = bundle.applied_to(rules) else return :reject(:missing_rule)
   if changed.size > max_rules { return :reject(:list_full) }
   if find_shadows(changed) is some(report) { return :reject(:shadowed(report)) }
-  if not zones.any(zone => zone.is_touched_by(change.rule.traffic)) { return :reject(:no_zone) }
-  if awaited(zones, change.rule.traffic, approvals).is_empty() { :land(changed) } else { :wait }
+  if not bundle.changes.all(change => zones.any(zone => zone.is_touched_by(change.rule.traffic))) {
+    return :reject(:no_zone)
+  }
+
+  if awaited(zones, bundle, approvals).is_empty() { :land(changed) } else { :wait }
 }
 
 // More of what `rule_on` guarantees. It's stated apart, since no route's proof needs it, and every
 // claim that they can see makes them longer.
-pub proof fn ruling_is_fair(change: Change, approvals: [Approval], rules: [Rule], zones: [Zone]) {
-  claim if rule_on(change, approvals, rules, zones) returns ruling {
+pub proof fn ruling_is_fair(bundle: Bundle, approvals: [Approval], rules: [Rule], zones: [Zone]) {
+  claim if rule_on(bundle, approvals, rules, zones) returns ruling {
     match ruling {
       // Owners aren't asked about a change that couldn't land.
-      :wait => change.applied_to(rules) is some(changed) and has_no_shadow(changed)
+      :wait => bundle.applied_to(rules) is some(changed) and has_no_shadow(changed)
       // A full list takes no more rules, but those in it can still be moved or removed.
-      :reject(:list_full) => rules.size > 5_000 or (rules.size == 5_000 and change.step is :add(_))
+      :reject(:list_full) => rules.size + bundle.changes.sum(change => change.growth()) > 5_000
       :land(changed) => changed.size <= 5_000
       :reject(_) => true
     }

@@ -1,5 +1,6 @@
 import ./large_world { quickly }
 import ./notation { WrittenRule }
+import ./rule_list { Change, Step }
 import ./shadows { Shadow }
 
 fn rule(id: Str, source: Str, destination: Str, ports: Str = "any") -> Rule {
@@ -23,12 +24,18 @@ fn nested_zones() -> List<Zone> {
 
 fn approval(by: Str, zone: Str) -> Approval { Approval { by, zones: [zone], at: Moment.epoch() } }
 
-fn add(source: Str, destination: Str) -> Change {
-  Change { rule: rule("new", source, destination), step: :add(:last) }
+fn alone(changed: Rule, step: Step) -> Bundle { Bundle.single(Change { rule: changed, step }) }
+
+fn together(parts: [Bundle]) -> Bundle {
+  Bundle { changes: parts.flat_map(part => copy part.changes), form: :list }
+}
+
+fn add(source: Str, destination: Str) -> Bundle {
+  alone(rule("new", source, destination), :add(:last))
 }
 
 fn owners_needed(source: Str, destination: Str) -> List<Text> {
-  awaited(nested_zones(), rule("new", source, destination).traffic, []).map(zone => copy zone.owner)
+  awaited(nested_zones(), add(source, destination), []).map(zone => copy zone.owner)
 }
 
 test "a change touches each zone that shares an address with either of its ends" {
@@ -40,12 +47,12 @@ test "a change touches each zone that shares an address with either of its ends"
 }
 
 test "a change lands only once the owner of each zone has approved for it" {
-  (change, olga) = (add("10.1.0.1", "10.2.0.1"), approval("olga", "office"))
-  expect rule_on(change, [olga], [], nested_zones()) == :wait
-  expect rule_on(change, [olga, approval("olga", "servers")], [], nested_zones()) == :wait
-  expect rule_on(change, [olga, approval("sam", "other")], [], nested_zones()) == :wait
-  expect rule_on(change, [olga, approval("sam", "servers")], [], nested_zones())
-    == :land([change.rule])
+  (bundle, olga) = (add("10.1.0.1", "10.2.0.1"), approval("olga", "office"))
+  expect rule_on(bundle, [olga], [], nested_zones()) == :wait
+  expect rule_on(bundle, [olga, approval("olga", "servers")], [], nested_zones()) == :wait
+  expect rule_on(bundle, [olga, approval("sam", "other")], [], nested_zones()) == :wait
+  expect rule_on(bundle, [olga, approval("sam", "servers")], [], nested_zones())
+    == :land([bundle.changes[0].rule])
 }
 
 test "a change that nobody could approve is rejected" {
@@ -53,28 +60,41 @@ test "a change that nobody could approve is rejected" {
   expect rule_on(add("10.1.0.1", "10.2.0.1"), [], [], []) == :reject(:no_zone)
 }
 
+test "each change of a bundle needs a zone, and the owners that it would need alone" {
+  (office, servers) = (add("10.1.0.1", "8.8.8.8"), add("8.8.8.8", "10.2.0.1"))
+  (olga, sam) = (approval("olga", "office"), approval("sam", "servers"))
+  expect rule_on(together([office, servers]), [each(olga, sam)], [], nested_zones()) == :wait
+  expect rule_on(together([office, servers]), [olga, sam], [], nested_zones()) is :land(_)
+  expect rule_on(together([office, add("8.8.8.8", "9.9.9.9")]), [olga], [], nested_zones())
+    == :reject(:no_zone)
+}
+
 test "approvals don't save a change that leaves a shadow or names a missing rule" {
   (wide, olga) = (rule("wide", "10.1.0.0/24", "8.8.8.8"), approval("olga", "office"))
   expect rule_on(add("10.1.0.1", "8.8.8.8"), [olga], [wide], nested_zones())
     is :reject(:shadowed(_))
-  expect rule_on(Change { rule: wide, step: :remove }, [olga], [], nested_zones())
-    == :reject(:missing_rule)
+  expect rule_on(alone(wide, :remove), [olga], [], nested_zones()) == :reject(:missing_rule)
 }
 
 test "a full list takes no more rules, but they can still be moved" {
   set_time_limit(120s)
   full = List.filled_by(5_000, n => rule("{n}", "10.1.{n / 256}.{n % 256}", "8.8.8.8"))
   expect rule_on(add("10.1.0.1", "9.9.9.9"), [], full, nested_zones()) == :reject(:list_full)
-  expect rule_on(Change { rule: full[0], step: :move(:last) }, [], full, nested_zones()) == :wait
+  expect rule_on(alone(full[0], :move(:last)), [], full, nested_zones()) == :wait
+
+  swap = together([add("10.1.0.1", "9.9.9.9"), alone(full[0], :remove)])
+  expect rule_on(swap, [], full, nested_zones()) == :wait
+  expect rule_on(together([add("10.1.0.2", "9.9.9.9"), swap]), [], full, nested_zones())
+    == :reject(:list_full)
 }
 
 test "a rule that's shadowed port by port is rejected quickly, though blocked networks cross it" {
   rules = List.filled_by(120, n => rule("from {n}", "10.1.{2 * n}.0/24", "0.0.0.0/0"))
     + List.filled_by(120, n => rule("to {n}", "0.0.0.0/0", "10.2.{2 * n}.0/24"))
     + List.filled_by(1_024, n => rule("port {n}", "10.0.0.0/8", "10.0.0.0/8", "{n}"))
-  change = Change { rule: rule("new", "10.1.0.0/16", "10.2.0.0/16", "0-1023"), step: :add(:last) }
+  bundle = alone(rule("new", "10.1.0.0/16", "10.2.0.0/16", "0-1023"), :add(:last))
   shadow = Shadow { rule: "new", caught_by: rules.map(it => copy it.id) }
-  expect quickly(() => rule_on(change, [], rules, nested_zones()))
+  expect quickly(() => rule_on(bundle, [], rules, nested_zones()))
     == :reject(:shadowed(Report { count: 1, shadows: [shadow] }))
 }
 
@@ -89,9 +109,9 @@ test "a broad rule in the middle of a long list is rejected quickly, naming all 
     }
   })
 
-  change = Change { rule: rule("new", "0.0.0.0/0", "0.0.0.0/0"), step: :add(:before("from 0")) }
+  bundle = alone(rule("new", "0.0.0.0/0", "0.0.0.0/0"), :add(:before("from 0")))
   rules = above + below
   shadows = below.map(it => Shadow { rule: it.id, caught_by: ["new"] })
-  expect quickly(() => rule_on(change, [], rules, nested_zones()))
+  expect quickly(() => rule_on(bundle, [], rules, nested_zones()))
     == :reject(:shadowed(Report { count: 800, shadows }))
 }

@@ -16,7 +16,7 @@ pub fn token_of(name: Str) -> Text { "{name}-0123456789abcdef" }
 pub fn tokens(names: [Str]) -> Text { names.map(name => "{name}:{token_of(name)}").join(",") }
 
 // Eve and Ed are engineers, Olga, Walt and Nina are zone owners, and Aud is an auditor.
-pub fn with_server(scene: fn()) {
+pub fn with_server_on(files: [(Str, [u8])], scene: fn()) {
   scenarios.run(
     main.main,
     settings: [
@@ -24,7 +24,14 @@ pub fn with_server(scene: fn()) {
       "OWNER_TOKENS={tokens(["olga", "walt", "nina"])}",
       "AUDITOR_TOKENS={tokens(["aud"])}",
     ],
-    files: [
+    files: files,
+    scene,
+  )
+}
+
+pub fn with_server(scene: fn()) {
+  with_server_on(
+    [
       ("zones.json", three_zones),
       ("web_to_nina.json", three_zones.replace("walt", "nina")),
       ("web_to_eve.json", three_zones.replace("walt", "eve")),

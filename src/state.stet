@@ -9,7 +9,7 @@ import ./proposal_rules {
   adds_under_own_id, is_approved_by_owners, is_declined_by_owner, is_numbered_in_order,
   is_rewritten, repeats_no_approval, stands, stays_stopped,
 }
-import ./rule_list { Change, Rule, ids_differ }
+import ./rule_list { Bundle, Rule, ids_differ }
 import ./ruling { has_consent, rule_on }
 import ./shadows { has_no_shadow, names_in }
 import ./usage { Usage }
@@ -19,7 +19,7 @@ pub type State {
   // A copy of the operator's file, which is brought up to date at each start.
   pub zones: List<Zone> = [],
   pub rules: List<Rule> = [],
-  pub version: Int = 0,  // how many changes have landed
+  pub version: Int = 0,  // how many proposals have landed
   pub proposals: store.Table<Text, Proposal, store.InMemory, ProposalIndexes> = store.Table(),
   // Entries are numbered from 1, with no gaps.
   pub log: store.Table<Int, Entry, store.InMemory, EntryIndexes> = store.Table(),
@@ -65,31 +65,31 @@ pub proof fn new_state_is_sound() {
   claim State {}.has_sound_ids() and has_no_shadow(State {}.rules)
 }
 
-pub fn State.has_no_approval_resting_on(self, landed: Change) -> Bool {
+pub fn State.has_no_approval_resting_on(self, landed: Bundle) -> Bool {
   @proposals.all_with_key(it => it.stage, Stage.pending.name).values().all(proposal => {
     proposal.status is not :pending
       or proposal.approvals.is_empty()
-      or not proposal.change.depends_on(landed)
+      or not proposal.bundle.depends_on(landed)
   })
 }
 
-// The list has had this version, and no change that landed after it may alter what `change` does.
-pub spec fn State.is_fresh(self, version: Int, change: Change) -> Bool {
+// The list has had this version, and no change that landed after it may alter what `bundle` does.
+pub spec fn State.is_fresh(self, version: Int, bundle: Bundle) -> Bool {
   0 <= version <= @version and every id: Text {
     if @proposals.row(id) is some(other) and other.status is :applied(made) and made > version {
-      not change.depends_on(other.change)
+      not bundle.depends_on(other.bundle)
     }
   }
 }
 
-// Returns the id of the newest proposal that landed after `version` and may alter what `change`
+// Returns the id of the newest proposal that landed after `version` and may alter what `bundle`
 // does.
-pub fn State.newest_related(self, version: Int, change: Change) -> Text? {
-  claim if 0 <= version <= @version { (result is none) == @is_fresh(version, change) }
+pub fn State.newest_related(self, version: Int, bundle: Bundle) -> Text? {
+  claim if 0 <= version <= @version { (result is none) == @is_fresh(version, bundle) }
 
   for id in @proposals.all_by(it => it.version_made).after(version).reversed().keys() {
     landed = @proposals.get(id) else panic("the index has only stored proposals")
-    if change.depends_on(landed.change) { return id }
+    if bundle.depends_on(landed.bundle) { return id }
   }
 
   none
@@ -128,7 +128,7 @@ pub State is saved_state.Stored {
           match now.status {
             :applied(_) => has_consent(before.rules, rules, before.zones, now.approvals)
             :rejected(why) =>
-              rule_on(now.change, now.approvals, before.rules, before.zones) == :reject(why)
+              rule_on(now.bundle, now.approvals, before.rules, before.zones) == :reject(why)
             :pending | :declined(_) | :withdrawn => true
           }
         }
@@ -142,7 +142,7 @@ pub State is saved_state.Stored {
         if proposals.row(id) is some(now) and before.proposals.row(id) != now {
           every approval in now.approvals {
             stands(approval, before.proposals.row(id), now)
-              or (approval.version is some(named) and before.is_fresh(named, now.change))
+              or (approval.version is some(named) and before.is_fresh(named, now.bundle))
           }
         }
       }
@@ -157,8 +157,8 @@ pub State is saved_state.Stored {
     as_approved = proposals.all_changes(before.proposals, (_, _, now) => {
       proposal = now else return true
       proposal.status is not :applied(_)
-        or (awaited(zones, proposal.change.rule.traffic, proposal.approvals).is_empty()
-          and proposal.change.applied_to(before.rules) == rules)
+        or (awaited(zones, proposal.bundle, proposal.approvals).is_empty()
+          and proposal.bundle.applied_to(before.rules) == rules)
     })
 
     kept_as_approved = tx.keeps_rule("what lands is what every owner approved", as_approved)
@@ -168,8 +168,9 @@ pub State is saved_state.Stored {
     has_judge = proposals.all_changes(before.proposals, (_, _, now) => {
       proposal = now else return true
       proposal.status is not :applied(_)
-        or (zones == before.zones
-          and zones.any(zone => zone.is_touched_by(proposal.change.rule.traffic)))
+        or (zones == before.zones and proposal.bundle.changes.all(change => {
+          zones.any(zone => zone.is_touched_by(change.rule.traffic))
+        }))
     })
 
     kept_judge = tx.keeps_rule("what lands touches a zone", has_judge)
@@ -189,7 +190,7 @@ pub State is saved_state.Stored {
     by_author = proposals.all_changes(before.proposals, (_, was, now) => {
       proposal = now else return true
       is_authors_act = is_rewritten(was, proposal)
-        or was?.change != proposal.change
+        or was?.bundle != proposal.bundle
         or proposal.status is :withdrawn
       (was?.author else tx.user_id) == proposal.author
         and (proposal.author == tx.user_id or not is_authors_act)
@@ -242,7 +243,7 @@ pub State is saved_state.Stored {
 
     have_lapsed = proposals.all_changes(before.proposals, (_, _, now) => {
       landed = now else return true
-      landed.status is not :applied(_) or after.has_no_approval_resting_on(landed.change)
+      landed.status is not :applied(_) or after.has_no_approval_resting_on(landed.bundle)
     })
 
     kept_lapsed =
@@ -251,7 +252,7 @@ pub State is saved_state.Stored {
 
     own_id = proposals.all_changes(before.proposals, (id, was, now) => {
       proposal = now else return true
-      was?.change == proposal.change or adds_under_own_id(id, proposal)
+      was?.bundle == proposal.bundle or adds_under_own_id(id, proposal)
     })
 
     kept_own_id = tx.keeps_rule("an added rule takes its proposal's id", own_id)

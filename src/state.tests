@@ -4,6 +4,7 @@ import error
 import json
 import ./audit { Event, Grounds, Lapse, Remark, Subject, Version, ZoneList, Consent }
 import ./proposal { Refusal, Status }
+import ./rule_list { Change }
 import ./small_world { port_rule }
 import ./tribunal
 import ./zones { Approval }
@@ -19,8 +20,12 @@ fn half_approved() -> State {
   state
 }
 
-fn adding(port: Int, id: Str = "p") -> Change {
-  Change { rule: port_rule(id, port, port), step: :add(:last) }
+fn adding(port: Int, id: Str = "p") -> Bundle {
+  Bundle.single(Change { rule: port_rule(id, port, port), step: :add(:last) })
+}
+
+fn removing(port: Int) -> Bundle {
+  Bundle.single(Change { rule: port_rule("p", port, port), step: :remove })
 }
 
 fn tx_of(name: Str) -> Tx { saved_state.fake_tx(name, Moment.epoch()) }
@@ -37,7 +42,7 @@ fn broken(name: Str, make_edit: fn(edit State), start: State? = none) -> Text {
 // Edits "p" and logs something about it, as a route with a bug might.
 fn tamper(edit state: State, change: fn(edit Proposal)) {
   _ = state.proposals.update("p", change)
-  subject = Subject { proposal: "p", revision: 1, change: adding(80) }
+  subject = Subject { proposal: "p", revision: 1, bundle: adding(80) }
   entry = Entry { at: Moment.epoch(), by: "", subject, event: :revised(Remark { reason: "" }) }
   state.log.insert(state.log.size() + 1, entry)
 }
@@ -46,12 +51,12 @@ fn walt_approves(edit state: State) { tribunal.approve(edit state, tx_of("walt")
 
 test "the list changes only by what every owner approved" {
   expect broken("walt", state => walt_approves(edit state)) == ""
-  expect broken("eve", state => state.rules.push(adding(80).rule))
+  expect broken("eve", state => state.rules.push(adding(80).changes[0].rule))
     .contains("only when a proposal lands")
 
   too_soon = broken("olga", state => {
     tamper(edit state, it => it.status = :applied(1))
-    state.rules.push(adding(80).rule)
+    state.rules.push(adding(80).changes[0].rule)
   })
 
   expect too_soon.contains("every owner approved")
@@ -69,7 +74,7 @@ fn force_landing(edit state: State) {
   state.version += 1
   version = state.version
   tamper(edit state, it => it.status = :applied(version))
-  state.rules.push(adding(80).rule)
+  state.rules.push(adding(80).changes[0].rule)
 }
 
 test "a change that touches no zone doesn't land" {
@@ -87,7 +92,7 @@ test "a change that touches no zone doesn't land" {
 
 test "an approval can't be forged, or carried over to another change" {
   expect broken("eve", state => walt_approves(edit state)).contains("comes from its giver")
-  expect broken("eve", state => tamper(edit state, it => it.change = adding(22)))
+  expect broken("eve", state => tamper(edit state, it => it.bundle = adding(22)))
     .contains("this very change")
   expect broken("eve", state => tamper(edit state, it => it.revision = 2))
     .contains("this very change")
@@ -121,7 +126,7 @@ fn rewrite(edit state: State, change: fn(edit Proposal)) {
 test "a revision's number stands for one text" {
   expect broken("eve", state => tribunal.revise(edit state, tx_of("eve"), "p", adding(22), ""))
     == ""
-  expect broken("eve", state => rewrite(edit state, it => it.change = adding(22)))
+  expect broken("eve", state => rewrite(edit state, it => it.bundle = adding(22)))
     .contains("next revision")
   expect broken("eve", state => rewrite(edit state, it => it.reason = "x"))
     .contains("next revision")
@@ -208,9 +213,9 @@ test "each landing makes the list's next version, and nothing else does" {
 }
 
 // Like `half_approved`, but Olga has also approved "q", which makes this change.
-fn with_rival(change: Change) -> State {
+fn with_rival(bundle: Bundle) -> State {
   var state = half_approved()
-  tribunal.propose(edit state, tx_of("ed"), "q", change, "")
+  tribunal.propose(edit state, tx_of("ed"), "q", bundle, "")
   tribunal.approve(edit state, tx_of("olga"), "q", 1, 0)
   state
 }
@@ -231,6 +236,38 @@ test "approvals don't outlast a landing that they rest on" {
 test "an added rule takes its proposal's id" {
   expect broken("eve", state => tribunal.propose(edit state, tx_of("eve"), "q", adding(22), ""))
     .contains("its proposal's id")
+}
+
+fn together(first: Bundle, second: Bundle) -> Bundle {
+  Bundle { changes: first.changes + second.changes, form: :list }
+}
+
+test "each rule that a list of changes adds takes its own number too" {
+  for id in ["q-2", "q-1", "q", "p-2"] {
+    bundle = together(adding(22, "q-1"), adding(23, id))
+    refusal = broken("eve", state => tribunal.propose(edit state, tx_of("eve"), "q", bundle, ""))
+    expect if id == "q-2" { refusal == "" } else { refusal.contains("its proposal's id") }
+  }
+}
+
+test "a proposal doesn't land in part, or leave an approval that rests on any part" {
+  start = some(with_rival(together(adding(22, "q-1"), adding(80, "q-2"))))
+  expect broken("walt", it => tribunal.approve(edit it, tx_of("walt"), "q", 1, 0), start) == ""
+
+  in_part = broken("walt", start: start, make_edit: state => {
+    tribunal.approve(edit state, tx_of("walt"), "q", 1, 0)
+    _ = state.rules.remove(each(0, 1))
+  })
+
+  expect in_part.contains("every owner approved")
+
+  kept = broken("walt", start: start, make_edit: state => {
+    waiting = state.proposals.get("p") else panic("it was proposed")
+    tribunal.approve(edit state, tx_of("walt"), "q", 1, 0)
+    state.proposals.put("p", waiting)
+  })
+
+  expect kept.contains("approvals lapse")
 }
 
 test "the log misses nothing, and is only added to" {
@@ -263,7 +300,7 @@ fn Act.run(self, edit state: State) {
   match self {
     :set_zones => tribunal.set_zones(edit state, tx, [])
     :propose => tribunal.propose(edit state, tx, "r", adding(22, "r"), "why")
-    :reject => tribunal.propose(edit state, tx, "r", Change { ..adding(22), step: :remove }, "why")
+    :reject => tribunal.propose(edit state, tx, "r", removing(22), "why")
     :revise => tribunal.revise(edit state, tx, "p", adding(22), "why")
     :withdraw => tribunal.withdraw(edit state, tx, "p")
     :decline => tribunal.decline(edit state, tx, "p", 1, "why")
@@ -342,7 +379,7 @@ test "an entry isn't about another proposal, revision or change" {
           0 => subject.proposal = "q"
           1 => subject.proposal = "nothing"
           2 => subject.revision += 1
-          else => subject.change.rule.action = :block
+          else => subject.bundle.changes[0].rule.action = :block
         }
       })
       .contains("only of what happened")
@@ -377,7 +414,7 @@ test "an entry doesn't tell of something that didn't happen" {
 }
 
 test "the log doesn't have an approval that nobody gave, or an old one as new" {
-  subject = Subject { proposal: "p", revision: 1, change: adding(80) }
+  subject = Subject { proposal: "p", revision: 1, bundle: adding(80) }
   (by, zone) = each(("walt", "b"), ("olga", "a"))
   entry = Entry {
     at: Moment.epoch(),

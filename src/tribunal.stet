@@ -6,7 +6,7 @@ import server/saved_state { Tx }
 import ./audit { Entry, Event, Grounds, Lapse, Remark, Subject, Version, ZoneList, Consent }
 import ./log_rules { is_told, logs_truly }
 import ./proposal { Proposal, Reason, Refusal, Stage }
-import ./rule_list { Change }
+import ./rule_list { Bundle }
 import ./ruling { rule_on }
 import ./state { State }
 import ./usage { Usage }
@@ -17,13 +17,14 @@ pub fn set_zones(edit state: State, tx: Tx, zones: [Zone]) {
   log(edit state, tx, none, :zones_set(ZoneList { zones }))
 }
 
-pub fn propose(edit state: State, tx: Tx, id: Str, change: Change, reason: Reason) {
+pub fn propose(edit state: State, tx: Tx, id: Str, bundle: Bundle, reason: Reason) {
+  require not id.has('-')  // Or it could be the id of another proposal's rule.
   claim succeeds == (old state).has_allowance(tx.user_id, time.date(tx.now))
 
   proposal = Proposal {
     author: tx.user_id,
     revision: 1,
-    change,
+    bundle,
     reason,
     status: :pending,
     approvals: [],
@@ -35,14 +36,14 @@ pub fn propose(edit state: State, tx: Tx, id: Str, change: Change, reason: Reaso
 }
 
 // A revision starts again with no approvals, even if only its reason is new.
-pub fn revise(edit state: State, tx: Tx, id: Str, change: Change, reason: Reason) {
+pub fn revise(edit state: State, tx: Tx, id: Str, bundle: Bundle, reason: Reason) {
   claim succeeds
     == (may_edit(old state, tx.user_id, id)
       and (old state).has_allowance(tx.user_id, time.date(tx.now)))
 
   earlier = editable(state, tx.user_id, id)
   revision = earlier.revision + 1
-  proposal = Proposal { ..earlier, revision, change, reason, status: :pending, approvals: [] }
+  proposal = Proposal { ..earlier, revision, bundle, reason, status: :pending, approvals: [] }
   record(edit state, tx, id, proposal, :revised(Remark { reason }))
   hear_draft(edit state, tx, id, proposal)
 }
@@ -81,7 +82,7 @@ pub fn approve(edit state: State, tx: Tx, id: Str, revision: Int, version: Int) 
   claim succeeds
     == (may_decide(old state, tx.user_id, id, revision)
       and (old state).proposals.row(id) is some(was)
-      and (old state).is_fresh(version, was.change))
+      and (old state).is_fresh(version, was.bundle))
 
   // The approval is saved, and the proposal waits only if another is needed.
   claim if succeeds {
@@ -91,7 +92,7 @@ pub fn approve(edit state: State, tx: Tx, id: Str, revision: Int, version: Int) 
       and match now.status {
         :pending => any zone in state.zones {
           zone.owner != tx.user_id
-            and zone.is_touched_by(now.change.rule.traffic)
+            and zone.is_touched_by_any(now.bundle)
             and not zone.has_approved(now.approvals)
         }
         :applied(_) | :rejected(_) => true
@@ -111,7 +112,7 @@ pub fn approve(edit state: State, tx: Tx, id: Str, revision: Int, version: Int) 
 
   var proposal = error.found(state.proposals.get(id))
   zones = zones_to_answer_for(state, tx.user_id, proposal, revision)
-  if state.newest_related(version, proposal.change) is some(related) {
+  if state.newest_related(version, proposal.bundle) is some(related) {
     fail stale_version(state.version, related)
   }
 
@@ -159,15 +160,14 @@ spec fn may_decide(state: State, owner: Str, id: Str, revision: Int) -> Bool {
     and proposal.revision == revision
     and proposal.author != owner
     and any zone in state.zones {
-      zone.owner == owner and zone.is_touched_by(proposal.change.rule.traffic)
+      zone.owner == owner and zone.is_touched_by_any(proposal.bundle)
     }
 }
 
 // Returns the names of the owner's zones that the proposal touches. Fails if they have no say.
 fn zones_to_answer_for(state: State, owner: Str, proposal: Proposal, revision: Int) -> List<Text> {
-  zones = state.zones.filter(
-    zone => zone.owner == owner and zone.is_touched_by(proposal.change.rule.traffic)
-  )
+  zones =
+    state.zones.filter(zone => zone.owner == owner and zone.is_touched_by_any(proposal.bundle))
   if zones.is_empty() {
     fail error.forbidden("This change touches no zone of yours.", code: "not_your_zone")
   }
@@ -201,7 +201,7 @@ fn hear_draft(edit state: State, tx: Tx, id: Str, take proposal: Proposal) {
 
 // Checks a pending proposal against the list as it is now, and saves it with the outcome.
 fn hear(edit state: State, tx: Tx, id: Str, take proposal: Proposal) {
-  match rule_on(proposal.change, proposal.approvals, state.rules, state.zones) {
+  match rule_on(proposal.bundle, proposal.approvals, state.rules, state.zones) {
     :wait => {}
     :reject(why) => {
       proposal.status = :rejected(why)
@@ -216,12 +216,12 @@ fn hear(edit state: State, tx: Tx, id: Str, take proposal: Proposal) {
   }
 
   state.proposals.put(id, proposal)
-  if proposal.status is :applied(_) { lapse_approvals(edit state, tx, id, proposal.change) }
+  if proposal.status is :applied(_) { lapse_approvals(edit state, tx, id, proposal.bundle) }
 }
 
-// Owners approved against the list as it was, so they're asked again wherever the change that has
+// Owners approved against the list as it was, so they're asked again wherever the proposal that has
 // just landed may alter what theirs would do.
-fn lapse_approvals(edit state: State, tx: Tx, landed_id: Str, landed: Change) {
+fn lapse_approvals(edit state: State, tx: Tx, landed_id: Str, landed: Bundle) {
   claim every id: Text {
     state.proposals.row(id) == (old state).proposals.row(id).map(it => after_landing(it, landed))
   }
@@ -242,7 +242,7 @@ fn lapse_approvals(edit state: State, tx: Tx, landed_id: Str, landed: Change) {
     invariant logs_each_lapse(state, old state)
 
     var proposal = state.proposals.get(id) else panic("the index has only stored proposals")
-    if proposal.approvals.is_empty() or not proposal.change.depends_on(landed) { continue }
+    if proposal.approvals.is_empty() or not proposal.bundle.depends_on(landed) { continue }
     owners = proposal.approvals.map(approval => copy approval.by)
     proposal.approvals.clear()
     record(edit state, tx, id, proposal, :approvals_lapsed(Lapse { owners, because_of: landed_id }))
@@ -250,16 +250,16 @@ fn lapse_approvals(edit state: State, tx: Tx, landed_id: Str, landed: Change) {
   }
 }
 
-spec fn lapses(proposal: Proposal, landed: Change) -> Bool {
-  proposal.status is :pending and proposal.approvals.size > 0 and proposal.change.depends_on(landed)
+spec fn lapses(proposal: Proposal, landed: Bundle) -> Bool {
+  proposal.status is :pending and proposal.approvals.size > 0 and proposal.bundle.depends_on(landed)
 }
 
-spec fn after_landing(proposal: Proposal, landed: Change) -> Proposal {
+spec fn after_landing(proposal: Proposal, landed: Bundle) -> Proposal {
   if lapses(proposal, landed) { Proposal { ..proposal, approvals: [] } } else { proposal }
 }
 
 // The log has only grown, by entries about the approvals that lapse.
-spec fn only_adds_lapses(now: State, was: State, tx: Tx, landed_id: Str, landed: Change) -> Bool {
+spec fn only_adds_lapses(now: State, was: State, tx: Tx, landed_id: Str, landed: Bundle) -> Bool {
   was.log.size() <= now.log.size() and every number: Int {
     now.log.row(number) == was.log.row(number)
       or (was.log.row(number) is none
@@ -271,12 +271,12 @@ spec fn only_adds_lapses(now: State, was: State, tx: Tx, landed_id: Str, landed:
   }
 }
 
-spec fn tells_of_lapse(entry: Entry, was: State, landed_id: Str, landed: Change) -> Bool {
+spec fn tells_of_lapse(entry: Entry, was: State, landed_id: Str, landed: Bundle) -> Bool {
   entry.subject is some(subject)
     and was.proposals.row(subject.proposal) is some(proposal)
     and lapses(proposal, landed)
     and subject.revision == proposal.revision
-    and subject.change == proposal.change
+    and subject.bundle == proposal.bundle
     and entry.event is :approvals_lapsed(lapse)
     and lapse.because_of == landed_id
     and lapse.owners == proposal.approvals.map(approval => copy approval.by)
@@ -294,7 +294,7 @@ spec fn logs_each_lapse(now: State, was: State) -> Bool {
 }
 
 fn record(edit state: State, tx: Tx, id: Str, proposal: Proposal, event: Event) {
-  subject = Subject { proposal: id, revision: proposal.revision, change: proposal.change }
+  subject = Subject { proposal: id, revision: proposal.revision, bundle: proposal.bundle }
   log(edit state, tx, subject, event)
 }
 

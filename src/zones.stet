@@ -1,6 +1,7 @@
 // Zones are named ranges of addresses, each with an owner. They may overlap.
 import json { Json }
 import ./addresses { Addresses }
+import ./rule_list { Bundle }
 import ./traffic { Packet, Traffic }
 
 pub type ZoneName = Text where 1 <= it.size <= 200
@@ -16,6 +17,11 @@ pub spec fn Zone.is_involved_in(self, packet: Packet) -> Bool {
 pub fn Zone.is_touched_by(self, traffic: Traffic) -> Bool {
   @addresses.overlaps(Addresses { family: traffic.family, span: traffic.sources })
     or @addresses.overlaps(Addresses { family: traffic.family, span: traffic.destinations })
+}
+
+// A change counts even if a later one offsets it.
+pub fn Zone.is_touched_by_any(self, bundle: Bundle) -> Bool {
+  bundle.changes.any(change => @is_touched_by(change.rule.traffic))
 }
 
 // Who has a say rests on `is_touched_by`, both in the code and in the store's rules.
@@ -34,7 +40,7 @@ pub proof fn is_touched_only_by_its_packets(zone: Zone, traffic: Traffic) {
   prove traffic.has(nearest)
 }
 
-// One person's approval, for the zones of theirs that the change touched at the time.
+// One person's approval, for the zones of theirs that the proposal touched at the time.
 pub data Approval is Json {
   by: Text,
   zones: List<Text>,
@@ -53,7 +59,7 @@ pub fn Zone.has_approved(self, approvals: [Approval]) -> Bool {
   has_approved_for(@owner, @name, approvals)
 }
 
-// The zones whose owners have yet to approve a change to this traffic.
-pub fn awaited(zones: [Zone], traffic: Traffic, approvals: [Approval]) -> List<Zone> {
-  zones.filter(zone => zone.is_touched_by(traffic) and not zone.has_approved(approvals))
+// The zones whose owners have yet to approve these changes.
+pub fn awaited(zones: [Zone], bundle: Bundle, approvals: [Approval]) -> List<Zone> {
+  zones.filter(zone => zone.is_touched_by_any(bundle) and not zone.has_approved(approvals))
 }

@@ -1,0 +1,22 @@
+// test/old_store/ was written by the last build in which a proposal had just one change. It has a
+// proposal in each status, and that build's replies to the three reads below.
+import server/scenarios { kill, start }
+import ./scenes { approve, person, story, with_server_on }
+
+const old_files: [(Str, [u8])] = embed "../test/old_store/disk/"
+const old_replies: Str = embed "../test/old_store/replies.jsonl"
+
+test "data from before bundles reads the same, and keeps its approvals" with scenarios {
+  with_server_on(old_files, () => {
+    for at, path in ["/rules", "/proposals", "/audit"] {
+      expect person("aud").get(path).body == old_replies.lines()[at]
+    }
+
+    id = person("aud").get("/proposals?status=pending").text_at("proposals.0.id")
+    expect approve("walt", id).int_at("version") == 2
+
+    kill()
+    start([])
+    expect story(id) == "eve proposed, olga approved, walt approved, walt applied"
+  })
+}
