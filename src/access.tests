@@ -4,7 +4,7 @@ import server/request_search
 import server/scenarios
 import ./scenes {
   adding, approve, before, decline, land, moving, outside, pending, person, propose, removing,
-  revise, web, withdraw, with_server,
+  revise, together, web, withdraw, with_server,
 }
 
 // Everyone shares one list, so what's tested is the roles. The set-up passes through each status.
@@ -21,6 +21,8 @@ fn set_up(name: Str) -> Customer {
   }
 
   _ = approve("walt", open, 5)
+  edit_rule = together([adding(outside, "1{port}", before(rule)), removing(rule)])
+  _ = revise(pending(edit_rule), together([adding(web, port), moving(rule, before("#1"))]))
 
   (eve, olga, aud) = (person("eve"), person("olga"), person("aud"))
   Customer {

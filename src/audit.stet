@@ -1,7 +1,8 @@
 // The record of who did what. Entries are only ever added.
+import format
 import json { Json }
 import server/store
-import ./messages { ShownChange, show_change }
+import ./messages { ShownBundle, show_bundle }
 import ./rule_list { Bundle, Change }
 import ./ruling { Rejection }
 import ./zones { Zone }
@@ -50,7 +51,7 @@ pub data ShownEntry is Json {
   event: Event,
   proposal: Text?,
   revision: Int?,
-  change: ShownChange?,
+  bundle: format.Flat<ShownBundle>,
 }
 
 pub fn show_entry(number: Int, entry: Entry) -> ShownEntry {
@@ -61,6 +62,6 @@ pub fn show_entry(number: Int, entry: Entry) -> ShownEntry {
     event: entry.event,
     proposal: entry.subject?.proposal,
     revision: entry.subject?.revision,
-    change: entry.subject.map(subject => show_change(subject.bundle.changes[0])),
+    bundle: format.Flat(entry.subject.map(it => show_bundle(it.bundle)) else ShownBundle {}),
   }
 }

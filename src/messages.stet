@@ -1,13 +1,19 @@
 // The JSON that callers send and get for a proposal.
 import error
+import format
 import json { Json }
 import ./notation { ShownRule, WrittenRule, show_rule }
 import ./proposal { Proposal, Reason, Refusal, Stage }
-import ./rule_list { Bundle, Change, Place, Rule }
+import ./rule_list { Bundle, Change, Form, Place, Rule }
 import ./ruling { Rejection }
 import ./zones { Approval, Zone, awaited }
 
-pub data Draft is Json { change: DraftChange, reason: Reason = "" }
+pub data Draft { change: DraftChange? = none, changes: DraftChanges? = none, reason: Reason = "" }
+  where (change is none) != (changes is none), "needs either change or changes, and not both"
+
+pub Draft is Json { null_is_none = false }
+
+pub type DraftChanges = List<DraftChange> where 1 <= it.size <= 100
 
 pub type DraftChange = add(DraftAdd) | move(DraftMove) | remove(DraftRemove)
 pub DraftChange is Json { tag = :member("kind") }
@@ -16,37 +22,96 @@ pub data DraftAdd { rule: WrittenRule, place: Place }
 pub data DraftMove { rule: Text, place: Place }
 pub data DraftRemove { rule: Text }
 
+// Looks up the rules that the draft names, and gives ids to those that it adds.
 pub fn Draft.resolve(self, rules: [Rule], proposal_id: Str) -> Bundle {
-  Bundle.single(@change.resolve(rules, proposal_id))
+  if @change is some(change) { return resolve_all([change], :single, rules, proposal_id) }
+  resolve_all(@changes else panic("a draft has one or the other"), :list, rules, proposal_id)
 }
 
-// Looks up the rules that the draft names. A rule that it adds gets the id `new_id`.
-fn DraftChange.resolve(self, rules: [Rule], new_id: Str) -> Change {
-  change = match self {
-    :add(draft) => Change { rule: draft.rule.to_rule(new_id), step: :add(draft.place) }
-    :move(draft) => Change { rule: find_rule(rules, draft.rule), step: :move(draft.place) }
-    :remove(draft) => Change { rule: find_rule(rules, draft.rule), step: :remove }
+fn resolve_all(drafts: [DraftChange], form: Form, rules: [Rule], proposal_id: Str) -> Bundle {
+  var changes = List<Change>()
+  for at, draft in drafts {
+    change = Turn { form, rules, earlier: changes }.resolve(draft, form.rule_id(proposal_id, at))
+    changes.push(change)
   }
 
-  if change.place()?.neighbor() is some(id) and find_rule(rules, id) == change.rule {
+  Bundle { changes, form }
+}
+
+// What one of a draft's changes can name: the list as it is now, and the changes before it.
+data Turn { form: Form, rules: [Rule], earlier: [Change] }
+
+fn Turn.number(self) -> Int { @earlier.size + 1 }
+
+fn Turn.resolve(self, written: DraftChange, new_id: Str) -> Change {
+  change = match written {
+    :add(draft) => Change { rule: draft.rule.to_rule(new_id), step: :add(@place(draft.place)) }
+    :move(draft) => Change { rule: @rule_to_change(draft.rule), step: :move(@place(draft.place)) }
+    :remove(draft) => Change { rule: @rule_to_change(draft.rule), step: :remove }
+  }
+
+  if change.place()?.neighbor() == change.rule.id {
     fail error.bad_request("A rule can't be its own neighbor.", code: "own_neighbor")
   }
 
   change
 }
 
-fn find_rule(rules: [Rule], id: Str) -> Rule {
-  rules.first_where(rule => rule.id == id) else fail error.conflict(
-    "The change names a rule that isn't in the list.",
-    code: "missing_rule",
+fn Turn.rule_to_change(self, name: Str) -> Rule {
+  if @is_reference(name) { fail @bad_reference() }
+  if @earlier.any(change => change.step is not :add(_) and change.rule.id == name) {
+    fail error.bad_request(
+      "Change {@number()} moves or removes the same rule as an earlier one.",
+      code: "repeated_rule",
+    )
+  }
+
+  @find_rule(name)
+}
+
+fn Turn.place(self, written: Place) -> Place {
+  match written {
+    :before(name) => :before(@neighbor_id(name))
+    :after(name) => :after(@neighbor_id(name))
+    :first | :last => written
+  }
+}
+
+fn Turn.neighbor_id(self, name: Str) -> Text {
+  if not @is_reference(name) { return @find_rule(name).id }
+  for at, change in @earlier {
+    if change.step is :add(_) and name == "#{at + 1}" { return change.rule.id }
+  }
+
+  fail @bad_reference()
+}
+
+fn Turn.is_reference(self, name: Str) -> Bool { @form is :list and name.starts_with("#") }
+
+fn Turn.bad_reference(self) -> error.Error {
+  error.bad_request(
+    "Change {@number()} may use #N only in its place, and only for an earlier add.",
+    code: "bad_reference",
   )
+}
+
+// This doesn't find a rule that the same draft adds, though its author could work out its id.
+fn Turn.find_rule(self, id: Str) -> Rule {
+  is_removed = @earlier.any(change => change.step is :remove and change.rule.id == id)
+  if not is_removed and @rules.first_where(it => it.id == id) is some(rule) { return rule }
+  which: error.Sentence = match @form {
+    :single => "The change"
+    :list => "Change {@number()}"
+  }
+
+  fail error.conflict("{which} names a rule that isn't in the list.", code: "missing_rule")
 }
 
 pub type Kind = add | move | remove
 
 pub data ShownChange is Json { kind: Kind, rule: ShownRule, place: Place? }
 
-pub fn show_change(change: Change) -> ShownChange {
+fn show_change(change: Change) -> ShownChange {
   kind: Kind = match change.step {
     :add(_) => :add
     :move(_) => :move
@@ -56,12 +121,22 @@ pub fn show_change(change: Change) -> ShownChange {
   ShownChange { kind, rule: show_rule(change.rule), place: change.place() }
 }
 
+// Has just the field that its draft had.
+pub data ShownBundle is Json { change: ShownChange? = none, changes: List<ShownChange>? = none }
+
+pub fn show_bundle(bundle: Bundle) -> ShownBundle {
+  match bundle.form {
+    :single => ShownBundle { change: show_change(bundle.changes[0]) }
+    :list => ShownBundle { changes: bundle.changes.map(show_change) }
+  }
+}
+
 pub data ShownProposal is Json {
   id: Text,
   status: Stage,
   author: Text,
   revision: Int,
-  change: ShownChange,
+  bundle: format.Flat<ShownBundle>,
   reason: Text,
   approvals: List<Approval>,
   waiting_for: List<Zone>,
@@ -76,7 +151,7 @@ pub fn show_proposal(id: Str, proposal: Proposal, zones: [Zone]) -> ShownProposa
     status: proposal.status.stage(),
     author: proposal.author,
     revision: proposal.revision,
-    change: show_change(proposal.bundle.changes[0]),
+    bundle: format.Flat(show_bundle(proposal.bundle)),
     reason: proposal.reason,
     approvals: proposal.approvals,
     waiting_for: [],

@@ -67,10 +67,27 @@ pub fn adding(destination: Str, ports: Str, place: Str = `"last"`, source: Str =
   `{"change":{"kind":"add","rule":` + rule.finish() + `,"place":` + place + "}}"
 }
 
+// These two come from outside every zone.
+pub fn allowing(destination: Str, ports: Str, place: Str = `"last"`) -> Text {
+  adding(destination, ports, place, source: "192.0.2.0/24")
+}
+
+pub fn blocking(destination: Str, ports: Str, place: Str = `"last"`) -> Text {
+  allowing(destination, ports, place).replace("allow", "block")
+}
+
+pub const web_hosts = "10.2.0.0/24"
+
 pub fn removing(id: Str) -> Text { `{"change":{"kind":"remove","rule":"` + id + `"}}` }
 
 pub fn moving(id: Str, place: Str) -> Text {
   `{"change":{"kind":"move","rule":"` + id + `","place":` + place + "}}"
+}
+
+// A draft whose `changes` are the changes of these drafts.
+pub fn together(drafts: [Text]) -> Text {
+  changes = drafts.map(draft => copy draft.trim_prefix(`{"change":`).trim_suffix("}"))
+  `{"changes":[` + changes.join(",") + "]}"
 }
 
 pub fn before(id: Str) -> Text { json.object().put("before", id).finish() }
@@ -121,8 +138,8 @@ pub fn ed_lands(draft: Str, owner: Str = "olga") -> Text {
 
 // The ids of the rules, in order.
 pub fn order() -> List<Text> {
-  reply = person("aud").get("/rules")
-  List.filled_by(reply.int_at("rules.size"), at => reply.text_at("rules.{at}.id"))
+  listed = json.parse(person("aud").get("/rules").body)
+  listed.at("rules").items().map(rule => rule.at("id").text())
 }
 
 // What the log says of a proposal, as in "eve proposed, olga approved".

@@ -3,18 +3,8 @@ import json
 import server/scenarios { Reply, kill, start }
 import ./scenes {
   adding, after, approve, before, decline, removing, story, web, withdraw, ed_lands, look_up,
-  moving, office, order, pending, person, with_server,
+  moving, office, order, pending, person, with_server, allowing, blocking, web_hosts,
 }
-
-fn allowing(destination: Str, ports: Str, place: Str = `"last"`) -> Text {
-  adding(destination, ports, place, source: "192.0.2.0/24")
-}
-
-fn blocking(destination: Str, ports: Str, place: Str = `"last"`) -> Text {
-  allowing(destination, ports, place).replace("allow", "block")
-}
-
-const web_hosts = "10.2.0.0/24"
 
 fn expect_stale(reply: Reply, current: Int, related_id: Str) {
   expect reply.status() == 409 and reply.text_at("error") == "stale_version"
