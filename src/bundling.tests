@@ -3,8 +3,8 @@ import json
 import server/scenarios { Reply, kill, start }
 import ./scenes {
   after, allowing, approve, before, blocking, current_version, decline, ed_lands, look_up, moving,
-  office, order, pending, person, propose, removing, revise, story, together, web_hosts, withdraw,
-  with_server,
+  office, opening, order, pending, person, propose, removing, revise, story, together, web_hosts,
+  withdraw, with_server,
 }
 
 // The id of the rule of a proposal's change, where `at` counts from 0.
@@ -225,11 +225,6 @@ test "a revision may switch forms, and each is logged as it was sent" with scena
 
     expect log.json_at("entries.1.changes") == listed.json_at("changes")
   })
-}
-
-// Adds a rule for each of these ports.
-fn opening(first: Int, last: Int) -> List<Text> {
-  List.filled_by(last - first + 1, n => allowing("10.1.0.1", "{first + n}"))
 }
 
 test "only the list after the last change has to fit the limit" with scenarios {

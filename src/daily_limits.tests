@@ -5,7 +5,7 @@ import time
 import server/scenarios { Reply, move_clock, power_loss, start }
 import ./scenes {
   adding, approve, decline, ed_lands, outside, pending, person, propose, removing, revise, withdraw,
-  with_server,
+  opening, order, together, with_server,
 }
 import ./shadows { Shadow }
 
@@ -126,5 +126,20 @@ test "an engineer saves 10,000 drafts in a day, and the last can still land" wit
     for _ in 0..9_999 { expect revise(id, harmless()).status() == 200 }
     expect_limited(revise(id, harmless()), "10000 drafts")
     expect approve("olga", id, 10_000, version: 0).text_at("status") == "applied"
+  })
+}
+
+test "each change counts as a draft, and the list that passes the limit is saved whole"
+    with scenarios {
+  set_time_limit(5m)
+  with_server(() => {
+    hundred = together(opening(1, 100))
+    id = pending(hundred)
+    for _ in 0..98 { expect revise(id, hundred).status() == 200 }
+    expect revise(id, together(opening(1, 99))).status() == 200
+    last = revise(id, hundred)
+    expect last.status() == 200 and last.int_at("revision") == 101
+    expect_limited(propose(harmless()), "10000 drafts")
+    expect approve("olga", id, 101).int_at("version") == 1 and order().size == 100
   })
 }

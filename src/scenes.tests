@@ -78,6 +78,11 @@ pub fn blocking(destination: Str, ports: Str, place: Str = `"last"`) -> Text {
 
 pub const web_hosts = "10.2.0.0/24"
 
+// A draft for each of these ports.
+pub fn opening(first: Int, last: Int) -> List<Text> {
+  List.filled_by(last - first + 1, n => allowing("10.1.0.1", "{first + n}"))
+}
+
 pub fn removing(id: Str) -> Text { `{"change":{"kind":"remove","rule":"` + id + `"}}` }
 
 pub fn moving(id: Str, place: Str) -> Text {

@@ -99,11 +99,11 @@ pub spec fn State.has_allowance(self, engineer: Text, day: Date) -> Bool {
   if @usage.row((engineer, day)) is some(used) { used.drafts < 10_000 and used.names < 100_000 }
 }
 
-// The counts have gone up by this draft, and by the rules that its rejection names.
+// The counts have gone up by this draft's changes, and by the rules that its rejection names.
 spec fn counts_draft(was: Usage?, now: Usage?, draft: Proposal) -> Bool {
   names = if draft.status is :rejected(:shadowed(report)) { names_in(report.shadows) } else { 0 }
   now is some(used)
-    and used.drafts == (was?.drafts else 0) + 1
+    and used.drafts == (was?.drafts else 0) + draft.bundle.changes.size
     and used.names == (was?.names else 0) + names
 }
 

@@ -196,7 +196,7 @@ fn hear_draft(edit state: State, tx: Tx, id: Str, take proposal: Proposal) {
   used.require_allowance(tx.now)
   hear(edit state, tx, id, proposal)
   heard = state.proposals.get(id) else panic("it has just been saved")
-  state.usage.put((tx.user_id, today), used.with_draft(heard.status))
+  state.usage.put((tx.user_id, today), used.with_draft(heard))
 }
 
 // Checks a pending proposal against the list as it is now, and saves it with the outcome.

@@ -1,12 +1,13 @@
 // What one engineer has saved in one UTC day, and the limits on that.
 import error
 import time
-import ./proposal { Status }
+import ./proposal { Proposal }
 
 const max_drafts = 10_000
 const max_names = 100_000
 
-// `drafts` counts proposals and revisions, and `names` the ids in their rejections' `caught_by`.
+// `drafts` counts the changes in proposals and revisions, and `names` the ids in their rejections'
+// `caught_by`.
 pub data Usage { drafts: Int = 0, names: Int = 0 }
 
 // Fails if either limit has been reached.
@@ -27,12 +28,12 @@ fn daily_limit(limit: error.Sentence, now: Moment) -> error.Error {
   error.with_retry_after(refusal, ends - now)
 }
 
-// Returns the counts after one more draft, whose check left it with this status.
-pub fn Usage.with_draft(self, status: Status) -> Usage {
-  named = match status {
+// Returns the counts after one more draft, which has just been checked.
+pub fn Usage.with_draft(self, draft: Proposal) -> Usage {
+  named = match draft.status {
     :rejected(:shadowed(report)) => report.shadows.sum(shadow => shadow.caught_by.size)
     else => 0
   }
 
-  Usage { drafts: @drafts + 1, names: @names + named }
+  Usage { drafts: @drafts + draft.bundle.changes.size, names: @names + named }
 }
