@@ -16,13 +16,13 @@ fn set_up(name: Str) -> Customer {
   _ = decline("olga", pending(removing(rule)))
   _ = withdraw(pending(adding(web, port)))
   open = pending(adding(web, port, before(rule)))
+  listed = pending(together([adding(outside, "1{port}", before(rule)), removing(rule)]))
   for place in [`"first"`, `"last"`, before(rule), before(rule).replace("before", "after")] {
     _ = revise(open, adding(web, port, place))
+    _ = revise(listed, together([adding(web, port, place), moving(rule, before("#1"))]))
   }
 
   _ = approve("walt", open, 5)
-  edit_rule = together([adding(outside, "1{port}", before(rule)), removing(rule)])
-  _ = revise(pending(edit_rule), together([adding(web, port), moving(rule, before("#1"))]))
 
   (eve, olga, aud) = (person("eve"), person("olga"), person("aud"))
   Customer {

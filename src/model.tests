@@ -4,7 +4,7 @@ import json
 import server/scenarios { Reply, kill, start }
 import ./scenes {
   adding, approve, decline, look_up, moving, outside, person, propose, removing, revise, story, web,
-  withdraw, with_server,
+  together, withdraw, with_server,
 }
 
 table Ports | first: Int | last: Int | text: Str {
@@ -22,13 +22,14 @@ type Pick = Int where 0 <= it <= 2
 
 type Spot = first | last | before(Pick) | after(Pick)
 type Plan = add(Sketch, Spot) | move(Pick, Spot) | remove(Pick)
+type Wish = one(Plan) | several(Plan, Plan?, Plan?)
 type Owner = olga | walt
 
 // A proposal is followed by some approvals, since few would land by chance.
 type Action =
-  | propose(Plan, Owner?)
-  | land(Plan)
-  | revise(Pick, Plan)
+  | propose(Wish, Owner?)
+  | land(Wish)
+  | revise(Pick, Wish)
   | withdraw(Pick)
   | approve(Pick, Owner)
   | approve_old(Pick, Owner)
@@ -43,24 +44,27 @@ data Line { id: Text, sketch: Sketch }
 // `place` is "first", "last", "before" or "after", or "" for a removal.
 data Edit { line: Line, is_new: Bool, place: Text, neighbor: Text = "" }
 
+// Until the server has given them ids, the rules that it adds are called "#1", "#2" and so on.
+data Request { edits: List<Edit>, is_list: Bool }
+
 data Case {
   id: Text,
-  request: Edit,
+  request: Request,
   revision: Int = 1,
   status: Text = "pending",
   approvers: List<Text> = [],
   story: List<Text> = [],
 }
 
-// `landed` has the rule of each change that has landed, so its size is the version.
-data Model { lines: List<Line> = [], landed: List<Line> = [], cases: List<Case> = [] }
+// `landed` has the rules of each proposal that has landed, so its size is the version.
+data Model { lines: List<Line> = [], landed: List<List<Line>> = [], cases: List<Case> = [] }
 
 fn Sketch.catches(self, is_to_web: Bool, port: Int) -> Bool {
   @is_to_web == is_to_web and @ports.first <= port <= @ports.last
 }
 
-fn Sketch.owners(self) -> List<Text> {
-  if @is_to_web { ["olga", "walt"] } else { ["olga"] }
+fn Request.owners(self) -> List<Text> {
+  if @edits.any(it => it.line.sketch.is_to_web) { ["olga", "walt"] } else { ["olga"] }
 }
 
 fn has_shadow(lines: [Line]) -> Bool {
@@ -110,23 +114,59 @@ fn Edit.draft(self) -> Text {
   if @line.sketch.is_block { draft.replace("allow", "block") } else { draft }
 }
 
+fn Request.done_to(self, lines: [Line]) -> List<Line>? {
+  var done = copy lines
+  for it in @edits { done = try it.done_to(done) }
+  done
+}
+
+fn Request.rests_on(self, landed: [Line]) -> Bool {
+  landed.any(line => @edits.any(it => it.rests_on(line)))
+}
+
+fn Request.draft(self) -> Text {
+  if @is_list { together(@edits.map(it => it.draft())) } else { @edits[0].draft() }
+}
+
+// Where a reply shows this edit.
+fn Request.path(self, at: Int) -> Text {
+  if @is_list { "changes.{at}" } else { "change" }
+}
+
+// Gives each new rule the id that the reply shows, which no other rule may have had.
+fn Model.with_ids(self, take request: Request, reply: Reply) -> Request {
+  for at in 0..request.edits.size {
+    if not request.edits[at].is_new { continue }
+    id = reply.text_at(if request.is_list { "changes.{at}.rule.id" } else { "id" })
+    expect @landed.all(lines => lines.all(line => line.id != id))
+    expect request.edits.all(it => it.line.id != id)
+    request.edits[at].line.id = id
+    for edit later in request.edits {
+      if later.neighbor == "#{at + 1}" { later.neighbor = id }
+    }
+  }
+
+  request
+}
+
 fn picked(size: Int, pick: Pick) -> Int? {
   if size == 0 { none } else { size - 1 - pick % size }
 }
 
-// Returns none if the list has no rule for the plan to name. A new rule has no id yet.
-fn Model.edit_for(self, plan: Plan) -> Edit? {
+// Returns none if the list has no rule for the plan to name.
+fn Model.edit_for(self, plan: Plan, so_far: Request) -> Edit? {
+  unchanged = @lines.filter(line => so_far.edits.all(it => it.line != line))
   (line, spot) = match plan {
-    :add(sketch, spot) => (Line { id: "", sketch }, spot)
-    :move(pick, spot) => (copy @lines[try picked(@lines.size, pick)], spot)
+    :add(sketch, spot) => (Line { id: "#{so_far.edits.size + 1}", sketch }, spot)
+    :move(pick, spot) => (copy unchanged[try picked(unchanged.size, pick)], spot)
     :remove(pick) => return Edit {
-      line: @lines[try picked(@lines.size, pick)],
+      line: unchanged[try picked(unchanged.size, pick)],
       is_new: false,
       place: "",
     }
   }
 
-  others = @lines.filter(it => it != line)
+  others = (try so_far.done_to(@lines)).filter(it => it != line)
   (place, neighbor) = match spot {
     :first => ("first", "")
     :last => ("last", "")
@@ -137,25 +177,38 @@ fn Model.edit_for(self, plan: Plan) -> Edit? {
   Edit { line, is_new: plan is :add(_, _), place, neighbor }
 }
 
+fn Model.request_for(self, wish: Wish) -> Request? {
+  plans: List<Plan> = match wish {
+    :one(plan) => [plan]
+    :several(first, second, third) => [some(first), second, third].filter_map(it => it)
+  }
+
+  var request = Request { edits: [], is_list: wish is not :one(_) }
+  for plan in plans {
+    next = try @edit_for(plan, request)
+    request.edits.push(next)
+  }
+
+  request
+}
+
 fn Model.conclude(edit self, at: Int, by: Str, status: Str) {
   @cases[at].status = status
   @cases[at].story.push("{by} {status}")
 }
 
 fn Model.hear(edit self, at: Int, by: Str) {
-  if @cases[at].request.is_new { @cases[at].request.line.id = @cases[at].id }
   Case { request, approvers, .. } = copy @cases[at]
   lines = request.done_to(@lines) else return @conclude(at, by, "rejected")
   if has_shadow(lines) { return @conclude(at, by, "rejected") }
-  if not request.line.sketch.owners().all(owner => approvers.has(owner)) { return }
+  if not request.owners().all(owner => approvers.has(owner)) { return }
 
   @lines = lines
-  @landed.push(request.line)
+  changed = request.edits.map(it => copy it.line)
+  @landed.push(changed)
   @conclude(at, by, "applied")
   for edit other in @cases {
-    if other.status == "pending"
-        and other.approvers.size > 0
-        and other.request.rests_on(request.line) {
+    if other.status == "pending" and other.approvers.size > 0 and other.request.rests_on(changed) {
       other.approvers.clear()
       other.story.push("{by} approvals_lapsed")
     }
@@ -164,7 +217,7 @@ fn Model.hear(edit self, at: Int, by: Str) {
 
 // Checks the status of an owner's reply, and returns whether their answer counts.
 fn Case.accepts(self, owner: Owner, revision: Int, reply: Reply, is_stale: Bool = false) -> Bool {
-  has_say = @request.line.sketch.owners().has(owner.name)
+  has_say = @request.owners().has(owner.name)
   counts = has_say and @status == "pending" and revision == @revision and not is_stale
   expect reply.status() == if counts { 200 } else if has_say { 409 } else { 403 }
   counts
@@ -177,9 +230,15 @@ fn Case.is_editable(self, reply: Reply) -> Bool {
   not is_final
 }
 
-fn Model.propose(edit self, plan: Plan, approvers: [Owner]) {
-  request = @edit_for(plan) else return
-  @cases.push(Case { id: propose(request.draft()).text_at("id"), request, story: ["eve proposed"] })
+fn Model.propose(edit self, wish: Wish, approvers: [Owner]) {
+  request = @request_for(wish) else return
+  reply = propose(request.draft())
+  @cases.push(Case {
+    id: reply.text_at("id"),
+    request: @with_ids(request, reply),
+    story: ["eve proposed"],
+  })
+
   @hear(@cases.size - 1, "eve")
   for owner in approvers { @approve(0, owner, 0) }
 }
@@ -201,7 +260,7 @@ fn Model.approve(
     return
   }
 
-  is_stale = @landed[version..].any(line => case.request.rests_on(line))
+  is_stale = @landed[version..].any(lines => case.request.rests_on(lines))
   if not case.accepts(owner, revision, reply, is_stale) { return }
   if not case.approvers.has(owner.name) {
     case.approvers.push(owner.name)
@@ -213,18 +272,25 @@ fn Model.approve(
 
 fn Model.act(edit self, action: Action) {
   match action {
-    :propose(plan, some(owner)) => @propose(plan, [owner])
-    :propose(plan, none) => @propose(plan, [])
-    :land(plan) => @propose(plan, Owner.all)
+    :propose(wish, some(owner)) => @propose(wish, [owner])
+    :propose(wish, none) => @propose(wish, [])
+    :land(wish) => @propose(wish, Owner.all)
     :approve(pick, owner) => @approve(pick, owner, 0)
     :approve_old(pick, owner) => @approve(pick, owner, 1)
     :approve_late(pick, owner, older) => @approve(pick, owner, 0, older + 1)
-    :revise(pick, plan) => {
+    :revise(pick, wish) => {
       at = picked(@cases.size, pick) else return
-      request = @edit_for(plan) else return
+      request = @request_for(wish) else return
       Case { id, revision, story: told, .. } = copy @cases[at]
-      if not @cases[at].is_editable(revise(id, request.draft())) { return }
-      @cases[at] = Case { id, request, revision: revision + 1, story: told + ["eve revised"] }
+      reply = revise(id, request.draft())
+      if not @cases[at].is_editable(reply) { return }
+      @cases[at] = Case {
+        id,
+        request: @with_ids(request, reply),
+        revision: revision + 1,
+        story: told + ["eve revised"],
+      }
+
       @hear(at, "eve")
     }
     :withdraw(pick) => {
@@ -264,12 +330,18 @@ fn Model.expect_shown(self) {
     expect List.filled_by(shown.int_at("approvals.size"), at => shown.text_at("approvals.{at}.by"))
       == case.approvers
 
-    // What an owner reads is the change that was sent.
-    sent = json.parse(case.request.draft())
-    expect shown.text_at("change.kind") == sent.at("change").at("kind").text()
-    case.request.line.expect_at(shown, "change.rule")
-    if case.request.place != "" {
-      expect shown.json_at("change.place") == sent.at("change").at("place").json()
+    // What an owner reads is the changes that were sent.
+    if case.request.is_list {
+      expect shown.int_at("changes.size") == case.request.edits.size
+    }
+
+    for at, it in case.request.edits {
+      (sent, path) = (json.parse(it.draft()), case.request.path(at))
+      expect shown.text_at("{path}.kind") == sent.at("change").at("kind").text()
+      it.line.expect_at(shown, "{path}.rule")
+      if it.place != "" {
+        expect shown.json_at("{path}.place") == sent.at("change").at("place").json()
+      }
     }
   }
 }
@@ -279,10 +351,13 @@ test "the server agrees with a plain model" (actions: Actions) with scenarios {
   with_server(() => {
     // Two rules to move and to name, and a half-approved proposal whose approval can lapse.
     var model = Model {}
-    model.act(:land(:add(Sketch { is_to_web: true, ports: :low, is_block: true }, :last)))
-    model.act(:land(:add(Sketch { is_to_web: false, ports: :both, is_block: false }, :last)))
+    model.act(:land(:one(:add(Sketch { is_to_web: true, ports: :low, is_block: true }, :last))))
+    model.act(:land(:one(:add(Sketch { is_to_web: false, ports: :both, is_block: false }, :last))))
     model.act(
-      :propose(:add(Sketch { is_to_web: true, ports: :both, is_block: false }, :after(0)), :walt)
+      :propose(
+        :one(:add(Sketch { is_to_web: true, ports: :both, is_block: false }, :after(0))),
+        :walt,
+      )
     )
     for action in actions {
       model.act(action)

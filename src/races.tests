@@ -3,7 +3,7 @@ import tasks
 import server/scenarios { Reply }
 import ./scenes {
   adding, approve, before, land, look_up, moving, order, outside, pending, person, revise, story,
-  web, withdraw, with_server,
+  removing, together, web, withdraw, with_server,
 }
 
 // Each of these is fine alone, but together they would shadow the rule for 0-199.
@@ -98,5 +98,46 @@ test "whatever fails, an acknowledged decision is kept, and the list and the log
     expect ids.map(id => story(id)).sorted()
       == ["eve proposed, olga approved, olga applied", "eve proposed, olga approved, olga rejected"]
     expect order().size == 2
+  })
+}
+
+// The list's version, and then each rule's ports.
+fn listed_ports(reply: Reply) -> Text {
+  ports = List.filled_by(reply.int_at("rules.size"), at => reply.text_at("rules.{at}.ports"))
+  "{reply.int_at("version")}: {ports.join(", ")}"
+}
+
+test "of two proposals that edit one rule, one lands whole and the other not at all"
+    with scenarios {
+  with_server(() => {
+    rule = land(adding(outside, "1"))
+    ids = ["2", "3"].map(port => pending(together([adding(outside, port), removing(rule)])))
+    statuses = simulate(
+      only: [],
+      () => tasks.map_index(2, i => approve("olga", ids[i], version: 1).status()),
+    )
+    expect statuses.sorted() == [200, 409]
+    expect listed_ports(person("aud").get("/rules"))
+      == if statuses[0] == 200 { "2: 2" } else { "2: 3" }
+  })
+}
+
+test "whatever fails, nobody reads a list with only some of a proposal's changes" with scenarios {
+  set_time_limit(5m)
+  with_server(() => {
+    (low, high) = (land(adding(outside, "0-9")), land(adding(outside, "10-19")))
+    id = pending(together([removing(low), removing(high), adding(outside, "0-19")]))
+    (unmerged, merged) = ("2: 0-9, 10-19", "3: 0-19")
+    replies = simulate(() => tasks.map_index(3, i => {
+      if i == 0 { approve("olga", id, version: 2) } else { person("aud").get("/rules") }
+    }))
+
+    for reply in replies[1..] {
+      if reply.end is :status(200) { expect [unmerged, merged].has(listed_ports(reply)) }
+    }
+
+    has_landed = look_up(id).text_at("status") == "applied"
+    if replies[0].end is :status(200) { expect has_landed }
+    expect listed_ports(person("aud").get("/rules")) == if has_landed { merged } else { unmerged }
   })
 }
