@@ -19,7 +19,10 @@ fn set_up(name: Str) -> Customer {
   listed = pending(together([adding(outside, "1{port}", before(rule)), removing(rule)]))
   for place in [`"first"`, `"last"`, before(rule), before(rule).replace("before", "after")] {
     _ = revise(open, adding(web, port, place))
-    _ = revise(listed, together([adding(web, port, place), moving(rule, before("#1"))]))
+    _ = revise(listed, together([
+      adding(web, port, place),
+      moving(rule, place.replace(rule, "#1")),
+    ]))
   }
 
   _ = approve("walt", open, 5)

@@ -65,8 +65,10 @@ pub proof fn new_state_is_sound() {
   claim State {}.has_sound_ids() and has_no_shadow(State {}.rules)
 }
 
+// This reads one proposal at a time, since a copy of them all may not fit in a request's memory.
 pub fn State.has_no_approval_resting_on(self, landed: Bundle) -> Bool {
-  @proposals.all_with_key(it => it.stage, Stage.pending.name).values().all(proposal => {
+  @proposals.all_with_key(it => it.stage, Stage.pending.name).keys().all(id => {
+    proposal = @proposals.get(id) else panic("the index has only stored proposals")
     proposal.status is not :pending
       or proposal.approvals.is_empty()
       or not proposal.bundle.depends_on(landed)

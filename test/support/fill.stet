@@ -36,16 +36,24 @@ fn client(name: Str) -> web.Client {
   web.Client { site: web.site(url), auth: web.bearer_from_secret("{name}{token_end}", url) }
 }
 
-fn propose(source: Str, destination: Str, ports: Str, place: Str) -> Answer {
+fn blocking(source: Str, destination: Str, ports: Str, place: Str) -> Text {
   rule = json.object()
     .put("action", "block")
     .put("source", source)
     .put("destination", destination)
     .put("protocol", "tcp")
     .put("ports", ports)
-  change = json.object().put("kind", "add").object("rule", rule).put("place", place)
-  draft = json.object().object("change", change).put("reason", "r".repeat(2_000))
-  client("eve").post_json<Answer>("/proposals", draft.finish())
+  json.object().put("kind", "add").object("rule", rule).put("place", place).finish()
+}
+
+// `field` is "change" or "changes", and `value` is its JSON.
+fn send_draft(field: Str, value: Str) -> Answer {
+  draft: Text = "\{\"{field}\":{value},\"reason\":\"{"r".repeat(2_000)}\"}"
+  client("eve").post_json<Answer>("/proposals", draft)
+}
+
+fn propose(source: Str, destination: Str, ports: Str, place: Str) -> Answer {
+  send_draft("change", blocking(source, destination, ports, place))
 }
 
 fn approve(id: Str, version: Int) -> Answer {
@@ -91,5 +99,42 @@ pub fn fill_and_restart(size: Int) {
   _ = exec.stop(server, :kill, 0s)
   server = start()
   if client("aud").get_json<Rules>("/rules").rules != landed { panic("the list isn't as it was") }
+  if exec.stop(server, :term, 10s) is not :exited(0) { panic("the server didn't stop cleanly") }
+}
+
+// As long as a range can be written.
+const long_range =
+  "fd00:1111:2222:3333:4444:5555:111.111.111.111-fd00:1111:2222:3333:4444:5555:222.222.222.222"
+
+// Puts a rule first for each of `count` ports.
+fn propose_ports(from: Int, count: Size) -> Answer {
+  changes = List.filled_by(count, n => blocking(long_range, long_range, "{from + n}", "first"))
+  send_draft("changes", "[{changes.join(",")}]")
+}
+
+// The best of a few tries, since other work on the machine may slow any one.
+fn time_to_check(count: Size) -> Duration {
+  var best = 1h
+  for _ in 0..5 {
+    began = Clock.monotonic()
+    if propose_ports(20_000, count).status != "pending" { panic("good rules were rejected") }
+    best = min(best, Clock.monotonic() - began)
+  }
+
+  best
+}
+
+// Fills the list by the largest drafts, and compares a check of 100 changes with a check of one.
+pub fn fill_by_hundreds() {
+  io.save("zones.json", `[{"name":"all","addresses":"::/0","owner":"olga"}]`)
+  server = start()
+  for n in 0..49 {
+    id = propose_ports(10_000 + 100 * n, 100).id
+    if approve(id, n).status != "applied" { panic("good rules didn't land") }
+  }
+
+  (one, hundred) = (time_to_check(1), time_to_check(100))
+  Console.print("checking one change took {one}, and 100 took {hundred}")
+  if hundred > one * 3 { panic("100 changes took much longer to check than one") }
   if exec.stop(server, :term, 10s) is not :exited(0) { panic("the server didn't stop cleanly") }
 }
