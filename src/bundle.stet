@@ -20,13 +20,81 @@ pub fn Bundle.single(take change: Change) -> Bundle { Bundle { changes: [change]
 
 // Returns whether any of these changes may do something else once `other` has landed.
 pub fn Bundle.depends_on(self, other: Bundle) -> Bool {
+  claim result == any change in @changes {
+    any landed in other.changes { change.depends_on(landed) }
+  }
+
   @changes.any(change => other.changes.any(landed => change.depends_on(landed)))
+}
+
+pub spec fn Bundle.matches(self, packet: Packet) -> Bool {
+  any change in @changes { change.rule.traffic.has(packet) }
+}
+
+// No rule that it adds has the id of one in the list, or of another that it adds.
+pub spec fn Bundle.adds_new_ids(self, rules: [Rule]) -> Bool {
+  every at, change in @changes {
+    if change.step is :add(_) {
+      (every rule in rules { rule.id != change.rule.id }) and every earlier in 0..at {
+        @changes[earlier].step is not :add(_) or @changes[earlier].rule.id != change.rule.id
+      }
+    }
+  }
+}
+
+// The rules that none of these changes adds, moves or removes.
+spec fn left_alone(rules: [Rule], changes: [Change]) -> [Rule] {
+  last = changes.last() else return rules
+  left_alone(without(rules, last.rule), changes[..changes.size - 1])
 }
 
 // Returns the list with each change made in turn, or none if one names a rule that isn't there at
 // its turn.
 pub fn Bundle.applied_to(self, rules: [Rule]) -> List<Rule>? {
+  claim if result is none {
+    any at in 0..@changes.size {
+      not @changes[at].finds_its_rules(all_made(@changes[..at], rules))
+    }
+  }
+
+  claim if result is some(changed) { changed == all_made(@changes, rules) }
+  claim if result is some(changed) {
+    changed.size == rules.size + @changes.sum(change => change.growth())
+  }
+
+  claim if result is some(changed) and ids_differ(rules) and @adds_new_ids(rules) {
+    ids_differ(changed)
+  }
+
+  claim if result is some(changed) {
+    every rule in changed {
+      rules.has(rule) or any change in @changes { change.step is :add(_) and change.rule == rule }
+    }
+  }
+
+  // No other traffic is affected.
+  claim if result is some(changed) {
+    every packet: Packet {
+      if not @matches(packet) { first_match(changed, packet) == first_match(rules, packet) }
+    }
+  }
+
   var changed = copy rules
-  for change in @changes { changed = try change.applied_to(changed) }
+  for done, change in @changes {
+    invariant changed == all_made(@changes[..done], rules)
+    invariant changed.size == rules.size + @changes[..done].sum(it => it.growth())
+    invariant if ids_differ(rules) and @adds_new_ids(rules) { ids_differ(changed) }
+    invariant every rule in changed {
+      rules.has(rule)
+        or any at in 0..done { @changes[at].step is :add(_) and @changes[at].rule == rule }
+    }
+
+    invariant every packet: Packet {
+      if not @matches(packet) { first_match(changed, packet) == first_match(rules, packet) }
+    }
+
+    changed = try change.applied_to(changed)
+  }
+
   changed
 }

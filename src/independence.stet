@@ -1,28 +1,122 @@
 // Why an approval may stand when a change that it doesn't depend on lands. This is all proof.
 part of rule_list
 
-// The change decides each packet of its traffic as it would have in the list that its owners saw,
+// The bundle decides each packet of its traffic as it would have in the list that its owners saw,
 // and takes it over from the same rule.
-pub proof fn does_what_was_approved(change: Change, other: Change, rules: [Rule], packet: Packet) {
-  require not change.depends_on(other) and change.rule.traffic.has(packet)
+pub proof fn does_what_was_approved(bundle: Bundle, other: Bundle, rules: [Rule], packet: Packet) {
+  require not bundle.depends_on(other) and bundle.matches(packet)
   claim if other.applied_to(rules) is some(newer)
-      and change.applied_to(rules) is some(approved)
-      and change.applied_to(newer) is some(landed) {
+      and bundle.applied_to(rules) is some(approved)
+      and bundle.applied_to(newer) is some(landed) {
     first_match(landed, packet) == first_match(approved, packet)
       and first_match(newer, packet) == first_match(rules, packet)
   }
 
-  if other.applied_to(rules) is some(newer)
-      and change.applied_to(rules) is some(approved)
-      and change.applied_to(newer) is some(landed) {
-    prove not other.rule.traffic.has(packet)
-    prove approved == made(change, rules)
-    prove landed == made(change, newer)
-    ignores(change, rules, other.rule)
-    ignores(change, newer, other.rule)
-    prove without(newer, other.rule) == without(rules, other.rule)
-    skips(approved, other.rule, packet)
-    skips(landed, other.rule, packet)
+  prove every theirs in other.changes { not theirs.rule.traffic.has(packet) }
+  prove every theirs in other.changes { never_names(bundle.changes, theirs.rule) } by {
+    prove theirs.rule.traffic.has(theirs.rule.traffic.middle())
+  }
+
+  decides_alike(bundle.changes, other.changes, rules, packet)
+}
+
+// The other rules stay, in the same order.
+pub proof fn leaves_other_rules(bundle: Bundle, rules: [Rule]) {
+  claim if bundle.applied_to(rules) is some(changed) {
+    left_alone(changed, bundle.changes) == left_alone(rules, bundle.changes)
+  }
+
+  all_leave_others(bundle.changes, rules)
+}
+
+proof fn all_leave_others(changes: [Change], rules: [Rule]) {
+  claim left_alone(all_made(changes, rules), changes) == left_alone(rules, changes)
+
+  if changes.last() is some(last) {
+    earlier = changes[..changes.size - 1]
+    all_leave_others(earlier, rules)
+    leaves_others(last, all_made(earlier, rules))
+    in_either_order(all_made(earlier, rules), earlier, last.rule)
+    in_either_order(rules, earlier, last.rule)
+  }
+}
+
+proof fn in_either_order(rules: [Rule], changes: [Change], other: Rule) {
+  claim left_alone(without(rules, other), changes) == without(left_alone(rules, changes), other)
+
+  if changes.last() is some(last) {
+    two_in_either_order(rules, other, last.rule)
+    in_either_order(without(rules, last.rule), changes[..changes.size - 1], other)
+  }
+}
+
+proof fn two_in_either_order(rules: [Rule], one: Rule, other: Rule) {
+  claim without(without(rules, one), other) == without(without(rules, other), one)
+
+  if rules.last() is some(last) {
+    earlier = rules[..rules.size - 1]
+    two_in_either_order(earlier, one, other)
+    prove rules == earlier + [last]
+    one_more(earlier, last, one)
+    one_more(earlier, last, other)
+    one_more(without(earlier, one), last, other)
+    one_more(without(earlier, other), last, one)
+  }
+}
+
+proof fn one_more(rules: [Rule], last: Rule, other: Rule) {
+  claim without(rules + [last], other)
+    == if last == other { without(rules, other) } else { without(rules, other) + [last] }
+}
+
+proof fn leaves_others(change: Change, rules: [Rule]) {
+  claim without(made(change, rules), change.rule) == without(rules, change.rule)
+
+  prove without(taken_out(rules, change.rule), change.rule) == without(rules, change.rule)
+
+  if change.place() is some(place) {
+    putting_leaves_others(rules, change.rule, place)
+    putting_leaves_others(taken_out(rules, change.rule), change.rule, place)
+  }
+}
+
+proof fn putting_leaves_others(rules: [Rule], rule: Rule, place: Place) {
+  claim without(put_in(rules, rule, place), rule) == without(rules, rule)
+}
+
+spec fn never_names(changes: [Change], other: Rule) -> Bool {
+  every change in changes {
+    change.rule != other and change.place()?.neighbor() != other.id
+  }
+}
+
+proof fn decides_alike(changes: [Change], others: [Change], rules: [Rule], packet: Packet) {
+  require every other in others {
+    never_names(changes, other.rule) and not other.rule.traffic.has(packet)
+  }
+
+  claim first_match(all_made(changes, all_made(others, rules)), packet)
+    == first_match(all_made(changes, rules), packet)
+
+  if others.last() is some(last) {
+    older = all_made(others[..others.size - 1], rules)
+    newer = made(last, older)
+    decides_alike(changes, others[..others.size - 1], rules, packet)
+    leaves_others(last, older)
+    all_ignore(changes, older, last.rule)
+    all_ignore(changes, newer, last.rule)
+    skips(all_made(changes, older), last.rule, packet)
+    skips(all_made(changes, newer), last.rule, packet)
+  }
+}
+
+proof fn all_ignore(changes: [Change], rules: [Rule], other: Rule) {
+  require never_names(changes, other)
+  claim without(all_made(changes, rules), other) == all_made(changes, without(rules, other))
+
+  if changes.last() is some(last) {
+    all_ignore(changes[..changes.size - 1], rules, other)
+    ignores(last, all_made(changes[..changes.size - 1], rules), other)
   }
 }
 
@@ -35,6 +129,11 @@ spec fn made(change: Change, rules: [Rule]) -> [Rule] {
     :move(place) => put_in(taken_out(rules, change.rule), change.rule, place)
     :remove => taken_out(rules, change.rule)
   }
+}
+
+spec fn all_made(changes: [Change], rules: [Rule]) -> [Rule] {
+  last = changes.last() else return rules
+  made(last, all_made(changes[..changes.size - 1], rules))
 }
 
 spec fn taken_out(rules: [Rule], rule: Rule) -> [Rule] {

@@ -4,6 +4,7 @@ import format
 import json { Json }
 import ./notation { ShownRule, WrittenRule, show_rule }
 import ./proposal { Proposal, Reason, Refusal, Stage }
+import ./proposal_rules { adds_under_own_id, is_own_id }
 import ./rule_list { Bundle, Change, Form, Place, Rule }
 import ./ruling { Rejection }
 import ./zones { Approval, Zone, awaited }
@@ -24,18 +25,34 @@ pub data DraftRemove { rule: Text }
 
 // Looks up the rules that the draft names, and gives ids to those that it adds.
 pub fn Draft.resolve(self, rules: [Rule], proposal_id: Str) -> Bundle {
+  claim if succeeds { adds_under_own_id(proposal_id, result) }
+
   if @change is some(change) { return resolve_all([change], :single, rules, proposal_id) }
   resolve_all(@changes else panic("a draft has one or the other"), :list, rules, proposal_id)
 }
 
 fn resolve_all(drafts: [DraftChange], form: Form, rules: [Rule], proposal_id: Str) -> Bundle {
+  claim if succeeds { adds_under_own_id(proposal_id, result) }
+
   var changes = List<Change>()
   for at, draft in drafts {
+    invariant changes.size == at
+    invariant every done, it in changes {
+      if it.step is :add(_) { has_number(it.rule.id, proposal_id, form, done + 1) }
+    }
+
     change = Turn { form, rules, earlier: changes }.resolve(draft, form.rule_id(proposal_id, at))
+    prove if change.step is :add(_) { has_number(change.rule.id, proposal_id, form, at + 1) }
     changes.push(change)
   }
 
   Bundle { changes, form }
+}
+
+// The number at its end is what tells it from the ids of the list's other rules.
+spec fn has_number(rule_id: Str, proposal_id: Str, form: Form, number: Int) -> Bool {
+  is_own_id(rule_id, proposal_id, form)
+    and (form is :single or rule_id.bytes[proposal_id.size + 1..] == signed_decimal(number))
 }
 
 // What one of a draft's changes can name: the list as it is now, and the changes before it.
@@ -44,6 +61,8 @@ data Turn { form: Form, rules: [Rule], earlier: [Change] }
 fn Turn.number(self) -> Int { @earlier.size + 1 }
 
 fn Turn.resolve(self, written: DraftChange, new_id: Str) -> Change {
+  claim if succeeds and result.step is :add(_) { result.rule.id == new_id }
+
   change = match written {
     :add(draft) => Change { rule: draft.rule.to_rule(new_id), step: :add(@place(draft.place)) }
     :move(draft) => Change { rule: @rule_to_change(draft.rule), step: :move(@place(draft.place)) }

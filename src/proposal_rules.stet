@@ -3,6 +3,7 @@
 //
 // They don't call src/tribunal.stet, so a slip there can't hide in a rule too.
 import ./proposal { Proposal }
+import ./rule_list { Bundle, Form }
 import ./zones { Approval, Zone }
 
 // The author has written this revision in this change.
@@ -27,9 +28,22 @@ pub fn stays_stopped(was: Proposal?, now: Proposal) -> Bool {
     or (now.status is :withdrawn and now.approvals == earlier.approvals)
 }
 
-pub fn adds_under_own_id(id: Str, proposal: Proposal) -> Bool {
-  every at, change in proposal.bundle.changes {
-    change.step is not :add(_) or change.rule.id == proposal.bundle.form.rule_id(id, at)
+// A single change's rule has its proposal's id. Those of a list have different ids, which each
+// begin with the proposal's and a hyphen.
+pub fn adds_under_own_id(id: Str, bundle: Bundle) -> Bool {
+  every at, change in bundle.changes {
+    change.step is not :add(_)
+      or (is_own_id(change.rule.id, id, bundle.form) and every earlier in 0..at {
+        bundle.changes[earlier].step is not :add(_)
+          or bundle.changes[earlier].rule.id != change.rule.id
+      })
+  }
+}
+
+pub fn is_own_id(rule_id: Str, id: Str, form: Form) -> Bool {
+  match form {
+    :single => rule_id == id
+    :list => rule_id.starts_with(id) and rule_id.get(id.size) == '-'
   }
 }
 

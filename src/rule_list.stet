@@ -91,17 +91,22 @@ pub fn Change.depends_on(self, other: Change) -> Bool {
   @rule.traffic.overlaps(other.rule.traffic) or @place()?.neighbor() == other.rule.id
 }
 
+spec fn Change.finds_its_rules(self, rules: [Rule]) -> Bool {
+  has_rule = @step is :add(_) or rules.has(@rule)
+  has_neighbor = match @place()?.neighbor() {
+    some(id) => any rule in rules { rule.id == id and rule != @rule }
+    none => true
+  }
+
+  has_rule and has_neighbor
+}
+
 // Returns the list with this change made, or none if a rule that it names isn't there. It takes
 // the list, so that a run of changes doesn't copy it for each.
 pub fn Change.applied_to(self, take rules: List<Rule>) -> List<Rule>? {
   spec was = old rules
-  spec has_rule = @step is :add(_) or was.has(@rule)
-  spec has_neighbor = match @place()?.neighbor() {
-    some(id) => any rule in was { rule.id == id and rule != @rule }
-    none => true
-  }
-
-  claim if has_rule and has_neighbor { result is not none }
+  claim if @finds_its_rules(was) { result is not none }
+  claim if result is some(changed) { changed == made(self, was) }
 
   // The other rules stay, in the same order.
   claim if result is some(changed) {
@@ -119,7 +124,7 @@ pub fn Change.applied_to(self, take rules: List<Rule>) -> List<Rule>? {
   claim if result is some(changed) and ids_differ(was) and not reuses_id { ids_differ(changed) }
 
   claim if result is some(changed) {
-    every rule in changed { rule == @rule or was.has(rule) }
+    every rule in changed { (rule == @rule and @step is :add(_)) or was.has(rule) }
   }
 
   // No other traffic is affected.

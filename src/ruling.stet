@@ -81,3 +81,19 @@ pub proof fn ruling_is_fair(bundle: Bundle, approvals: [Approval], rules: [Rule]
     }
   }
 }
+
+// Bundling gets nothing past an owner: each change has all the approvals that it would need alone.
+pub proof fn each_change_is_approved(
+  bundle: Bundle,
+  approvals: [Approval],
+  rules: [Rule],
+  zones: [Zone],
+) {
+  claim if rule_on(bundle, approvals, rules, zones) returns :land(_) {
+    every change in bundle.changes {
+      (any zone in zones { zone.is_touched_by(change.rule.traffic) }) and every zone in zones {
+        if zone.is_touched_by(change.rule.traffic) { zone.has_approved(approvals) }
+      }
+    }
+  }
+}

@@ -6,10 +6,10 @@ import ./audit { Entry }
 import ./log_rules { is_told, is_told_once, is_true, new_entries }
 import ./proposal { Proposal, Stage }
 import ./proposal_rules {
-  adds_under_own_id, is_approved_by_owners, is_declined_by_owner, is_numbered_in_order,
+  adds_under_own_id, is_approved_by_owners, is_declined_by_owner, is_numbered_in_order, is_own_id,
   is_rewritten, repeats_no_approval, stands, stays_stopped,
 }
-import ./rule_list { Bundle, Rule, ids_differ }
+import ./rule_list { Bundle, Form, Rule, ids_differ }
 import ./ruling { has_consent, rule_on }
 import ./shadows { has_no_shadow, names_in }
 import ./usage { Usage }
@@ -51,14 +51,47 @@ EntryIndexes is store.Indexes<Int, Entry> {
   }
 }
 
-// No two rules share an id. That lasts because a rule has the id of the proposal that added it,
-// and a proposal lands only once.
-spec fn State.has_sound_ids(self) -> Bool {
+// No two rules share an id. That lasts because a rule's id tells which proposal added it, and a
+// proposal lands only once.
+pub spec fn State.has_sound_ids(self) -> Bool {
   ids_differ(@rules)
-    and (every rule in @rules { @proposals.row(rule.id)?.status is some(:applied(_)) })
+    and (every rule in @rules {
+      @proposals.row(adding_proposal(rule.id))?.status is some(:applied(_))
+    })
     and every id: Text {
-      if @proposals.row(id) is some(proposal) { adds_under_own_id(id, proposal) }
+      if @proposals.row(id) is some(proposal) {
+        not id.has('-') and adds_under_own_id(id, proposal.bundle)
+      }
     }
+}
+
+spec fn adding_proposal(rule_id: Str) -> Str {
+  opaque
+  rule_id.cut('-').0
+}
+
+proof fn own_id_tells_proposal(rule_id: Str, id: Str, form: Form) {
+  require is_own_id(rule_id, id, form) and not id.has('-')
+  claim adding_proposal(rule_id) == id
+}
+
+// The rules that a proposal adds are new, as long as it hasn't landed.
+pub proof fn added_ids_are_new(state: State, id: Str) {
+  claim if state.has_sound_ids()
+      and state.proposals.row(id) is some(proposal)
+      and proposal.status is :pending {
+    proposal.bundle.adds_new_ids(state.rules) and every change in proposal.bundle.changes {
+      if change.step is :add(_) { adding_proposal(change.rule.id) == id }
+    }
+  }
+
+  if state.has_sound_ids() and state.proposals.row(id) is some(proposal) {
+    prove every change in proposal.bundle.changes {
+      if change.step is :add(_) { adding_proposal(change.rule.id) == id }
+    } by {
+      own_id_tells_proposal(change.rule.id, id, proposal.bundle.form)
+    }
+  }
 }
 
 pub proof fn new_state_is_sound() {
@@ -67,6 +100,12 @@ pub proof fn new_state_is_sound() {
 
 // This reads one proposal at a time, since a copy of them all may not fit in a request's memory.
 pub fn State.has_no_approval_resting_on(self, landed: Bundle) -> Bool {
+  claim result == every id: Text {
+    if @proposals.row(id) is some(proposal) and proposal.status is :pending {
+      proposal.approvals.is_empty() or not proposal.bundle.depends_on(landed)
+    }
+  }
+
   @proposals.all_with_key(it => it.stage, Stage.pending.name).keys().all(id => {
     proposal = @proposals.get(id) else panic("the index has only stored proposals")
     proposal.status is not :pending
@@ -254,7 +293,7 @@ pub State is saved_state.Stored {
 
     own_id = proposals.all_changes(before.proposals, (id, was, now) => {
       proposal = now else return true
-      was?.bundle == proposal.bundle or adds_under_own_id(id, proposal)
+      was?.bundle == proposal.bundle or adds_under_own_id(id, proposal.bundle)
     })
 
     kept_own_id = tx.keeps_rule("an added rule takes its proposal's id", own_id)

@@ -8,7 +8,7 @@ import ./log_rules { is_told, logs_truly }
 import ./proposal { Proposal, Reason, Refusal, Stage }
 import ./rule_list { Bundle }
 import ./ruling { rule_on }
-import ./state { State }
+import ./state { State, added_ids_are_new }
 import ./usage { Usage }
 import ./zones { Approval, Zone, has_approved_for }
 
@@ -106,6 +106,19 @@ pub fn approve(edit state: State, tx: Tx, id: Str, revision: Int, version: Int) 
     every any_id: Text { is_told(any_id, old state, state) }
   }
 
+  // The same for what it asks of a landing.
+  claim if succeeds and (old state).has_sound_ids() { state.has_sound_ids() }
+  claim if succeeds {
+    every any_id: Text {
+      if state.proposals.row(any_id) is some(now)
+          and now.status is :applied(made)
+          and (old state).proposals.row(any_id) != now {
+        any_id == id and made == state.version and state.has_no_approval_resting_on(now.bundle)
+      }
+    }
+  }
+
+  proof added_ids_are_new(state, id)
   if not (0 <= version <= state.version) {
     fail error.bad_request("The list has never had version {version}.", code: "unknown_version")
   }
