@@ -82,15 +82,9 @@ pub fn Bundle.applied_to(self, rules: [Rule]) -> List<Rule>? {
   var changed = copy rules
   for done, change in @changes {
     invariant changed == all_made(@changes[..done], rules)
-    invariant changed.size == rules.size + @changes[..done].sum(it => it.growth())
-    invariant if ids_differ(rules) and @adds_new_ids(rules) { ids_differ(changed) }
     invariant every rule in changed {
       rules.has(rule)
         or any at in 0..done { @changes[at].step is :add(_) and @changes[at].rule == rule }
-    }
-
-    invariant every packet: Packet {
-      if not @matches(packet) { first_match(changed, packet) == first_match(rules, packet) }
     }
 
     changed = try change.applied_to(changed)

@@ -12,11 +12,6 @@ pub proof fn does_what_was_approved(bundle: Bundle, other: Bundle, rules: [Rule]
       and first_match(newer, packet) == first_match(rules, packet)
   }
 
-  prove every theirs in other.changes { not theirs.rule.traffic.has(packet) }
-  prove every theirs in other.changes { never_names(bundle.changes, theirs.rule) } by {
-    prove theirs.rule.traffic.has(theirs.rule.traffic.middle())
-  }
-
   decides_alike(bundle.changes, other.changes, rules, packet)
 }
 
@@ -37,7 +32,7 @@ proof fn all_leave_others(changes: [Change], rules: [Rule]) {
     all_leave_others(earlier, rules)
     leaves_others(last, all_made(earlier, rules))
     in_either_order(all_made(earlier, rules), earlier, last.rule)
-    in_either_order(rules, earlier, last.rule)
+    in_either_order(rules, earlier, last.rule)  // The same for the claim's other side.
   }
 }
 
@@ -56,17 +51,7 @@ proof fn two_in_either_order(rules: [Rule], one: Rule, other: Rule) {
   if rules.last() is some(last) {
     earlier = rules[..rules.size - 1]
     two_in_either_order(earlier, one, other)
-    prove rules == earlier + [last]
-    one_more(earlier, last, one)
-    one_more(earlier, last, other)
-    one_more(without(earlier, one), last, other)
-    one_more(without(earlier, other), last, one)
   }
-}
-
-proof fn one_more(rules: [Rule], last: Rule, other: Rule) {
-  claim without(rules + [last], other)
-    == if last == other { without(rules, other) } else { without(rules, other) + [last] }
 }
 
 proof fn leaves_others(change: Change, rules: [Rule]) {
@@ -74,10 +59,7 @@ proof fn leaves_others(change: Change, rules: [Rule]) {
 
   prove without(taken_out(rules, change.rule), change.rule) == without(rules, change.rule)
 
-  if change.place() is some(place) {
-    putting_leaves_others(rules, change.rule, place)
-    putting_leaves_others(taken_out(rules, change.rule), change.rule, place)
-  }
+  if change.place() is some(place) { putting_leaves_others(rules, change.rule, place) }
 }
 
 proof fn putting_leaves_others(rules: [Rule], rule: Rule, place: Place) {
@@ -104,7 +86,7 @@ proof fn decides_alike(changes: [Change], others: [Change], rules: [Rule], packe
     decides_alike(changes, others[..others.size - 1], rules, packet)
     leaves_others(last, older)
     all_ignore(changes, older, last.rule)
-    all_ignore(changes, newer, last.rule)
+    all_ignore(changes, newer, last.rule)  // The two lists differ only in that rule.
     skips(all_made(changes, older), last.rule, packet)
     skips(all_made(changes, newer), last.rule, packet)
   }

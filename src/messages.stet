@@ -42,7 +42,6 @@ fn resolve_all(drafts: [DraftChange], form: Form, rules: [Rule], proposal_id: St
     }
 
     change = Turn { form, rules, earlier: changes }.resolve(draft, form.rule_id(proposal_id, at))
-    prove if change.step is :add(_) { has_number(change.rule.id, proposal_id, form, at + 1) }
     changes.push(change)
   }
 

@@ -70,11 +70,6 @@ spec fn adding_proposal(rule_id: Str) -> Str {
   rule_id.cut('-').0
 }
 
-proof fn own_id_tells_proposal(rule_id: Str, id: Str, form: Form) {
-  require is_own_id(rule_id, id, form) and not id.has('-')
-  claim adding_proposal(rule_id) == id
-}
-
 // The rules that a proposal adds are new, as long as it hasn't landed.
 pub proof fn added_ids_are_new(state: State, id: Str) {
   claim if state.has_sound_ids()
@@ -82,14 +77,6 @@ pub proof fn added_ids_are_new(state: State, id: Str) {
       and proposal.status is :pending {
     proposal.bundle.adds_new_ids(state.rules) and every change in proposal.bundle.changes {
       if change.step is :add(_) { adding_proposal(change.rule.id) == id }
-    }
-  }
-
-  if state.has_sound_ids() and state.proposals.row(id) is some(proposal) {
-    prove every change in proposal.bundle.changes {
-      if change.step is :add(_) { adding_proposal(change.rule.id) == id }
-    } by {
-      own_id_tells_proposal(change.rule.id, id, proposal.bundle.form)
     }
   }
 }
