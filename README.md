@@ -1,7 +1,7 @@
 # Rule Change Tribunal
 
 An HTTP service where zone owners approve changes to an ordered list of firewall rules. Engineers
-propose adding, moving or removing a rule. A change lands when the owner of every zone that it
+propose adding, moving or removing rules. A proposal lands when the owner of every zone that it
 touches has approved, and is rejected if it would leave any rule shadowed. Auditors read the log.
 
 ## Running it
@@ -34,13 +34,16 @@ memory, as in `STET_MEMORY=2G`. Without that setting its limit is the container'
 Aim for twice what it uses, and don't delete anything in `DATA`. If one engineer's script is the
 cause, which `GET /audit` will show, take their token out of `ENGINEER_TOKENS` until it's mended.
 
+**Back up `DATA` before upgrading** from a build without `changes`. Its data opens as it is, but that
+build won't open it again afterward.
+
 ## The API
 | Route | Who | Body or filters |
 |-|-|-|
 | `GET /rules`, `GET /zones`, `GET /proposals/:id` | any role | |
 | `GET /proposals` | any role | `?status=`, `?waiting_for=OWNER` |
-| `POST /proposals` | an engineer | `change`, optional `reason` |
-| `POST /proposals/:id/revise` | its author | `change`, optional `reason` |
+| `POST /proposals` | an engineer | `change` or `changes`, optional `reason` |
+| `POST /proposals/:id/revise` | its author | `change` or `changes`, optional `reason` |
 | `POST /proposals/:id/withdraw` | its author | |
 | `POST /proposals/:id/approve` | a touched zone's owner | `revision`, `version` |
 | `POST /proposals/:id/decline` | a touched zone's owner | `revision`, optional `reason` |
@@ -48,15 +51,39 @@ cause, which `GET /audit` will show, take their token out of `ENGINEER_TOKENS` u
 | `GET /healthz` | anyone | |
 
 Proposals and the log come in pages, oldest first. Pass `?limit=` (up to 200), and a page's `next`
-as `?from=`. A write that repeats an `Idempotency-Key` header is done once.
+as `?from=`. A page of large items may be short, so go on until `next` is null. A write that repeats
+an `Idempotency-Key` header is done once.
 
 - **A change** is `{"kind": "add", "rule": {…}, "place": …}`, `{"kind": "move", "rule": ID,
-  "place": …}` or `{"kind": "remove", "rule": ID}`. A rule's id is that of the proposal that added it.
+  "place": …}` or `{"kind": "remove", "rule": ID}`. A rule that `change` adds has its proposal's id.
+  One that `changes` adds has that id, a hyphen and its change's number.
 - **A place** is `"first"`, `"last"`, `{"before": ID}` or `{"after": ID}`.
 - **A rule** has an `action` (`allow` or `block`), a `source` and a `destination` (`10.0.0.1`,
   `10.0.0.0/8` or `10.0.0.5-10.0.0.9`, both IPv4 or both IPv6), and a `protocol` (`tcp`, `udp`,
   `sctp`, `icmp`, `icmpv6`, `any` or a number). For tcp, udp and sctp it may have destination `ports`
   (`443`, `8000-8099`, or by default `any`).
+
+**`changes` is a list of 1 to 100 changes, which land together** as one version, or not at all. So to
+edit a rule, add its new form beside it and remove the old one. The new form has a new id.
+
+    curl 127.0.0.1:8080/proposals -H "Authorization: Bearer $EVE" --json '{
+      "reason": "Widen the ports",
+      "changes": [
+        {"kind": "add", "place": {"before": "'$ID'"}, "rule": {"action": "allow",
+          "source": "10.1.0.0/16", "destination": "0.0.0.0/0", "protocol": "tcp", "ports": "443-444"}},
+        {"kind": "remove", "rule": "'$ID'"}
+      ]
+    }'
+
+- The changes are made in order, and only the list after the last is checked for shadows and size.
+- A place names a rule that an earlier change adds by that change's number, from 1, as in
+  `{"after": "#1"}`. Any other `#N` gets 400 `bad_reference`. Moving or removing one rule twice gets
+  400 `repeated_rule`, and naming a rule that isn't in the list at that turn gets 409
+  `missing_rule`. Each message gives the change's number.
+- Every change has to touch a zone. Each owner of a zone that any of them touches approves or
+  declines the whole. Two proposals are related if any of their changes are.
+- Replies, lists and the log show that revision's `changes` in place of `change`, with real ids for
+  `#N`. A revision may switch forms.
 
 **Every write answers with the proposal, so read its `status`:** `pending`, `applied`, `rejected`,
 `declined` or `withdrawn`. A rejection is a saved decision, and not an HTTP error. Its `code` is
@@ -66,8 +93,8 @@ as `?from=`. A write that repeats an `Idempotency-Key` header is done once.
 
 A proposal is checked against the newest order when it's made, revised or approved. Its author may
 revise or withdraw it until it's applied or withdrawn. **Approvals have to be given again** after
-any revision, and when another change lands whose rule shares traffic with this one's, or is the
-neighbor that gives its place. A zone's new owner has to approve for themselves.
+any revision, and when another change lands whose rule shares traffic with one of this proposal's, or
+is the neighbor that gives its place. A zone's new owner has to approve for themselves.
 
 **An approval names the `version` of the list** that its owner read from `GET /rules`. One that's
 missing, or that the list has never had, gets 400. If a change that would lapse the approval has
@@ -77,8 +104,8 @@ proposal, so read the list again and decide afresh. Any other 403, 404 or 409 co
 unrelated change refuses nothing. The proposal and the log show each approval's `version`. Those that
 were saved before it was needed show none, and still count.
 
-**Each engineer has two limits in a UTC day:** 10,000 drafts, counting proposals and revisions
-together, and 100,000 ids in the `caught_by` lists of those drafts' rejections, repeats included. The
+**Each engineer has two limits in a UTC day:** 10,000 drafts, counting each change of a proposal or a
+revision as one, and 100,000 ids in the `caught_by` lists of their rejections, repeats included. The
 request that reaches one is saved whole. After it, their proposals and revisions get 429
 `daily_limit` and save nothing until 00:00 UTC, even after a restart. The message says which limit
 and when it ends, and `Retry-After` gives the seconds left. A refused request, a repeated
@@ -88,27 +115,29 @@ declining and reading are never limited.
 ## What's proved, and what's tested
 **Proved of the saved data,** for every input and every route, including any that's added later:
 - No change leaves a shadowed rule in the list, or two rules with one id.
-- The list changes only when a proposal lands, and then by just that proposal's change. Its rule
-  goes to the place that it names, the other rules keep their order, and the version goes up by one.
-- What lands touches a zone. If it alters which rule decides a packet, the owners of all zones at
-  either end of that packet have approved it.
+- The list changes only when a proposal lands, and then by all of that proposal's changes, in order,
+  and nothing else. Each rule goes to the place that it names at its turn, the other rules keep their
+  order, and the version goes up by one.
+- Each change that lands touches a zone, and the owner of every zone that it touches has approved.
+  If a proposal alters which rule decides a packet, the owners of all zones at either end of that
+  packet have approved it.
 - An approval is added only by its giver, for touched zones that they own, and doesn't carry over to
   another revision or change. Approving again for the same zones adds nothing. Only a touched zone's
   owner declines. Its author does neither.
 - A new approval holds a version that the list has had. No change has landed since that version
-  whose rule shares traffic with the proposal's, or gives it its place.
-- A draft is saved only while its author's counts for the day are under both limits. It adds one
-  draft and its rejection's ids to them, and nothing else alters anyone's counts.
+  whose rule shares traffic with any of the proposal's changes, or gives one its place.
+- A draft is saved only while its author's counts for the day are under both limits. It adds its
+  number of changes and its rejection's ids to them, and nothing else alters anyone's counts.
 - Only its author revises or withdraws a proposal, and each new text gets the next revision number.
   A declined or rejected proposal can't land, or be pending again, without such a revision.
-- When a change lands, each pending proposal that shares traffic with it, or takes its place from
-  its rule, loses its approvals. Any other that can still land takes the same packets from the same
-  rules as it would have before.
+- When a proposal lands, each pending one that shares traffic with any of its changes, or takes a
+  place from one of their rules, loses its approvals. Any other that can still land takes the same
+  packets from the same rules as it would have before.
 - A proposal is rejected only for the reason that's saved. For shadows, that counts every shadowed
   rule, lists them all until it has named 10,000 rules as responsible, and for each one names
   exactly the earlier rules that take its traffic.
 - Each new log entry is true. It has its caller's name, its time, the next number, and the right
-  proposal, revision, change and details.
+  proposal, revision, changes and details.
 - Each proposal, revision, withdrawal, approval, refusal, lapse, rejection and landing has an entry,
   and so does each change to the zones, which no signed-in caller can make.
 - Proposals are never deleted, or edited once applied or withdrawn. Log entries are never edited or
@@ -126,7 +155,7 @@ author has reached one that day, and never refuse a withdrawal.
 
 **Proved of the check** that proposing, revising and approving call: it leaves no proposal pending
 that would shadow a rule or names a missing one. It lets the list reach 5,000 rules and no more, and
-doesn't refuse a move or a removal because the list is full.
+gives `list_full` only if the list would be longer than that after the last change.
 
 **Where the proofs stop.** They trust the store to save changes one at a time and to keep its
 indexes, and sign-in to name the caller. They say nothing of a request that panics or runs out of
@@ -139,14 +168,17 @@ which are a zone's, so read those as part of the claims.
 order, and an engineer has at most 1,000 pending proposals.
 
 **Only tested:** reading and showing addresses, protocols and ports, and the rest of the JSON; that
-what's saved is the change or the version that was sent, and an answer goes to the proposal in its
-path; that a valid proposal, revision or withdrawal is accepted; each refusal's status, code and
-message, including which proposal `stale_version` names; that replies, lists and the log's pages show
-what's saved; that a proposal is checked as soon as it's made or revised; how long a check takes;
-sign-in, roles and settings; repeated and racing requests, crashes and disk faults. src/model.tests
-compares the whole server with a plain model on generated requests, too few to reach a daily limit.
+what's saved is the changes or the version that was sent, with the right id for each `#N`, and an
+answer goes to the proposal in its path; that a removed rule's id isn't given again; that a valid
+proposal, revision or withdrawal is accepted; each refusal's status, code and message, including
+which proposal `stale_version` names; that replies, lists and the log's pages show what's saved; that
+a proposal is checked as soon as it's made or revised; how long a check takes; sign-in, roles and
+settings; that older data reads the same; repeated and racing requests, crashes and disk faults,
+including that no reader sees part of a proposal. src/model.tests compares the whole server with a
+plain model on generated requests, too few to reach a daily limit.
 
 The list holds up to 5,000 rules. Each proposal, revision and approval checks all of it, and other
 writes wait meanwhile. A nearly full list took about 0.1 s for mixed rules about hosts and networks,
 and about a second for broad rules that all cross each other. The slowest lists found, of thousands
-of ranges that each reach just past the last, took 3 to 15 s.
+of ranges that each reach just past the last, took 3 to 15 s. The list is checked once however many
+changes a proposal has, so 100 took about 0.02 s longer than one.
