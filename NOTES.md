@@ -1,7 +1,10 @@
 # Notes
 
 ## Open questions about the spec
-None.
+- Should the changes that are pending have a limit? A landing saves all of its lapses at once, while
+  other writes wait. Lapsing 5,000 partly approved proposals of 100 changes each took 3 s and 1 GB
+  of memory in all, and 12,000 took 8 s and 2.5 GB. For now only the server's memory and a check's
+  time limits bound it. If memory runs short, the approval gets 503 or 507 and saves nothing.
 
 ## Rules that must always hold
 1. No rule in the list is ever shadowed, however approvals race.

@@ -53,7 +53,11 @@ fn main() {
 
   // Check the settings first, since opening the data may upgrade it, and that can't be undone.
   http_config.validate(host)
-  with saved_state.Store = database.open() {
+
+  // A landing rewrites each proposal whose approvals it lapses, and some 3,000 of the largest would
+  // pass the store's usual limit.
+  with saved_state.Store =
+      database.open(saved_state.Options { max_change_bytes: system.no_limit }) {
     if database.state().zones != zones {
       database.change(rules.no_caller(), (state, tx) => tribunal.set_zones(edit state, tx, zones))
     }

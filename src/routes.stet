@@ -1,6 +1,7 @@
 // The HTTP API. A handler's first parameter says who may call it.
 import error
 import json { Json }
+import system
 import server/http { Request, Response, SignedIn }
 import server/verbs { Verbs }
 import ./access { Auditor, Engineer, Owner }
@@ -26,7 +27,12 @@ pub fn add_routes(edit router: http.Router<Text>) {
   router.with(http.Options { cpu: 10s, time_limit: 60s }, group => {
     group.write("POST /proposals", propose)
     group.write("POST /proposals/:id/revise", revise)
-    group.write("POST /proposals/:id/approve", approve)
+
+    // A landing holds a few copies of each proposal whose approvals it lapses, and 5,000 of the
+    // largest would pass a request's usual limit. The server's own limit still applies.
+    group.with(http.Options { memory: system.no_limit }, landing => {
+      landing.write("POST /proposals/:id/approve", approve)
+    })
   })
 }
 

@@ -12,6 +12,22 @@ data Report { count: Int = 0, code: Text }
 data Answer is Json { id: Text, status: Text, rejection: Report? = none }
 data Listed { id: Text }
 data Rules is Json { rules: List<Listed> }
+data Proposals is Json { proposals: List<Listed> }
+
+// Besides Eve, there's an engineer for each team and seat, such as a1.
+const teams: List<Literal> = ["a", "b", "c", "d", "e"]
+const seats: List<Literal> = ["0", "1", "2", "3", "4", "5", "6", "7", "8", "9"]
+
+fn engineer_tokens() -> Setting {
+  var tokens: Setting = "eve:eve-0123456789abcdef"
+  for team in teams {
+    for seat in seats {
+      tokens = "{tokens},{team}{seat}:{team}{seat}-0123456789abcdef"
+    }
+  }
+
+  tokens
+}
 
 fn start() -> exec.Child {
   program = settings.program("PROGRAM") else panic("PROGRAM isn't set")
@@ -20,8 +36,11 @@ fn start() -> exec.Child {
     error: :inherit,
     overrides: exec.any_environment(),
     settings: [
-      exec.EnvVar { name: "ENGINEER_TOKENS", value: "eve:eve-0123456789abcdef" },
-      exec.EnvVar { name: "OWNER_TOKENS", value: "olga:olga-0123456789abcdef" },
+      exec.EnvVar { name: "ENGINEER_TOKENS", value: engineer_tokens() },
+      exec.EnvVar {
+        name: "OWNER_TOKENS",
+        value: "olga:olga-0123456789abcdef,walt:walt-0123456789abcdef",
+      },
       exec.EnvVar { name: "AUDITOR_TOKENS", value: "aud:aud-0123456789abcdef" },
     ],
   }
@@ -47,17 +66,17 @@ fn blocking(source: Str, destination: Str, ports: Str, place: Str) -> Text {
 }
 
 // `field` is "change" or "changes", and `value` is its JSON.
-fn send_draft(field: Str, value: Str) -> Answer {
+fn send_draft(field: Str, value: Str, author: Str = "eve") -> Answer {
   draft: Text = "\{\"{field}\":{value},\"reason\":\"{"r".repeat(2_000)}\"}"
-  client("eve").post_json<Answer>("/proposals", draft)
+  client(author).post_json<Answer>("/proposals", draft)
 }
 
 fn propose(source: Str, destination: Str, ports: Str, place: Str) -> Answer {
   send_draft("change", blocking(source, destination, ports, place))
 }
 
-fn approve(id: Str, version: Int) -> Answer {
-  client("olga").post_json<Answer>(
+fn approve(id: Str, version: Int, owner: Str = "olga") -> Answer {
+  client(owner).post_json<Answer>(
     "/proposals/{id}/approve",
     json.object().put("revision", 1).put("version", version).finish(),
   )
@@ -107,9 +126,9 @@ const long_range =
   "fd00:1111:2222:3333:4444:5555:111.111.111.111-fd00:1111:2222:3333:4444:5555:222.222.222.222"
 
 // Puts a rule first for each of `count` ports.
-fn propose_ports(from: Int, count: Size) -> Answer {
+fn propose_ports(from: Int, count: Size, author: Str = "eve") -> Answer {
   changes = List.filled_by(count, n => blocking(long_range, long_range, "{from + n}", "first"))
-  send_draft("changes", "[{changes.join(",")}]")
+  send_draft("changes", "[{changes.join(",")}]", author)
 }
 
 // The best of a few tries, since other work on the machine may slow any one.
@@ -137,4 +156,31 @@ pub fn fill_by_hundreds() {
   Console.print("checking one change took {one}, and 100 took {hundred}")
   if hundred > one * 3 { panic("100 changes took much longer to check than one") }
   if exec.stop(server, :term, 10s) is not :exited(0) { panic("the server didn't stop cleanly") }
+}
+
+// Each engineer saves a day's drafts, which Olga approves. Then one landing lapses them all, in a
+// change so large that it's worth reading back after a kill.
+pub fn lapse_thousands() {
+  io.save(
+    "zones.json",
+    `[{"name":"a","addresses":"::/0","owner":"olga"},{"name":"b","addresses":"::/0","owner":"walt"}]`,
+  )
+  var server = start(), id = ""
+  for author in teams.flat_map(team => seats.map(seat => "{team}{seat}")) {
+    for _ in 0..100 {
+      id = propose_ports(1, 100, author).id
+      if approve(id, 0).status != "pending" { panic("a proposal didn't wait for Walt") }
+    }
+  }
+
+  if approve(id, 0, "walt").status != "applied" { panic("good rules didn't land") }
+
+  _ = exec.stop(server, :kill, 0s)
+  server = start()
+  if client("aud").get_json<Rules>("/rules").rules.size != 100 { panic("the landing was lost") }
+  if client("aud").get_json<Proposals>("/proposals?waiting_for=olga").proposals.is_empty() {
+    panic("Olga's approvals didn't lapse")
+  }
+
+  if exec.stop(server, :term, 60s) is not :exited(0) { panic("the server didn't stop cleanly") }
 }
