@@ -1,10 +1,11 @@
 # Notes
 
 ## Open questions about the spec
-- Should the changes that are pending have a limit? A landing saves all of its lapses at once, while
-  other writes wait. Lapsing 5,000 partly approved proposals of 100 changes each took 3 s and 1 GB
-  of memory in all, and 12,000 took 8 s and 2.5 GB. For now only the server's memory and a check's
-  time limits bound it. If memory runs short, the approval gets 503 or 507 and saves nothing.
+- Is it right that reopening doesn't undo a decline? Read literally, the ticket would let an author
+  withdraw a declined proposal, reopen it and land it, which breaks rule 4. So it comes back as
+  `declined`, and its author can then revise it.
+- Is it right that a reopened proposal can lose its approvals? The ticket keeps them, but that breaks
+  rule 7 if a related change has landed since they were given. So just then they lapse.
 
 ## Rules that must always hold
 1. No rule in the list is ever shadowed, however approvals race.
@@ -22,20 +23,27 @@
    any of the proposal's changes, or is the neighbor that gives one of them its place.
 8. No engineer saves more in a UTC day than the limits allow, and reaching them stops nobody else.
    A draft is saved only while its author has saved fewer than 10,000 that day, and their rejections
-   have fewer than 100,000 ids in `caught_by`. Each of a draft's changes counts as one draft.
+   have fewer than 100,000 ids in `caught_by`. Each of a draft's changes counts as one draft, and a
+   reopening counts as a revision with its changes would.
 9. A proposal lands whole, as one version, or not at all. Nobody ever reads a list with only some of
    its changes, even after a crash.
 10. Bundling gets nothing past an owner. Each change needs every approval that it would need alone,
     and those approvals lapse or are refused when a change related to any part lands.
+11. Only its author can reopen a proposal, and reopening never alters what it asks for. An applied
+    proposal is final for good.
+12. The log shows every withdrawal and every reopening, in order.
 
 ## Other rules
-The owner has decided these four:
+The owner has decided these five:
 - The firewall keeps IPv4 and IPv6 apart. So an IPv6 range that has the IPv4-mapped addresses inside
   it, such as `::/0`, touches no IPv4 zone and shadows no IPv4 rule.
 - The operator sets people and zones, in settings that are read at startup. No request changes them.
 - A change that touches no zone is rejected.
 - A rejection names every earlier rule that's the first match for some of a shadowed rule's traffic,
   and not just the fewest that would be enough.
+- Pending changes have no further limit, though a landing saves all of its lapses while other writes
+  wait. Lapsing 5,000 proposals of 100 changes each took 3 s and 1 GB of memory, and 12,000 took 8 s
+  and 2.5 GB. If memory runs short, the request gets 503 or 507 and saves nothing.
 
 The rest:
 - An address range may not begin or end with an IPv4-mapped IPv6 address, such as `::ffff:10.0.0.1`,
@@ -60,6 +68,11 @@ The rest:
   longer touches a zone stays pending until its author revises or withdraws it.
 - A draft that names a rule which isn't in the list gets 409, and isn't saved. But a revision is
   first refused if its proposal is unknown, another's or final.
+- Reopening a proposal that names a rule which has gone is saved, and rejected as `missing_rule`.
+- A proposal that's reopened as `declined` isn't checked against the list, and keeps its approvals
+  for the record. It counts toward the daily limit on drafts.
+- An approval that was saved without a version lapses at a reopening only if a related change landed
+  after it was given, going by the order of the log.
 - In `changes`, any name that begins with `#` and isn't exactly an earlier add's number, such as `#01`
   or `#x`, gets 400. In `change`, it's just a rule that isn't in the list. So is the real id of a rule
   that the same draft adds. A `change` or `changes` that's null gets 400.
