@@ -4,7 +4,7 @@ import server/request_search
 import server/scenarios
 import ./scenes {
   adding, approve, before, decline, land, moving, outside, pending, person, propose, removing,
-  revise, together, web, withdraw, with_server,
+  reopen, revise, together, web, withdraw, with_server,
 }
 
 // Everyone shares one list, so what's tested is the roles. The set-up passes through each status.
@@ -14,7 +14,10 @@ fn set_up(name: Str) -> Customer {
   _ = propose(adding(outside, port))
   _ = pending(moving(rule, `"first"`))
   _ = decline("olga", pending(removing(rule)))
-  _ = withdraw(pending(adding(web, port)))
+  shelved = pending(adding(web, port))
+  _ = withdraw(shelved)
+  _ = reopen(shelved)
+  _ = withdraw(shelved)
   open = pending(adding(web, port, before(rule)))
   listed = pending(together([adding(outside, "1{port}", before(rule)), removing(rule)]))
   for place in [`"first"`, `"last"`, before(rule), before(rule).replace("before", "after")] {

@@ -34,6 +34,7 @@ pub type Event =
   | approvals_lapsed(Lapse)
   | rejected(Grounds)
   | applied(Version)
+  | reopened
 
 pub Event is Json { tag = :member("kind") }
 

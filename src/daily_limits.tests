@@ -5,7 +5,7 @@ import time
 import server/scenarios { Reply, move_clock, power_loss, start }
 import ./scenes {
   adding, approve, decline, ed_lands, outside, pending, person, propose, removing, revise, withdraw,
-  opening, order, together, with_server,
+  opening, order, look_up, reopen, together, web_hosts, with_server,
 }
 import ./shadows { Shadow }
 
@@ -141,5 +141,40 @@ test "each change counts as a draft, and the list that passes the limit is saved
     expect last.status() == 200 and last.int_at("revision") == 101
     expect_limited(propose(harmless()), "10000 drafts")
     expect approve("olga", id, 101).int_at("version") == 1 and order().size == 100
+  })
+}
+
+test "each reopening counts its changes, and is refused at the limit" with scenarios {
+  set_time_limit(5m)
+  with_server(() => {
+    id = pending(together(List.filled_by(100, n => adding(web_hosts, "{n + 1}"))))
+    for _ in 0..99 {
+      expect withdraw(id).status() == 200
+      reply = reopen(id)
+      expect reply.status() == 200 and reply.int_at("revision") == 1
+    }
+
+    expect withdraw(id).status() == 200
+    expect_limited(reopen(id), "10000 drafts")
+    expect look_up(id).text_at("status") == "withdrawn"
+
+    move_clock(24h)
+    expect reopen(id).text_at("status") == "pending"
+  })
+}
+
+test "a reopening's rejection counts the rules that it names" with scenarios {
+  set_time_limit(5m)
+  with_server(() => {
+    land_grid()
+    id = propose(shadowing()).text_at("id")
+    for _ in 0..9 {
+      _ = withdraw(id)
+      expect ids_named(reopen(id)) == 10_100
+    }
+
+    expect reopen(id).text_at("error") == "not_withdrawn"
+    _ = withdraw(id)
+    expect_limited(reopen(id), "100000 rules")
   })
 }

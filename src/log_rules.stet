@@ -2,7 +2,7 @@
 // things: that each entry tells of something that happened, and that nothing happens without one.
 import ./audit { Entry, Event, Lapse, ZoneList }
 import ./proposal { Proposal }
-import ./proposal_rules { is_rewritten, stands }
+import ./proposal_rules { is_reopened, is_rewritten, stands }
 import ./state { State }
 
 pub spec fn logs_truly(before: State, after: State) -> Bool {
@@ -27,6 +27,7 @@ pub fn is_true(entry: Entry, before: State, after: State) -> Bool {
     :proposed(remark) => was is none and remark.reason == now.reason
     :revised(remark) => was is not none and is_rewritten(was, now) and remark.reason == now.reason
     :withdrawn => now.status is :withdrawn
+    :reopened => is_reopened(was, now)
     :approved(given) => now.approvals.any(approval => {
       not stands(approval, was, now)
         and approval.by == entry.by
@@ -79,6 +80,7 @@ pub fn is_told(id: Str, before: State, after: State) -> Bool {
 fn tells_all(entries: [Entry], was: Proposal?, now: Proposal) -> Bool {
   tells_text =
     not is_rewritten(was, now) or entries.any(entry => entry.event is :proposed(_) | :revised(_))
+  tells_reopening = not is_reopened(was, now) or entries.any(entry => entry.event is :reopened)
   tells_approvals = now.approvals.all(approval => {
     stands(approval, was, now)
       or entries.any(entry => entry.event is :approved(given) and given.zones == approval.zones)
@@ -94,7 +96,7 @@ fn tells_all(entries: [Entry], was: Proposal?, now: Proposal) -> Bool {
     :withdrawn => entries.any(entry => entry.event is :withdrawn)
   }
 
-  tells_text and tells_approvals and tells_lapse and tells_outcome
+  tells_text and tells_reopening and tells_approvals and tells_lapse and tells_outcome
 }
 
 fn has_lost_approval(was: Proposal?, now: Proposal) -> Bool {
@@ -103,7 +105,8 @@ fn has_lost_approval(was: Proposal?, now: Proposal) -> Bool {
     and earlier.approvals.any(approval => not now.approvals.has(approval))
 }
 
-// One change may tell of a proposal's text, then of an approval, and then of what became of it.
+// One change may tell of a proposal's text or its reopening, then of an approval, and then of what
+// became of it.
 pub fn is_told_once(entries: [Entry]) -> Bool {
   for at in 1..entries.size {
     if turn_of(entries[at - 1].event) >= turn_of(entries[at].event) { return false }
@@ -114,7 +117,7 @@ pub fn is_told_once(entries: [Entry]) -> Bool {
 
 fn turn_of(event: Event) -> Int {
   match event {
-    :zones_set(_) | :proposed(_) | :revised(_) => 0
+    :zones_set(_) | :proposed(_) | :revised(_) | :reopened => 0
     :approved(_) => 1
     :withdrawn | :declined(_) | :approvals_lapsed(_) | :rejected(_) | :applied(_) => 2
   }

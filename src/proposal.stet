@@ -13,7 +13,8 @@ pub data Refusal is Json { by: Text, reason: Reason }
 pub type Status = pending | applied(Int) | rejected(Rejection) | declined(Refusal) | withdrawn
 
 // A status without its details, for lists and replies.
-// Its author can still revise or withdraw a proposal that isn't final.
+// Its author can still revise or withdraw a proposal that isn't final. One that's withdrawn has to
+// be reopened first.
 pub table Stage | is_final: Bool {
   pending       | false
   applied       | true

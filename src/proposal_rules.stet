@@ -9,6 +9,22 @@ import ./zones { Approval, Zone }
 // The author has written this revision in this change.
 pub fn is_rewritten(was: Proposal?, now: Proposal) -> Bool { was?.revision != now.revision }
 
+pub fn is_reopened(was: Proposal?, now: Proposal) -> Bool {
+  was?.status is some(:withdrawn) and now.status is not :withdrawn
+}
+
+// This counts toward its author's daily limits.
+pub fn is_draft(was: Proposal?, now: Proposal) -> Bool {
+  is_rewritten(was, now) or is_reopened(was, now)
+}
+
+// Nothing happens to a withdrawn proposal but that it's reopened, asking for what it did before.
+pub fn reopens_as_it_was(was: Proposal?, now: Proposal) -> Bool {
+  earlier = was else return true
+  earlier.status is not :withdrawn
+    or (is_reopened(was, now) and now == Proposal { ..earlier, status: now.status })
+}
+
 // Owners answer a revision by its number, so a number never stands for two texts.
 pub fn is_numbered_in_order(was: Proposal?, now: Proposal) -> Bool {
   earlier = was else return now.revision == 1
@@ -19,11 +35,11 @@ pub fn is_numbered_in_order(was: Proposal?, now: Proposal) -> Bool {
   }
 }
 
-// A proposal that's declined or rejected keeps its approvals for the record, so nothing but a new
-// revision, which has none, may bring it back.
+// A proposal that's declined or rejected keeps its approvals for the record, so it stays as it
+// is until it's withdrawn, or gets a new revision, which has none.
 pub fn stays_stopped(was: Proposal?, now: Proposal) -> Bool {
   earlier = was else return true
-  earlier.status is :pending
+  earlier.status is :pending | :withdrawn
     or is_rewritten(was, now)
     or (now.status is :withdrawn and now.approvals == earlier.approvals)
 }

@@ -32,6 +32,7 @@ pub fn add_routes(edit router: http.Router<Text>) {
     // largest would pass a request's usual limit. The server's own limit still applies.
     group.with(http.Options { memory: system.no_limit }, landing => {
       landing.write("POST /proposals/:id/approve", approve)
+      landing.write("POST /proposals/:id/reopen", reopen)
     })
   })
 }
@@ -142,6 +143,13 @@ fn revise(engineer: Engineer, request: Request, id: Str, draft: Draft) -> Respon
 fn withdraw(engineer: Engineer, request: Request, id: Str) -> Response {
   database.write(request, engineer.caller, (state, tx) => {
     tribunal.withdraw(edit state, tx, id)
+    http.json_of(200, shown(state, id))
+  })
+}
+
+fn reopen(engineer: Engineer, request: Request, id: Str) -> Response {
+  database.write(request, engineer.caller, (state, tx) => {
+    tribunal.reopen(edit state, tx, id)
     http.json_of(200, shown(state, id))
   })
 }

@@ -127,6 +127,8 @@ pub fn revise(id: Str, draft: Str) -> Reply { person("eve").post("/proposals/{id
 
 pub fn withdraw(id: Str) -> Reply { person("eve").post("/proposals/{id}/withdraw", "") }
 
+pub fn reopen(id: Str) -> Reply { person("eve").post("/proposals/{id}/reopen", "") }
+
 // Proposes a change that only Olga has to approve, and lands it. Returns the proposal's id.
 pub fn land(draft: Str) -> Text {
   id = pending(draft)

@@ -7,7 +7,7 @@ import ./log_rules { is_told, is_told_once, is_true, new_entries }
 import ./proposal { Proposal, Stage }
 import ./proposal_rules {
   adds_under_own_id, is_approved_by_owners, is_declined_by_owner, is_numbered_in_order, is_own_id,
-  is_rewritten, repeats_no_approval, stands, stays_stopped,
+  is_draft, reopens_as_it_was, repeats_no_approval, stands, stays_stopped,
 }
 import ./rule_list { Bundle, Form, Rule, ids_differ }
 import ./ruling { has_consent, rule_on }
@@ -127,6 +127,10 @@ pub spec fn State.has_allowance(self, engineer: Text, day: Date) -> Bool {
   if @usage.row((engineer, day)) is some(used) { used.drafts < 10_000 and used.names < 100_000 }
 }
 
+spec fn saves_draft(id: Text, before: State, after: State) -> Bool {
+  after.proposals.row(id) is some(now) and is_draft(before.proposals.row(id), now)
+}
+
 // The counts have gone up by this draft's changes, and by the rules that its rejection names.
 spec fn counts_draft(was: Usage?, now: Usage?, draft: Proposal) -> Bool {
   names = if draft.status is :rejected(:shadowed(report)) { names_in(report.shadows) } else { 0 }
@@ -217,23 +221,30 @@ pub State is saved_state.Stored {
 
     by_author = proposals.all_changes(before.proposals, (_, was, now) => {
       proposal = now else return true
-      is_authors_act = is_rewritten(was, proposal)
-        or was?.bundle != proposal.bundle
-        or proposal.status is :withdrawn
+      is_authors_act =
+        is_draft(was, proposal) or was?.bundle != proposal.bundle or proposal.status is :withdrawn
       (was?.author else tx.user_id) == proposal.author
         and (proposal.author == tx.user_id or not is_authors_act)
     })
 
-    kept_by_author = tx.keeps_rule("only its author writes or withdraws a proposal", by_author)
+    kept_by_author =
+      tx.keeps_rule("only its author writes, withdraws or reopens a proposal", by_author)
     proved require kept_by_author
 
     stays_final = proposals.all_changes(before.proposals, (_, was, now) => {
-      now is not none and was?.status.stage().is_final != true
+      now is not none and was?.status is not some(:applied(_))
     })
 
     kept_final =
       tx.keeps_rule("a proposal is never deleted, or edited once it's final", stays_final)
     proved require kept_final
+
+    as_it_was = proposals.all_changes(before.proposals, (_, was, now) => {
+      reopens_as_it_was(was, now else return true)
+    })
+
+    kept_as_it_was = tx.keeps_rule("a withdrawn proposal is only reopened, as it was", as_it_was)
+    proved require kept_as_it_was
 
     in_order = proposals.all_changes(before.proposals, (_, was, now) => {
       is_numbered_in_order(was, now else return true)
@@ -332,11 +343,13 @@ pub State is saved_state.Stored {
     // A draft is saved only while its author has some of the day's allowance left, and is counted
     // against it. Nothing else alters anyone's counts. These aren't run.
     today = time.date(tx.now)
-    drafts = proposals.total_change(before.proposals, it => it.revision)
     if not tx.skips_proof {
-      proved require drafts <= 1
+      proved require every id: Text, other: Text {
+        if saves_draft(id, before, after) and saves_draft(other, before, after) { id == other }
+      }
+
       proved require every id: Text {
-        if proposals.row(id) is some(now) and is_rewritten(before.proposals.row(id), now) {
+        if proposals.row(id) is some(now) and saves_draft(id, before, after) {
           before.has_allowance(now.author, today)
             and counts_draft(
               before.usage.row((now.author, today)),
@@ -347,7 +360,8 @@ pub State is saved_state.Stored {
       }
 
       proved require every key: (Text, Date) {
-        usage.row(key) == before.usage.row(key) or (drafts == 1 and key == (tx.user_id, today))
+        usage.row(key) == before.usage.row(key)
+          or (key == (tx.user_id, today) and any id: Text { saves_draft(id, before, after) })
       }
     }
 

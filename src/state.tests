@@ -115,6 +115,29 @@ test "a proposal is never deleted, or edited once it's final" {
     .contains("final")
 }
 
+// Eve has withdrawn "p".
+fn shelved(take state: State) -> State {
+  tribunal.withdraw(edit state, tx_of("eve"), "p")
+  state
+}
+
+fn eve_reopens(edit state: State) { tribunal.reopen(edit state, tx_of("eve"), "p") }
+
+test "only its author reopens a proposal, and only as it was" {
+  start = some(shelved(half_approved()))
+  expect broken("eve", state => eve_reopens(edit state), start) == ""
+  expect broken("ed", state => eve_reopens(edit state), start).contains("its author")
+  expect broken("eve", state => tamper(edit state, it => it.reason = "x"), start)
+    .contains("only reopened")
+
+  revised = broken("eve", start: start, make_edit: state => {
+    eve_reopens(edit state)
+    tribunal.revise(edit state, tx_of("eve"), "p", adding(22), "")
+  })
+
+  expect revised.contains("as it was")
+}
+
 // Edits "p", and drops its approvals so that they aren't what's wrong.
 fn rewrite(edit state: State, change: fn(edit Proposal)) {
   tamper(edit state, it => {
@@ -291,8 +314,14 @@ table Act   | by: Str | entries: Int {
   reject    | "eve"   | 2
   revise    | "eve"   | 1
   withdraw  | "eve"   | 1
+  reopen    | "eve"   | 1
   decline   | "walt"  | 1
   land      | "walt"  | 3
+}
+
+fn Act.start(self) -> State {
+  state = with_rival(adding(80, "q"))
+  if self == :reopen { shelved(state) } else { state }
 }
 
 fn Act.run(self, edit state: State) {
@@ -303,6 +332,7 @@ fn Act.run(self, edit state: State) {
     :reject => tribunal.propose(edit state, tx, "r", removing(22), "why")
     :revise => tribunal.revise(edit state, tx, "p", adding(22), "why")
     :withdraw => tribunal.withdraw(edit state, tx, "p")
+    :reopen => eve_reopens(edit state)
     :decline => tribunal.decline(edit state, tx, "p", 1, "why")
     :land => tribunal.approve(edit state, tx, "p", 1, 0)  // The rival's approval lapses too.
   }
@@ -310,7 +340,7 @@ fn Act.run(self, edit state: State) {
 
 // Does the act, and then rewrites the entries that it logged. Returns the rule that refuses that.
 fn Act.broken_by(self, rewrite_log: fn(edit List<Entry>)) -> Text {
-  broken(@by, start: with_rival(adding(80, "q")), make_edit: state => {
+  broken(@by, start: @start(), make_edit: state => {
     size = state.log.size()
     @run(edit state)
     var entries = state.log.all().after(size).values()
@@ -413,6 +443,11 @@ test "an entry doesn't tell of something that didn't happen" {
     .contains("only of what happened")
 }
 
+test "the log doesn't have a reopening that didn't happen" {
+  act = each(Act.all.filter(it => it != :reopen))
+  expect act.broken_by(entries => entries[0].event = :reopened).contains("only of what happened")
+}
+
 test "the log doesn't have an approval that nobody gave, or an old one as new" {
   subject = Subject { proposal: "p", revision: 1, bundle: adding(80) }
   (by, zone) = each(("walt", "b"), ("olga", "a"))
@@ -465,6 +500,15 @@ fn propose_more(edit state: State, count: Int) {
 test "an engineer has at most 1,000 pending proposals" {
   expect broken("eve", state => propose_more(edit state, 999)) == ""
   expect broken("eve", state => propose_more(edit state, 1_000)).contains("too many")
+}
+
+test "a reopened proposal counts among the 1,000" {
+  for (others, is_refused) in [(999, false), (1_000, true)] {
+    var start = shelved(half_approved())
+    propose_more(edit start, others)
+    refusal = broken("eve", state => eve_reopens(edit state), start)
+    expect if is_refused { refusal.contains("too many") } else { refusal == "" }
+  }
 }
 
 fn eves_usage(state: State) -> Usage? { state.usage.get(("eve", time.date(Moment.epoch()))) }

@@ -64,17 +64,44 @@ spec fn may_edit(state: State, engineer: Str, id: Str) -> Bool {
 
 // Returns the proposal, if this engineer may revise or withdraw it.
 pub fn editable(state: State, engineer: Str, id: Str) -> Proposal {
-  proposal = error.found(state.proposals.get(id))
-  if proposal.author != engineer {
-    fail error.forbidden("Only its author may do this.", code: "not_your_proposal")
-  }
-
+  proposal = written_by(state, engineer, id)
   stage = proposal.status.stage()
   if stage.is_final {
     fail error.conflict("The proposal is {stage}.", code: "final")
   }
 
   proposal
+}
+
+fn written_by(state: State, engineer: Str, id: Str) -> Proposal {
+  proposal = error.found(state.proposals.get(id))
+  if proposal.author != engineer {
+    fail error.forbidden("Only its author may do this.", code: "not_your_proposal")
+  }
+
+  proposal
+}
+
+// A withdrawn proposal carries on where it left off.
+pub fn reopen(edit state: State, tx: Tx, id: Str) {
+  claim succeeds
+    == (may_reopen(old state, tx.user_id, id)
+      and (old state).has_allowance(tx.user_id, time.date(tx.now)))
+
+  var proposal = written_by(state, tx.user_id, id)
+  if proposal.status is not :withdrawn {
+    fail error.conflict("The proposal is {proposal.status.stage()}.", code: "not_withdrawn")
+  }
+
+  proposal.status = :pending
+  record(edit state, tx, id, proposal, :reopened)
+  hear_draft(edit state, tx, id, proposal)
+}
+
+spec fn may_reopen(state: State, engineer: Str, id: Str) -> Bool {
+  state.proposals.row(id) is some(proposal)
+    and proposal.author == engineer
+    and proposal.status is :withdrawn
 }
 
 // An owner who approves twice adds nothing, but the proposal is checked again.
@@ -201,8 +228,9 @@ fn zones_to_answer_for(state: State, owner: Str, proposal: Proposal, revision: I
   zones.map(zone => copy zone.name)
 }
 
-// Hears a new proposal or revision, and counts it against its author. The limits come first, so
-// that an engineer who has reached one can't keep other writers waiting for the check.
+// Hears a proposal that's new, revised or reopened, and counts it against its author. The limits
+// come first, so that an engineer who has reached one can't keep other writers waiting for the
+// check.
 fn hear_draft(edit state: State, tx: Tx, id: Str, take proposal: Proposal) {
   today = time.date(tx.now)
   used = state.usage.get((tx.user_id, today)) else Usage {}

@@ -1,7 +1,7 @@
 // test/old_store/ was written by the last build in which a proposal had just one change. It has a
 // proposal in each status, and that build's replies to the three reads below.
 import server/scenarios { kill, start }
-import ./scenes { approve, person, story, with_server_on }
+import ./scenes { approve, person, reopen, story, with_server_on }
 
 const old_files: [(Str, [u8])] = embed "../test/old_store/disk/"
 const old_replies: Str = embed "../test/old_store/replies.jsonl"
@@ -18,5 +18,17 @@ test "data from before bundles reads the same, and keeps its approvals" with sce
     kill()
     start([])
     expect story(id) == "eve proposed, olga approved, walt approved, walt applied"
+  })
+}
+
+test "a proposal that was withdrawn by an older build can be reopened" with scenarios {
+  with_server_on(old_files, () => {
+    id = person("aud").get("/proposals?status=withdrawn").text_at("proposals.0.id")
+    expect reopen(id).text_at("status") == "pending"
+    expect approve("olga", id).int_at("version") == 2
+
+    kill()
+    start([])
+    expect story(id) == "eve proposed, eve withdrawn, eve reopened, olga approved, olga applied"
   })
 }

@@ -6,8 +6,8 @@ import ./proposal { Proposal }
 const max_drafts = 10_000
 const max_names = 100_000
 
-// `drafts` counts the changes in proposals and revisions, and `names` the ids in their rejections'
-// `caught_by`.
+// `drafts` counts the changes in proposals, revisions and reopenings, and `names` the ids in their
+// rejections' `caught_by`.
 pub data Usage { drafts: Int = 0, names: Int = 0 }
 
 // Fails if either limit has been reached.

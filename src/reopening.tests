@@ -1,0 +1,137 @@
+// Reopening a withdrawn proposal. Every rule here is from Olga's office to Walt's web zone.
+import json
+import server/scenarios { kill, start, wait }
+import ./scenes {
+  adding, after, approve, before, look_up, order, pending, person, removing, reopen, revise, story,
+  together, web_hosts, withdraw, with_server,
+}
+
+fn allow(ports: Str, place: Str = `"last"`) -> Text { adding(web_hosts, ports, place) }
+
+fn block_first(ports: Str) -> Text { allow(ports, `"first"`).replace("allow", "block") }
+
+// Ed proposes it, and both owners approve. Returns the proposal's id.
+fn land(draft: Str) -> Text {
+  id = person("ed").post("/proposals", draft).text_at("id")
+  _ = approve("olga", id)
+  expect approve("walt", id).text_at("status") == "applied"
+  id
+}
+
+fn count_waiting_for(owner: Str) -> Int {
+  person("aud").get("/proposals?waiting_for={owner}").int_at("proposals.size")
+}
+
+// The ticket's first five cases run in order, on one server.
+fn carries_on_with_its_approval() -> Text {
+  id = pending(allow("443"))
+  approved = approve("olga", id)
+  _ = withdraw(id)
+  wait(1h)
+  reply = reopen(id)
+  expect reply.status() == 200 and reply.body == approved.body
+  expect reply.text_at("status") == "pending" and reply.int_at("revision") == 1
+  expect reply.int_at("waiting_for.size") == 1 and reply.text_at("waiting_for.0.name") == "web"
+  expect approve("walt", id).int_at("version") == 1
+  expect story(id)
+    == "eve proposed, olga approved, eve withdrawn, eve reopened, walt approved, walt applied"
+  id
+}
+
+fn outlasts_an_unrelated_change_and_a_restart() {
+  id = pending(together([allow("8080"), allow("8443", after("#1"))]))
+  changes = approve("walt", id).json_at("changes")
+  _ = withdraw(id)
+  _ = land(allow("53").replace("tcp", "udp"))
+
+  kill()
+  start([])
+  reply = reopen(id)
+  expect reply.text_at("status") == "pending" and reply.json_at("changes") == changes
+  expect count_waiting_for("olga") == 1 and count_waiting_for("walt") == 0
+  expect approve("olga", id).int_at("version") == 3
+
+  log = person("aud").get("/audit?proposal={id}")
+  expect log.json_at("entries.3.event") == `{"kind":"reopened"}`
+  expect log.int_at("entries.3.revision") == 1 and log.json_at("entries.3.changes") == changes
+}
+
+fn is_refused_unless_withdrawn_and_hers(applied: Str) -> Text {
+  id = pending(allow("25"))
+  for reply in [reopen(id), reopen(applied)] {
+    expect reply.status() == 409 and reply.text_at("error") == "not_withdrawn"
+  }
+
+  expect reopen("nothing").status() == 404
+  _ = withdraw(id)
+  for name in ["ed", "olga", "aud"] {
+    expect person(name).post("/proposals/{id}/reopen", "").status() == 403
+  }
+
+  revised = revise(id, allow("26"))
+  expect revised.status() == 409 and revised.text_at("error") == "final"
+  expect story(id) == "eve proposed, eve withdrawn"
+  id
+}
+
+fn is_checked_against_the_newest_order(id: Str) {
+  wide = land(allow("20-30"))
+  reply = reopen(id)
+  expect reply.status() == 200 and reply.text_at("rejection.code") == "shadowed"
+  expect reply.text_at("rejection.shadows.0.rule") == id
+  expect reply.json_at("rejection.shadows.0.caught_by") == json.encode([wide])
+  expect story(id) == "eve proposed, eve withdrawn, eve reopened, eve rejected"
+
+  revised = revise(id, allow("587"))
+  expect revised.text_at("status") == "pending" and revised.int_at("revision") == 2
+}
+
+fn lands_if_no_owner_is_awaited() {
+  wide = land(allow("1000-1999"))
+  id = pending(block_first("1000-1499"))
+  _ = approve("olga", id)
+  upper = land(block_first("1500-1999"))
+  rejected = approve("walt", id)
+  expect rejected.text_at("rejection.shadows.0.rule") == wide
+  expect rejected.json_at("rejection.shadows.0.caught_by") == json.encode([id, upper])
+  _ = withdraw(id)
+  _ = land(removing(upper))
+
+  reply = reopen(id)
+  expect reply.status() == 200 and reply.text_at("status") == "applied"
+  expect reply.int_at("version") == 8 and reply.int_at("approvals.size") == 2
+  expect order()[0] == id and story(id).ends_with("eve withdrawn, eve reopened, eve applied")
+}
+
+test "a reopened proposal carries on where it left off, against the newest order" with scenarios {
+  with_server(() => {
+    applied = carries_on_with_its_approval()
+    outlasts_an_unrelated_change_and_a_restart()
+    is_checked_against_the_newest_order(is_refused_unless_withdrawn_and_hers(applied))
+    lands_if_no_owner_is_awaited()
+  })
+}
+
+test "a reopened proposal whose neighbor has gone is rejected" with scenarios {
+  with_server(() => {
+    neighbor = land(allow("1"))
+    id = pending(allow("2", before(neighbor)))
+    _ = withdraw(id)
+    _ = land(removing(neighbor))
+    expect reopen(id).text_at("rejection.code") == "missing_rule"
+    expect reopen(id).text_at("error") == "not_withdrawn"
+  })
+}
+
+test "a reopened proposal waits for a zone's new owner" with scenarios {
+  with_server(() => {
+    id = pending(allow("443"))
+    _ = approve("walt", id)
+    _ = withdraw(id)
+
+    kill()
+    start(["ZONES=web_to_nina.json"])
+    expect reopen(id).text_at("waiting_for.1.owner") == "nina"
+    expect approve("olga", id).text_at("status") == "pending"
+  })
+}
