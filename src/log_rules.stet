@@ -1,6 +1,6 @@
 // What the log has to say of one change to the store, for `State.rules`. An auditor relies on two
 // things: that each entry tells of something that happened, and that nothing happens without one.
-import ./audit { Entry, Event, Lapse, ZoneList }
+import ./audit { Entry, Event, ZoneList }
 import ./proposal { Proposal }
 import ./proposal_rules { is_reopened, is_rewritten, stands }
 import ./state { State }
@@ -37,17 +37,16 @@ pub fn is_true(entry: Entry, before: State, after: State) -> Bool {
     })
     :declined(remark) => now.status is :declined(refusal) and refusal.reason == remark.reason
     :approvals_lapsed(lapse) => was is some(earlier)
-      and has_lapsed(lapse, earlier, now)
-      and is_cause(lapse.because_of, now, before, after)
+      and lapse.owners == earlier.approvals.map(approval => copy approval.by)
+      and if is_reopened(was, now) {
+        now.approvals.is_empty() and is_missed_cause(lapse.because_of, earlier, before)
+      } else {
+        now == Proposal { ..earlier, approvals: [] }
+          and is_cause(lapse.because_of, now, before, after)
+      }
     :rejected(grounds) => now.status == :rejected(grounds.rejection)
     :applied(made) => now.status == :applied(made.version)
   }
-}
-
-// The proposal lost these owners' approvals, which were all that it had, and nothing else changed.
-fn has_lapsed(lapse: Lapse, was: Proposal, now: Proposal) -> Bool {
-  now == Proposal { ..was, approvals: [] }
-    and lapse.owners == was.approvals.map(approval => copy approval.by)
 }
 
 // The proposal `id` has just landed, and may alter what `waiting` would do.
@@ -56,6 +55,15 @@ fn is_cause(id: Str, waiting: Proposal, before: State, after: State) -> Bool {
     and landed.status is :applied(_)
     and before.proposals.get(id) != landed
     and waiting.bundle.depends_on(landed.bundle)
+}
+
+// The proposal `id` may alter what `withdrawn` would do, and one of its approvals doesn't name a
+// list in which `id` had landed.
+fn is_missed_cause(id: Str, withdrawn: Proposal, before: State) -> Bool {
+  before.proposals.get(id) is some(landed)
+    and landed.status is :applied(made)
+    and withdrawn.bundle.depends_on(landed.bundle)
+    and withdrawn.approvals.any(approval => approval.version is not some(named) or named < made)
 }
 
 // The entries about this proposal that were added between `before` and `after`, in order.
@@ -105,8 +113,8 @@ fn has_lost_approval(was: Proposal?, now: Proposal) -> Bool {
     and earlier.approvals.any(approval => not now.approvals.has(approval))
 }
 
-// One change may tell of a proposal's text or its reopening, then of an approval, and then of what
-// became of it.
+// One change may tell of a proposal's text or its reopening, then of an approval or a lapse, and
+// then of what became of it.
 pub fn is_told_once(entries: [Entry]) -> Bool {
   for at in 1..entries.size {
     if turn_of(entries[at - 1].event) >= turn_of(entries[at].event) { return false }
@@ -118,7 +126,7 @@ pub fn is_told_once(entries: [Entry]) -> Bool {
 fn turn_of(event: Event) -> Int {
   match event {
     :zones_set(_) | :proposed(_) | :revised(_) | :reopened => 0
-    :approved(_) => 1
-    :withdrawn | :declined(_) | :approvals_lapsed(_) | :rejected(_) | :applied(_) => 2
+    :approved(_) | :approvals_lapsed(_) => 1
+    :withdrawn | :declined(_) | :rejected(_) | :applied(_) => 2
   }
 }

@@ -18,11 +18,14 @@ pub fn is_draft(was: Proposal?, now: Proposal) -> Bool {
   is_rewritten(was, now) or is_reopened(was, now)
 }
 
-// Nothing happens to a withdrawn proposal but that it's reopened, asking for what it did before.
+// Nothing happens to a withdrawn proposal but that it's reopened, asking for what it did before. It
+// has all of its approvals, unless they've lapsed.
 pub fn reopens_as_it_was(was: Proposal?, now: Proposal) -> Bool {
   earlier = was else return true
   earlier.status is not :withdrawn
-    or (is_reopened(was, now) and now == Proposal { ..earlier, status: now.status })
+    or (is_reopened(was, now)
+      and now == Proposal { ..earlier, status: now.status, approvals: now.approvals }
+      and (now.approvals == earlier.approvals or now.approvals.is_empty()))
 }
 
 // Owners answer a revision by its number, so a number never stands for two texts.

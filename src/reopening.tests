@@ -2,8 +2,8 @@
 import json
 import server/scenarios { kill, start, wait }
 import ./scenes {
-  adding, after, approve, before, look_up, order, pending, person, removing, reopen, revise, story,
-  together, web_hosts, withdraw, with_server,
+  adding, after, approve, before, look_up, moving, order, pending, person, removing, reopen, revise,
+  story, together, web_hosts, withdraw, with_server,
 }
 
 fn allow(ports: Str, place: Str = `"last"`) -> Text { adding(web_hosts, ports, place) }
@@ -133,5 +133,59 @@ test "a reopened proposal waits for a zone's new owner" with scenarios {
     start(["ZONES=web_to_nina.json"])
     expect reopen(id).text_at("waiting_for.1.owner") == "nina"
     expect approve("olga", id).text_at("status") == "pending"
+  })
+}
+
+test "an approval from before its neighbor moved doesn't come back to open a blocked port"
+    with scenarios {
+  with_server(() => {
+    (_, neighbor) = (land(block_first("10-22")), land(allow("443")))
+    id = pending(together([allow("8080"), allow("20-30", before(neighbor))]))
+    _ = approve("olga", id)
+    _ = withdraw(id)
+    move = land(moving(neighbor, `"first"`))
+    _ = land(allow("53"))
+
+    reply = reopen(id)
+    expect reply.int_at("approvals.size") == 0 and reply.int_at("waiting_for.size") == 2
+    expect story(id).ends_with("eve withdrawn, eve reopened, eve approvals_lapsed")
+    expect person("aud").get("/audit?proposal={id}").json_at("entries.4.event")
+      == `{"kind":"approvals_lapsed","owners":["olga"],"because_of":"` + move + `"}`
+    expect approve("walt", id).text_at("status") == "pending"
+
+    // Walt has read the list since, so his approval outlasts another withdrawal.
+    _ = withdraw(id)
+    expect reopen(id).int_at("approvals.size") == 1
+    expect approve("olga", id).text_at("status") == "applied"
+  })
+}
+
+test "a related change that landed while a proposal was rejected keeps it from landing"
+    with scenarios {
+  with_server(() => {
+    wide = land(allow("1000-1999"))
+    id = pending(block_first("1000-1499"))
+    _ = approve("olga", id)
+    _ = land(block_first("1500-1999"))
+    expect approve("walt", id).text_at("status") == "rejected"
+    _ = land(removing(wide))
+    _ = withdraw(id)
+
+    reply = reopen(id)
+    expect reply.text_at("status") == "pending" and reply.int_at("approvals.size") == 0
+  })
+}
+
+test "a reopening that lands lapses the approvals that rest on it" with scenarios {
+  with_server(() => {
+    (id, rival) = (pending(allow("80")), pending(block_first("80-81")))
+    for it in [id, rival] { _ = approve("olga", it) }
+    _ = withdraw(id)
+
+    kill()
+    start(["ZONES=web_moved.json"])
+    expect reopen(id).text_at("status") == "applied"
+    expect look_up(rival).int_at("approvals.size") == 0
+    expect story(rival) == "eve proposed, olga approved, eve approvals_lapsed"
   })
 }

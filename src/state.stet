@@ -7,7 +7,7 @@ import ./log_rules { is_told, is_told_once, is_true, new_entries }
 import ./proposal { Proposal, Stage }
 import ./proposal_rules {
   adds_under_own_id, is_approved_by_owners, is_declined_by_owner, is_numbered_in_order, is_own_id,
-  is_draft, reopens_as_it_was, repeats_no_approval, stands, stays_stopped,
+  is_draft, is_reopened, reopens_as_it_was, repeats_no_approval, stands, stays_stopped,
 }
 import ./rule_list { Bundle, Form, Rule, ids_differ }
 import ./ruling { has_consent, rule_on }
@@ -103,7 +103,11 @@ pub fn State.has_no_approval_resting_on(self, landed: Bundle) -> Bool {
 
 // The list has had this version, and no change that landed after it may alter what `bundle` does.
 pub spec fn State.is_fresh(self, version: Int, bundle: Bundle) -> Bool {
-  0 <= version <= @version and every id: Text {
+  0 <= version <= @version and @has_nothing_related_since(version, bundle)
+}
+
+pub spec fn State.has_nothing_related_since(self, version: Int, bundle: Bundle) -> Bool {
+  every id: Text {
     if @proposals.row(id) is some(other) and other.status is :applied(made) and made > version {
       not bundle.depends_on(other.bundle)
     }
@@ -113,7 +117,13 @@ pub spec fn State.is_fresh(self, version: Int, bundle: Bundle) -> Bool {
 // Returns the id of the newest proposal that landed after `version` and may alter what `bundle`
 // does.
 pub fn State.newest_related(self, version: Int, bundle: Bundle) -> Text? {
-  claim if 0 <= version <= @version { (result is none) == @is_fresh(version, bundle) }
+  claim (result is none) == @has_nothing_related_since(version, bundle)
+  claim if result is some(id) {
+    @proposals.row(id) is some(other)
+      and other.status is :applied(made)
+      and made > version
+      and bundle.depends_on(other.bundle)
+  }
 
   for id in @proposals.all_by(it => it.version_made).after(version).reversed().keys() {
     landed = @proposals.get(id) else panic("the index has only stored proposals")
@@ -121,6 +131,28 @@ pub fn State.newest_related(self, version: Int, bundle: Bundle) -> Text? {
   }
 
   none
+}
+
+// The same, since the oldest version that one of this proposal's approvals is for.
+pub fn State.related_since_approved(self, id: Str, proposal: Proposal) -> Text? {
+  versions = proposal.approvals.map(approval => approval.version else @version_when_approved(id))
+  @newest_related(try versions.min(), proposal.bundle)
+}
+
+// The list's version at this proposal's last approval. It stands in for the version that an owner
+// read, if their approval is from before they had to say. The clock may have been set back since,
+// so this goes by the log's order.
+fn State.version_when_approved(self, id: Str) -> Int {
+  approved = @log
+      .all_with_key(it => it.proposal, id)
+      .reversed()
+      .first_where(row => row.read(entry => entry.event is :approved(_)))
+    else panic("each approval is in the log")
+  for row in @log.all().before(approved.key()).reversed() {
+    if row.read(entry => copy entry.event) is :applied(made) { return made.version }
+  }
+
+  0
 }
 
 pub spec fn State.has_allowance(self, engineer: Text, day: Date) -> Bool {
@@ -175,6 +207,19 @@ pub State is saved_state.Stored {
           every approval in now.approvals {
             stands(approval, before.proposals.row(id), now)
               or (approval.version is some(named) and before.is_fresh(named, now.bundle))
+          }
+        }
+      }
+    }
+
+    // Nor does a reopening bring back an approval that such a change has passed by.
+    if not tx.skips_proof {
+      proved require every id: Text {
+        if proposals.row(id) is some(now) and is_reopened(before.proposals.row(id), now) {
+          every approval in now.approvals {
+            if approval.version is some(named) {
+              before.has_nothing_related_since(named, now.bundle)
+            }
           }
         }
       }

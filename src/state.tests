@@ -243,6 +243,11 @@ fn with_rival(bundle: Bundle) -> State {
   state
 }
 
+fn with_rival_landed(take state: State) -> State {
+  tribunal.approve(edit state, tx_of("walt"), "q", 1, 0)
+  state
+}
+
 test "approvals don't outlast a landing that they rest on" {
   start = with_rival(adding(80, "q"))
   rival = start.proposals.get("q") else panic("it was proposed")
@@ -315,13 +320,18 @@ table Act   | by: Str | entries: Int {
   revise    | "eve"   | 1
   withdraw  | "eve"   | 1
   reopen    | "eve"   | 1
+  outdate   | "eve"   | 3
   decline   | "walt"  | 1
   land      | "walt"  | 3
 }
 
 fn Act.start(self) -> State {
   state = with_rival(adding(80, "q"))
-  if self == :reopen { shelved(state) } else { state }
+  match self {
+    :reopen => shelved(state)
+    :outdate => with_rival_landed(shelved(state))
+    else => state
+  }
 }
 
 fn Act.run(self, edit state: State) {
@@ -333,6 +343,7 @@ fn Act.run(self, edit state: State) {
     :revise => tribunal.revise(edit state, tx, "p", adding(22), "why")
     :withdraw => tribunal.withdraw(edit state, tx, "p")
     :reopen => eve_reopens(edit state)
+    :outdate => eve_reopens(edit state)  // Its approval lapses, and then it's rejected.
     :decline => tribunal.decline(edit state, tx, "p", 1, "why")
     :land => tribunal.approve(edit state, tx, "p", 1, 0)  // The rival's approval lapses too.
   }
@@ -369,7 +380,7 @@ test "no entry is repeated, or comes before its cause" {
     }
   }
 
-  for act in [Act.reject, :land] {
+  for act in [Act.reject, :land, :outdate] {
     expect act.broken_by(entries => entries.swap(0, 1)).contains("in order")
   }
 }
@@ -435,6 +446,10 @@ const false_events: List<Event> = [
 
 test "an entry doesn't tell of something that didn't happen" {
   (act, event) = (each(Act.all), each(false_events))
+  if act == :outdate and event == :approvals_lapsed(Lapse { owners: ["olga"], because_of: "q" }) {
+    return  // That's just what happens there.
+  }
+
   expect act
     .broken_by(entries => entries.push(Entry { ..entries[entries.size - 1], event }))
     .contains("only of what happened")
@@ -443,8 +458,25 @@ test "an entry doesn't tell of something that didn't happen" {
     .contains("only of what happened")
 }
 
+test "a reopening doesn't lapse approvals for an unrelated change, or one that their owners read" {
+  (port, version) = each((22, 0), (80, 1))
+  var start = with_rival_landed(shelved(with_rival(adding(port, "q"))))
+  _ = start.proposals.update("p", it => it.approvals[0].version = version)
+  expect broken("eve", state => eve_reopens(edit state), copy start) == ""
+
+  lapsed = broken("eve", start: start, make_edit: state => {
+    eve_reopens(edit state)
+    _ = state.proposals.update("p", it => it.approvals.clear())
+    last = state.log.get(state.log.size()) else panic("it was logged")
+    event: Event = :approvals_lapsed(Lapse { owners: ["olga"], because_of: "q" })
+    state.log.insert(state.log.size() + 1, Entry { ..last, event })
+  })
+
+  expect lapsed.contains("only of what happened")
+}
+
 test "the log doesn't have a reopening that didn't happen" {
-  act = each(Act.all.filter(it => it != :reopen))
+  act = each(Act.all.filter(it => it is not :reopen | :outdate))
   expect act.broken_by(entries => entries[0].event = :reopened).contains("only of what happened")
 }
 
@@ -489,6 +521,23 @@ test "an approval that was saved without a version shows none, and still counts"
   landed = state.proposals.get("p") else panic("it was proposed")
   expect landed.status == :applied(1)
   expect landed.approvals.map(it => json.encode(it).contains("version")) == [false, true]
+}
+
+test "at a reopening, such an approval lapses only for a related change that landed after it" {
+  var state = with_rival_landed(with_rival(adding(80, "q")))
+  bundle = Bundle.single(Change { rule: port_rule("p", 80, 81), step: :add(:last) })
+  tribunal.revise(edit state, tx_of("eve"), "p", bundle, "")
+  tribunal.approve(edit state, tx_of("olga"), "p", 2, 1)
+  _ = state.proposals.update("p", it => it.approvals[0].version = none)
+  state = shelved(state)
+
+  port = each(22, 81)
+  tribunal.propose(edit state, tx_of("ed"), "r", adding(port, "r"), "")
+  for owner in ["olga", "walt"] { tribunal.approve(edit state, tx_of(owner), "r", 1, 1) }
+  expect state.version == 2 and broken("eve", it => eve_reopens(edit it), copy state) == ""
+
+  eve_reopens(edit state)
+  expect state.proposals.get("p")?.approvals.size == if port == 22 { 1 } else { 0 }
 }
 
 fn propose_more(edit state: State, count: Int) {

@@ -93,9 +93,15 @@ pub fn reopen(edit state: State, tx: Tx, id: Str) {
     fail error.conflict("The proposal is {proposal.status.stage()}.", code: "not_withdrawn")
   }
 
-  proposal.status = :pending
+  require_allowance(state, tx)
+  outdated_by = state.related_since_approved(id, proposal)
   record(edit state, tx, id, proposal, :reopened)
-  hear_draft(edit state, tx, id, proposal)
+  proposal.status = :pending
+
+  // A landing lapses only what's pending, so this proposal may have missed one.
+  if outdated_by is some(landed_id) { lapse(edit state, tx, id, edit proposal, landed_id) }
+  hear(edit state, tx, id, proposal)
+  count_draft(edit state, tx, id)
 }
 
 spec fn may_reopen(state: State, engineer: Str, id: Str) -> Bool {
@@ -228,16 +234,24 @@ fn zones_to_answer_for(state: State, owner: Str, proposal: Proposal, revision: I
   zones.map(zone => copy zone.name)
 }
 
-// Hears a proposal that's new, revised or reopened, and counts it against its author. The limits
-// come first, so that an engineer who has reached one can't keep other writers waiting for the
-// check.
+// Hears a new proposal or revision, and counts it against its author.
 fn hear_draft(edit state: State, tx: Tx, id: Str, take proposal: Proposal) {
-  today = time.date(tx.now)
-  used = state.usage.get((tx.user_id, today)) else Usage {}
-  used.require_allowance(tx.now)
+  require_allowance(state, tx)
   hear(edit state, tx, id, proposal)
-  heard = state.proposals.get(id) else panic("it has just been saved")
-  state.usage.put((tx.user_id, today), used.with_draft(heard))
+  count_draft(edit state, tx, id)
+}
+
+// This comes before a draft is checked, so that an engineer who has reached a limit can't keep
+// other writers waiting.
+fn require_allowance(state: State, tx: Tx) { used_today(state, tx).require_allowance(tx.now) }
+
+fn count_draft(edit state: State, tx: Tx, id: Str) {
+  saved = state.proposals.get(id) else panic("it has just been saved")
+  state.usage.put((tx.user_id, time.date(tx.now)), used_today(state, tx).with_draft(saved))
+}
+
+fn used_today(state: State, tx: Tx) -> Usage {
+  state.usage.get((tx.user_id, time.date(tx.now))) else Usage {}
 }
 
 // Checks a pending proposal against the list as it is now, and saves it with the outcome.
@@ -284,11 +298,15 @@ fn lapse_approvals(edit state: State, tx: Tx, landed_id: Str, landed: Bundle) {
 
     var proposal = state.proposals.get(id) else panic("the index has only stored proposals")
     if proposal.approvals.is_empty() or not proposal.bundle.depends_on(landed) { continue }
-    owners = proposal.approvals.map(approval => copy approval.by)
-    proposal.approvals.clear()
-    record(edit state, tx, id, proposal, :approvals_lapsed(Lapse { owners, because_of: landed_id }))
+    lapse(edit state, tx, id, edit proposal, landed_id)
     state.proposals.put(id, proposal)
   }
+}
+
+fn lapse(edit state: State, tx: Tx, id: Str, edit proposal: Proposal, landed_id: Str) {
+  owners = proposal.approvals.map(approval => copy approval.by)
+  proposal.approvals.clear()
+  record(edit state, tx, id, proposal, :approvals_lapsed(Lapse { owners, because_of: landed_id }))
 }
 
 spec fn lapses(proposal: Proposal, landed: Bundle) -> Bool {
@@ -318,9 +336,9 @@ spec fn tells_of_lapse(entry: Entry, was: State, landed_id: Str, landed: Bundle)
     and lapses(proposal, landed)
     and subject.revision == proposal.revision
     and subject.bundle == proposal.bundle
-    and entry.event is :approvals_lapsed(lapse)
-    and lapse.because_of == landed_id
-    and lapse.owners == proposal.approvals.map(approval => copy approval.by)
+    and entry.event is :approvals_lapsed(told)
+    and told.because_of == landed_id
+    and told.owners == proposal.approvals.map(approval => copy approval.by)
 }
 
 spec fn logs_each_lapse(now: State, was: State) -> Bool {
