@@ -35,7 +35,9 @@ pub fn is_true(entry: Entry, before: State, after: State) -> Bool {
         and approval.zones == given.zones
         and approval.version == given.version
     })
-    :declined(remark) => now.status is :declined(refusal) and refusal.reason == remark.reason
+    :declined(remark) => not is_reopened(was, now)
+      and now.status is :declined(refusal)
+      and refusal.reason == remark.reason
     :approvals_lapsed(lapse) => was is some(earlier)
       and lapse.owners == earlier.approvals.map(approval => copy approval.by)
       and if is_reopened(was, now) {
@@ -100,7 +102,8 @@ fn tells_all(entries: [Entry], was: Proposal?, now: Proposal) -> Bool {
     :pending => not entries.is_empty()
     :applied(_) => entries.any(entry => entry.event is :applied(_))
     :rejected(_) => entries.any(entry => entry.event is :rejected(_))
-    :declined(_) => entries.any(entry => entry.event is :declined(_))
+    // If it's been reopened, the decline is an earlier one, which has its entry.
+    :declined(_) => is_reopened(was, now) or entries.any(entry => entry.event is :declined(_))
     :withdrawn => entries.any(entry => entry.event is :withdrawn)
   }
 

@@ -2,8 +2,8 @@
 import json
 import server/scenarios { kill, start, wait }
 import ./scenes {
-  adding, after, approve, before, look_up, moving, order, pending, person, removing, reopen, revise,
-  story, together, web_hosts, withdraw, with_server,
+  adding, after, approve, before, decline, look_up, moving, order, pending, person, removing,
+  reopen, revise, story, together, web_hosts, withdraw, with_server,
 }
 
 fn allow(ports: Str, place: Str = `"last"`) -> Text { adding(web_hosts, ports, place) }
@@ -187,5 +187,41 @@ test "a reopening that lands lapses the approvals that rest on it" with scenario
     expect reopen(id).text_at("status") == "applied"
     expect look_up(rival).int_at("approvals.size") == 0
     expect story(rival) == "eve proposed, olga approved, eve approvals_lapsed"
+  })
+}
+
+test "withdrawing and reopening doesn't get past a decline, but a revision does" with scenarios {
+  with_server(() => {
+    id = pending(allow("443"))
+    _ = approve("walt", id)
+    declined = decline("walt", id)
+    for _ in 0..2 {
+      _ = withdraw(id)
+      kill()
+      start([])
+      reply = reopen(id)
+      expect reply.status() == 200 and reply.body == declined.body
+      expect approve("olga", id).text_at("error") == "not_pending"
+    }
+
+    expect story(id).ends_with("walt declined" + ", eve withdrawn, eve reopened".repeat(2))
+    expect revise(id, allow("443")).int_at("approvals.size") == 0
+    _ = withdraw(id)
+    expect reopen(id).text_at("status") == "pending"
+    _ = approve("olga", id, 2)
+    expect approve("walt", id, 2).text_at("status") == "applied"
+  })
+}
+
+test "a decline stands even if its owner is no longer awaited" with scenarios {
+  with_server(() => {
+    id = pending(allow("443"))
+    _ = approve("olga", id)
+    _ = decline("walt", id)
+    _ = withdraw(id)
+
+    kill()
+    start(["ZONES=web_moved.json"])
+    expect reopen(id).text_at("declined.by") == "walt" and order().is_empty()
   })
 }

@@ -4,7 +4,7 @@ import server/saved_state { Tx }
 import server/store
 import ./audit { Entry }
 import ./log_rules { is_told, is_told_once, is_true, new_entries }
-import ./proposal { Proposal, Stage }
+import ./proposal { Proposal, Refusal, Stage }
 import ./proposal_rules {
   adds_under_own_id, is_approved_by_owners, is_declined_by_owner, is_numbered_in_order, is_own_id,
   is_draft, is_reopened, reopens_as_it_was, repeats_no_approval, stands, stays_stopped,
@@ -43,11 +43,16 @@ ProposalIndexes is store.Indexes<Text, Proposal> {
   }
 }
 
-pub data EntryIndexes { proposal: store.Index<Text> }
+pub data EntryIndexes {
+  proposal: store.Index<Text>,
+  declined: store.Index<(Text, Int)>,  // by proposal and revision
+}
 
 EntryIndexes is store.Indexes<Int, Entry> {
   fn add_keys(edit self, _number: Int, entry: Entry) {
-    if entry.subject is some(subject) { @proposal.add(subject.proposal) }
+    subject = entry.subject else return
+    @proposal.add(subject.proposal)
+    if entry.event is :declined(_) { @declined.add((subject.proposal, subject.revision)) }
   }
 }
 
@@ -155,6 +160,34 @@ fn State.version_when_approved(self, id: Str) -> Int {
   0
 }
 
+// Returns an owner's refusal of this revision. Only the log has that once a proposal is withdrawn.
+pub fn State.refusal_of(self, id: Str, revision: Int) -> Refusal? {
+  claim (result is none) == every number: Int { @refusal_at(number, id, revision) is none }
+  claim if result is some(refusal) {
+    any number: Int {
+      @refusal_at(number, id, revision) == (refusal.by, refusal.reason)
+    }
+  }
+
+  for entry in @log.all_with_key(it => it.declined, (id, revision)).values() {
+    if entry.event is :declined(remark) { return Refusal { by: entry.by, reason: remark.reason } }
+  }
+
+  none
+}
+
+// Who declined this revision and why, if that's what this entry of the log tells of.
+spec fn State.refusal_at(self, number: Int, id: Str, revision: Int) -> (Text, Text)? {
+  entry = try @log.row(number)
+  subject = try entry.subject
+  :declined(remark) = entry.event else return none
+  if subject.proposal == id and subject.revision == revision {
+    (entry.by, remark.reason)
+  } else {
+    none
+  }
+}
+
 pub spec fn State.has_allowance(self, engineer: Text, day: Date) -> Bool {
   if @usage.row((engineer, day)) is some(used) { used.drafts < 10_000 and used.names < 100_000 }
 }
@@ -212,11 +245,12 @@ pub State is saved_state.Stored {
       }
     }
 
-    // Nor does a reopening bring back an approval that such a change has passed by.
+    // Nor does a reopening bring back an approval that such a change has passed by. Those of a
+    // declined proposal are only kept for the record.
     if not tx.skips_proof {
       proved require every id: Text {
         if proposals.row(id) is some(now) and is_reopened(before.proposals.row(id), now) {
-          every approval in now.approvals {
+          now.status is :declined(_) or every approval in now.approvals {
             if approval.version is some(named) {
               before.has_nothing_related_since(named, now.bundle)
             }
@@ -305,10 +339,22 @@ pub State is saved_state.Stored {
     kept_stopped = tx.keeps_rule("a declined or rejected proposal waits for its author", stopped)
     proved require kept_stopped
 
+    still_declined = proposals.all_changes(before.proposals, (id, was, now) => {
+      proposal = now else return true
+      if not is_reopened(was, proposal) { return true }
+      refusal =
+        before.refusal_of(id, proposal.revision) else return proposal.status is not :declined(_)
+      proposal.status == :declined(refusal)
+    })
+
+    kept_declined =
+      tx.keeps_rule("a reopening neither undoes a decline nor makes one", still_declined)
+    proved require kept_declined
+
     by_owner = proposals.all_changes(before.proposals, (_, was, now) => {
       proposal = now else return true
       is_approved_by_owners(was, proposal, before.zones)
-        and is_declined_by_owner(proposal, tx.user_id, before.zones)
+        and (is_reopened(was, proposal) or is_declined_by_owner(proposal, tx.user_id, before.zones))
     })
 
     kept_by_owner =

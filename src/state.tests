@@ -168,7 +168,7 @@ fn stopped_as(status: Status) -> State {
   state
 }
 
-test "only its author's revision brings back a declined or rejected proposal" {
+test "a declined or rejected proposal waits for its author to revise or withdraw it" {
   status = each(Status.declined(Refusal { by: "walt", reason: "" }), :rejected(:list_full))
   start = some(stopped_as(status))
   expect broken("olga", state => force_landing(edit state), start).contains("waits for its author")
@@ -188,6 +188,27 @@ test "only its author's revision brings back a declined or rejected proposal" {
     start,
   ) == ""
   expect broken("eve", state => tribunal.withdraw(edit state, tx_of("eve"), "p"), start) == ""
+}
+
+test "a reopening neither undoes a decline nor makes one" {
+  var state = half_approved()
+  tribunal.decline(edit state, tx_of("walt"), "p", 1, "no")
+  start = some(shelved(state))
+  expect broken("eve", it => eve_reopens(edit it), start) == ""
+
+  status = each(Status.pending, :declined(Refusal { by: "olga", reason: "no" }))
+  expect broken("eve", it => tamper(edit it, proposal => proposal.status = status), start)
+    .contains("undoes a decline")
+  expect broken("eve", it => decline_as(edit it, "walt"), shelved(half_approved()))
+    .contains("nor makes one")
+
+  as_her_own = broken("eve", start: start, make_edit: it => {
+    eve_reopens(edit it)
+    last = it.log.get(it.log.size()) else panic("it was logged")
+    it.log.insert(it.log.size() + 1, Entry { ..last, event: :declined(Remark { reason: "no" }) })
+  })
+
+  expect as_her_own.contains("only of what happened")
 }
 
 fn approve_for(edit state: State, by: Str, zones: [Text]) {
@@ -574,6 +595,14 @@ test "the draft that just reaches a daily limit is the last to be saved" {
     status: 429,
     ..,
   }
+}
+
+test "reopening a declined proposal counts as a draft too" {
+  var state = half_approved()
+  tribunal.decline(edit state, tx_of("walt"), "p", 1, "no")
+  state = shelved(state)
+  eve_reopens(edit state)
+  expect eves_usage(state) == Usage { drafts: 2 }
 }
 
 test "a rejection that an approval brings about counts against nobody" {

@@ -94,13 +94,20 @@ pub fn reopen(edit state: State, tx: Tx, id: Str) {
   }
 
   require_allowance(state, tx)
+  refusal = state.refusal_of(id, proposal.revision)
   outdated_by = state.related_since_approved(id, proposal)
   record(edit state, tx, id, proposal, :reopened)
-  proposal.status = :pending
+  if refusal is some(standing) {
+    // Only a revision gets past an owner who has declined.
+    proposal.status = :declined(standing)
+    state.proposals.put(id, proposal)
+  } else {
+    // A landing lapses only what's pending, so this proposal may have missed one.
+    proposal.status = :pending
+    if outdated_by is some(landed_id) { lapse(edit state, tx, id, edit proposal, landed_id) }
+    hear(edit state, tx, id, proposal)
+  }
 
-  // A landing lapses only what's pending, so this proposal may have missed one.
-  if outdated_by is some(landed_id) { lapse(edit state, tx, id, edit proposal, landed_id) }
-  hear(edit state, tx, id, proposal)
   count_draft(edit state, tx, id)
 }
 

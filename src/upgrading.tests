@@ -1,7 +1,7 @@
 // test/old_store/ was written by the last build in which a proposal had just one change. It has a
 // proposal in each status, and that build's replies to the three reads below.
 import server/scenarios { kill, start }
-import ./scenes { approve, person, reopen, story, with_server_on }
+import ./scenes { approve, person, reopen, story, withdraw, with_server_on }
 
 const old_files: [(Str, [u8])] = embed "../test/old_store/disk/"
 const old_replies: Str = embed "../test/old_store/replies.jsonl"
@@ -30,5 +30,13 @@ test "a proposal that was withdrawn by an older build can be reopened" with scen
     kill()
     start([])
     expect story(id) == "eve proposed, eve withdrawn, eve reopened, olga approved, olga applied"
+  })
+}
+
+test "a decline that an older build saved outlasts a reopening" with scenarios {
+  with_server_on(old_files, () => {
+    id = person("aud").get("/proposals?status=declined").text_at("proposals.0.id")
+    _ = withdraw(id)
+    expect reopen(id).json_at("declined") == `{"by":"olga","reason":"no"}`
   })
 }
