@@ -4,7 +4,7 @@ import json
 import server/scenarios { Reply, kill, start }
 import ./scenes {
   adding, approve, decline, look_up, moving, outside, person, propose, removing, revise, story, web,
-  together, withdraw, with_server,
+  reopen, together, withdraw, with_server,
 }
 
 table Ports | first: Int | last: Int | text: Str {
@@ -31,6 +31,8 @@ type Action =
   | land(Wish)
   | revise(Pick, Wish)
   | withdraw(Pick)
+  | reopen(Pick)
+  | shelve(Pick, Wish?)  // Withdraws it, lands any wish, and reopens it.
   | approve(Pick, Owner)
   | approve_old(Pick, Owner)
   | approve_late(Pick, Owner, Pick)  // The last is which of the older versions they read.
@@ -53,6 +55,8 @@ data Case {
   revision: Int = 1,
   status: Text = "pending",
   approvers: List<Text> = [],
+  is_declined: Bool = false,  // at this revision
+  is_outdated: Bool = false,  // A related change has landed since its approvers approved.
   story: List<Text> = [],
 }
 
@@ -208,11 +212,16 @@ fn Model.hear(edit self, at: Int, by: Str) {
   @landed.push(changed)
   @conclude(at, by, "applied")
   for edit other in @cases {
-    if other.status == "pending" and other.approvers.size > 0 and other.request.rests_on(changed) {
-      other.approvers.clear()
-      other.story.push("{by} approvals_lapsed")
-    }
+    if other.approvers.size > 0 and other.request.rests_on(changed) { other.is_outdated = true }
+    if other.status == "pending" { other.lapse_if_outdated(by) }
   }
+}
+
+fn Case.lapse_if_outdated(edit self, by: Str) {
+  if not @is_outdated { return }
+  @is_outdated = false
+  @approvers.clear()
+  @story.push("{by} approvals_lapsed")
 }
 
 // Checks the status of an owner's reply, and returns whether their answer counts.
@@ -270,6 +279,21 @@ fn Model.approve(
   @hear(at, owner.name)
 }
 
+fn Model.withdraw(edit self, at: Int) {
+  if @cases[at].is_editable(withdraw(@cases[at].id)) { @conclude(at, "eve", "withdrawn") }
+}
+
+fn Model.reopen(edit self, at: Int) {
+  edit case = @cases[at]
+  expect reopen(case.id).status() == if case.status == "withdrawn" { 200 } else { 409 }
+  if case.status != "withdrawn" { return }
+  case.story.push("eve reopened")
+  case.status = if case.is_declined { "declined" } else { "pending" }
+  if case.is_declined { return }
+  case.lapse_if_outdated("eve")
+  @hear(at, "eve")
+}
+
 fn Model.act(edit self, action: Action) {
   match action {
     :propose(wish, some(owner)) => @propose(wish, [owner])
@@ -293,14 +317,19 @@ fn Model.act(edit self, action: Action) {
 
       @hear(at, "eve")
     }
-    :withdraw(pick) => {
+    :withdraw(pick) => @withdraw(picked(@cases.size, pick) else return)
+    :reopen(pick) => @reopen(picked(@cases.size, pick) else return)
+    :shelve(pick, meanwhile) => {
       at = picked(@cases.size, pick) else return
-      if @cases[at].is_editable(withdraw(@cases[at].id)) { @conclude(at, "eve", "withdrawn") }
+      @withdraw(at)
+      if meanwhile is some(wish) { @propose(wish, Owner.all) }
+      @reopen(at)
     }
     :decline(pick, owner) => {
       at = picked(@cases.size, pick) else return
       reply = decline(owner.name, @cases[at].id, @cases[at].revision)
       if @cases[at].accepts(owner, @cases[at].revision, reply) {
+        @cases[at].is_declined = true
         @conclude(at, owner.name, "declined")
       }
     }

@@ -3,7 +3,7 @@ import tasks
 import server/scenarios { Reply }
 import ./scenes {
   adding, approve, before, land, look_up, moving, order, outside, pending, person, revise, story,
-  removing, together, web, withdraw, with_server,
+  removing, reopen, together, web, withdraw, with_server,
 }
 
 // Each of these is fine alone, but together they would shadow the rule for 0-199.
@@ -139,5 +139,44 @@ test "whatever fails, nobody reads a list with only some of a proposal's changes
     has_landed = look_up(id).text_at("status") == "applied"
     if replies[0].end is :status(200) { expect has_landed }
     expect listed_ports(person("aud").get("/rules")) == if has_landed { merged } else { unmerged }
+  })
+}
+
+test "a reopening that races a related change never keeps its approval" with scenarios {
+  with_server(() => {
+    neighbor = land(adding(outside, "1"))
+    id = pending(adding(web, "443", before(neighbor)))
+    _ = approve("walt", id)
+    _ = withdraw(id)
+    move = pending(moving(neighbor, `"first"`))
+    statuses = simulate(only: [], () => tasks.map_index(3, i => {
+      (if i == 0 { approve("olga", move, version: 1) } else { reopen(id) }).status()
+    }))
+
+    expect statuses[0] == 200 and statuses[1..].sorted() == [200, 409]
+    expect look_up(id).text_at("status") == "pending" and look_up(id).int_at("approvals.size") == 0
+    expect story(id).count("reopened") == 1 and story(id).count("approvals_lapsed") == 1
+  })
+}
+
+fn reopen_with_key(id: Str) -> Reply {
+  person("eve").with_header("idempotency-key", id).post("/proposals/{id}/reopen", "")
+}
+
+test "whatever fails, a reopening lands once, and the list and the log agree" with scenarios {
+  set_time_limit(5m)
+  with_server(() => {
+    ids = two_halves()
+    for id in ids { _ = approve("olga", id) }
+    _ = withdraw(ids[1])
+    _ = land(removing(ids[0]))
+
+    reply = simulate(() => reopen_with_key(ids[1]))
+    has_landed = order().has(ids[1])
+    if reply.end is :status(200) { expect has_landed }
+    expect look_up(ids[1]).text_at("status") == if has_landed { "applied" } else { "withdrawn" }
+
+    expect reopen_with_key(ids[1]).text_at("status") == "applied"
+    expect story(ids[1]).ends_with("olga rejected, eve withdrawn, eve reopened, eve applied")
   })
 }
