@@ -79,7 +79,7 @@ spec fn adding_proposal(rule_id: Str) -> Str {
 pub proof fn added_ids_are_new(state: State, id: Str) {
   claim if state.has_sound_ids()
       and state.proposals.row(id) is some(proposal)
-      and proposal.status is :pending {
+      and proposal.status is not :applied(_) {
     proposal.bundle.adds_new_ids(state.rules) and every change in proposal.bundle.changes {
       if change.step is :add(_) { adding_proposal(change.rule.id) == id }
     }

@@ -88,6 +88,41 @@ pub fn reopen(edit state: State, tx: Tx, id: Str) {
     == (may_reopen(old state, tx.user_id, id)
       and (old state).has_allowance(tx.user_id, time.date(tx.now)))
 
+  // It asks for what it did before, and all that can happen to another proposal is a lapse.
+  claim if succeeds {
+    (old state).proposals.row(id) is some(was)
+      and state.proposals.row(id) is some(now)
+      and now.status is not :withdrawn
+      and now == Proposal { ..was, status: now.status, approvals: now.approvals }
+      and (now.approvals == was.approvals or now.approvals.is_empty())
+      and every other: Text {
+        if other != id {
+          state.proposals.row(other) == (old state).proposals.row(other).map(it => {
+            if now.status is :applied(_) { after_landing(it, now.bundle) } else { it }
+          })
+        }
+      }
+  }
+
+  // It has been checked against the newest order.
+  claim if succeeds and state.proposals.row(id) is some(now) {
+    ruling = rule_on(now.bundle, now.approvals, (old state).rules, state.zones)
+    match now.status {
+      :pending => ruling is :wait
+      :applied(made) => ruling == :land(state.rules) and made == state.version
+      :rejected(_) | :declined(_) | :withdrawn => true
+    }
+  }
+
+  // What `State.rules` asks of the log and of a landing, as in `approve`.
+  claim if succeeds { logs_truly(old state, state) }
+  claim if succeeds {
+    every any_id: Text { is_told(any_id, old state, state) }
+  }
+
+  claim if succeeds and (old state).has_sound_ids() { state.has_sound_ids() }
+
+  proof added_ids_are_new(state, id)
   var proposal = written_by(state, tx.user_id, id)
   if proposal.status is not :withdrawn {
     fail error.conflict("The proposal is {proposal.status.stage()}.", code: "not_withdrawn")
