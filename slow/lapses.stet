@@ -2,4 +2,4 @@
 // isn't among the scripts in test/.
 import ../test/support/fill
 
-fn main() { fill.lapse_thousands() }
+fn main() { fill.lapse_thousands(:approval) }

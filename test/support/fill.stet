@@ -82,6 +82,12 @@ fn approve(id: Str, version: Int, owner: Str = "olga") -> Answer {
   )
 }
 
+// `act` is "withdraw" or "reopen".
+fn as_author(act: Str, id: Str) -> Answer {
+  reply = client("eve").request("/proposals/{id}/{act}", web.Request { method: "POST" })
+  json.decode<Answer>(reply.body)
+}
+
 const anywhere = "0.0.0.0/0"
 
 // Rules for one source, one destination or one port, which all cross each other. They lie around
@@ -144,9 +150,11 @@ fn time_to_check(count: Size) -> Duration {
 }
 
 // Fills the list by the largest drafts, and compares a check of 100 changes with a check of one.
+// Then reopens a proposal that was withdrawn before any of them landed, and lands that too.
 pub fn fill_by_hundreds() {
   io.save("zones.json", `[{"name":"all","addresses":"::/0","owner":"olga"}]`)
   server = start()
+  shelved = as_author("withdraw", propose_ports(1, 100).id).id
   for n in 0..49 {
     id = propose_ports(10_000 + 100 * n, 100).id
     if approve(id, n).status != "applied" { panic("good rules didn't land") }
@@ -155,25 +163,47 @@ pub fn fill_by_hundreds() {
   (one, hundred) = (time_to_check(1), time_to_check(100))
   Console.print("checking one change took {one}, and 100 took {hundred}")
   if hundred > one * 3 { panic("100 changes took much longer to check than one") }
+
+  if as_author("reopen", shelved).status != "pending" { panic("a good proposal didn't reopen") }
+  if approve(shelved, 0).status != "applied" { panic("a reopened proposal didn't land") }
   if exec.stop(server, :term, 10s) is not :exited(0) { panic("the server didn't stop cleanly") }
 }
 
+// Returns the id of a new proposal that only Olga has approved.
+fn propose_to_walt(author: Str) -> Text {
+  id = propose_ports(1, 100, author).id
+  if approve(id, 0).status != "pending" { panic("a proposal didn't wait for Walt") }
+  id
+}
+
+pub type Landing = approval | reopening
+
 // Each engineer saves a day's drafts, which Olga approves. Then one landing lapses them all, in a
 // change so large that it's worth reading back after a kill.
-pub fn lapse_thousands() {
+pub fn lapse_thousands(by: Landing) {
   io.save(
     "zones.json",
     `[{"name":"a","addresses":"::/0","owner":"olga"},{"name":"b","addresses":"::/0","owner":"walt"}]`,
   )
-  var server = start(), id = ""
+  var server = start()
   for author in teams.flat_map(team => seats.map(seat => "{team}{seat}")) {
-    for _ in 0..100 {
-      id = propose_ports(1, 100, author).id
-      if approve(id, 0).status != "pending" { panic("a proposal didn't wait for Walt") }
+    for _ in 0..100 { _ = propose_to_walt(author) }
+  }
+
+  id = propose_to_walt("eve")
+  landed = match by {
+    :approval => approve(id, 0, "walt")
+    :reopening => {
+      // Without Walt's zone, no owner is awaited.
+      _ = as_author("withdraw", id)
+      _ = exec.stop(server, :kill, 0s)
+      io.save("zones.json", `[{"name":"a","addresses":"::/0","owner":"olga"}]`)
+      server = start()
+      as_author("reopen", id)
     }
   }
 
-  if approve(id, 0, "walt").status != "applied" { panic("good rules didn't land") }
+  if landed.status != "applied" { panic("good rules didn't land") }
 
   _ = exec.stop(server, :kill, 0s)
   server = start()
