@@ -34,8 +34,8 @@ memory, as in `STET_MEMORY=2G`. Without that setting its limit is the container'
 Aim for twice what it uses, and don't delete anything in `DATA`. If one engineer's script is the
 cause, which `GET /audit` will show, take their token out of `ENGINEER_TOKENS` until it's mended.
 
-**Back up `DATA` before upgrading** from a build without `changes`. Its data opens as it is, but that
-build won't open it again afterward.
+**Back up `DATA` before upgrading** from a build without `changes` or reopening. Its data opens as it
+is, but that build may not open it again afterward.
 
 ## The API
 | Route | Who | Body or filters |
@@ -45,6 +45,7 @@ build won't open it again afterward.
 | `POST /proposals` | an engineer | `change` or `changes`, optional `reason` |
 | `POST /proposals/:id/revise` | its author | `change` or `changes`, optional `reason` |
 | `POST /proposals/:id/withdraw` | its author | |
+| `POST /proposals/:id/reopen` | its author | |
 | `POST /proposals/:id/approve` | a touched zone's owner | `revision`, `version` |
 | `POST /proposals/:id/decline` | a touched zone's owner | `revision`, optional `reason` |
 | `GET /audit` | an auditor | `?proposal=ID`, `?by=NAME` |
@@ -91,10 +92,18 @@ edit a rule, add its new form beside it and remove the old one. The new form has
 
     "rejection": {"code": "shadowed", "count": 1, "shadows": [{"rule": ID, "caught_by": [ID, ID]}]}
 
-A proposal is checked against the newest order when it's made, revised or approved. Its author may
-revise or withdraw it until it's applied or withdrawn. **Approvals have to be given again** after
-any revision, and when another change lands whose rule shares traffic with one of this proposal's, or
-is the neighbor that gives its place. A zone's new owner has to approve for themselves.
+A proposal is checked against the newest order when it's made, revised, reopened or approved. Its
+author may revise or withdraw it unless it's applied or withdrawn. **Approvals have to be given again**
+after any revision, and when another change lands whose rule shares traffic with one of this
+proposal's, or is the neighbor that gives its place. A zone's new owner has to approve for themselves.
+
+**Reopening a withdrawn proposal** lets it carry on with its id, revision, changes, reason and
+approvals. It's checked at once, so it may be pending, be rejected, or land if no owner is awaited.
+The log gets a `reopened` entry, and then any for the outcome. A proposal that isn't withdrawn gets
+409 `not_withdrawn`. Reopening gets nothing past an owner:
+- If a change that would lapse its approvals has landed since they were given, they lapse now, and
+  the log says so.
+- If an owner declined this revision, it comes back as `declined`, and has to be revised.
 
 **An approval names the `version` of the list** that its owner read from `GET /rules`. One that's
 missing, or that the list has never had, gets 400. If a change that would lapse the approval has
@@ -104,13 +113,13 @@ proposal, so read the list again and decide afresh. Any other 403, 404 or 409 co
 unrelated change refuses nothing. The proposal and the log show each approval's `version`. Those that
 were saved before it was needed show none, and still count.
 
-**Each engineer has two limits in a UTC day:** 10,000 drafts, counting each change of a proposal or a
-revision as one, and 100,000 ids in the `caught_by` lists of their rejections, repeats included. The
-request that reaches one is saved whole. After it, their proposals and revisions get 429
-`daily_limit` and save nothing until 00:00 UTC, even after a restart. The message says which limit
-and when it ends, and `Retry-After` gives the seconds left. A refused request, a repeated
-`Idempotency-Key` and a rejection that an approval brings about cost nothing. Withdrawing, approving,
-declining and reading are never limited.
+**Each engineer has two limits in a UTC day:** 10,000 drafts, counting each change of a proposal, a
+revision or a reopening as one, and 100,000 ids in the `caught_by` lists of their rejections, repeats
+included. The request that reaches one is saved whole. After it, their proposals, revisions and
+reopenings get 429 `daily_limit` and save nothing until 00:00 UTC, even after a restart. The message
+says which limit and when it ends, and `Retry-After` gives the seconds left. A refused request, a
+repeated `Idempotency-Key` and a rejection that an approval brings about cost nothing. Withdrawing,
+approving, declining and reading are never limited.
 
 ## What's proved, and what's tested
 **Proved of the saved data,** for every input and every route, including any that's added later:
@@ -126,10 +135,14 @@ declining and reading are never limited.
   owner declines. Its author does neither.
 - A new approval holds a version that the list has had. No change has landed since that version
   whose rule shares traffic with any of the proposal's changes, or gives one its place.
-- A draft is saved only while its author's counts for the day are under both limits. It adds its
-  number of changes and its rejection's ids to them, and nothing else alters anyone's counts.
-- Only its author revises or withdraws a proposal, and each new text gets the next revision number.
-  A declined or rejected proposal can't land, or be pending again, without such a revision.
+- A draft or a reopening is saved only while its author's counts for the day are under both limits.
+  It adds its number of changes and its rejection's ids to them, and nothing else alters anyone's.
+- Only its author revises, withdraws or reopens a proposal, and each new text gets the next revision
+  number. A declined proposal can't land, or be pending again, without such a revision, even if it's
+  withdrawn and reopened. A rejected one has to be revised, or withdrawn and reopened.
+- A reopening alters only a proposal's status, and may lapse all of its approvals. Unless it comes
+  back declined, it keeps no approval that names a version from before a related change. If each of
+  its approvals names a version, they lapse only for such a change.
 - When a proposal lands, each pending one that shares traffic with any of its changes, or takes a
   place from one of their rules, loses its approvals. Any other that can still land takes the same
   packets from the same rules as it would have before.
@@ -138,10 +151,10 @@ declining and reading are never limited.
   exactly the earlier rules that take its traffic.
 - Each new log entry is true. It has its caller's name, its time, the next number, and the right
   proposal, revision, changes and details.
-- Each proposal, revision, withdrawal, approval, refusal, lapse, rejection and landing has an entry,
-  and so does each change to the zones, which no signed-in caller can make.
-- Proposals are never deleted, or edited once applied or withdrawn. Log entries are never edited or
-  deleted.
+- Each proposal, revision, withdrawal, reopening, approval, refusal, lapse, rejection and landing has
+  an entry, and so does each change to the zones, which no signed-in caller can make.
+- Proposals are never deleted, or edited once applied. A withdrawn one can only be reopened. Log
+  entries are never edited or deleted.
 
 **Proved of approving and declining:** an answer is accepted exactly when the proposal is pending at
 the revision that the request's body names, the caller owns a touched zone and isn't its author, and,
@@ -153,9 +166,13 @@ keep the rules above, but those can't see which revision or version a request na
 **Proved of proposing, revising and withdrawing:** the daily limits refuse a draft only if its own
 author has reached one that day, and never refuse a withdrawal.
 
-**Proved of the check** that proposing, revising and approving call: it leaves no proposal pending
-that would shadow a rule or names a missing one. It lets the list reach 5,000 rules and no more, and
-gives `list_full` only if the list would be longer than that after the last change.
+**Proved of reopening:** it's accepted exactly when the caller wrote the proposal, it's withdrawn, and
+they're under both daily limits, except that the limit on pending proposals may still refuse it. It's
+left pending only if the check below, against the newest order, says to wait for an owner.
+
+**Proved of the check** that proposing, revising, reopening and approving call: it leaves no proposal
+pending that would shadow a rule or names a missing one. It lets the list reach 5,000 rules and no
+more, and gives `list_full` only if the list would be longer than that after the last change.
 
 **Where the proofs stop.** They trust the store to save changes one at a time and to keep its
 indexes, and sign-in to name the caller. They say nothing of a request that panics or runs out of
@@ -173,12 +190,13 @@ answer goes to the proposal in its path; that a removed rule's id isn't given ag
 proposal, revision or withdrawal is accepted; each refusal's status, code and message, including
 which proposal `stale_version` names; that replies, lists and the log's pages show what's saved; that
 a proposal is checked as soon as it's made or revised; how long a check takes; sign-in, roles and
-settings; that older data reads the same; repeated and racing requests, crashes and disk faults,
-including that no reader sees part of a proposal. src/model.tests compares the whole server with a
-plain model on generated requests, too few to reach a daily limit.
+settings; that older data reads the same; whether an approval that names no version outlasts a
+reopening; repeated and racing requests, crashes and disk faults, including that no reader sees part
+of a proposal. src/model.tests compares the whole server with a plain model on generated requests, too
+few to reach a daily limit.
 
-The list holds up to 5,000 rules. Each proposal, revision and approval checks all of it, and other
-writes wait meanwhile. A nearly full list took about 0.1 s for mixed rules about hosts and networks,
-and about a second for broad rules that all cross each other. The slowest lists found, of thousands
-of ranges that each reach just past the last, took 3 to 15 s. The list is checked once however many
-changes a proposal has, so 100 took about 0.02 s longer than one.
+The list holds up to 5,000 rules. Each proposal, revision, reopening and approval checks all of it,
+and other writes wait meanwhile. A nearly full list took about 0.1 s for mixed rules about hosts and
+networks, and about a second for broad rules that all cross each other. The slowest lists found, of
+thousands of ranges that each reach just past the last, took 3 to 15 s. The list is checked once
+however many changes a proposal has, so 100 took about 0.02 s longer than one.
