@@ -122,81 +122,90 @@ repeated `Idempotency-Key` and a rejection that an approval brings about cost no
 approving, declining and reading are never limited.
 
 ## What's proved, and what's tested
+Here, a change is *related* to a proposal if its rule shares traffic with one of the proposal's
+changes, or is the neighbor that gives one its place.
+
 **Proved of the saved data,** for every input and every route, including any that's added later:
-- No change leaves a shadowed rule in the list, or two rules with one id.
+- The list never has a shadowed rule, or two rules with one id.
 - The list changes only when a proposal lands, and then by all of that proposal's changes, in order,
   and nothing else. Each rule goes to the place that it names at its turn, the other rules keep their
   order, and the version goes up by one.
 - Each change that lands touches a zone, and the owner of every zone that it touches has approved.
   If a proposal alters which rule decides a packet, the owners of all zones at either end of that
   packet have approved it.
-- An approval is added only by its giver, for touched zones that they own, and doesn't carry over to
-  another revision or change. Approving again for the same zones adds nothing. Only a touched zone's
-  owner declines. Its author does neither.
-- A new approval holds a version that the list has had. No change has landed since that version
-  whose rule shares traffic with any of the proposal's changes, or gives one its place.
-- A draft or a reopening is saved only while its author's counts for the day are under both limits.
-  It adds its number of changes and its rejection's ids to them, and nothing else alters anyone's.
+- Only a touched zone's owner approves or declines a proposal, and never its author. Nobody approves
+  for someone else. An approval doesn't carry over to another revision or proposal, and approving
+  again for the same zones adds nothing.
+- An approval is saved only if the list has had its version, and no related change has landed since.
+- When a change lands, each pending proposal that it's related to loses its approvals. Any other
+  proposal that can still land would do just what it would have before to its own traffic.
 - Only its author revises, withdraws or reopens a proposal, and each new text gets the next revision
-  number. A declined proposal can't land, or be pending again, without such a revision, even if it's
-  withdrawn and reopened. A rejected one has to be revised, or withdrawn and reopened.
-- A reopening alters only a proposal's status, and may lapse all of its approvals. Unless it comes
-  back declined, it keeps no approval that names a version from before a related change. If each of
-  its approvals names a version, they lapse only for such a change.
-- When a proposal lands, each pending one that shares traffic with any of its changes, or takes a
-  place from one of their rules, loses its approvals. Any other that can still land takes the same
-  packets from the same rules as it would have before.
+  number.
+- A declined proposal has to be revised before it can be pending or land, even if it's withdrawn and
+  reopened. A rejected one has to be revised, or withdrawn and reopened.
+- A reopened proposal keeps its author, revision, changes and reason, and all of its approvals or
+  none. It keeps none if a related change has landed since a version that one of them names, unless
+  it comes back declined. If they all name a version, it loses them for no other reason.
+- Proposing, revising or reopening is saved only while its author is under both daily limits. It adds
+  its changes, and the `caught_by` ids of any rejection, to their counts. Nothing else alters those.
 - A proposal is rejected only for the reason that's saved. For shadows, that counts every shadowed
   rule, lists them all until it has named 10,000 rules as responsible, and for each one names
   exactly the earlier rules that take its traffic.
 - Each new log entry is true. It has its caller's name, its time, the next number, and the right
   proposal, revision, changes and details.
-- Each proposal, revision, withdrawal, reopening, approval, refusal, lapse, rejection and landing has
-  an entry, and so does each change to the zones, which no signed-in caller can make.
+- Each proposal, revision, withdrawal, reopening, approval, decline, lapse, rejection and landing has
+  an entry, and so does each change to the zones, which no signed-in caller can make. A request that
+  gets an HTTP error, such as 403 or 409, has no entry, and nor does an approval that adds nothing.
 - Proposals are never deleted, or edited once applied. A withdrawn one can only be reopened. Log
   entries are never edited or deleted.
 
-**Proved of approving and declining:** an answer is accepted exactly when the proposal is pending at
-the revision that the request's body names, the caller owns a touched zone and isn't its author, and,
-for an approval, the list has had the body's version and no related change has landed since. After an
-approval, a proposal is still pending only if another owner is awaited. This covers any route that
-calls `tribunal.approve` or `tribunal.decline`. One that saved an approval by itself would have to
-keep the rules above, but those can't see which revision or version a request named.
+**Proved of the functions that today's routes call:**
+- `tribunal.approve` and `tribunal.decline` accept exactly when the proposal is pending at the
+  revision that the request names, and the caller owns a touched zone and isn't its author. To
+  approve, the list also has to have had the request's version, with no related change since.
+- After an approval, a proposal is still pending only if another owner is awaited.
+- `tribunal.reopen` accepts exactly when the caller wrote the proposal, it's withdrawn, and they're
+  under both daily limits. It's left pending only if it has just passed the check below.
+- The daily limits stop only an engineer who has reached one that day, and never stop a withdrawal.
+- A proposal that passes the check against the newest order shadows no rule, and names no missing
+  one. That's as of the check: a later landing can spoil it, and it then still shows as pending.
+- The check lets the list reach 5,000 rules and no more. It gives `list_full` only if the list would
+  be longer than that after the last change.
 
-**Proved of proposing, revising and withdrawing:** the daily limits refuse a draft only if its own
-author has reached one that day, and never refuse a withdrawal.
-
-**Proved of reopening:** it's accepted exactly when the caller wrote the proposal, it's withdrawn, and
-they're under both daily limits, except that the limit on pending proposals may still refuse it. It's
-left pending only if the check below, against the newest order, says to wait for an owner.
-
-**Proved of the check** that proposing, revising, reopening and approving call: it leaves no proposal
-pending that would shadow a rule or names a missing one. It lets the list reach 5,000 rules and no
-more, and gives `list_full` only if the list would be longer than that after the last change.
-
-**Where the proofs stop.** They trust the store to save changes one at a time and to keep its
-indexes, and sign-in to name the caller. They say nothing of a request that panics or runs out of
-time, which saves nothing. They're about each change, so rows that were saved before a rule was
-written aren't checked against it, and "no shadow" and "no two rules with one id" rest on the list
-having started empty. `Traffic.has` and `Zone.is_involved_in` define which packets a rule matches and
-which are a zone's, so read those as part of the claims.
+**Where the proofs stop:**
+- A request that those functions would accept can still fail and save nothing: on sign-in or its
+  body, at the limit on pending proposals, for lack of disk, memory or time, or by a panic.
+- A new route that didn't call those functions would still have to keep the rules on saved data. But
+  those rules can't see which revision or version a request named.
+- The proofs trust the store to save changes one at a time and to keep its indexes, and sign-in to
+  name the caller.
+- They're about each write, so data that was saved before a rule was written isn't checked against
+  it. "No shadow" and "no two rules with one id" rest on the list having started empty.
+- `Traffic.has` and `Zone.is_involved_in` define which packets a rule matches and which are a zone's,
+  so read those as part of the claims.
 
 **Checked on every write, and not proved:** the log tells each thing about a proposal once, and in
 order, and an engineer has at most 1,000 pending proposals.
 
-**Only tested:** reading and showing addresses, protocols and ports, and the rest of the JSON; that
-what's saved is the changes or the version that was sent, with the right id for each `#N`, and an
-answer goes to the proposal in its path; that a removed rule's id isn't given again; that a valid
-proposal, revision or withdrawal is accepted; each refusal's status, code and message, including
-which proposal `stale_version` names; that replies, lists and the log's pages show what's saved; that
-a proposal is checked as soon as it's made or revised; how long a check takes; sign-in, roles and
-settings; that older data reads the same; whether an approval that names no version outlasts a
-reopening; repeated and racing requests, crashes and disk faults, including that no reader sees part
-of a proposal. src/model.tests compares the whole server with a plain model on generated requests, too
-few to reach a daily limit.
+**Only tested:**
+- Reading and showing addresses, protocols, ports and the rest of the JSON. Sign-in, roles and
+  settings, including that the saved zones are those in the operator's file.
+- That a valid request is accepted, acts on the proposal in its path, and saves the changes or the
+  version that was sent, with the right id for each `#N`. That a removed rule's id isn't given again.
+- That a proposal is checked each time it's made, revised or approved, even while it still waits for
+  owners, and how long that takes.
+- Each HTTP error's status, code and message, including which proposal `stale_version` names.
+- That replies, lists and the log's pages show what's saved.
+- That older data reads the same, and whether an approval that names no version outlasts a reopening.
+- Repeated and racing requests, crashes and disk faults, including that no reader sees part of a
+  proposal.
+
+src/model.tests compares the whole server with a plain model on generated requests, too few to reach
+a daily limit.
 
 The list holds up to 5,000 rules. Each proposal, revision, reopening and approval checks all of it,
 and other writes wait meanwhile. A nearly full list took about 0.1 s for mixed rules about hosts and
-networks, and about a second for broad rules that all cross each other. The slowest lists found, of
-thousands of ranges that each reach just past the last, took 3 to 15 s. The list is checked once
-however many changes a proposal has, so 100 took about 0.02 s longer than one.
+networks, and about a second for broad rules that all cross each other. Thousands of rules for pairs
+of networks, followed by thousands of broad ones, took 4 to 9 s. A list that was built to be slow
+passed the limit of 60 s, and got 503 (see REVIEWS.md). The list is checked once however many changes
+a proposal has, so 100 took about 0.02 s longer than one.
