@@ -43,3 +43,41 @@
 5. **README.md doesn't give the server library's limits on `Idempotency-Key`.** An owner's approval
    got 429 `too_many` after 100,000 fresh keys, though nobody else was stopped. The library's manual
    also says that a key lasts a day, so a later repeat would propose again. That wasn't tried.
+
+## 2027-01-07, a second review, of 6c26a9a
+**No bug found.** This one looked where the first didn't, and adds three gaps to its five.
+
+### What was tried, on the built server
+- **Upgrades.** 25 random histories were begun on the first build (27fce05) and carried on to this
+  one, about half of them by way of 9e2c653 and df61602. All read the same after each upgrade. Then
+  2,565 reopenings were judged from the log alone, and each kept or lost the right approvals, or came
+  back declined. 122 of them had approvals that name no version.
+- **A long history,** of 470,000 log entries and 2,000 zones. `?by=` took 0.1 s, `?waiting_for=` 3 s
+  and a restart 5 s.
+- **Running out of room.** Memory was filled until writes got 507, and the server was then restarted
+  with the same limit, with and without new zones. Writes were refused by a limit on file size, which
+  was then lifted. It was also killed just after it began to rewrite its journal. Nothing
+  acknowledged was lost to those refusals or kills.
+- **Slow checks,** with reads, declines, queued approvals and SIGTERM arriving during them. Reads
+  weren't held up. Four random lists of 1,000 to 5,000 rules took at most 0.3 s for a check.
+- Odd names in the token settings, odd zone files, repeated JSON fields, a null `ports`, and one
+  `Idempotency-Key` used across callers and routes.
+- In a simulated scene, the clock was set back 1,000 hours, and proposals stayed oldest first. The
+  first review's gap 5 is real: a repeated reopening did nothing after 23 hours, but after 25 it
+  reopened a proposal that its author had since withdrawn.
+
+### For the owner to decide
+6. **On a busy server, a decline can time out while a later approval lands.** Take the plainer list
+   of gap 2, where a check took 6 s, and a proposal that Olga has approved and that waits for Walt.
+   Seven engineers each propose something at once. Olga declines 1 s later, and Walt approves 5 s
+   after her. She got 503 after 30 s, and he got 200 `applied` after 43 s or more, on both tries. The
+   log shows her approval and no decline. She is told that it failed, but NOTES.md gives only the
+   limits of 60 s and 10 s on a check. Seven drafts from one engineer didn't delay her past the first.
+   Should a decline wait as long as an approval does?
+7. **A wrong `DATA` gives an empty list that looks real.** With 4,900 rules saved, a restart with
+   `DATA` mistyped gave 200 for `/healthz`, and version 0 with no rules for `GET /rules`. A firewall
+   that's loaded from that reply would lose its rules. The server library starts this way, and warns
+   in its log. With `DATA_THERE=1` it refused to start. Should README.md tell operators to set that?
+8. **"Reads still work" after a 507 can take a retry.** With `STET_MEMORY=128M` filled by 1,400
+   proposals of 100 changes, a few calls of `GET /proposals` got 503, "low on memory". Every page
+   could be read by trying again, and none was refused with 400M filled. README.md doesn't say so.
