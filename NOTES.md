@@ -1,11 +1,7 @@
 # Notes
 
 ## Open questions about the spec
-- Is it right that reopening doesn't undo a decline? Read literally, the ticket would let an author
-  withdraw a declined proposal, reopen it and land it, which breaks rule 4. So it comes back as
-  `declined`, and its author can then revise it.
-- Is it right that a reopened proposal can lose its approvals? The ticket keeps them, but that breaks
-  rule 7 if a related change has landed since they were given. So just then they lapse.
+None.
 
 ## Rules that must always hold
 1. No rule in the list is ever shadowed, however approvals race.
@@ -34,7 +30,7 @@
 12. The log shows every withdrawal and every reopening, in order.
 
 ## Other rules
-The owner has decided these five:
+The owner has decided these eight:
 - The firewall keeps IPv4 and IPv6 apart. So an IPv6 range that has the IPv4-mapped addresses inside
   it, such as `::/0`, touches no IPv4 zone and shadows no IPv4 rule.
 - The operator sets people and zones, in settings that are read at startup. No request changes them.
@@ -44,6 +40,9 @@ The owner has decided these five:
 - Pending changes have no further limit, though a landing saves all of its lapses while other writes
   wait. Lapsing 5,000 proposals of 100 changes each took 3 s and 1 GB of memory, and 12,000 took 8 s
   and 2.5 GB. If memory runs short, the request gets 503 or 507 and saves nothing.
+- Reopening doesn't undo a decline. The proposal comes back as `declined`, and can then be revised.
+- A reopened proposal's approvals lapse if a related change has landed since they were given.
+- An approval goes by its giver's name and its zones' names, so it stands if a zone's addresses change.
 
 The rest:
 - An address range may not begin or end with an IPv4-mapped IPv6 address, such as `::ffff:10.0.0.1`,
@@ -61,8 +60,7 @@ The rest:
 - A repeated approval that adds nothing leaves the first one's `version` as it was.
 - An approval of a version that the list has never had gets 400 `unknown_version` before its
   proposal is looked at.
-- An approval goes by its giver's name and its zones' names. So it stands if a zone's addresses
-  change, and counts again if the zone is handed away and then back.
+- An approval counts again if its zone is handed away and then back.
 - A pending proposal that another change has spoiled stays pending until its next approval or
   revision. One whose author has left stays pending until an owner decides it, and one that no
   longer touches a zone stays pending until its author revises or withdraws it.
