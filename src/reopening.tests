@@ -6,12 +6,12 @@ import ./scenes {
   reopen, revise, story, together, web_hosts, withdraw, with_server,
 }
 
-fn allow(ports: Str, place: Str = `"last"`) -> Text { adding(web_hosts, ports, place) }
+pub fn allow(ports: Str, place: Str = `"last"`) -> Text { adding(web_hosts, ports, place) }
 
-fn block_first(ports: Str) -> Text { allow(ports, `"first"`).replace("allow", "block") }
+pub fn block_first(ports: Str) -> Text { allow(ports, `"first"`).replace("allow", "block") }
 
 // Ed proposes it, and both owners approve. Returns the proposal's id.
-fn land(draft: Str) -> Text {
+pub fn land(draft: Str) -> Text {
   id = person("ed").post("/proposals", draft).text_at("id")
   _ = approve("olga", id)
   expect approve("walt", id).text_at("status") == "applied"
