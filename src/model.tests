@@ -32,7 +32,7 @@ type Action =
   | revise(Pick, Wish)
   | withdraw(Pick)
   | reopen(Pick)
-  | shelve(Pick, Wish?)  // Withdraws it, lands any wish, and reopens it.
+  | shelve(Pick, Wish?, Owner?)  // Any wish lands, and any owner declines, while it's withdrawn.
   | approve(Pick, Owner)
   | approve_old(Pick, Owner)
   | approve_late(Pick, Owner, Pick)  // The last is which of the older versions they read.
@@ -225,9 +225,9 @@ fn Case.lapse_if_outdated(edit self, by: Str) {
 }
 
 // Checks the status of an owner's reply, and returns whether their answer counts.
-fn Case.accepts(self, owner: Owner, revision: Int, reply: Reply, is_stale: Bool = false) -> Bool {
+fn Case.accepts(self, owner: Owner, reply: Reply, is_in_time: Bool) -> Bool {
   has_say = @request.owners().has(owner.name)
-  counts = has_say and @status == "pending" and revision == @revision and not is_stale
+  counts = has_say and is_in_time
   expect reply.status() == if counts { 200 } else if has_say { 409 } else { 403 }
   counts
 }
@@ -270,13 +270,23 @@ fn Model.approve(
   }
 
   is_stale = @landed[version..].any(lines => case.request.rests_on(lines))
-  if not case.accepts(owner, revision, reply, is_stale) { return }
+  is_in_time = case.status == "pending" and revision == case.revision and not is_stale
+  if not case.accepts(owner, reply, is_in_time) { return }
   if not case.approvers.has(owner.name) {
     case.approvers.push(owner.name)
     case.story.push("{owner} approved")
   }
 
   @hear(at, owner.name)
+}
+
+fn Model.decline(edit self, at: Int, owner: Owner) {
+  edit case = @cases[at]
+  reply = decline(owner.name, case.id, case.revision)
+  if not case.accepts(owner, reply, case.status != "applied" and not case.is_declined) { return }
+  case.is_declined = true
+  case.story.push("{owner} declined")
+  if case.status != "withdrawn" { case.status = "declined" }
 }
 
 fn Model.withdraw(edit self, at: Int) {
@@ -319,20 +329,14 @@ fn Model.act(edit self, action: Action) {
     }
     :withdraw(pick) => @withdraw(picked(@cases.size, pick) else return)
     :reopen(pick) => @reopen(picked(@cases.size, pick) else return)
-    :shelve(pick, meanwhile) => {
+    :shelve(pick, meanwhile, decliner) => {
       at = picked(@cases.size, pick) else return
       @withdraw(at)
       if meanwhile is some(wish) { @propose(wish, Owner.all) }
+      if decliner is some(owner) { @decline(at, owner) }
       @reopen(at)
     }
-    :decline(pick, owner) => {
-      at = picked(@cases.size, pick) else return
-      reply = decline(owner.name, @cases[at].id, @cases[at].revision)
-      if @cases[at].accepts(owner, @cases[at].revision, reply) {
-        @cases[at].is_declined = true
-        @conclude(at, owner.name, "declined")
-      }
-    }
+    :decline(pick, owner) => @decline(picked(@cases.size, pick) else return, owner)
     :crash => {
       kill()
       start([])

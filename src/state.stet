@@ -87,7 +87,7 @@ pub proof fn added_ids_are_new(state: State, id: Str) {
 }
 
 pub proof fn new_state_is_sound() {
-  claim State {}.has_sound_ids() and has_no_shadow(State {}.rules)
+  claim State {}.has_sound_ids() and has_no_shadow(State {}.rules) and State {}.heeds_declines()
 }
 
 // This reads one proposal at a time, since a copy of them all may not fit in a request's memory.
@@ -162,7 +162,7 @@ fn State.version_when_approved(self, id: Str) -> Int {
 
 // Returns an owner's refusal of this revision. Only the log has that once a proposal is withdrawn.
 pub fn State.refusal_of(self, id: Str, revision: Int) -> Refusal? {
-  claim (result is none) == every number: Int { @refusal_at(number, id, revision) is none }
+  claim (result is not none) == @has_declined(id, revision)
   claim if result is some(refusal) {
     any number: Int {
       @refusal_at(number, id, revision) == (refusal.by, refusal.reason)
@@ -185,6 +185,25 @@ spec fn State.refusal_at(self, number: Int, id: Str, revision: Int) -> (Text, Te
     (entry.by, remark.reason)
   } else {
     none
+  }
+}
+
+pub spec fn State.has_declined(self, id: Str, revision: Int) -> Bool {
+  any number: Int { @refusal_at(number, id, revision) is not none }
+}
+
+// A revision that the log shows as declined has been replaced, or is declined or withdrawn. So it
+// hasn't landed, and isn't waiting to.
+pub spec fn State.heeds_declines(self) -> Bool {
+  every number: Int {
+    if @log.row(number) is some(entry)
+        and entry.event is :declined(_)
+        and entry.subject is some(subject) {
+      @proposals.row(subject.proposal) is some(proposal)
+        and (subject.revision < proposal.revision
+          or (subject.revision == proposal.revision
+            and proposal.status is :declined(_) | :withdrawn))
+    }
   }
 }
 
@@ -216,6 +235,11 @@ pub State is saved_state.Stored {
     if not tx.skips_proof {
       proved require rules == before.rules or has_no_shadow(rules)
       proved require if before.has_sound_ids() { after.has_sound_ids() }
+    }
+
+    // Once an owner has declined a revision, it never lands. This isn't run either.
+    if not tx.skips_proof {
+      proved require if before.heeds_declines() { after.heeds_declines() }
     }
 
     // A saved outcome is right for the list and the zones as they were. This isn't run either.

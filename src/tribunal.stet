@@ -157,6 +157,7 @@ pub fn approve(edit state: State, tx: Tx, id: Str, revision: Int, version: Int) 
   claim succeeds
     == (may_decide(old state, tx.user_id, id, revision)
       and (old state).proposals.row(id) is some(was)
+      and was.status is :pending
       and (old state).is_fresh(version, was.bundle))
 
   // The approval is saved, and the proposal waits only if another is needed.
@@ -231,8 +232,19 @@ fn stale_version(current: Int, related_id: Str) -> error.Error {
 
 // Any owner with a say can stop a proposal until it lands, even one that they've approved.
 pub fn decline(edit state: State, tx: Tx, id: Str, revision: Int, reason: Reason) {
-  claim succeeds == may_decide(old state, tx.user_id, id, revision)
-  claim if succeeds { state.proposals.row(id)?.status is some(:declined(_)) }
+  claim succeeds
+    == (may_decide(old state, tx.user_id, id, revision)
+      and (old state).proposals.row(id) is some(was)
+      and was.status is not :applied(_) | :declined(_)
+      and not (old state).has_declined(id, revision))
+
+  // `State.rules` sees to it that the revision then never lands.
+  claim if succeeds { state.has_declined(id, revision) }
+  claim if succeeds {
+    (old state).proposals.row(id) is some(was)
+      and state.proposals.row(id) is some(now)
+      and if was.status is :withdrawn { now == was } else { now.status is :declined(_) }
+  }
 
   var proposal = error.found(state.proposals.get(id))
   _ = zones_to_answer_for(state, tx.user_id, proposal, revision)
@@ -241,10 +253,9 @@ pub fn decline(edit state: State, tx: Tx, id: Str, revision: Int, reason: Reason
   state.proposals.put(id, proposal)
 }
 
-// The proposal is pending at the revision that the owner read, and they have a say in it.
+// The proposal is at the revision that the owner read, and they have a say in it.
 spec fn may_decide(state: State, owner: Str, id: Str, revision: Int) -> Bool {
   state.proposals.row(id) is some(proposal)
-    and proposal.status is :pending
     and proposal.revision == revision
     and proposal.author != owner
     and any zone in state.zones {
