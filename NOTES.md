@@ -8,8 +8,8 @@ None.
 2. A proposal is rejected for a shadow only if there really is one, and the rules that it names
    are the ones that take the traffic.
 3. Nothing changes what happens to my zone's traffic unless I approved it.
-4. My approval counts only for the revision that I named, and nobody can give it for me. A change
-   that I declined doesn't land unless its author revises it, and approvals start again.
+4. My approval counts only for the revision that I named, and nobody can give it for me. Until a
+   revision lands, I can decline it if it touches my zone, and then it never lands.
 5. A change lands once, at the place that was asked for, and leaves the other rules as they were.
    Its proposal makes the list's next version, and no two rules in the list share an id.
 6. An auditor can always see who approved what. All that happens is in the record, all that's in the
@@ -53,7 +53,6 @@ The rest:
 - Each person has one role, and each zone has one owner. The server won't start if two roles share a
   name or a token, two zones share a name, or a zone's owner has no token.
 - Nobody approves or declines their own proposal, even after becoming an owner.
-- Any owner of a touched zone can decline a pending proposal, even after approving it.
 - Approving twice adds nothing, unless the owner has since been given another touched zone, but it
   checks the proposal again. That's also how to land one whose last awaited zone the operator has
   removed.

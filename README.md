@@ -97,6 +97,11 @@ author may revise or withdraw it unless it's applied or withdrawn. **Approvals h
 after any revision, and when another change lands whose rule shares traffic with one of this
 proposal's, or is the neighbor that gives its place. A zone's new owner has to approve for themselves.
 
+**An owner can decline a revision until it lands,** even after approving it, and even while it's
+rejected or withdrawn. A rejected proposal becomes `declined`. A withdrawn one stays `withdrawn`, and
+only the log shows the decline until it's reopened. A proposal that's applied, or whose current
+revision is already declined, gets 409 `not_pending`. Otherwise another revision gets `stale_revision`.
+
 **Reopening a withdrawn proposal** lets it carry on with its id, revision, changes, reason and
 approvals. It's checked at once, so it may be pending, be rejected, or land if no owner is awaited.
 The log gets a `reopened` entry, and then any for the outcome. A proposal that isn't withdrawn gets
@@ -141,8 +146,8 @@ changes, or is the neighbor that gives one its place.
   proposal that can still land would do just what it would have before to its own traffic.
 - Only its author revises, withdraws or reopens a proposal, and each new text gets the next revision
   number.
-- A declined proposal has to be revised before it can be pending or land, even if it's withdrawn and
-  reopened. A rejected one has to be revised, or withdrawn and reopened.
+- A revision that's been declined is never again pending, and never lands, even if it's withdrawn and
+  reopened. A rejected proposal lands only after it's revised, or withdrawn and reopened.
 - A reopened proposal keeps its author, revision, changes and reason, and all of its approvals or
   none. It keeps none if a related change has landed since a version that one of them names, unless
   it comes back declined. If they all name a version, it loses them for no other reason.
@@ -156,13 +161,15 @@ changes, or is the neighbor that gives one its place.
 - Each proposal, revision, withdrawal, reopening, approval, decline, lapse, rejection and landing has
   an entry, and so does each change to the zones, which no signed-in caller can make. A request that
   gets an HTTP error, such as 403 or 409, has no entry, and nor does an approval that adds nothing.
-- Proposals are never deleted, or edited once applied. A withdrawn one can only be reopened. Log
-  entries are never edited or deleted.
+- Proposals are never deleted, or edited once applied. A withdrawn one is altered only by
+  reopening it. Log entries are never edited or deleted.
 
 **Proved of the functions that today's routes call:**
-- `tribunal.approve` and `tribunal.decline` accept exactly when the proposal is pending at the
-  revision that the request names, and the caller owns a touched zone and isn't its author. To
-  approve, the list also has to have had the request's version, with no related change since.
+- `tribunal.approve` accepts exactly when the proposal is pending at the revision that the request
+  names, the caller owns a touched zone and isn't its author, and the list has had the request's
+  version, with no related change since.
+- `tribunal.decline` accepts exactly when such a caller names the current revision, and that has
+  neither landed nor been declined. The log then has the decline.
 - After an approval, a proposal is still pending only if another owner is awaited.
 - `tribunal.reopen` accepts exactly when the caller wrote the proposal, it's withdrawn, and they're
   under both daily limits. It's left pending only if it has just passed the check below.

@@ -2,7 +2,7 @@
 // things: that each entry tells of something that happened, and that nothing happens without one.
 import ./audit { Entry, Event, ZoneList }
 import ./proposal { Proposal }
-import ./proposal_rules { is_reopened, is_rewritten, stands }
+import ./proposal_rules { has_say, is_reopened, is_rewritten, stands }
 import ./state { State }
 
 pub spec fn logs_truly(before: State, after: State) -> Bool {
@@ -20,7 +20,10 @@ pub fn is_true(entry: Entry, before: State, after: State) -> Bool {
 
   was = before.proposals.get(subject.proposal)
   now = after.proposals.get(subject.proposal) else return false
-  if was == now or subject.revision != now.revision or subject.bundle != now.bundle { return false }
+  if subject.revision != now.revision or subject.bundle != now.bundle { return false }
+  if was == now {
+    return declines_withdrawn(entry, subject.proposal, now, before)
+  }
 
   match entry.event {
     :zones_set(_) => false
@@ -49,6 +52,15 @@ pub fn is_true(entry: Entry, before: State, after: State) -> Bool {
     :rejected(grounds) => now.status == :rejected(grounds.rejection)
     :applied(made) => now.status == :applied(made.version)
   }
+}
+
+// This is the one thing that can happen to a proposal without altering it. Its entry is all there
+// is to show for it, so that has to be from an owner with a say, and the first for this revision.
+fn declines_withdrawn(entry: Entry, id: Str, proposal: Proposal, before: State) -> Bool {
+  entry.event is :declined(_)
+    and proposal.status is :withdrawn
+    and before.zones.any(zone => has_say(entry.by, zone, proposal))
+    and before.refusal_of(id, proposal.revision) is none
 }
 
 // The proposal `id` has just landed, and may alter what `waiting` would do.

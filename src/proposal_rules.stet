@@ -39,12 +39,14 @@ pub fn is_numbered_in_order(was: Proposal?, now: Proposal) -> Bool {
 }
 
 // A proposal that's declined or rejected keeps its approvals for the record, so it stays as it
-// is until it's withdrawn, or gets a new revision, which has none.
+// is until it's withdrawn, or gets a new revision, which has none. A rejected one may be declined.
 pub fn stays_stopped(was: Proposal?, now: Proposal) -> Bool {
   earlier = was else return true
+  is_still_stopped =
+    now.status is :withdrawn or (earlier.status is :rejected(_) and now.status is :declined(_))
   earlier.status is :pending | :withdrawn
     or is_rewritten(was, now)
-    or (now.status is :withdrawn and now.approvals == earlier.approvals)
+    or (is_still_stopped and now.approvals == earlier.approvals)
 }
 
 // A single change's rule has its proposal's id. Those of a list have different ids, which each
@@ -100,6 +102,6 @@ pub fn is_declined_by_owner(now: Proposal, caller: Str, zones: [Zone]) -> Bool {
   refusal.by == caller and zones.any(zone => has_say(caller, zone, now))
 }
 
-fn has_say(person: Str, zone: Zone, proposal: Proposal) -> Bool {
+pub fn has_say(person: Str, zone: Zone, proposal: Proposal) -> Bool {
   person == zone.owner and person != proposal.author and zone.is_touched_by_any(proposal.bundle)
 }

@@ -3,7 +3,7 @@ import tasks
 import server/scenarios { Reply }
 import ./scenes {
   adding, approve, before, land, look_up, moving, order, outside, pending, person, revise, story,
-  removing, reopen, together, web, withdraw, with_server,
+  decline, removing, reopen, together, web, withdraw, with_server,
 }
 
 // Each of these is fine alone, but together they would shadow the rule for 0-199.
@@ -156,6 +156,23 @@ test "a reopening that races a related change never keeps its approval" with sce
     expect statuses[0] == 200 and statuses[1..].sorted() == [200, 409]
     expect look_up(id).text_at("status") == "pending" and look_up(id).int_at("approvals.size") == 0
     expect story(id).count("reopened") == 1 and story(id).count("approvals_lapsed") == 1
+  })
+}
+
+test "a decline that races a reopening either stops it from landing, or is told that it's too late"
+    with scenarios {
+  with_server(() => {
+    ids = two_halves()
+    for id in ids { _ = approve("olga", id) }
+    _ = withdraw(ids[1])
+    _ = land(removing(ids[0]))
+
+    statuses = simulate(only: [], () => tasks.map_index(2, i => {
+      (if i == 0 { decline("olga", ids[1]) } else { reopen(ids[1]) }).status()
+    }))
+
+    outcome = (statuses[0], statuses[1], look_up(ids[1]).text_at("status"), order().has(ids[1]))
+    expect outcome == (200, 200, "declined", false) or outcome == (409, 200, "applied", true)
   })
 }
 

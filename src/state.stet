@@ -433,10 +433,11 @@ pub State is saved_state.Stored {
     kept_logged = tx.keeps_rule("all that happens to a proposal is in the log", is_logged)
     proved require kept_logged
 
-    is_once = proposals.all_changes(
-      before.proposals,
-      (id, _, _) => is_told_once(new_entries(id, before, after)),
-    )
+    is_once = log.all_changes(before.log, (_, _, now) => {
+      subject = now?.subject else return true
+      is_told_once(new_entries(subject.proposal, before, after))
+    })
+
     tx.guard_rule("the log tells each thing once, and in order", is_once)
 
     kept_zones =

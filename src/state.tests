@@ -211,6 +211,38 @@ test "a reopening neither undoes a decline nor makes one" {
   expect as_her_own.contains("only of what happened")
 }
 
+// Logs that "p" was declined, and does nothing else.
+fn log_decline(edit state: State, by: Str, revision: Int = 1) {
+  subject = Subject { proposal: "p", revision, bundle: adding(80) }
+  entry = Entry { at: Moment.epoch(), by, subject, event: :declined(Remark { reason: "" }) }
+  state.log.insert(state.log.size() + 1, entry)
+}
+
+test "an entry alone declines only a withdrawn revision, once, for an owner with a say" {
+  start = shelved(half_approved())
+  expect broken("walt", it => log_decline(edit it, "walt"), copy start) == ""
+  expect broken("walt", it => for _ in 0..2 { log_decline(edit it, "walt") }, copy start)
+    .contains("once")
+
+  var declined = copy start
+  log_decline(edit declined, "olga")
+  refusals = [
+    broken("walt", it => log_decline(edit it, "walt"), declined),
+    broken("walt", it => log_decline(edit it, "walt"), half_approved()),
+    broken("walt", it => log_decline(edit it, "walt"), stopped_as(:rejected(:list_full))),
+    broken("walt", it => log_decline(edit it, "walt", 2), copy start),
+    broken("nina", it => log_decline(edit it, "nina"), copy start),
+    broken("eve", it => log_decline(edit it, "eve"), copy start),
+  ]
+
+  expect refusals.all(refusal => refusal.contains("only of what happened"))
+}
+
+test "a declined proposal isn't declined again" {
+  start = stopped_as(:declined(Refusal { by: "walt", reason: "" }))
+  expect broken("olga", it => decline_as(edit it, "olga"), start).contains("waits for its author")
+}
+
 fn approve_for(edit state: State, by: Str, zones: [Text]) {
   tamper(edit state, it => it.approvals.push(Approval { by, zones, at: Moment.epoch() }))
 }
@@ -343,6 +375,7 @@ table Act   | by: Str | entries: Int {
   reopen    | "eve"   | 1
   outdate   | "eve"   | 3
   decline   | "walt"  | 1
+  overrule  | "walt"  | 1
   land      | "walt"  | 3
 }
 
@@ -350,6 +383,7 @@ fn Act.start(self) -> State {
   state = with_rival(adding(80, "q"))
   match self {
     :reopen => shelved(state)
+    :overrule => stopped_as(:rejected(:list_full))
     :outdate => with_rival_landed(shelved(state))
     else => state
   }
@@ -365,7 +399,7 @@ fn Act.run(self, edit state: State) {
     :withdraw => tribunal.withdraw(edit state, tx, "p")
     :reopen => eve_reopens(edit state)
     :outdate => eve_reopens(edit state)  // Its approval lapses, and then it's rejected.
-    :decline => tribunal.decline(edit state, tx, "p", 1, "why")
+    :decline | :overrule => tribunal.decline(edit state, tx, "p", 1, "why")
     :land => tribunal.approve(edit state, tx, "p", 1, 0)  // The rival's approval lapses too.
   }
 }

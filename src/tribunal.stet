@@ -200,7 +200,9 @@ pub fn approve(edit state: State, tx: Tx, id: Str, revision: Int, version: Int) 
   }
 
   var proposal = error.found(state.proposals.get(id))
-  zones = zones_to_answer_for(state, tx.user_id, proposal, revision)
+  zones = zones_to_answer_for(state, tx.user_id, proposal)
+  if proposal.status is not :pending { fail not_pending(proposal.status.stage()) }
+  require_revision(proposal, revision)
   if state.newest_related(version, proposal.bundle) is some(related) {
     fail stale_version(state.version, related)
   }
@@ -230,7 +232,8 @@ fn stale_version(current: Int, related_id: Str) -> error.Error {
   error.conflict(message, code: "stale_version")
 }
 
-// Any owner with a say can stop a proposal until it lands, even one that they've approved.
+// Any owner with a say can stop a revision until it lands, even one that they've approved. That
+// includes one that's rejected or withdrawn, since its author could reopen it.
 pub fn decline(edit state: State, tx: Tx, id: Str, revision: Int, reason: Reason) {
   claim succeeds
     == (may_decide(old state, tx.user_id, id, revision)
@@ -247,9 +250,15 @@ pub fn decline(edit state: State, tx: Tx, id: Str, revision: Int, reason: Reason
   }
 
   var proposal = error.found(state.proposals.get(id))
-  _ = zones_to_answer_for(state, tx.user_id, proposal, revision)
-  proposal.status = :declined(Refusal { by: tx.user_id, reason })
+  _ = zones_to_answer_for(state, tx.user_id, proposal)
+  if proposal.status is :applied(_) | :declined(_) { fail not_pending(proposal.status.stage()) }
+  if state.refusal_of(id, proposal.revision) is not none { fail not_pending(:declined) }
+  require_revision(proposal, revision)
   record(edit state, tx, id, proposal, :declined(Remark { reason }))
+
+  // A withdrawn proposal stays so, and a reopening finds the decline in the log.
+  if proposal.status is :withdrawn { return }
+  proposal.status = :declined(Refusal { by: tx.user_id, reason })
   state.proposals.put(id, proposal)
 }
 
@@ -264,7 +273,7 @@ spec fn may_decide(state: State, owner: Str, id: Str, revision: Int) -> Bool {
 }
 
 // Returns the names of the owner's zones that the proposal touches. Fails if they have no say.
-fn zones_to_answer_for(state: State, owner: Str, proposal: Proposal, revision: Int) -> List<Text> {
+fn zones_to_answer_for(state: State, owner: Str, proposal: Proposal) -> List<Text> {
   zones =
     state.zones.filter(zone => zone.owner == owner and zone.is_touched_by_any(proposal.bundle))
   if zones.is_empty() {
@@ -276,15 +285,17 @@ fn zones_to_answer_for(state: State, owner: Str, proposal: Proposal, revision: I
     fail error.forbidden("You can't decide on your own proposal.", code: "own_proposal")
   }
 
-  if proposal.status is not :pending {
-    fail error.conflict("The proposal is {proposal.status.stage()}.", code: "not_pending")
-  }
+  zones.map(zone => copy zone.name)
+}
 
+fn not_pending(stage: Stage) -> error.Error {
+  error.conflict("The proposal is {stage}.", code: "not_pending")
+}
+
+fn require_revision(proposal: Proposal, revision: Int) {
   if proposal.revision != revision {
     fail error.conflict("The proposal is at revision {proposal.revision}.", code: "stale_revision")
   }
-
-  zones.map(zone => copy zone.name)
 }
 
 // Hears a new proposal or revision, and counts it against its author.

@@ -1,7 +1,7 @@
 // test/old_store/ was written by the last build in which a proposal had just one change. It has a
 // proposal in each status, and that build's replies to the three reads below.
 import server/scenarios { kill, start }
-import ./scenes { approve, person, reopen, story, withdraw, with_server_on }
+import ./scenes { approve, decline, person, reopen, story, withdraw, with_server_on }
 
 const old_files: [(Str, [u8])] = embed "../test/old_store/disk/"
 const old_replies: Str = embed "../test/old_store/replies.jsonl"
@@ -30,6 +30,16 @@ test "a proposal that was withdrawn by an older build can be reopened" with scen
     kill()
     start([])
     expect story(id) == "eve proposed, eve withdrawn, eve reopened, olga approved, olga applied"
+  })
+}
+
+test "a proposal that an older build rejected or withdrew can be declined" with scenarios {
+  status = each("rejected", "withdrawn")
+  with_server_on(old_files, () => {
+    id = person("aud").get("/proposals?status={status}").text_at("proposals.0.id")
+    expect decline("olga", id).status() == 200
+    if status == "rejected" { _ = withdraw(id) }
+    expect reopen(id).text_at("declined.by") == "olga"
   })
 }
 
