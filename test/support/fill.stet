@@ -8,10 +8,11 @@ import web
 
 const token_end = "-0123456789abcdef"
 
-data Report { count: Int = 0, code: Text }
-data Answer is Json { id: Text, status: Text, rejection: Report? = none }
-data Listed { id: Text }
-data Rules is Json { rules: List<Listed> }
+pub data Shadow { rule: Text, caught_by: List<Text> }
+pub data Report { count: Int = 0, code: Text, shadows: List<Shadow> = [] }
+pub data Answer is Json { id: Text, status: Text, rejection: Report? = none }
+pub data Listed { id: Text }
+pub data Rules is Json { version: Int, rules: List<Listed> }
 data Proposals is Json { proposals: List<Listed> }
 
 // Besides Eve, there's an engineer for each team and seat, such as a1.
@@ -29,7 +30,7 @@ fn engineer_tokens() -> Setting {
   tokens
 }
 
-fn start() -> exec.Child {
+pub fn start() -> exec.Child {
   program = settings.program("PROGRAM") else panic("PROGRAM isn't set")
   options = exec.Start {
     output: :pipe,
@@ -50,12 +51,13 @@ fn start() -> exec.Child {
   server
 }
 
-fn client(name: Str) -> web.Client {
+pub fn client(name: Str) -> web.Client {
   url = settings.url("URL") else panic("URL isn't set")
-  web.Client { site: web.site(url), auth: web.bearer_from_secret("{name}{token_end}", url) }
+  auth = web.bearer_from_secret("{name}{token_end}", url)
+  web.Client { site: web.site(url), auth, timeout: 5m }
 }
 
-fn blocking(source: Str, destination: Str, ports: Str, place: Str) -> Text {
+pub fn blocking(source: Str, destination: Str, ports: Str, place: Str) -> Text {
   rule = json.object()
     .put("action", "block")
     .put("source", source)
@@ -66,7 +68,7 @@ fn blocking(source: Str, destination: Str, ports: Str, place: Str) -> Text {
 }
 
 // `field` is "change" or "changes", and `value` is its JSON.
-fn send_draft(field: Str, value: Str, author: Str = "eve") -> Answer {
+pub fn send_draft(field: Str, value: Str, author: Str = "eve") -> Answer {
   draft: Text = "\{\"{field}\":{value},\"reason\":\"{"r".repeat(2_000)}\"}"
   client(author).post_json<Answer>("/proposals", draft)
 }
@@ -75,7 +77,7 @@ fn propose(source: Str, destination: Str, ports: Str, place: Str) -> Answer {
   send_draft("change", blocking(source, destination, ports, place))
 }
 
-fn approve(id: Str, version: Int, owner: Str = "olga") -> Answer {
+pub fn approve(id: Str, version: Int, owner: Str = "olga") -> Answer {
   client(owner).post_json<Answer>(
     "/proposals/{id}/approve",
     json.object().put("revision", 1).put("version", version).finish(),
