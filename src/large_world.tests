@@ -53,3 +53,22 @@ pub fn Band.along(self, direction: Direction, gap: Int) -> List<Traffic> {
     Traffic { ..all_traffic, sources: spans[0], destinations: spans[1], ports: spans[2] }
   })
 }
+
+// These have no shadow, but a long search is needed to show that of each of their last 2,400 rules.
+pub type HardList = pairs | nested | nested_without_first
+
+fn box(sources: (Int, Int), destinations: (Int, Int), ports: (Int, Int) = (0, 65_535)) -> Traffic {
+  spans = [sources, destinations, ports].map(((first, last)) => Span { first, last })
+  Traffic { ..all_traffic, sources: spans[0], destinations: spans[1], ports: spans[2] }
+}
+
+pub fn HardList.traffics(self) -> List<Traffic> {
+  match self {
+    :pairs => List.filled_by(2_500, n => box((n / 50, n / 50), (n % 50, n % 50)))
+      + List.filled_by(2_400, n => box((0, 63), (0, 63), (n + 1, n + 1)))
+    :nested => [box((0, 499), (0, 499), (1, 2_400))] + HardList.nested_without_first.traffics()
+    :nested_without_first => List.filled_by(500, n => box((0, n), (0, 499 - n)))
+      + List.filled_by(499, n => box((n + 1, 499), (499 - n, 499)))
+      + List.filled_by(2_400, n => box((0, 499), (0, 500), (n + 1, n + 1)))
+  }
+}

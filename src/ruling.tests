@@ -1,7 +1,9 @@
-import ./large_world { quickly }
+import ./large_world { HardList, quickly }
 import ./notation { WrittenRule }
-import ./rule_list { Change, Step }
+import ./rule_list { Change, Place, Step }
 import ./shadows { Shadow }
+import ./small_world { SmallTraffic, all_packets, matches }
+import ./traffic { Traffic }
 
 fn rule(id: Str, source: Str, destination: Str, ports: Str = "any") -> Rule {
   written = json.object()
@@ -114,4 +116,99 @@ test "a broad rule in the middle of a long list is rejected quickly, naming all 
   shadows = below.map(it => Shadow { rule: it.id, caught_by: ["new"] })
   expect quickly(() => rule_on(bundle, [], rules, nested_zones()))
     == :reject(:shadowed(Report { count: 800, shadows }))
+}
+
+// Every address is in one of these.
+fn wide_zones() -> List<Zone> {
+  json.decode<List<Zone>>(
+    `[{"name":"v4","addresses":"0.0.0.0/0","owner":"olga"},{"name":"v6","addresses":"::/0","owner":"olga"}]`
+  )
+}
+
+fn numbered(traffics: [Traffic]) -> List<Rule> {
+  List.filled_by(traffics.size, at => Rule { id: "{at}", action: :block, traffic: traffics[at] })
+}
+
+type Spot = first | last | near_the_end
+type Depth = Int where 0 <= it <= 60
+type Harmless = add(Spot) | move(Spot) | remove(Depth)
+type HarmlessChanges = List<Harmless> where 1 <= it.size <= 50
+
+// It shares no traffic with any other.
+fn lone_rule(port: Int) -> Rule { rule("lone {port}", "10.1.0.1", "8.8.8.8", "{port}") }
+
+test "removals, and rules that share no traffic, are checked quickly on the hardest lists" (
+  list: HardList,
+  plans: HarmlessChanges,
+) {
+  set_time_limit(5m)
+  rules = numbered(list.traffics()) + List.filled_by(50, n => lone_rule(n))
+  bundle = together(List.filled_by(plans.size, at => {
+    (changed, spot) = match plans[at] {
+      :add(spot) => (lone_rule(50 + at), spot)
+      :move(spot) => (lone_rule(at), spot)
+      :remove(depth) => return alone(rules[50 * depth + at], :remove)
+    }
+
+    place: Place = match spot {
+      :first => :first
+      :last => :last
+      :near_the_end => :before("3333")
+    }
+
+    alone(changed, if plans[at] is :add(_) { :add(place) } else { :move(place) })
+  }))
+
+  expect quickly(() => rule_on(bundle, [], rules, wide_zones())) == :wait
+}
+
+// The shadows that are found by sending every packet of the small world down the list.
+fn shadows_by_trial(rules: [Rule]) -> List<Shadow> {
+  rules.filter_map(victim => {
+    winners = all_packets()
+      .filter(packet => matches(victim.traffic, packet))
+      .filter_map(packet => rules.first_where(it => matches(it.traffic, packet))?.id)
+    caught_by = rules.map(it => copy it.id).filter(id => winners.has(id))
+    if caught_by.has(victim.id) { none } else { Shadow { rule: victim.id, caught_by } }
+  })
+}
+
+// `to` is the rule that it goes before, or last if there's none.
+type SmallChange = add(SmallTraffic, to: u8) | move(u8, to: u8) | remove(u8)
+
+test "any changes to a sound list are rejected for exactly the shadows that they leave" (
+  smalls: List<SmallTraffic>,
+  plans: List<SmallChange>,
+) {
+  drawn = numbered(smalls.map(it => it.traffic()))
+  shadowed = shadows_by_trial(drawn).map(it => copy it.rule)
+  rules = drawn.filter(it => not shadowed.has(it.id))
+
+  var changed = copy rules, parts = List<Bundle>()
+  for number, plan in plans.first_items(4) {
+    if changed.is_empty() and plan is not :add(_, _) { continue }
+    subject = match plan {
+      :add(small, _) => Rule { id: "new {number}", action: :allow, traffic: small.traffic() }
+      :move(from, _) | :remove(from) => changed.remove(from % changed.size)
+    }
+
+    match plan {
+      :add(_, to) | :move(_, to) => {
+        at = to % (changed.size + 1)
+        place: Place = if changed.get(at) is some(next) { :before(next.id) } else { :last }
+        parts.push(alone(subject, if plan is :add(_, _) { :add(place) } else { :move(place) }))
+        changed.insert(at, subject)
+      }
+      :remove(_) => parts.push(alone(subject, :remove))
+    }
+  }
+
+  if parts.is_empty() { return }
+  shadows = shadows_by_trial(changed)
+  expect rule_on(together(parts), [], rules, wide_zones())
+    == if shadows.is_empty() {
+      :wait
+    } else {
+      :reject(:shadowed(Report { count: shadows.size, shadows }))
+    }
 }
