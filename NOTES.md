@@ -80,8 +80,6 @@ The rest:
 - The daily counts go by an engineer's name and the server's clock. A clock that's set back to an
   earlier day finds that day's counts as they were left. If both limits are reached, the 429 names
   the one on drafts.
-- A check that takes over 60 s gets 503, and saves nothing. So does one of over 10 s if another write
-  is waiting, which then goes first.
 - A rejection counts every shadowed rule, but stops listing them once it has named 10,000 rules as
   responsible.
 - The log also records each change to the zones.

@@ -187,7 +187,8 @@ changes, or is the neighbor that gives one its place.
 - The proofs trust the store to save changes one at a time and to keep its indexes, and sign-in to
   name the caller.
 - They're about each write, so data that was saved before a rule was written isn't checked against
-  it. "No shadow" and "no two rules with one id" rest on the list having started empty.
+  it. "No shadow" and "no two rules with one id" rest on the list having started empty, and so does a
+  check's finding every shadow. "A declined revision never lands" rests on the same for the log.
 - `Traffic.has` and `Zone.is_involved_in` define which packets a rule matches and which are a zone's,
   so read those as part of the claims.
 
@@ -210,9 +211,17 @@ order, and an engineer has at most 1,000 pending proposals.
 src/model.tests compares the whole server with a plain model on generated requests, too few to reach
 a daily limit.
 
-The list holds up to 5,000 rules. Each proposal, revision, reopening and approval checks all of it,
-and other writes wait meanwhile. A nearly full list took about 0.1 s for mixed rules about hosts and
-networks, and about a second for broad rules that all cross each other. Thousands of rules for pairs
-of networks, followed by thousands of broad ones, took 4 to 9 s. A list that was built to be slow
-passed the limit of 60 s, and got 503 (see REVIEWS.md). The list is checked once however many changes
-a proposal has, so 100 took about 0.02 s longer than one.
+## How long a check takes
+The list holds up to 5,000 rules, and other writes wait while a proposal, a revision, a reopening or
+an approval is checked. A check searches only the rules that share traffic with one that the proposal
+adds or moves, since no other can become shadowed.
+
+**So on any list it takes under a second if each change is a removal, or adds or moves a rule that
+shares no traffic with any other.** On a nearly full list, one such change took 0.005 s, and 100 took
+0.015 s. That leaves out waiting for other writes, and a landing's lapses (see NOTES.md).
+
+**Other checks may still run out of time,** and then get 503 and save nothing. The limit is 60 s, or
+10 s if another write is waiting. Searching all of a nearly full list took about 0.1 s for mixed rules
+about hosts and networks, and about a second for broad rules that all cross each other. Thousands of
+rules for pairs of networks, followed by thousands of broad ones, took 4 to 9 s, and a list that was
+built to be slow passed the limit. A rule is searched once, however many changes a proposal has.

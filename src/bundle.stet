@@ -27,6 +27,11 @@ pub fn Bundle.depends_on(self, other: Bundle) -> Bool {
   @changes.any(change => other.changes.any(landed => change.depends_on(landed)))
 }
 
+// The traffic of the rules that it adds or moves.
+pub fn Bundle.placed(self) -> List<Traffic> {
+  @changes.filter_map(change => if change.step is :remove { none } else { change.rule.traffic })
+}
+
 pub spec fn Bundle.matches(self, packet: Packet) -> Bool {
   any change in @changes { change.rule.traffic.has(packet) }
 }

@@ -1,7 +1,8 @@
 // The ordered list of firewall rules, and the changes that can be made to it.
-part bundle, independence
+part bundle, independence, reach
 
 import json { Json }
+import ./shadows { decides, has_no_shadow, is_clear_away_from }
 import ./traffic { Packet, Traffic }
 
 pub type Action is Json = allow | block

@@ -1,11 +1,11 @@
 // The one decision that every proposal goes through: reject it, wait for approvals, or land it.
 import json { Json }
-import ./rule_list { Bundle, Rule, first_match }
-import ./shadows { Report, find_shadows, has_no_shadow }
+import ./rule_list { Bundle, Rule, first_match, shadows_only_near }
+import ./shadows { Report, find_shadows, has_no_shadow, is_complete }
 import ./traffic { Packet }
 import ./zones { Approval, Zone, awaited }
 
-// The whole list is rechecked while other writers wait, so it can't grow without limit.
+// The whole list may be rechecked while other writers wait, so it can't grow without limit.
 pub const max_rules = 5_000
 
 pub type Rejection =
@@ -32,9 +32,10 @@ pub spec fn has_consent(was: [Rule], now: [Rule], zones: [Zone], approvals: [App
   }
 }
 
+// This relies on `rules` having no shadow, which `State.rules` keeps true of the saved list.
 pub fn rule_on(bundle: Bundle, approvals: [Approval], rules: [Rule], zones: [Zone]) -> Ruling {
   claim if result is :land(changed) {
-    bundle.applied_to(rules) == changed and has_no_shadow(changed)
+    bundle.applied_to(rules) == changed and if has_no_shadow(rules) { has_no_shadow(changed) }
   }
 
   // Nothing lands with no approval at all.
@@ -45,7 +46,7 @@ pub fn rule_on(bundle: Bundle, approvals: [Approval], rules: [Rule], zones: [Zon
   // A proposal is held up only for the reason that's given.
   claim match result {
     :reject(:shadowed(report)) =>
-      bundle.applied_to(rules) is some(changed) and find_shadows(changed) == report
+      bundle.applied_to(rules) is some(changed) and find_shadows(changed, bundle.placed()) == report
     :reject(:missing_rule) => bundle.applied_to(rules) is none
     :reject(:no_zone) => any change in bundle.changes {
       every zone in zones { not zone.is_touched_by(change.rule.traffic) }
@@ -59,7 +60,8 @@ pub fn rule_on(bundle: Bundle, approvals: [Approval], rules: [Rule], zones: [Zon
 
   changed = bundle.applied_to(rules) else return :reject(:missing_rule)
   if changed.size > max_rules { return :reject(:list_full) }
-  if find_shadows(changed) is some(report) { return :reject(:shadowed(report)) }
+  proof shadows_only_near(bundle, rules)
+  if find_shadows(changed, bundle.placed()) is some(report) { return :reject(:shadowed(report)) }
   if not bundle.changes.all(change => zones.any(zone => zone.is_touched_by(change.rule.traffic))) {
     return :reject(:no_zone)
   }
@@ -73,13 +75,19 @@ pub proof fn ruling_is_fair(bundle: Bundle, approvals: [Approval], rules: [Rule]
   claim if rule_on(bundle, approvals, rules, zones) returns ruling {
     match ruling {
       // Owners aren't asked about a change that couldn't land.
-      :wait => bundle.applied_to(rules) is some(changed) and has_no_shadow(changed)
+      :wait => bundle.applied_to(rules) is some(changed)
+        and if has_no_shadow(rules) { has_no_shadow(changed) }
+      // No shadow goes unreported, though only part of the list was searched.
+      :reject(:shadowed(report)) => bundle.applied_to(rules) is some(changed)
+        and if has_no_shadow(rules) { is_complete(report, changed) }
       // A full list takes no more rules, but those in it can still be moved or removed.
       :reject(:list_full) => rules.size + bundle.changes.sum(change => change.growth()) > 5_000
       :land(changed) => changed.size <= 5_000
       :reject(_) => true
     }
   }
+
+  shadows_only_near(bundle, rules)
 }
 
 // Bundling gets nothing past an owner: each change has all the approvals that it would need alone.

@@ -54,28 +54,42 @@ spec fn lists_all(shadows: [Shadow], rules: [Rule], end: Int) -> Bool {
 // more shadows once it has blamed this many.
 const enough_names = 10_000
 
-// Returns none if no rule is shadowed.
-pub fn find_shadows(rules: [Rule]) -> Report? {
-  claim (result is none) == has_no_shadow(rules)
+// Any rule that's shadowed shares some of this traffic.
+pub spec fn is_clear_away_from(rules: [Rule], placed: [Traffic]) -> Bool {
+  every at in 0..rules.size {
+    not is_shadowed(rules, at) or any traffic in placed { traffic.overlaps(rules[at].traffic) }
+  }
+}
+
+// It counts every shadowed rule, and lists them all unless it has run out of room.
+pub spec fn is_complete(report: Report, rules: [Rule]) -> Bool {
+  report.count == range_list(0, rules.size).count(at => is_shadowed(rules, at))
+    and (names_in(report.shadows) >= 10_000 or lists_all(report.shadows, rules, rules.size))
+}
+
+// Returns none if no rule is shadowed. It looks only at those that share some of the `placed`
+// traffic, since proving that one rule isn't shadowed can take a long search.
+pub fn find_shadows(rules: [Rule], placed: [Traffic]) -> Report? {
   claim if result is some(report) {
     report.shadows.size > 0 and every shadow in report.shadows {
       any at in 0..rules.size { is_shadowed(rules, at) and explains(shadow, rules, at) }
     }
   }
 
-  // It counts every shadowed rule, and lists them all unless it has run out of room.
-  claim if result is some(report) {
-    report.count == range_list(0, rules.size).count(at => is_shadowed(rules, at))
-      and (names_in(report.shadows) >= 10_000 or lists_all(report.shadows, rules, rules.size))
+  claim if is_clear_away_from(rules, placed) {
+    if result is some(report) { is_complete(report, rules) } else { has_no_shadow(rules) }
   }
 
   traffics = rules.map(rule => rule.traffic)
   var count = 0, names = 0, shadows = List<Shadow>()
   for at in 0..rules.size {
-    invariant count == range_list(0, at).count(done => is_shadowed(rules, done))
     invariant names == names_in(shadows)
-    invariant names >= enough_names or lists_all(shadows, rules, at)
+    invariant if is_clear_away_from(rules, placed) {
+      count == range_list(0, at).count(done => is_shadowed(rules, done))
+        and (names >= enough_names or lists_all(shadows, rules, at))
+    }
 
+    if not placed.any(traffic => traffic.overlaps(traffics[at])) { continue }
     if find_uncaught(traffics[at], traffics[..at]) is not none { continue }
     count += 1
     if names < enough_names {

@@ -2,10 +2,11 @@ import ./large_world { Band, Direction, all_traffic, quickly }
 import ./small_world { SmallTraffic, all_packets, matches, port_rule }
 import ./span { Span }
 
+fn find_all(rules: [Rule]) -> Report? { find_shadows(rules, rules.map(rule => rule.traffic)) }
+
 test "a rule that's only partly caught isn't shadowed" {
-  expect find_shadows([]) is none
-  expect find_shadows([port_rule("a", 0, 10), port_rule("b", 12, 20), port_rule("c", 0, 20)])
-    is none
+  expect find_all([]) is none
+  expect find_all([port_rule("a", 0, 10), port_rule("b", 12, 20), port_rule("c", 0, 20)]) is none
 }
 
 test "only the rules that take the traffic are named" {
@@ -17,7 +18,7 @@ test "only the rules that take the traffic are named" {
     port_rule("victim", 5, 15),
   ]
 
-  expect find_shadows(rules)
+  expect find_all(rules)
     == Report { count: 1, shadows: [Shadow { rule: "victim", caught_by: ["low", "high"] }] }
 }
 
@@ -28,7 +29,7 @@ test "a report that would be huge stops early, but counts every shadow" {
     port_rule("{n}", 0, 199)
   })
 
-  report = find_shadows(rules) else panic("there are shadows")
+  report = find_all(rules) else panic("there are shadows")
   expect report.count == 200 and report.shadows.size == 50
   expect report.shadows.all(shadow => shadow.caught_by.size == 200)
 }
@@ -52,7 +53,7 @@ test "the report agrees with sending every packet down the list" (smalls: List<S
     }
   }
 
-  match find_shadows(rules) {
+  match find_all(rules) {
     some(report) => expect report.count > 0
       and report == Report { count: expected.size, shadows: expected }
     none => expect expected.is_empty()
@@ -77,7 +78,7 @@ test "the rules responsible are found quickly, whatever lies above and below the
   rules =
     List.filled_by(traffics.size, at => Rule { id: "{at}", action: :block, traffic: traffics[at] })
 
-  report = quickly(() => find_shadows(rules)) else panic("the cover shadows all below it")
+  report = quickly(() => find_all(rules)) else panic("the cover shadows all below it")
   expect report.count == below.size and report.shadows.size == below.size
   for at, shadow in report.shadows {
     expect shadow.caught_by

@@ -233,7 +233,7 @@ pub State is saved_state.Stored {
     // The list starts empty, and no change adds a shadow or repeats an id, so it never has either.
     // These are proved, and not run, which saves checking the whole list twice.
     if not tx.skips_proof {
-      proved require rules == before.rules or has_no_shadow(rules)
+      proved require if has_no_shadow(before.rules) { has_no_shadow(rules) }
       proved require if before.has_sound_ids() { after.has_sound_ids() }
     }
 

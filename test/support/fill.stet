@@ -139,12 +139,18 @@ fn propose_ports(from: Int, count: Size, author: Str = "eve") -> Answer {
   send_draft("changes", "[{changes.join(",")}]", author)
 }
 
+// Each of these shares traffic with every rule, so the whole list has to be checked.
+fn propose_broad(count: Size) -> Answer {
+  changes = List.filled_by(count, n => blocking(long_range, long_range, "0-{20_000 + n}", "last"))
+  send_draft("changes", "[{changes.join(",")}]")
+}
+
 // The best of a few tries, since other work on the machine may slow any one.
-fn time_to_check(count: Size) -> Duration {
+fn time_to_check<E>(send: fn() -> Answer fails E) -> Duration {
   var best = 1h
   for _ in 0..5 {
     began = Clock.monotonic()
-    if propose_ports(20_000, count).status != "pending" { panic("good rules were rejected") }
+    if send().status != "pending" { panic("good rules were rejected") }
     best = min(best, Clock.monotonic() - began)
   }
 
@@ -162,9 +168,12 @@ pub fn fill_by_hundreds() {
     if approve(id, n).status != "applied" { panic("good rules didn't land") }
   }
 
-  (one, hundred) = (time_to_check(1), time_to_check(100))
+  (one, hundred) = (time_to_check(() => propose_broad(1)), time_to_check(() => propose_broad(100)))
   Console.print("checking one change took {one}, and 100 took {hundred}")
   if hundred > one * 3 { panic("100 changes took much longer to check than one") }
+  if time_to_check(() => propose_ports(20_000, 100)) > 1s {
+    panic("100 rules that share no traffic took over a second to check")
+  }
 
   if as_author("reopen", shelved).status != "pending" { panic("a good proposal didn't reopen") }
   if approve(shelved, 0).status != "applied" { panic("a reopened proposal didn't land") }
