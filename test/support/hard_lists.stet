@@ -1,6 +1,9 @@
 // Two lists that take the built server a long time to check in full. Every rule is for tcp.
 import exec
 import io
+import json { Json }
+import tasks
+import web
 import ./fill { Answer, Rules, Shadow, approve, blocking, client, send_draft, start }
 
 // The /24s from `first` to `last`, where 10.0.0.0/24 is 0.
@@ -77,5 +80,55 @@ pub fn remove_from_nested() {
     _ = quickly("applied", () => approve(id, list.version))
     left = client("aud").get_json<Rules>("/rules").rules
     if left.size != 3_399 or left != list.rules[1..] { panic("the wrong rules are left") }
+  })
+}
+
+// A request that's sent `at` this time, and what it has to get: a status, an error's code, or
+// anything if it's "".
+data Call { at: Duration, by: Text, path: Url, body: Text, gets: Text = "" }
+
+data Outcome is Json { status: Text = "", error: Text = "" }
+
+fn Call.make(self) {
+  _ = tasks.sleep(@at)
+
+  // If any answer will do, the client leaves without it.
+  timeout = if @gets == "" { 5s } else { 5m }
+  sent = client(@by).send(@path, web.Request { method: "POST", body: :json(@body), timeout })
+  if @gets == "" { return }
+  :response(reply) = sent else panic("there was no reply")
+  outcome = json.decode<Outcome>(reply.body)
+  if outcome.status + outcome.error != @gets { panic("{@by} got {outcome} for {@path}") }
+}
+
+fn proposing(by: Str, change: Str) -> Call {
+  Call { at: 0s, by, path: "/proposals", body: "\{\"change\":{change}}" }
+}
+
+fn approving(at: Duration, by: Str, id: Str, version: Int, gets: Str) -> Call {
+  body = json.object().put("revision", 1).put("version", version).finish()
+  Call { at, by, path: "/proposals/{id}/approve", body, gets }
+}
+
+fn declining(at: Duration, id: Str, gets: Str = "declined") -> Call {
+  Call { at, by: "olga", path: "/proposals/{id}/decline", body: `{"revision":1}`, gets }
+}
+
+// Returns the id of a proposal of Eve's that Olga has approved, and that waits for Walt.
+fn half_approved(port: Int, version: Int) -> Text {
+  id = send_draft("change", allowing("10.1.0.0/16", "10.2.0.0/24", "{port}")).id
+  if approve(id, version).status != "pending" { panic("a proposal didn't wait for Walt") }
+  id
+}
+
+pub fn decline_behind_ten_checks() {
+  with_list(pairs(), list => {
+    id = half_approved(22, list.version)
+    slow = List.filled_by(10, n => {
+      proposing("a{n}", allowing("10.0.63.{n + 1}", "10.0.63.200", place: "first"))
+    })
+
+    answers = [declining(1s, id), approving(6s, "walt", id, list.version, "not_pending")]
+    _ = tasks.map(slow + answers, call => call.make())
   })
 }
