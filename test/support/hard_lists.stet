@@ -31,8 +31,8 @@ fn nested() -> List<Text> {
     + port_blocks(networks(0, 499), networks(0, 500))
 }
 
-// Runs `scene` on a new server, once these changes have landed. It's given the list.
-fn with_list<E>(changes: [Text], scene: fn(Rules) fails E) {
+// Runs `scene` on a new server, once these changes have landed. It's given the server and its list.
+fn with_list<E>(changes: [Text], scene: fn(exec.Child, Rules) fails E) {
   io.save(
     "zones.json",
     `[{"name":"office","addresses":"10.0.0.0/15","owner":"olga"},{"name":"web","addresses":"10.2.0.0/24","owner":"walt"}]`,
@@ -45,7 +45,7 @@ fn with_list<E>(changes: [Text], scene: fn(Rules) fails E) {
     version += 1
   }
 
-  scene(client("aud").get_json<Rules>("/rules"))
+  scene(server, client("aud").get_json<Rules>("/rules"))
   if exec.stop(server, :term, 10s) is not :exited(0) { panic("the server didn't stop cleanly") }
 }
 
@@ -61,7 +61,7 @@ fn quickly<E>(status: Str, request: fn() -> Answer fails E) -> Text {
 fn ssh_to_web() -> Text { allowing("10.1.0.0/16", "10.2.0.0/24", "22") }
 
 pub fn add_to_pairs() {
-  with_list(pairs(), list => {
+  with_list(pairs(), (_, list) => {
     id = quickly("pending", () => send_draft("change", ssh_to_web()))
     _ = quickly("pending", () => approve(id, list.version))
     _ = quickly("applied", () => approve(id, list.version, "walt"))
@@ -74,7 +74,7 @@ pub fn add_to_pairs() {
 }
 
 pub fn remove_from_nested() {
-  with_list(nested(), list => {
+  with_list(nested(), (_, list) => {
     removal = `{"kind":"remove","rule":"` + list.rules[0].id + `"}`
     id = quickly("pending", () => send_draft("change", removal))
     _ = quickly("applied", () => approve(id, list.version))
@@ -122,7 +122,7 @@ fn half_approved(port: Int, version: Int) -> Text {
 }
 
 pub fn decline_behind_ten_checks() {
-  with_list(pairs(), list => {
+  with_list(pairs(), (_, list) => {
     id = half_approved(22, list.version)
     slow = List.filled_by(10, n => {
       proposing("a{n}", allowing("10.0.63.{n + 1}", "10.0.63.200", place: "first"))
@@ -131,4 +131,36 @@ pub fn decline_behind_ten_checks() {
     answers = [declining(1s, id), approving(6s, "walt", id, list.version, "not_pending")]
     _ = tasks.map(slow + answers, call => call.make())
   })
+}
+
+// Whatever is ahead of a decline or a withdrawal, an approval that's sent later has to find it done.
+// Here that's a check that never ends, its sender's own writes, and another decline. One decline's
+// client leaves, and the wait is drawn out to over 40 s by freezing the server.
+pub fn stop_behind_anything() {
+  with_list(nested(), (server, list) => {
+    ids = List.filled_by(4, n => half_approved(22 + n, list.version))
+    endless = json.object().put("kind", "move").put("rule", list.rules[0].id).put("place", "last")
+    own_writes = List.filled_by(3, _ => Call { ..proposing("eve", ssh_to_web()), at: 1s })
+      + List.filled_by(3, _ => approving(1s, "olga", ids[0], list.version, ""))
+    stops = [
+      declining(2s, ids[0]),
+      declining(2.5s, ids[1], gets: ""),
+      declining(3s, ids[2]),
+      Call { at: 2s, by: "eve", path: "/proposals/{ids[3]}/withdraw", body: `{}`, gets: "withdrawn" },
+    ]
+
+    late = List.filled_by(4, n => {
+      approving(5s + 250ms * n, "walt", ids[3 - n], list.version, "not_pending")
+    })
+
+    calls = [proposing("a0", endless.finish())] + own_writes + stops + late
+    _ = tasks.all(() => tasks.map(calls, call => call.make()), () => freeze(server, 8s, 35s))
+  })
+}
+
+fn freeze(server: exec.Child, after: Duration, span: Duration) {
+  _ = tasks.sleep(after)
+  if Exec.signal(server, :stop, false) is not :done { panic("the server didn't freeze") }
+  _ = tasks.sleep(span)
+  if Exec.signal(server, :cont, false) is not :done { panic("the server didn't go on") }
 }
