@@ -28,6 +28,8 @@ None.
 11. Only its author can reopen a proposal, and reopening never alters what it asks for. An applied
     proposal is final for good.
 12. The log shows every withdrawal and every reopening, in order.
+13. My decline or withdrawal waits its turn, however long that takes, and no approval that arrives
+    after it lands the proposal meanwhile. README.md lists the overloads that can still lose one.
 
 ## Other rules
 The owner has decided these eight:

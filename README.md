@@ -205,6 +205,7 @@ order, and an engineer has at most 1,000 pending proposals.
 - Each HTTP error's status, code and message, including which proposal `stale_version` names.
 - That replies, lists and the log's pages show what's saved.
 - That older data reads the same, and whether an approval that names no version outlasts a reopening.
+- That a decline or a withdrawal keeps its place on a busy server.
 - Repeated and racing requests, crashes and disk faults, including that no reader sees part of a
   proposal.
 
@@ -220,8 +221,18 @@ adds or moves, since no other can become shadowed.
 shares no traffic with any other.** On a nearly full list, one such change took 0.005 s, and 100 took
 0.015 s. That leaves out waiting for other writes, and a landing's lapses (see NOTES.md).
 
-**Other checks may still run out of time,** and then get 503 and save nothing. The limit is 60 s, or
-10 s if another write is waiting. Searching all of a nearly full list took about 0.1 s for mixed rules
-about hosts and networks, and about a second for broad rules that all cross each other. Thousands of
-rules for pairs of networks, followed by thousands of broad ones, took 4 to 9 s, and a list that was
-built to be slow passed the limit. A rule is searched once, however many changes a proposal has.
+**Other checks may still run out of time,** and then get 503 and save nothing. The limit is 60 s,
+counting the wait for other writes. One of over 10 s may also get 503 if another write is waiting.
+Searching all of a nearly full list took about 0.1 s for mixed rules about hosts and networks, and
+about a second for broad rules that all cross each other. Thousands of rules for pairs of networks,
+followed by thousands of broad ones, took 4 to 9 s, and a list that was built to be slow passed the
+limit. A rule is searched once, however many changes a proposal has.
+
+**A decline or a withdrawal waits its turn, however long that takes,** even if its client leaves. An
+approval or a reopening of that proposal which arrives later waits behind it. An overload can still
+lose one in these ways, so send it again unless you got 200:
+- The disk or memory is full, and it gets 507 or 503.
+- So many requests are open that the server has no room for another. It then gets 503 after 30 s, or
+  its connection is closed. There's room for up to 3 waiting writes for each MiB of the memory limit,
+  and for a few more from people who have few open.
+- The server is stopped before its turn comes.

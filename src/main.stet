@@ -10,6 +10,7 @@ import server/saved_state
 import ./access { People }
 import ./routes
 import ./state { database }
+import ./stops { Lines, Stops }
 import ./tribunal
 import ./zones { Zone }
 
@@ -23,6 +24,15 @@ claim before tribunal.approve(_, _, _, revision, version) inside http.run_route 
 
 claim before tribunal.decline(_, _, _, revision, _) inside http.run_route {
   any http.has_read<routes.Declining>(_, _, body) returned _ { body.revision == revision }
+}
+
+// Whichever route approves or reopens a proposal, it first waits for that proposal's earlier stops.
+claim before tribunal.approve(_, _, id, _, _) inside http.run_route {
+  stops.wait_for_earlier(id) returned _
+}
+
+claim before tribunal.reopen(_, _, id) inside http.run_route {
+  stops.wait_for_earlier(id) returned _
 }
 
 fn read_zones(people: People) -> List<Zone> {
@@ -62,16 +72,18 @@ fn main() {
       database.change(rules.no_caller(), (state, tx) => tribunal.set_zones(edit state, tx, zones))
     }
 
-    cores.each(config.core_count(port), _ => {
-      http.serve(
-        host,
-        port,
-        http_config,
-        request => people.sign_in(request),
-        http.coded_errors,
-        routes.add_routes,
-        store: database.upkeep(),
-      )
-    })
+    with Stops = Lines() {
+      cores.each(config.core_count(port), _ => {
+        http.serve(
+          host,
+          port,
+          http_config,
+          request => people.sign_in(request),
+          http.coded_errors,
+          routes.add_routes,
+          store: database.upkeep(),
+        )
+      })
+    }
   }
 }

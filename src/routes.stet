@@ -10,6 +10,7 @@ import ./messages { Draft, ShownProposal, show_proposal }
 import ./notation { ShownRule, show_rule }
 import ./proposal { Proposal, Reason, Stage }
 import ./state { database, State }
+import ./stops
 import ./tribunal
 import ./zones { Zone }
 
@@ -19,11 +20,16 @@ pub fn add_routes(edit router: http.Router<Text>) {
   router.read("GET /proposals", list_proposals)
   router.read("GET /proposals/:id", get_proposal)
   router.read("GET /audit", list_entries)
-  router.write("POST /proposals/:id/withdraw", withdraw)
-  router.write("POST /proposals/:id/decline", decline)
   router.health("/healthz", () => true)
 
-  // These check the whole list, which can take a second if it's full and its rules all cross.
+  // If one of these gave up waiting, an approval behind it could land what it was sent to stop. So
+  // they have no time limit, and a busy server keeps them even if their client has left.
+  router.with(http.Options { time_limit: forever, slow: :finish }, stopping => {
+    stopping.write("POST /proposals/:id/withdraw", withdraw)
+    stopping.write("POST /proposals/:id/decline", decline)
+  })
+
+  // These may search the whole list, which can take many seconds.
   router.with(http.Options { cpu: 10s, time_limit: 60s }, group => {
     group.write("POST /proposals", propose)
     group.write("POST /proposals/:id/revise", revise)
@@ -141,13 +147,14 @@ fn revise(engineer: Engineer, request: Request, id: Str, draft: Draft) -> Respon
 }
 
 fn withdraw(engineer: Engineer, request: Request, id: Str) -> Response {
-  database.write(request, engineer.caller, (state, tx) => {
+  stops.make(id, () => database.write(request, engineer.caller, (state, tx) => {
     tribunal.withdraw(edit state, tx, id)
     http.json_of(200, shown(state, id))
-  })
+  }))
 }
 
 fn reopen(engineer: Engineer, request: Request, id: Str) -> Response {
+  stops.wait_for_earlier(id)
   database.write(request, engineer.caller, (state, tx) => {
     tribunal.reopen(edit state, tx, id)
     http.json_of(200, shown(state, id))
@@ -160,6 +167,7 @@ pub data Approving is Json { revision: Int, version: Int }
 pub data Declining is Json { revision: Int, reason: Reason = "" }
 
 fn approve(owner: Owner, request: Request, id: Str, body: Approving) -> Response {
+  stops.wait_for_earlier(id)
   database.write(request, owner.caller, (state, tx) => {
     tribunal.approve(edit state, tx, id, body.revision, body.version)
     http.json_of(200, shown(state, id))
@@ -167,8 +175,8 @@ fn approve(owner: Owner, request: Request, id: Str, body: Approving) -> Response
 }
 
 fn decline(owner: Owner, request: Request, id: Str, body: Declining) -> Response {
-  database.write(request, owner.caller, (state, tx) => {
+  stops.make(id, () => database.write(request, owner.caller, (state, tx) => {
     tribunal.decline(edit state, tx, id, body.revision, body.reason)
     http.json_of(200, shown(state, id))
-  })
+  }))
 }

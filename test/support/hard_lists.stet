@@ -46,7 +46,7 @@ fn with_list<E>(changes: [Text], scene: fn(exec.Child, Rules) fails E) {
   }
 
   scene(server, client("aud").get_json<Rules>("/rules"))
-  if exec.stop(server, :term, 10s) is not :exited(0) { panic("the server didn't stop cleanly") }
+  _ = exec.stop(server, :kill, 0s)  // It may be in a check that doesn't end.
 }
 
 // Returns the id of the proposal, which has to have this status within a second.
@@ -133,9 +133,9 @@ pub fn decline_behind_ten_checks() {
   })
 }
 
-// Whatever is ahead of a decline or a withdrawal, an approval that's sent later has to find it done.
-// Here that's a check that never ends, its sender's own writes, and another decline. One decline's
-// client leaves, and the wait is drawn out to over 40 s by freezing the server.
+// Whatever is ahead of a decline or a withdrawal, an approval that's sent later has to find it
+// done. Here that's a check that never ends, its sender's own writes, and another decline. One
+// decline's client leaves, and the wait is drawn out to over 40 s by freezing the server.
 pub fn stop_behind_anything() {
   with_list(nested(), (server, list) => {
     ids = List.filled_by(4, n => half_approved(22 + n, list.version))
@@ -146,7 +146,13 @@ pub fn stop_behind_anything() {
       declining(2s, ids[0]),
       declining(2.5s, ids[1], gets: ""),
       declining(3s, ids[2]),
-      Call { at: 2s, by: "eve", path: "/proposals/{ids[3]}/withdraw", body: `{}`, gets: "withdrawn" },
+      Call {
+        at: 2s,
+        by: "eve",
+        path: "/proposals/{ids[3]}/withdraw",
+        body: `{}`,
+        gets: "withdrawn",
+      },
     ]
 
     late = List.filled_by(4, n => {
