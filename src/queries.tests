@@ -1,6 +1,6 @@
 // A query that can't be honored is refused, and never answered as if part of it weren't there.
-import server/scenarios { Reply, anonymous, kill, start }
-import ./scenes { adding, land, outside, person, with_server }
+import server/scenarios { anonymous, kill, served_routes, start }
+import ./scenes { adding, land, outside, pending, person, withdraw, with_server }
 
 fn expect_refused(path: Str, field: Str) {
   reply = person("aud").get(path)
@@ -62,5 +62,96 @@ test "following `next` from an empty `from` gives each entry once, across a rest
     }
 
     expect seen == [1, 2, 3, 4, 5, 6, 7]
+  })
+}
+
+// What README.md says that each route takes. Any route that's added later takes nothing.
+table names_taken_by(route: Str) -> [Str] {
+  "/proposals" => ["status", "waiting_for", "from", "limit"]
+  "/audit"     => ["proposal", "by", "from", "limit"]
+  else         => []
+}
+
+test "every signed-in GET route refuses any name that it doesn't take" (drawn: Text, value: Text)
+    with scenarios {
+  with_server(() => {
+    id = land(adding(outside, "1"))
+    names = [drawn[..]] + names_taken_by("/proposals") + names_taken_by("/audit")
+    for (method, route) in served_routes() {
+      if method != "GET" or route == "/healthz" { continue }
+      taken = names_taken_by(route)
+      good_part = if taken.has("limit") { "limit=1&" } else { "" }
+      for name in names.filter(it => not taken.has(it)) {
+        query = "{good_part}{name.percent_encode()}={value.percent_encode()}"
+        expect_refused("{route.replace(":id", id)}?{query}", name)
+      }
+    }
+  })
+}
+
+test "no name but `from` may be empty, and none may be repeated" with scenarios {
+  with_server(() => {
+    for route in ["/proposals", "/audit"] {
+      for name in names_taken_by(route) {
+        expect_refused("{route}?{name}=&{name}=", name)
+        if name == "from" { continue }
+        for blank in ["=", ""] { expect_refused("{route}?{name}{blank}", name) }
+      }
+    }
+  })
+}
+
+// Each kind of list that comes in pages, with at least two items. No two walk the same rows.
+fn paged_lists() -> List<Text> {
+  landed = ["1", "2"].map(port => land(adding(outside, port)))
+  for port in ["3", "4"] { _ = pending(adding(outside, port)) }
+  lists: List<Text> = [
+    "/proposals?",
+    "/proposals?status=applied&",
+    "/proposals?status=pending&",
+    "/audit?",
+  ]
+
+  lists + landed.map(id => "/audit?proposal={id}&")
+}
+
+fn first_cursor(list: Str) -> Text { person("aud").get("{list}limit=1").text_at("next") }
+
+test "a cursor goes on with its own list, and any other list refuses it" with scenarios {
+  with_server(() => {
+    lists = paged_lists()
+    for own in lists {
+      from = first_cursor(own)
+      items = if own.starts_with("/audit") { "entries" } else { "proposals" }
+      expect person("aud").get("{own}from={from}").json_at("{items}.0")
+        == person("aud").get(own).json_at("{items}.1")
+      for other in lists + ["/proposals?status=declined&", "/audit?proposal=nothing&"] {
+        if other != own { expect_refused("{other}from={from}", "from") }
+      }
+    }
+  })
+}
+
+test "a cursor that's cut short, or has anything put in, is refused" (cut: u8, extra: Text)
+    with scenarios {
+  with_server(() => {
+    for list in paged_lists() {
+      from = first_cursor(list)
+      at = 1 + cut % (from.size - 1)
+      expect_refused("{list}from={from[..at]}", "from")
+      expect_refused("{list}from={from[..at]}z{extra.percent_encode()}{from[at..]}", "from")
+    }
+  })
+}
+
+test "a cursor still works once the proposals before it, or all of them, have another status"
+    with scenarios {
+  with_server(() => {
+    ids = ["1", "2"].map(port => pending(adding(outside, port)))
+    rest = "/proposals?status=pending&from={first_cursor("/proposals?status=pending&")}"
+    _ = withdraw(ids[0])
+    expect person("aud").get(rest).text_at("proposals.0.id") == ids[1]
+    _ = withdraw(ids[1])
+    expect person("aud").get(rest).body == `{"proposals":[],"next":null}`
   })
 }
