@@ -30,6 +30,7 @@ None.
 12. The log shows every withdrawal and every reopening, in order.
 13. My decline or withdrawal waits its turn, however long that takes, and no approval that arrives
     after it lands the proposal meanwhile. README.md lists the overloads that can still lose one.
+14. No filter that I send is silently ignored.
 
 ## Other rules
 The owner has decided these eight:

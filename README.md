@@ -55,6 +55,11 @@ Proposals and the log come in pages, oldest first. Pass `?limit=` (up to 200), a
 as `?from=`. A page of large items may be short, so go on until `next` is null. A write that repeats
 an `Idempotency-Key` header is done once.
 
+**No part of a signed-in GET's query is ignored.** These get 400 `bad_request`, with the name in
+`field`: a name that the route doesn't take or that's repeated, an empty value for any but `from`,
+and a `from` that isn't a page's `next` for the same route, `status` and `proposal`. An empty `from`
+is the first page, and a filter that matches nothing gives an empty page. A 401 or 403 comes first.
+
 - **A change** is `{"kind": "add", "rule": {…}, "place": …}`, `{"kind": "move", "rule": ID,
   "place": …}` or `{"kind": "remove", "rule": ID}`. A rule that `change` adds has its proposal's id.
   One that `changes` adds has that id, a hyphen and its change's number.
@@ -203,7 +208,7 @@ order, and an engineer has at most 1,000 pending proposals.
 - That a proposal is checked each time it's made, revised or approved, even while it still waits for
   owners, and how long that takes.
 - Each HTTP error's status, code and message, including which proposal `stale_version` names.
-- That replies, lists and the log's pages show what's saved.
+- That replies, lists and the log's pages show what's saved, and that a bad query is refused.
 - That older data reads the same, and whether an approval that names no version outlasts a reopening.
 - That a decline or a withdrawal keeps its place on a busy server.
 - Repeated and racing requests, crashes and disk faults, including that no reader sees part of a

@@ -31,6 +31,10 @@ fn set_up(name: Str) -> Customer {
   _ = approve("walt", open, 5)
 
   (eve, olga, aud) = (person("eve"), person("olga"), person("aud"))
+  for list in ["/proposals", "/audit"] {
+    _ = aud.get("{list}?from={aud.get("{list}?limit=1").text_at("next")}")
+  }
+
   Customer {
     people: [eve, olga, aud, person("walt"), person("ed")],
     refused: [

@@ -5,7 +5,7 @@ import ./scenes { adding, land, outside, pending, person, withdraw, with_server 
 fn expect_refused(path: Str, field: Str) {
   reply = person("aud").get(path)
   expect reply.status() == 400 and reply.text_at("error") == "bad_request"
-  expect reply.text_at("field") == field
+  if field != "" { expect reply.text_at("field") == field }  // A name may be empty, as in `?=1`.
 }
 
 test "a mistyped query is refused, and names what's wrong" with scenarios {

@@ -9,6 +9,7 @@ import ./audit { Entry, ShownEntry, show_entry }
 import ./messages { Draft, ShownProposal, show_proposal }
 import ./notation { ShownRule, show_rule }
 import ./proposal { Proposal, Reason, Stage }
+import ./queries { Filter, NoQuery, require_cursor, require_known_names }
 import ./state { database, State }
 import ./stops
 import ./tribunal
@@ -46,6 +47,7 @@ pub fn add_routes(edit router: http.Router<Text>) {
 data Zones is Json { zones: List<Zone> }
 
 fn list_zones(_: SignedIn<Text>, request: Request) -> Zones {
+  require_known_names<NoQuery>(request)
   database.read(request, state => Zones { zones: state.zones })
 }
 
@@ -53,6 +55,7 @@ fn list_zones(_: SignedIn<Text>, request: Request) -> Zones {
 data Rules is Json { version: Int, rules: List<ShownRule> }
 
 fn list_rules(_: SignedIn<Text>, request: Request) -> Rules {
+  require_known_names<NoQuery>(request)
   database.read(request, state => Rules {
     version: state.version,
     rules: state.rules.map(show_rule),
@@ -61,29 +64,46 @@ fn list_rules(_: SignedIn<Text>, request: Request) -> Rules {
 
 type PageSize = Int where 1 <= it <= 200
 
-data ProposalQuery is http.Query {
+data ProposalQuery {
   status: Stage? = none,
-  waiting_for: Text? = none,  // an owner's name
+  waiting_for: Filter? = none,  // an owner's name
   from: Text = "",
   limit: PageSize = 50,
 }
+
+ProposalQuery is http.Query { null_is_none = false }
 
 data Proposals { proposals: List<ShownProposal>, next: Text? }
 Proposals is Json { writes_null = true }
 
 fn list_proposals(_: SignedIn<Text>, request: Request, query: ProposalQuery) -> Proposals {
+  require_known_names<ProposalQuery>(request)
   database.read(request, state => {
     page = if query.status is some(stage) {
+      require_cursor_for(stage, query.from, state)
       state.proposals
         .all_with_key(it => it.stage, stage.name)
         .page(query.from, query.limit, (id, proposal) => query.show(id, proposal, state.zones))
     } else {
+      require_cursor(query.from, state.proposals.all())
       state.proposals.all()
         .page(query.from, query.limit, (id, proposal) => query.show(id, proposal, state.zones))
     }
 
     Proposals { proposals: page.items, next: page.next }
   })
+}
+
+// Proposals leave the list for a status, so a real cursor may come before all that are left. It's
+// tried on a snapshot that has one more in that list, ahead of any real id.
+fn require_cursor_for(stage: Stage, from: Str, state: State) {
+  var proposals = copy state.proposals
+  if proposals.all().limit(1).values() is [first] {
+    // allow(lost-edit): the extra row mustn't be saved.
+    proposals.insert("", Proposal { ..first, status: stage.example() })
+  }
+
+  require_cursor(from, proposals.all_with_key(it => it.stage, stage.name))
 }
 
 // Returns none if the query leaves this proposal out.
@@ -94,6 +114,7 @@ fn ProposalQuery.show(self, id: Str, proposal: Proposal, zones: [Zone]) -> Shown
 }
 
 fn get_proposal(_: SignedIn<Text>, request: Request, id: Str) -> ShownProposal {
+  require_known_names<NoQuery>(request)
   database.read(request, state => shown(state, id))
 }
 
@@ -101,22 +122,27 @@ fn shown(state: State, id: Str) -> ShownProposal {
   show_proposal(id, error.found(state.proposals.get(id)), state.zones)
 }
 
-data AuditQuery is http.Query {
-  proposal: Text? = none,
-  by: Text? = none,
+data AuditQuery {
+  proposal: Filter? = none,
+  by: Filter? = none,
   from: Text = "",
   limit: PageSize = 50,
 }
+
+AuditQuery is http.Query { null_is_none = false }
 
 data Entries { entries: List<ShownEntry>, next: Text? }
 Entries is Json { writes_null = true }
 
 fn list_entries(_: Auditor, request: Request, query: AuditQuery) -> Entries {
+  require_known_names<AuditQuery>(request)
   database.read(request, state => {
     page = if query.proposal is some(id) {
       rows = state.log.all_with_key(it => it.proposal, id)
+      require_cursor(query.from, rows)
       rows.page(query.from, query.limit, (number, entry) => query.show(number, entry))
     } else {
+      require_cursor(query.from, state.log.all())
       state.log.all().page(query.from, query.limit, (number, entry) => query.show(number, entry))
     }
 
