@@ -1,6 +1,6 @@
 // These tests run the real server on a simulated network, disk and clock.
-import server/scenarios { anonymous, kill, run_command, start }
-import ./scenes { person, token_of, with_server }
+import server/scenarios { anonymous, kill, run_command, start, start_command }
+import ./scenes { adding, current_version, land, outside, person, token_of, with_server }
 
 test "every role sees the zones, and a stranger doesn't" with scenarios {
   with_server(() => {
@@ -37,5 +37,27 @@ test "the server won't start with settings that confuse who owns what" with scen
     kill()
     result = run_command(setting)
     expect result.exit_code == 2 and result.stderr.contains(complaint)
+  })
+}
+
+const readme: Str = embed "../README.md"
+
+// The fixed values that README.md's steps export, which leaves out the random tokens.
+fn exported_settings() -> List<Text> {
+  readme.lines()
+    .filter_map(line => line.strip_prefix("    export ").map(it => copy it))
+    .filter(setting => not setting.contains("$"))
+}
+
+test "an operator who follows README.md can't serve an empty list by mistyping DATA"
+    with scenarios {
+  with_server(() => {
+    for port in ["1", "2", "3"] { _ = land(adding(outside, port)) }
+    kill()
+    mistyped = start_command("{exported_settings().join(" ")} DATA=dta")
+    expect mistyped.wait_for_exit(1m) == 2 and mistyped.stderr().contains("DATA_THERE")
+
+    start(exported_settings())
+    expect current_version() == 3
   })
 }
