@@ -11,7 +11,15 @@ Build it with `stet build`. List the zones in zones.json, and give each role its
     export EVE=$(openssl rand -hex 16) OLGA=$(openssl rand -hex 16) AUD=$(openssl rand -hex 16)
     ENGINEER_TOKENS=eve:$EVE OWNER_TOKENS=olga:$OLGA AUDITOR_TOKENS=aud:$AUD tmp/main &
 
-Separate several pairs with commas. To change people or zones, restart it. `HOST` and `PORT` default
+**After that first start, set `DATA_THERE=1` for every later one:**
+
+    export DATA_THERE=1
+
+The server then refuses to start if `DATA` has no store. Without it, a mistyped `DATA` or a disk that
+isn't mounted starts an empty one. `/healthz` would be fine and `GET /rules` would give 200 with no
+rules, so a firewall that's loaded from it would lose them all.
+
+Separate a role's pairs with commas. To change people or zones, restart it. `HOST` and `PORT` default
 to 127.0.0.1 and 8080, `DATA` to data, and `ZONES` to zones.json. It speaks plain HTTP, so put it
 behind a proxy for TLS. **We rely on your firewall to keep IPv4 and IPv6 apart:** an IPv6 rule, even
 for `::/0`, needs no IPv4 zone's approval, so it must never match an IPv4 packet.
