@@ -1,6 +1,6 @@
 // What the log has to say of one change to the store, for `State.rules`. An auditor relies on two
 // things: that each entry tells of something that happened, and that nothing happens without one.
-import ./audit { Entry, Event, ZoneList }
+import ./audit { Entry, Event, Subject, ZoneList }
 import ./proposal { Proposal }
 import ./proposal_rules { has_say, is_reopened, is_rewritten, stands }
 import ./state { State }
@@ -22,7 +22,7 @@ pub fn is_true(entry: Entry, before: State, after: State) -> Bool {
   now = after.proposals.get(subject.proposal) else return false
   if subject.revision != now.revision or subject.bundle != now.bundle { return false }
   if was == now {
-    return declines_withdrawn(entry, subject.proposal, now, before)
+    return entry.event is :declined(_) and may_decline_withdrawn(entry.by, subject, now, before)
   }
 
   match entry.event {
@@ -54,13 +54,13 @@ pub fn is_true(entry: Entry, before: State, after: State) -> Bool {
   }
 }
 
-// This is the one thing that can happen to a proposal without altering it. Its entry is all there
-// is to show for it, so that has to be from an owner with a say, and the first for this revision.
-fn declines_withdrawn(entry: Entry, id: Str, proposal: Proposal, before: State) -> Bool {
-  entry.event is :declined(_)
-    and proposal.status is :withdrawn
-    and before.zones.any(zone => has_say(entry.by, zone, proposal))
-    and before.refusal_of(id, proposal.revision) is none
+// Such a decline is the one thing that can happen to a proposal without altering it. Its entry is
+// all there is to show for it, so that has to be from an owner with a say, and the revision's
+// first.
+fn may_decline_withdrawn(by: Str, subject: Subject, proposal: Proposal, before: State) -> Bool {
+  proposal.status is :withdrawn
+    and before.zones.any(zone => has_say(by, zone, proposal))
+    and before.refusal_of(subject.proposal, subject.revision) is none
 }
 
 // The proposal `id` has just landed, and may alter what `waiting` would do.

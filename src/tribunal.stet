@@ -200,9 +200,7 @@ pub fn approve(edit state: State, tx: Tx, id: Str, revision: Int, version: Int) 
   }
 
   var proposal = error.found(state.proposals.get(id))
-  zones = zones_to_answer_for(state, tx.user_id, proposal)
-  if proposal.status is not :pending { fail not_pending(proposal.status.stage()) }
-  require_revision(proposal, revision)
+  zones = zones_to_approve_for(state, tx.user_id, proposal, revision)
   if state.newest_related(version, proposal.bundle) is some(related) {
     fail stale_version(state.version, related)
   }
@@ -222,6 +220,13 @@ pub fn approve(edit state: State, tx: Tx, id: Str, revision: Int, version: Int) 
   prove every other: Text {
     if other != id { is_told(other, old state, state) }
   }
+}
+
+fn zones_to_approve_for(state: State, owner: Str, proposal: Proposal, revision: Int) -> List<Text> {
+  zones = zones_to_answer_for(state, owner, proposal)
+  if proposal.status is not :pending { fail not_pending(proposal.status.stage()) }
+  require_revision(proposal, revision)
+  zones
 }
 
 // The id is safe in a reply and in the server's log, since the store made it.
