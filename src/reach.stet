@@ -21,6 +21,7 @@ proof fn all_keep_clear(changes: [Change], rules: [Rule], placed: [Traffic]) {
     older = all_made(earlier, rules)
     taking_keeps_clear(older, last.rule, placed)
     if last.place() is some(place) {
+      // An addition puts its rule into the whole list, and a move into the list without it.
       putting_keeps_clear(older, last.rule, place, placed)
       putting_keeps_clear(taken_out(older, last.rule), last.rule, place, placed)
     }
@@ -30,17 +31,6 @@ proof fn all_keep_clear(changes: [Change], rules: [Rule], placed: [Traffic]) {
 proof fn taking_keeps_clear(rules: [Rule], rule: Rule, placed: [Traffic]) {
   require is_clear_away_from(rules, placed)
   claim is_clear_away_from(taken_out(rules, rule), placed)
-
-  if rules.find(rule) is some(from) {
-    shorter = taken_out(rules, rule)
-    prove every at in 0..shorter.size {
-      every packet: Packet {
-        if decides(rules, if at < from { at } else { at + 1 }, packet) {
-          decides(shorter, at, packet)
-        }
-      }
-    }
-  }
 }
 
 proof fn putting_keeps_clear(rules: [Rule], rule: Rule, place: Place, placed: [Traffic]) {
@@ -73,14 +63,4 @@ proof fn inserting_keeps_clear(
   require 0 <= to <= shorter.size and longer == shorter[..to] + [rule] + shorter[to..]
   require is_clear_away_from(shorter, placed) and placed.has(rule.traffic)
   claim is_clear_away_from(longer, placed)
-
-  prove every at in 0..longer.size {
-    every packet: Packet {
-      if at != to
-          and not rule.traffic.overlaps(longer[at].traffic)
-          and decides(shorter, if at < to { at } else { at - 1 }, packet) {
-        decides(longer, at, packet)
-      }
-    }
-  }
 }

@@ -2,7 +2,7 @@
 part bundle, independence, reach
 
 import json { Json }
-import ./shadows { decides, has_no_shadow, is_clear_away_from }
+import ./shadows { has_no_shadow, is_clear_away_from }
 import ./traffic { Packet, Traffic }
 
 pub type Action is Json = allow | block
