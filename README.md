@@ -245,7 +245,8 @@ limit. A rule is searched once, however many changes a proposal has.
 approval or a reopening of that proposal which arrives later waits behind it. An overload can still
 lose one in these ways, so send it again unless you got 200:
 - The disk or memory is full, and it gets 507 or 503.
-- So many requests are open that the server has no room for another. It then gets 503 after 30 s, or
-  its connection is closed. There's room for up to 3 waiting writes for each MiB of the memory limit,
-  and for a few more from people who have few open.
+- So many requests are open that the server has no room for another. It then gets 503, at once or
+  within 30 s, or its connection is closed. There's room for up to 3 waiting writes for each MiB of
+  the memory limit. A few more places are kept for people who have few open, so one engineer's flood
+  can lose their own withdrawal and still leave room for an owner's decline.
 - The server is stopped before its turn comes.
