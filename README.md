@@ -3,6 +3,7 @@
 An HTTP service where zone owners approve changes to an ordered list of firewall rules. Engineers
 propose adding, moving or removing rules. A proposal lands when the owner of every zone that it
 touches has approved, and is rejected if it would leave any rule shadowed. Auditors read the log.
+A change touches each zone that shares an address with its rule's source or destination.
 
 ## Running it
 Build it with `stet build`. List the zones in zones.json, and give each role its `name:token` pairs:
@@ -41,6 +42,10 @@ limits below only slow their growth. Make room on `DATA`'s disk, or restart the 
 memory, as in `STET_MEMORY=2G`. Without that setting its limit is the container's or the machine's.
 Aim for twice what it uses, and don't delete anything in `DATA`. If one engineer's script is the
 cause, which `GET /audit` will show, take their token out of `ENGINEER_TOKENS` until it's mended.
+
+**A large landing needs more memory,** since it saves all of its lapses at once, while other writes
+wait. Lapsing 5,000 proposals of 100 changes each took 3 s and 1 GB of memory, and 12,000 took 8 s
+and 2.5 GB. If memory runs short, the request gets 503 or 507 and saves nothing.
 
 **Back up `DATA` before upgrading** from a build without `changes` or reopening. Its data opens as it
 is, but that build may not open it again afterward.
@@ -232,7 +237,7 @@ adds or moves, since no other can become shadowed.
 
 **So on any list it takes under a second if each change is a removal, or adds or moves a rule that
 shares no traffic with any other.** On a nearly full list, one such change took 0.005 s, and 100 took
-0.015 s. That leaves out waiting for other writes, and a landing's lapses (see NOTES.md).
+0.015 s. That leaves out waiting for other writes, and a landing's lapses.
 
 **Other checks may still run out of time,** and then get 503 and save nothing. The limit is 60 s,
 counting the wait for other writes. One of over 10 s may also get 503 if another write is waiting.
