@@ -45,7 +45,9 @@ cause, which `GET /audit` will show, take their token out of `ENGINEER_TOKENS` u
 
 **A large landing needs more memory,** since it saves all of its lapses at once, while other writes
 wait. Lapsing 5,000 proposals of 100 changes each took 3 s and 1 GB of memory, and 12,000 took 8 s
-and 2.5 GB. If memory runs short, the request gets 503 or 507 and saves nothing.
+and 2.5 GB. If memory runs short, the request gets 503 or 507 and saves nothing. Twice the memory in
+use can be too little: a landing that lapsed 5,000 of the largest proposals got 507 with
+`STET_MEMORY=900M` and 503 with 1200M, and landed with 2G.
 
 **Back up `DATA` before upgrading** from a build without `changes` or reopening. Its data opens as it
 is, but that build may not open it again afterward.
@@ -66,7 +68,8 @@ is, but that build may not open it again afterward.
 
 Proposals and the log come in pages, oldest first. Pass `?limit=` (up to 200), and a page's `next`
 as `?from=`. A page of large items may be short, so go on until `next` is null. A write that repeats
-an `Idempotency-Key` header is done once.
+an `Idempotency-Key` header is done once. A key lasts a day, after which a repeat is done again. A
+caller who has used 100,000 keys in a day gets 429 for more.
 
 **No part of a signed-in GET's query is ignored.** These get 400 `bad_request`, with the name in
 `field`: a name that the route doesn't take or that's repeated, an empty value for any but `from`,
