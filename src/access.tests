@@ -3,27 +3,27 @@ import server/access_test { Customer }
 import server/request_search
 import server/scenarios
 import ./scenes {
-  adding, approve, before, decline, land, moving, outside, pending, person, propose, removing,
-  reopen, revise, together, web, withdraw, with_server,
+  allowing, approve, before, decline, land, moving, office, outside, pending, person, propose,
+  removing, reopen, revise, together, web, with_server, withdraw,
 }
 
 // Everyone shares one list, so what's tested is the roles. The set-up passes through each status.
 fn set_up(name: Str) -> Customer {
   port = if name == access_test.names[0] { "80" } else { "81" }
-  rule = land(adding(outside, port))
-  _ = propose(adding(outside, port))
+  rule = land(allowing(office, outside, port))
+  _ = propose(allowing(office, outside, port))
   _ = pending(moving(rule, `"first"`))
   _ = decline("olga", pending(removing(rule)))
-  shelved = pending(adding(web, port))
+  shelved = pending(allowing(office, web, port))
   _ = withdraw(shelved)
   _ = reopen(shelved)
   _ = withdraw(shelved)
-  open = pending(adding(web, port, before(rule)))
-  listed = pending(together([adding(outside, "1{port}", before(rule)), removing(rule)]))
+  open = pending(allowing(office, web, port, before(rule)))
+  listed = pending(together([allowing(office, outside, "1{port}", before(rule)), removing(rule)]))
   for place in [`"first"`, `"last"`, before(rule), before(rule).replace("before", "after")] {
-    _ = revise(open, adding(web, port, place))
+    _ = revise(open, allowing(office, web, port, place))
     _ = revise(listed, together([
-      adding(web, port, place),
+      allowing(office, web, port, place),
       moving(rule, place.replace(rule, "#1")),
     ]))
   }

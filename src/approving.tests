@@ -2,13 +2,13 @@
 import json
 import server/scenarios { kill, start }
 import ./scenes {
-  adding, approve, before, land, look_up, moving, order, outside, pending, person, propose,
-  removing, story, tokens, web, with_server,
+  allowing, approve, before, blocking, land, look_up, moving, office, order, outside, pending,
+  person, propose, removing, story, tokens, web, with_server,
 }
 
 test "a change lands with the last owner's approval, and no sooner" with scenarios {
   with_server(() => {
-    id = pending(adding(web, "443"))
+    id = pending(allowing(office, web, "443"))
     for _ in 0..2 {
       reply = approve("olga", id)
       expect reply.int_at("approvals.size") == 1 and reply.text_at("waiting_for.0.owner") == "walt"
@@ -22,7 +22,7 @@ test "a change lands with the last owner's approval, and no sooner" with scenari
 
 test "only the owner of a touched zone approves, and only the current revision" with scenarios {
   with_server(() => {
-    id = pending(adding(outside, "443"))
+    id = pending(allowing(office, outside, "443"))
     for name in ["eve", "aud", "walt", "nina"] { expect approve(name, id).status() == 403 }
     expect approve("olga", id, 2).text_at("error") == "stale_revision"
     expect approve("olga", "nothing").status() == 404
@@ -32,9 +32,9 @@ test "only the owner of a touched zone approves, and only the current revision" 
 
 test "rules are added, moved and removed" with scenarios {
   with_server(() => {
-    a = land(adding(outside, "1"))
-    b = land(adding(outside, "2", `"first"`))
-    c = land(adding(outside, "3", before(a)))
+    a = land(allowing(office, outside, "1"))
+    b = land(allowing(office, outside, "2", `"first"`))
+    c = land(allowing(office, outside, "3", before(a)))
     expect order() == [b, c, a]
     _ = land(moving(a, before(c)))
     expect order() == [b, a, c]
@@ -46,10 +46,11 @@ test "rules are added, moved and removed" with scenarios {
 
 test "a proposal that leaves any rule shadowed is rejected, with the rules named" with scenarios {
   with_server(() => {
-    (low, high) = (land(adding(outside, "0-99")), land(adding(outside, "100-199")))
-    wide = land(adding(outside, "0-299"))
+    (low, high) =
+      (land(allowing(office, outside, "0-99")), land(allowing(office, outside, "100-199")))
+    wide = land(allowing(office, outside, "0-299"))
 
-    added = propose(adding(outside, "50-150"))
+    added = propose(allowing(office, outside, "50-150"))
     expect added.text_at("rejection.code") == "shadowed"
     expect added.text_at("rejection.shadows.0.rule") == added.text_at("id")
     expect added.json_at("rejection.shadows.0.caught_by") == json.encode([low, high])
@@ -64,8 +65,10 @@ test "a proposal that leaves any rule shadowed is rejected, with the rules named
 
 test "a change whose rule or neighbor has gone is rejected" with scenarios {
   with_server(() => {
-    rule = land(adding(outside, "1"))
-    late = pending(each(removing(rule), moving(rule, `"last"`), adding(outside, "2", before(rule))))
+    rule = land(allowing(office, outside, "1"))
+    late = pending(
+      each(removing(rule), moving(rule, `"last"`), allowing(office, outside, "2", before(rule)))
+    )
     _ = land(removing(rule))
     expect approve("olga", late).text_at("rejection.code") == "missing_rule" and order().is_empty()
   })
@@ -73,7 +76,7 @@ test "a change whose rule or neighbor has gone is rejected" with scenarios {
 
 test "a zone's new owner has to approve for themselves" with scenarios {
   with_server(() => {
-    id = pending(adding(web, "443"))
+    id = pending(allowing(office, web, "443"))
     _ = approve("walt", id)
     kill()
     start(["ZONES=web_to_nina.json"])
@@ -84,7 +87,7 @@ test "a zone's new owner has to approve for themselves" with scenarios {
 
 test "a proposal whose last awaited zone is removed lands at its next approval" with scenarios {
   with_server(() => {
-    id = pending(adding(web, "443"))
+    id = pending(allowing(office, web, "443"))
     _ = approve("olga", id)
     start(["ZONES=web_moved.json"])
     expect order().is_empty()
@@ -95,7 +98,7 @@ test "a proposal whose last awaited zone is removed lands at its next approval" 
 
 test "an owner who is handed another zone approves again for it" with scenarios {
   with_server(() => {
-    id = pending(adding(web, "443"))
+    id = pending(allowing(office, web, "443"))
     _ = approve("olga", id)
     start(["ZONES=web_to_olga.json"])
     expect look_up(id).text_at("waiting_for.0.name") == "web"
@@ -107,7 +110,7 @@ test "an owner who is handed another zone approves again for it" with scenarios 
 test "approving twice adds nothing, even if one of the owner's zones has gone" with scenarios {
   with_server(() => {
     start(["ZONES=olga_has_two.json"])
-    id = pending(adding(web, "443"))
+    id = pending(allowing(office, web, "443"))
     expect approve("olga", id).json_at("approvals.0.zones") == `["office","lab"]`
     start(["ZONES=zones.json"])
     expect approve("olga", id).int_at("approvals.size") == 1
@@ -117,7 +120,7 @@ test "approving twice adds nothing, even if one of the owner's zones has gone" w
 
 test "an engineer who becomes an owner can't approve their own proposal" with scenarios {
   with_server(() => {
-    id = pending(adding(web, "443"))
+    id = pending(allowing(office, web, "443"))
     start([
       "ZONES=web_to_eve.json",
       "ENGINEER_TOKENS={tokens(["ed"])}",
@@ -136,13 +139,13 @@ fn land_with_both(draft: Str) -> Text {
 
 test "approvals lapse when a change to the same traffic lands, and not otherwise" with scenarios {
   with_server(() => {
-    id = pending(adding(web, "20-30", `"first"`))
+    id = pending(allowing(office, web, "20-30", `"first"`))
     _ = approve("olga", id)
-    _ = land_with_both(adding(web, "80"))
+    _ = land_with_both(allowing(office, web, "80"))
     expect story(id) == "eve proposed, olga approved"
 
     // Olga hasn't agreed to override this block.
-    block = land_with_both(adding(web, "10-22").replace("allow", "block"))
+    block = land_with_both(blocking(office, web, "10-22"))
     expect approve("walt", id).text_at("waiting_for.0.owner") == "olga"
     expect person("aud").get("/audit?proposal={id}").text_at("entries.2.event.because_of") == block
     expect approve("olga", id).text_at("status") == "applied"
@@ -151,8 +154,8 @@ test "approvals lapse when a change to the same traffic lands, and not otherwise
 
 test "approvals lapse when the neighbor that gives the place is moved" with scenarios {
   with_server(() => {
-    (_, neighbor) = (land(adding(outside, "1")), land(adding(outside, "2")))
-    id = pending(adding(web, "443", before(neighbor)))
+    (_, neighbor) = (land(allowing(office, outside, "1")), land(allowing(office, outside, "2")))
+    id = pending(allowing(office, web, "443", before(neighbor)))
     _ = approve("walt", id)
     _ = land(moving(neighbor, `"first"`))
     expect story(id) == "eve proposed, walt approved, olga approvals_lapsed"

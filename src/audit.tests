@@ -1,13 +1,13 @@
 import server/scenarios { power_loss, start, wait }
 import ./scenes {
-  adding, approve, land, outside, pending, person, propose, removing, revise, story, web,
+  allowing, approve, land, office, outside, pending, person, propose, removing, revise, story, web,
   with_server,
 }
 
 test "an auditor sees who approved what, even after the rule is gone and the power fails"
     with scenarios {
   with_server(() => {
-    id = pending(adding(web, "443"))
+    id = pending(allowing(office, web, "443"))
     for owner in ["walt", "walt", "olga"] { _ = approve(owner, id) }
     removal = pending(removing(id))
     for owner in ["olga", "walt"] { _ = approve(owner, removal) }
@@ -25,10 +25,10 @@ test "an auditor sees who approved what, even after the rule is gone and the pow
 
 test "an auditor is shown when each approval was given, and for which revision" with scenarios {
   with_server(() => {
-    id = pending(adding(web, "443"))
+    id = pending(allowing(office, web, "443"))
     first = approve("olga", id).text_at("approvals.0.at")
     wait(1h)
-    _ = revise(id, adding(web, "80"))
+    _ = revise(id, allowing(office, web, "80"))
     second = approve("olga", id, 2).text_at("approvals.0.at")
 
     log = person("aud").get("/audit?by=olga")
@@ -42,7 +42,7 @@ test "an auditor is shown when each approval was given, and for which revision" 
 
 test "paging through one person's entries misses none" with scenarios {
   with_server(() => {
-    ids = List.filled_by(5, n => land(adding(outside, "{n}")))
+    ids = List.filled_by(5, n => land(allowing(office, outside, "{n}")))
     var seen = List<Text>(), from = ""
     loop {
       page = person("aud").get("/audit?by=eve&limit=2&from={from}")
@@ -57,8 +57,8 @@ test "paging through one person's entries misses none" with scenarios {
 
 test "the log says why a proposal was rejected" with scenarios {
   with_server(() => {
-    first = land(adding(outside, "any"))
-    id = propose(adding(outside, "80")).text_at("id")
+    first = land(allowing(office, outside, "any"))
+    id = propose(allowing(office, outside, "80")).text_at("id")
     expect story(id) == "eve proposed, eve rejected"
     log = person("aud").get("/audit?proposal={id}")
     expect log.text_at("entries.1.event.rejection.shadows.0.caught_by.0") == first

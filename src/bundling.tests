@@ -2,9 +2,9 @@
 import json
 import server/scenarios { Reply, kill, start }
 import ./scenes {
-  after, allowing, approve, before, blocking, current_version, decline, ed_lands, look_up, moving,
-  office, opening, order, pending, person, propose, removing, revise, story, together, web_hosts,
-  withdraw, with_server,
+  after, allowing, allowing_each_port, approve, before, blocking, current_version, decline,
+  ed_lands, look_up, moving, office, order, partner, pending, person, propose, removing, revise,
+  story, together, web, with_server, withdraw,
 }
 
 // The id of the rule of a proposal's change, where `at` counts from 0.
@@ -19,11 +19,12 @@ data Ids { w: Text, a: Text, x: Text = "", y: Text = "" }
 
 // Leaves W and A at version 4.
 fn merge_halves() -> Ids {
-  low = ed_lands(blocking("10.1.0.0/17", "22"))
-  high = ed_lands(blocking("10.1.128.0/17", "22"))
-  a = ed_lands(allowing(office, "any"))
+  low = ed_lands(blocking(partner, "10.1.0.0/17", "22"))
+  high = ed_lands(blocking(partner, "10.1.128.0/17", "22"))
+  a = ed_lands(allowing(partner, office, "any"))
 
-  reply = propose(together([blocking(office, "22", before(low)), removing(low), removing(high)]))
+  reply =
+    propose(together([blocking(partner, office, "22", before(low)), removing(low), removing(high)]))
   expect reply.status() == 201 and reply.text_at("status") == "pending"
   expect waiting_for(reply) == ["office"]
   expect reply.int_at("changes.size") == 3 and not reply.body.contains(`"change"`)
@@ -47,8 +48,8 @@ fn merge_halves() -> Ids {
 fn add_web_rules() -> Ids {
   Ids { w, a, .. } = merge_halves()
   reply = propose(together([
-    allowing(web_hosts, "443", `"first"`),
-    blocking(web_hosts, "any", after("#1")),
+    allowing(partner, web, "443", `"first"`),
+    blocking(partner, web, "any", after("#1")),
     moving(w, before("#2")),
   ]))
 
@@ -82,7 +83,7 @@ test "a list of changes that makes no sense is refused, and isn't saved" with sc
   with_server(() => {
     x = add_web_rules().x
     saved = ["/proposals", "/audit"].map(path => person("aud").get(path).body)
-    z = allowing(web_hosts, "80", `"first"`)
+    z = allowing(partner, web, "80", `"first"`)
 
     both = z.trim_suffix("}") + "," + together([z]).trim_prefix("\{")
     with_null = z.trim_suffix("}") + `,"changes":null}`
@@ -91,12 +92,17 @@ test "a list of changes that makes no sense is refused, and isn't saved" with sc
     }
 
     expect_refused(
-      [allowing(web_hosts, "80", after("#2")), allowing(web_hosts, "81", `"first"`)],
+      [allowing(partner, web, "80", after("#2")), allowing(partner, web, "81", `"first"`)],
       400,
       "bad_reference",
       1,
     )
-    expect_refused([removing(x), allowing(web_hosts, "80", after("#1"))], 400, "bad_reference", 2)
+    expect_refused(
+      [removing(x), allowing(partner, web, "80", after("#1"))],
+      400,
+      "bad_reference",
+      2,
+    )
     expect_refused([z, removing("#1")], 400, "bad_reference", 2)
     expect_refused([z, moving("#1", `"last"`)], 400, "bad_reference", 2)
     for name in ["#0", "#2", "#3", "#-1", "#01", "#", "#x", "#99999999999999999999"] {
@@ -105,7 +111,7 @@ test "a list of changes that makes no sense is refused, and isn't saved" with sc
 
     expect_refused([moving(x, `"first"`), removing(x)], 400, "repeated_rule", 2)
     expect_refused([removing(x), z, removing(x)], 400, "repeated_rule", 3)
-    expect_refused([removing(x), allowing(web_hosts, "80", before(x))], 409, "missing_rule", 2)
+    expect_refused([removing(x), allowing(partner, web, "80", before(x))], 409, "missing_rule", 2)
     expect_refused([removing("nothing"), z], 409, "missing_rule", 1)
     expect propose(together([z, moving(x, after(x))])).text_at("error") == "own_neighbor"
     expect ["/proposals", "/audit"].map(path => person("aud").get(path).body) == saved
@@ -114,7 +120,7 @@ test "a list of changes that makes no sense is refused, and isn't saved" with sc
 
 test "in a single change, #1 is just a rule that isn't in the list" with scenarios {
   with_server(() => {
-    for draft in [removing("#1"), allowing(office, "80", after("#1"))] {
+    for draft in [removing("#1"), allowing(partner, office, "80", after("#1"))] {
       reply = propose(draft)
       expect reply.status() == 409
       expect reply.text_at("message") == "The change names a rule that isn't in the list."
@@ -124,9 +130,12 @@ test "in a single change, #1 is just a rule that isn't in the list" with scenari
 
 test "a revision can't name a rule that it adds by its real id" with scenarios {
   with_server(() => {
-    first = allowing(office, "80")
+    first = allowing(partner, office, "80")
     id = pending(together([first]))
-    for second in [removing(rule_of(id, 0)), allowing(office, "81", after(rule_of(id, 0)))] {
+    for second in [
+      removing(rule_of(id, 0)),
+      allowing(partner, office, "81", after(rule_of(id, 0))),
+    ] {
       expect revise(id, together([first, second])).text_at("error") == "missing_rule"
     }
   })
@@ -135,7 +144,7 @@ test "a revision can't name a rule that it adds by its real id" with scenarios {
 test "a proposal is rejected whole, for the list that its last change leaves" with scenarios {
   with_server(() => {
     Ids { w, x, .. } = add_web_rules()
-    drafts: List<Text> = [removing(w), blocking(web_hosts, "443", before(x))]
+    drafts: List<Text> = [removing(w), blocking(partner, web, "443", before(x))]
     reply = propose(together(drafts))
     id = reply.text_at("id")
     expect reply.status() == 201 and reply.text_at("rejection.code") == "shadowed"
@@ -147,26 +156,28 @@ test "a proposal is rejected whole, for the list that its last change leaves" wi
     expect waiting_for(revised) == ["office", "web"]
     expect withdraw(id).text_at("status") == "withdrawn"
 
-    zoneless = together([allowing(web_hosts, "80", `"first"`), allowing("198.51.100.1", "80")])
+    zoneless =
+      together([allowing(partner, web, "80", `"first"`), allowing(partner, "198.51.100.1", "80")])
     expect propose(zoneless).text_at("rejection.code") == "no_zone"
   })
 }
-
-fn allowing_udp(port: Str) -> Text { allowing(web_hosts, port).replace("tcp", "udp") }
 
 test "a landing that's related to any part lapses or refuses approvals, or spoils the whole"
     with scenarios {
   with_server(() => {
     Ids { w, a, x, y } = add_web_rules()
     q = pending(together([
-      allowing(web_hosts, "8080", before(y)),
-      blocking(office, "23", before(a)),
+      allowing(partner, web, "8080", before(y)),
+      blocking(partner, office, "23", before(a)),
     ]))
     _ = approve("walt", q)
-    u = ed_lands(allowing_udp("53"), "walt")
+    u = ed_lands(allowing(partner, web, "53", protocol: "udp"), "walt")
     expect current_version() == 6 and look_up(q).int_at("approvals.size") == 1
 
-    draft = together([allowing_udp("123"), blocking("10.1.5.0/24", "23", `"first"`)])
+    draft = together([
+      allowing(partner, web, "123", protocol: "udp"),
+      blocking(partner, "10.1.5.0/24", "23", `"first"`),
+    ])
     related = person("ed").post("/proposals", draft).text_at("id")
     _ = approve("walt", related)
     expect approve("olga", related).int_at("version") == 7
@@ -176,7 +187,7 @@ test "a landing that's related to any part lapses or refuses approvals, or spoil
     expect stale.status() == 409 and stale.text_at("error") == "stale_version"
     expect stale.text_at("message").contains(related)
 
-    r = pending(together([blocking(office, "25", `"first"`), removing(u)]))
+    r = pending(together([blocking(partner, office, "25", `"first"`), removing(u)]))
     _ = ed_lands(removing(u), "walt")
     expect approve("olga", r).text_at("rejection.code") == "missing_rule"
 
@@ -190,20 +201,24 @@ test "a landing that's related to any part lapses or refuses approvals, or spoil
 test "a landing that's related in several ways makes one lapse" with scenarios {
   with_server(() => {
     id = pending(together([
-      allowing(office, "1-9"),
-      allowing(office, "11-19"),
-      allowing(web_hosts, "1"),
+      allowing(partner, office, "1-9"),
+      allowing(partner, office, "11-19"),
+      allowing(partner, web, "1"),
     ]))
     _ = approve("walt", id)
-    _ = ed_lands(together([blocking(office, "9-11"), blocking(office, "15")]))
+    _ = ed_lands(together([blocking(partner, office, "9-11"), blocking(partner, office, "15")]))
     expect story(id) == "eve proposed, walt approved, olga approvals_lapsed"
   })
 }
 
 test "an owner has a say in a change that a later one offsets" with scenarios {
   with_server(() => {
-    rule = ed_lands(allowing(web_hosts, "80"), "walt")
-    id = pending(together([allowing(office, "80"), removing(rule), allowing(web_hosts, "80")]))
+    rule = ed_lands(allowing(partner, web, "80"), "walt")
+    id = pending(together([
+      allowing(partner, office, "80"),
+      removing(rule),
+      allowing(partner, web, "80"),
+    ]))
     expect waiting_for(approve("olga", id)) == ["web"]
     expect decline("walt", id).text_at("status") == "declined" and order() == [rule]
   })
@@ -211,7 +226,7 @@ test "an owner has a say in a change that a later one offsets" with scenarios {
 
 test "a revision may switch forms, and each is logged as it was sent" with scenarios {
   with_server(() => {
-    draft = allowing(office, "80")
+    draft = allowing(partner, office, "80")
     id = pending(draft)
     listed = revise(id, together([draft]))
     expect listed.int_at("changes.size") == 1 and not listed.body.contains(`"change"`)
@@ -231,15 +246,15 @@ test "only the list after the last change has to fit the limit" with scenarios {
   set_time_limit(10m)
   with_server(() => {
     for n in 0..50 {
-      id = pending(together(opening(100 * n + 1, 100 * n + 100)))
+      id = pending(together(allowing_each_port(100 * n + 1, 100 * n + 100)))
       expect approve("olga", id, version: n).int_at("version") == n + 1
     }
 
     ids = order()
     expect ids.size == 5_000 and Set.of(ids).size == 5_000
-    swap = pending(together(opening(5_001, 5_001) + [removing(ids[0])]))
+    swap = pending(together(allowing_each_port(5_001, 5_001) + [removing(ids[0])]))
     expect approve("olga", swap, version: 50).int_at("version") == 51
-    reply = propose(together(opening(5_002, 5_003) + [removing(ids[1])]))
+    reply = propose(together(allowing_each_port(5_002, 5_003) + [removing(ids[1])]))
     expect reply.text_at("rejection.code") == "list_full"
   })
 }

@@ -4,30 +4,28 @@ import tasks
 import time
 import server/scenarios { Reply, move_clock, power_loss, start }
 import ./scenes {
-  adding, approve, decline, ed_lands, outside, pending, person, propose, removing, revise, withdraw,
-  opening, order, look_up, reopen, together, web_hosts, with_server,
+  allowing, allowing_each_port, approve, blocking, decline, ed_lands, look_up, office, order,
+  outside, pending, person, propose, removing, reopen, revise, together, web, with_server, withdraw,
 }
 import ./shadows { Shadow }
 
 // 100 rules for one source each, and then 100 for one destination each, which cross them all.
 fn land_grid() {
   for i in 0..100 {
-    _ = ed_lands(adding("192.0.2.0-192.0.2.100", "any", source: "10.1.0.{i}"))
+    _ = ed_lands(allowing("10.1.0.{i}", "192.0.2.0-192.0.2.100", "any"))
   }
 
   for i in 0..100 {
-    _ = ed_lands(adding("192.0.2.{i}", "any", source: "10.1.0.0-10.1.0.100"))
+    _ = ed_lands(allowing("10.1.0.0-10.1.0.100", "192.0.2.{i}", "any"))
   }
 }
 
 // This would shadow the last 100 rules of the grid, with 101 responsible for each.
 fn shadowing() -> Text {
-  adding("192.0.2.0/24", "any", `"first"`, source: "10.1.0.100")
-    .replace("allow", "block")
-    .replace("tcp", "any")
+  blocking("10.1.0.100", "192.0.2.0/24", "any", `"first"`, protocol: "any")
 }
 
-fn harmless() -> Text { adding("192.0.2.200", "any", source: "10.1.9.9") }
+fn harmless() -> Text { allowing("10.1.9.9", "192.0.2.200", "any") }
 
 fn ids_named(reply: Reply) -> Int {
   rejection = json.parse(reply.json_at("rejection"))
@@ -78,16 +76,16 @@ test "a limit lasts until midnight UTC, and owners still decide that engineer's 
 
     now = time.parse(landed.text_at("approvals.0.at")) else panic("it's a time")
     move_clock(time.date(now).start_of_day() + 24h - now - 1s)
-    refusal = propose(adding(outside, "80"))
+    refusal = propose(allowing(office, outside, "80"))
     expect_limited(refusal, "100000 rules")
     expect refusal.header("retry-after") == "1"
 
     move_clock(1s)
-    expect propose(adding(outside, "80")).status() == 201
+    expect propose(allowing(office, outside, "80")).status() == 201
 
     // A clock that's set back doesn't give that day a second allowance.
     move_clock(-1h)
-    expect_limited(propose(adding(outside, "80")), "100000 rules")
+    expect_limited(propose(allowing(office, outside, "80")), "100000 rules")
   })
 }
 
@@ -133,10 +131,10 @@ test "each change counts as a draft, and the list that passes the limit is saved
     with scenarios {
   set_time_limit(5m)
   with_server(() => {
-    hundred = together(opening(1, 100))
+    hundred = together(allowing_each_port(1, 100))
     id = pending(hundred)
     for _ in 0..98 { expect revise(id, hundred).status() == 200 }
-    expect revise(id, together(opening(1, 99))).status() == 200
+    expect revise(id, together(allowing_each_port(1, 99))).status() == 200
     last = revise(id, hundred)
     expect last.status() == 200 and last.int_at("revision") == 101
     expect_limited(propose(harmless()), "10000 drafts")
@@ -147,7 +145,7 @@ test "each change counts as a draft, and the list that passes the limit is saved
 test "each reopening counts its changes, and is refused at the limit" with scenarios {
   set_time_limit(5m)
   with_server(() => {
-    id = pending(together(List.filled_by(100, n => adding(web_hosts, "{n + 1}"))))
+    id = pending(together(List.filled_by(100, n => allowing(office, web, "{n + 1}"))))
     for _ in 0..99 {
       expect withdraw(id).status() == 200
       reply = reopen(id)

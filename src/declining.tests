@@ -1,17 +1,17 @@
 // Declining a proposal that's rejected or withdrawn. Rules are from Olga's office to Walt's web
 // zone, unless a test says otherwise.
 import server/scenarios { Reply, kill, start }
-import ./reopening { allow, block_first, land }
+import ./reopening { land }
 import ./scenes {
-  adding, approve, current_version, decline, look_up, order, pending, person, removing, reopen,
-  revise, story, withdraw, with_server,
+  allowing, approve, blocking, current_version, decline, look_up, office, order, pending, person,
+  removing, reopen, revise, story, web, with_server, withdraw,
 }
 
 fn refusal(reply: Reply) -> Text { "{reply.status()} {reply.text_at("error")}" }
 
 test "an owner takes back her approval of a withdrawn proposal" with scenarios {
   with_server(() => {
-    id = pending(allow("22"))
+    id = pending(allowing(office, web, "22"))
     _ = approve("olga", id)
     withdrawn = withdraw(id)
     reply =
@@ -26,7 +26,7 @@ test "an owner takes back her approval of a withdrawn proposal" with scenarios {
     expect refusal(approve("walt", id)) == "409 not_pending"
     expect story(id) == "eve proposed, olga approved, eve withdrawn, olga declined, eve reopened"
 
-    revised = revise(id, allow("22"))
+    revised = revise(id, allowing(office, web, "22"))
     expect revised.text_at("status") == "pending" and revised.int_at("revision") == 2
     expect revised.int_at("approvals.size") == 0
   })
@@ -34,10 +34,10 @@ test "an owner takes back her approval of a withdrawn proposal" with scenarios {
 
 test "an owner takes back her approval of a rejected proposal" with scenarios {
   with_server(() => {
-    wide = land(allow("1000-1999"))
-    id = pending(block_first("1000-1499"))
+    wide = land(allowing(office, web, "1000-1999"))
+    id = pending(blocking(office, web, "1000-1499", `"first"`))
     _ = approve("olga", id)
-    upper = land(block_first("1500-1999"))
+    upper = land(blocking(office, web, "1500-1999", `"first"`))
     expect approve("walt", id).text_at("rejection.code") == "shadowed"
     reply = decline("olga", id)
     expect reply.status() == 200 and reply.text_at("status") == "declined"
@@ -51,14 +51,14 @@ test "an owner takes back her approval of a rejected proposal" with scenarios {
 
 test "a withdrawn revision is declined once, by an owner who names it" with scenarios {
   with_server(() => {
-    id = pending(adding("192.0.2.1", "53"))
+    id = pending(allowing(office, "192.0.2.1", "53"))
     _ = withdraw(id)
     expect refusal(decline("walt", id)) == "403 not_your_zone"
     expect refusal(approve("olga", id)) == "409 not_pending"
     expect refusal(decline("olga", id, 2)) == "409 stale_revision"
     expect decline("olga", id).status() == 200
 
-    applied = land(allow("1000-1999"))
+    applied = land(allowing(office, web, "1000-1999"))
     for revision in [1, 2] {
       for it in [id, applied] {
         expect refusal(decline("olga", it, revision)) == "409 not_pending"
@@ -72,13 +72,13 @@ test "a withdrawn revision is declined once, by an owner who names it" with scen
 test "a decline counts for just its revision, whether it came before or after the withdrawal"
     with scenarios {
   with_server(() => {
-    id = pending(allow("22"))
+    id = pending(allowing(office, web, "22"))
     _ = decline("walt", id)
     _ = withdraw(id)
     expect refusal(decline("olga", id)) == "409 not_pending"
 
     _ = reopen(id)
-    _ = revise(id, allow("22"))
+    _ = revise(id, allowing(office, web, "22"))
     _ = withdraw(id)
     expect refusal(decline("olga", id, 1)) == "409 stale_revision"
     expect decline("olga", id, 2).status() == 200 and look_up(id).text_at("status") == "withdrawn"

@@ -1,6 +1,6 @@
 // These tests run the real server on a simulated network, disk and clock.
 import server/scenarios { anonymous, kill, run_command, start, start_command }
-import ./scenes { adding, current_version, land, outside, person, token_of, with_server }
+import ./scenes { allowing, current_version, land, office, outside, person, token_of, with_server }
 
 test "every role sees the zones, and a stranger doesn't" with scenarios {
   with_server(() => {
@@ -52,7 +52,7 @@ fn exported_settings() -> List<Text> {
 test "an operator who follows README.md can't serve an empty list by mistyping DATA"
     with scenarios {
   with_server(() => {
-    for port in ["1", "2", "3"] { _ = land(adding(outside, port)) }
+    for port in ["1", "2", "3"] { _ = land(allowing(office, outside, port)) }
     kill()
     mistyped = start_command("{exported_settings().join(" ")} DATA=dta")
     expect mistyped.wait_for_exit(1m) == 2 and mistyped.stderr().contains("DATA_THERE")

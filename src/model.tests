@@ -3,8 +3,8 @@
 import json
 import server/scenarios { Reply, kill, start }
 import ./scenes {
-  adding, approve, decline, look_up, moving, outside, person, propose, removing, revise, story, web,
-  reopen, together, withdraw, with_server,
+  after, allowing, approve, before, blocking, decline, land, look_up, moving, office, outside,
+  person, propose, removing, reopen, revise, story, together, web, with_server, withdraw,
 }
 
 table Ports | first: Int | last: Int | text: Str {
@@ -114,8 +114,13 @@ fn Edit.draft(self) -> Text {
   }
 
   if not @is_new { return moving(@line.id, place) }
-  draft = adding(if @line.sketch.is_to_web { web } else { outside }, @line.sketch.ports.text, place)
-  if @line.sketch.is_block { draft.replace("allow", "block") } else { draft }
+  Sketch { is_to_web, ports, is_block } = @line.sketch
+  destination = if is_to_web { web } else { outside }
+  if is_block {
+    blocking(office, destination, ports.text, place)
+  } else {
+    allowing(office, destination, ports.text, place)
+  }
 }
 
 fn Request.done_to(self, lines: [Line]) -> List<Line>? {

@@ -1,12 +1,12 @@
 // Making proposals, and finding them again.
 import server/scenarios
 import ./scenes {
-  adding, before, look_up, outside, pending, person, propose, removing, web, with_server,
+  allowing, before, look_up, office, outside, pending, person, propose, removing, web, with_server,
 }
 
 test "a proposal waits for the owner of each zone that it touches" with scenarios {
   with_server(() => {
-    shown = look_up(pending(adding(web, "443")))
+    shown = look_up(pending(allowing(office, web, "443")))
     expect shown.text_at("author") == "eve" and shown.int_at("revision") == 1
     expect shown.text_at("change.rule.ports") == "443" and shown.text_at("change.place") == "last"
     expect shown.int_at("waiting_for.size") == 2
@@ -17,7 +17,7 @@ test "a proposal waits for the owner of each zone that it touches" with scenario
 
 test "a proposal that touches no zone is saved as rejected" with scenarios {
   with_server(() => {
-    reply = propose(adding(outside, "53").replace("10.1.0.0/16", "9.9.9.9"))
+    reply = propose(allowing("9.9.9.9", outside, "53"))
     expect reply.status() == 201 and reply.text_at("status") == "rejected"
     expect look_up(reply.text_at("id")).json_at("rejection") == `{"code":"no_zone"}`
   })
@@ -25,11 +25,12 @@ test "a proposal that touches no zone is saved as rejected" with scenarios {
 
 test "a draft that makes no sense is refused, and isn't saved" with scenarios {
   with_server(() => {
-    expect propose(adding(web, "70000")).text_at("field") == "change.rule.ports"
-    expect propose(adding("fd00::1", "80")).text_at("error") == "mixed_families"
-    expect propose(adding(web, "80").replace("ports", "port")).status() == 400
-    expect propose(adding(web, "80", `"middle"`)).status() == 400
-    expect propose(adding(web, "80", before("nothing"))).text_at("error") == "missing_rule"
+    expect propose(allowing(office, web, "70000")).text_at("field") == "change.rule.ports"
+    expect propose(allowing(office, "fd00::1", "80")).text_at("error") == "mixed_families"
+    expect propose(allowing(office, web, "80").replace("ports", "port")).status() == 400
+    expect propose(allowing(office, web, "80", `"middle"`)).status() == 400
+    expect propose(allowing(office, web, "80", before("nothing"))).text_at("error")
+      == "missing_rule"
     expect propose(removing("nothing")).status() == 409
     expect person("aud").get("/proposals").int_at("proposals.size") == 0
     expect look_up("nothing").status() == 404
@@ -39,15 +40,16 @@ test "a draft that makes no sense is refused, and isn't saved" with scenarios {
 test "only engineers propose" with scenarios {
   with_server(() => {
     for name in ["olga", "aud"] {
-      expect person(name).post("/proposals", adding(web, "80")).status() == 403
+      expect person(name).post("/proposals", allowing(office, web, "80")).status() == 403
     }
   })
 }
 
 test "proposals are listed in pages, by status and by whom they wait for" with scenarios {
   with_server(() => {
-    (first, second) = (pending(adding(outside, "80")), pending(adding(web, "80")))
-    _ = propose(adding(outside, "53").replace("10.1.0.0/16", "9.9.9.9"))
+    (first, second) =
+      (pending(allowing(office, outside, "80")), pending(allowing(office, web, "80")))
+    _ = propose(allowing("9.9.9.9", outside, "53"))
 
     walt = person("walt")
     expect walt.get("/proposals").int_at("proposals.size") == 3

@@ -1,6 +1,6 @@
 // A query that can't be honored is refused, and never answered as if part of it weren't there.
 import server/scenarios { anonymous, kill, served_routes, start }
-import ./scenes { adding, land, outside, pending, person, withdraw, with_server }
+import ./scenes { allowing, land, office, outside, pending, person, with_server, withdraw }
 
 fn expect_refused(path: Str, field: Str) {
   reply = person("aud").get(path)
@@ -19,7 +19,7 @@ test "a mistyped query is refused, and names what's wrong" with scenarios {
   )
 
   with_server(() => {
-    _ = land(adding(outside, "1"))
+    _ = land(allowing(office, outside, "1"))
     expect_refused(path, field)
   })
 }
@@ -37,7 +37,7 @@ test "a stranger or a wrong role is refused as such, whatever the query" with sc
 
 test "a filter that matches nothing gives an empty page" with scenarios {
   with_server(() => {
-    _ = land(adding(outside, "1"))
+    _ = land(allowing(office, outside, "1"))
     for query in ["by=nobody", "proposal=nothing"] {
       expect person("aud").get("/audit?{query}").body == `{"entries":[],"next":null}`
     }
@@ -51,7 +51,7 @@ test "a filter that matches nothing gives an empty page" with scenarios {
 test "following `next` from an empty `from` gives each entry once, across a restart"
     with scenarios {
   with_server(() => {
-    for port in ["1", "2"] { _ = land(adding(outside, port)) }
+    for port in ["1", "2"] { _ = land(allowing(office, outside, port)) }
     var page = person("aud").get("/audit?limit=2&from="), seen = List<Int>()
     kill()
     start([])
@@ -75,7 +75,7 @@ table names_taken_by(route: Str) -> [Str] {
 test "every signed-in GET route refuses any name that it doesn't take" (drawn: Text, value: Text)
     with scenarios {
   with_server(() => {
-    id = land(adding(outside, "1"))
+    id = land(allowing(office, outside, "1"))
     names = [drawn[..]] + names_taken_by("/proposals") + names_taken_by("/audit")
     for (method, route) in served_routes() {
       if method != "GET" or route == "/healthz" { continue }
@@ -103,8 +103,8 @@ test "no name but `from` may be empty, and none may be repeated" with scenarios 
 
 // Each kind of list that comes in pages, with at least two items. No two walk the same rows.
 fn paged_lists() -> List<Text> {
-  landed = ["1", "2"].map(port => land(adding(outside, port)))
-  for port in ["3", "4"] { _ = pending(adding(outside, port)) }
+  landed = ["1", "2"].map(port => land(allowing(office, outside, port)))
+  for port in ["3", "4"] { _ = pending(allowing(office, outside, port)) }
   lists: List<Text> = [
     "/proposals?",
     "/proposals?status=applied&",
@@ -147,7 +147,7 @@ test "a cursor that's cut short, or has anything put in, is refused" (cut: u8, e
 test "a cursor still works once the proposals before it, or all of them, have another status"
     with scenarios {
   with_server(() => {
-    ids = ["1", "2"].map(port => pending(adding(outside, port)))
+    ids = ["1", "2"].map(port => pending(allowing(office, outside, port)))
     rest = "/proposals?status=pending&from={first_cursor("/proposals?status=pending&")}"
     _ = withdraw(ids[0])
     expect person("aud").get(rest).text_at("proposals.0.id") == ids[1]

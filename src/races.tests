@@ -2,14 +2,17 @@
 import tasks
 import server/scenarios { Reply }
 import ./scenes {
-  adding, approve, before, land, look_up, moving, order, outside, pending, person, revise, story,
-  decline, removing, reopen, together, web, withdraw, with_server,
+  allowing, approve, before, decline, land, look_up, moving, office, order, outside, pending,
+  person, removing, reopen, revise, story, together, web, with_server, withdraw,
 }
 
 // Each of these is fine alone, but together they would shadow the rule for 0-199.
 fn two_halves() -> List<Text> {
-  _ = land(adding(outside, "0-199"))
-  [pending(adding(outside, "0-99", `"first"`)), pending(adding(outside, "100-199", `"first"`))]
+  _ = land(allowing(office, outside, "0-199"))
+  [
+    pending(allowing(office, outside, "0-99", `"first"`)),
+    pending(allowing(office, outside, "100-199", `"first"`)),
+  ]
 }
 
 test "of two changes that are only bad together, just one lands" with scenarios {
@@ -28,7 +31,10 @@ test "of two changes that are only bad together, just one lands" with scenarios 
 
 test "changes that don't conflict all land, once each, when owners approve at once" with scenarios {
   with_server(() => {
-    ids = [pending(adding(web, "80", `"first"`)), pending(adding(web, "443", `"first"`))]
+    ids = [
+      pending(allowing(office, web, "80", `"first"`)),
+      pending(allowing(office, web, "443", `"first"`)),
+    ]
     _ = simulate(
       only: [],
       () => tasks.map_index(4, i => approve(["olga", "walt"][i % 2], ids[i / 2])),
@@ -41,10 +47,14 @@ test "an approval that races a revision or a withdrawal never lands what wasn't 
     with scenarios {
   is_revision = each(true, false)
   with_server(() => {
-    id = pending(adding(outside, "443"))
+    id = pending(allowing(office, outside, "443"))
     statuses = simulate(only: [], () => tasks.map_index(2, i => {
       if i == 0 { return approve("olga", id).status() }
-      (if is_revision { revise(id, adding(outside, "any")) } else { withdraw(id) }).status()
+      (if is_revision {
+        revise(id, allowing(office, outside, "any"))
+      } else {
+        withdraw(id)
+      }).status()
     }))
 
     expect statuses.sorted() == [200, 409]
@@ -58,8 +68,11 @@ test "an approval that races a revision or a withdrawal never lands what wasn't 
 
 test "an approval that races a related change doesn't count, whichever comes first" with scenarios {
   with_server(() => {
-    (_, neighbor) = (land(adding(outside, "1")), land(adding(outside, "2")))
-    ids = [pending(adding(web, "443", before(neighbor))), pending(moving(neighbor, `"first"`))]
+    (_, neighbor) = (land(allowing(office, outside, "1")), land(allowing(office, outside, "2")))
+    ids = [
+      pending(allowing(office, web, "443", before(neighbor))),
+      pending(moving(neighbor, `"first"`)),
+    ]
     replies = simulate(
       only: [],
       () => tasks.map_index(2, i => approve(["walt", "olga"][i], ids[i], version: 2)),
@@ -110,8 +123,11 @@ fn listed_ports(reply: Reply) -> Text {
 test "of two proposals that edit one rule, one lands whole and the other not at all"
     with scenarios {
   with_server(() => {
-    rule = land(adding(outside, "1"))
-    ids = ["2", "3"].map(port => pending(together([adding(outside, port), removing(rule)])))
+    rule = land(allowing(office, outside, "1"))
+    ids = ["2", "3"].map(port => pending(together([
+      allowing(office, outside, port),
+      removing(rule),
+    ])))
     statuses = simulate(
       only: [],
       () => tasks.map_index(2, i => approve("olga", ids[i], version: 1).status()),
@@ -125,8 +141,8 @@ test "of two proposals that edit one rule, one lands whole and the other not at 
 test "whatever fails, nobody reads a list with only some of a proposal's changes" with scenarios {
   set_time_limit(5m)
   with_server(() => {
-    (low, high) = (land(adding(outside, "0-9")), land(adding(outside, "10-19")))
-    id = pending(together([removing(low), removing(high), adding(outside, "0-19")]))
+    (low, high) = (land(allowing(office, outside, "0-9")), land(allowing(office, outside, "10-19")))
+    id = pending(together([removing(low), removing(high), allowing(office, outside, "0-19")]))
     (unmerged, merged) = ("2: 0-9, 10-19", "3: 0-19")
     replies = simulate(() => tasks.map_index(3, i => {
       if i == 0 { approve("olga", id, version: 2) } else { person("aud").get("/rules") }
@@ -144,8 +160,8 @@ test "whatever fails, nobody reads a list with only some of a proposal's changes
 
 test "a reopening that races a related change never keeps its approval" with scenarios {
   with_server(() => {
-    neighbor = land(adding(outside, "1"))
-    id = pending(adding(web, "443", before(neighbor)))
+    neighbor = land(allowing(office, outside, "1"))
+    id = pending(allowing(office, web, "443", before(neighbor)))
     _ = approve("walt", id)
     _ = withdraw(id)
     move = pending(moving(neighbor, `"first"`))

@@ -2,13 +2,9 @@
 import json
 import server/scenarios { kill, start, wait }
 import ./scenes {
-  adding, after, approve, before, decline, look_up, moving, order, pending, person, removing,
-  reopen, revise, story, together, web_hosts, withdraw, with_server,
+  after, allowing, approve, before, blocking, decline, look_up, moving, office, order, pending,
+  person, removing, reopen, revise, story, together, web, with_server, withdraw,
 }
-
-pub fn allow(ports: Str, place: Str = `"last"`) -> Text { adding(web_hosts, ports, place) }
-
-pub fn block_first(ports: Str) -> Text { allow(ports, `"first"`).replace("allow", "block") }
 
 // Ed proposes it, and both owners approve. Returns the proposal's id.
 pub fn land(draft: Str) -> Text {
@@ -24,7 +20,7 @@ fn count_waiting_for(owner: Str) -> Int {
 
 // The ticket's first five cases run in order, on one server.
 fn carries_on_with_its_approval() -> Text {
-  id = pending(allow("443"))
+  id = pending(allowing(office, web, "443"))
   approved = approve("olga", id)
   _ = withdraw(id)
   wait(1h)
@@ -39,10 +35,13 @@ fn carries_on_with_its_approval() -> Text {
 }
 
 fn outlasts_an_unrelated_change_and_a_restart() {
-  id = pending(together([allow("8080"), allow("8443", after("#1"))]))
+  id = pending(together([
+    allowing(office, web, "8080"),
+    allowing(office, web, "8443", after("#1")),
+  ]))
   changes = approve("walt", id).json_at("changes")
   _ = withdraw(id)
-  _ = land(allow("53").replace("tcp", "udp"))
+  _ = land(allowing(office, web, "53", protocol: "udp"))
 
   kill()
   start([])
@@ -57,7 +56,7 @@ fn outlasts_an_unrelated_change_and_a_restart() {
 }
 
 fn is_refused_unless_withdrawn_and_hers(applied: Str) -> Text {
-  id = pending(allow("25"))
+  id = pending(allowing(office, web, "25"))
   for reply in [reopen(id), reopen(applied)] {
     expect reply.status() == 409 and reply.text_at("error") == "not_withdrawn"
   }
@@ -68,29 +67,29 @@ fn is_refused_unless_withdrawn_and_hers(applied: Str) -> Text {
     expect person(name).post("/proposals/{id}/reopen", "").status() == 403
   }
 
-  revised = revise(id, allow("26"))
+  revised = revise(id, allowing(office, web, "26"))
   expect revised.status() == 409 and revised.text_at("error") == "final"
   expect story(id) == "eve proposed, eve withdrawn"
   id
 }
 
 fn is_checked_against_the_newest_order(id: Str) {
-  wide = land(allow("20-30"))
+  wide = land(allowing(office, web, "20-30"))
   reply = reopen(id)
   expect reply.status() == 200 and reply.text_at("rejection.code") == "shadowed"
   expect reply.text_at("rejection.shadows.0.rule") == id
   expect reply.json_at("rejection.shadows.0.caught_by") == json.encode([wide])
   expect story(id) == "eve proposed, eve withdrawn, eve reopened, eve rejected"
 
-  revised = revise(id, allow("587"))
+  revised = revise(id, allowing(office, web, "587"))
   expect revised.text_at("status") == "pending" and revised.int_at("revision") == 2
 }
 
 fn lands_if_no_owner_is_awaited() {
-  wide = land(allow("1000-1999"))
-  id = pending(block_first("1000-1499"))
+  wide = land(allowing(office, web, "1000-1999"))
+  id = pending(blocking(office, web, "1000-1499", `"first"`))
   _ = approve("olga", id)
-  upper = land(block_first("1500-1999"))
+  upper = land(blocking(office, web, "1500-1999", `"first"`))
   rejected = approve("walt", id)
   expect rejected.text_at("rejection.shadows.0.rule") == wide
   expect rejected.json_at("rejection.shadows.0.caught_by") == json.encode([id, upper])
@@ -114,8 +113,8 @@ test "a reopened proposal carries on where it left off, against the newest order
 
 test "a reopened proposal whose neighbor has gone is rejected" with scenarios {
   with_server(() => {
-    neighbor = land(allow("1"))
-    id = pending(allow("2", before(neighbor)))
+    neighbor = land(allowing(office, web, "1"))
+    id = pending(allowing(office, web, "2", before(neighbor)))
     _ = withdraw(id)
     _ = land(removing(neighbor))
     expect reopen(id).text_at("rejection.code") == "missing_rule"
@@ -125,7 +124,7 @@ test "a reopened proposal whose neighbor has gone is rejected" with scenarios {
 
 test "a reopened proposal waits for a zone's new owner" with scenarios {
   with_server(() => {
-    id = pending(allow("443"))
+    id = pending(allowing(office, web, "443"))
     _ = approve("walt", id)
     _ = withdraw(id)
 
@@ -139,12 +138,16 @@ test "a reopened proposal waits for a zone's new owner" with scenarios {
 test "an approval from before its neighbor moved doesn't come back to open a blocked port"
     with scenarios {
   with_server(() => {
-    (_, neighbor) = (land(block_first("10-22")), land(allow("443")))
-    id = pending(together([allow("8080"), allow("20-30", before(neighbor))]))
+    (_, neighbor) =
+      (land(blocking(office, web, "10-22", `"first"`)), land(allowing(office, web, "443")))
+    id = pending(together([
+      allowing(office, web, "8080"),
+      allowing(office, web, "20-30", before(neighbor)),
+    ]))
     _ = approve("olga", id)
     _ = withdraw(id)
     move = land(moving(neighbor, `"first"`))
-    _ = land(allow("53"))
+    _ = land(allowing(office, web, "53"))
 
     reply = reopen(id)
     expect reply.int_at("approvals.size") == 0 and reply.int_at("waiting_for.size") == 2
@@ -163,10 +166,10 @@ test "an approval from before its neighbor moved doesn't come back to open a blo
 test "a related change that landed while a proposal was rejected keeps it from landing"
     with scenarios {
   with_server(() => {
-    wide = land(allow("1000-1999"))
-    id = pending(block_first("1000-1499"))
+    wide = land(allowing(office, web, "1000-1999"))
+    id = pending(blocking(office, web, "1000-1499", `"first"`))
     _ = approve("olga", id)
-    _ = land(block_first("1500-1999"))
+    _ = land(blocking(office, web, "1500-1999", `"first"`))
     expect approve("walt", id).text_at("status") == "rejected"
     _ = land(removing(wide))
     _ = withdraw(id)
@@ -178,7 +181,8 @@ test "a related change that landed while a proposal was rejected keeps it from l
 
 test "a reopening that lands lapses the approvals that rest on it" with scenarios {
   with_server(() => {
-    (id, rival) = (pending(allow("80")), pending(block_first("80-81")))
+    (id, rival) =
+      (pending(allowing(office, web, "80")), pending(blocking(office, web, "80-81", `"first"`)))
     for it in [id, rival] { _ = approve("olga", it) }
     _ = withdraw(id)
 
@@ -192,7 +196,7 @@ test "a reopening that lands lapses the approvals that rest on it" with scenario
 
 test "withdrawing and reopening doesn't get past a decline, but a revision does" with scenarios {
   with_server(() => {
-    id = pending(allow("443"))
+    id = pending(allowing(office, web, "443"))
     _ = approve("walt", id)
     declined = decline("walt", id)
     for _ in 0..2 {
@@ -205,7 +209,7 @@ test "withdrawing and reopening doesn't get past a decline, but a revision does"
     }
 
     expect story(id).ends_with("walt declined" + ", eve withdrawn, eve reopened".repeat(2))
-    expect revise(id, allow("443")).int_at("approvals.size") == 0
+    expect revise(id, allowing(office, web, "443")).int_at("approvals.size") == 0
     _ = withdraw(id)
     expect reopen(id).text_at("status") == "pending"
     _ = approve("olga", id, 2)
@@ -215,7 +219,7 @@ test "withdrawing and reopening doesn't get past a decline, but a revision does"
 
 test "a decline stands even if its owner is no longer awaited" with scenarios {
   with_server(() => {
-    id = pending(allow("443"))
+    id = pending(allowing(office, web, "443"))
     _ = approve("olga", id)
     _ = decline("walt", id)
     _ = withdraw(id)

@@ -1,16 +1,16 @@
 // Declining, revising and withdrawing proposals.
 import server/scenarios
 import ./scenes {
-  adding, approve, before, decline, land, order, outside, pending, person, propose, removing,
-  revise, story, web, withdraw, with_server,
+  allowing, approve, before, decline, land, office, order, outside, pending, person, propose,
+  removing, revise, story, web, with_server, withdraw,
 }
 
 test "a revision needs every approval again, and an approval of the old one is refused"
     with scenarios {
   with_server(() => {
-    id = pending(adding(web, "443"))
+    id = pending(allowing(office, web, "443"))
     _ = approve("olga", id)
-    revised = revise(id, adding(web, "any"))
+    revised = revise(id, allowing(office, web, "any"))
     expect revised.int_at("revision") == 2 and revised.int_at("approvals.size") == 0
     expect approve("walt", id, 1).text_at("error") == "stale_revision"
     expect decline("walt", id, 1).text_at("error") == "stale_revision"
@@ -25,22 +25,22 @@ test "a revision needs every approval again, and an approval of the old one is r
 
 test "one owner's refusal stops a proposal until it's revised" with scenarios {
   with_server(() => {
-    id = pending(adding(web, "any"))
+    id = pending(allowing(office, web, "any"))
     _ = approve("walt", id)
     for name in ["nina", "eve", "aud"] { expect decline(name, id).status() == 403 }
     expect decline("walt", id).json_at("declined") == `{"by":"walt","reason":"too broad"}`
     expect approve("olga", id).text_at("error") == "not_pending"
-    expect revise(id, adding(web, "443")).int_at("waiting_for.size") == 2
+    expect revise(id, allowing(office, web, "443")).int_at("waiting_for.size") == 2
     expect story(id) == "eve proposed, walt approved, walt declined, eve revised"
   })
 }
 
 test "a rejected proposal can be revised, and each revision is checked" with scenarios {
   with_server(() => {
-    wide = land(adding(outside, "any"))
-    id = propose(adding(outside, "80")).text_at("id")
-    expect revise(id, adding(outside, "81")).text_at("status") == "rejected"
-    expect revise(id, adding(outside, "81", `"first"`)).text_at("status") == "pending"
+    wide = land(allowing(office, outside, "any"))
+    id = propose(allowing(office, outside, "80")).text_at("id")
+    expect revise(id, allowing(office, outside, "81")).text_at("status") == "rejected"
+    expect revise(id, allowing(office, outside, "81", `"first"`)).text_at("status") == "pending"
     _ = approve("olga", id, 3)
     expect order() == [id, wide]
   })
@@ -48,11 +48,12 @@ test "a rejected proposal can be revised, and each revision is checked" with sce
 
 test "a proposal that's withdrawn or applied is final" with scenarios {
   with_server(() => {
-    (gone, landed) = (pending(adding(outside, "1")), land(adding(outside, "2")))
+    (gone, landed) = (pending(allowing(office, outside, "1")), land(allowing(office, outside, "2")))
     expect withdraw(gone).text_at("status") == "withdrawn"
     for id in [gone, landed] {
       expect approve("olga", id).status() == 409
-      expect withdraw(id).status() == 409 and revise(id, adding(outside, "3")).status() == 409
+      expect withdraw(id).status() == 409
+        and revise(id, allowing(office, outside, "3")).status() == 409
     }
 
     expect decline("olga", landed).status() == 409
@@ -62,19 +63,21 @@ test "a proposal that's withdrawn or applied is final" with scenarios {
 
 test "a revision that isn't allowed is refused as such, whatever its draft names" with scenarios {
   with_server(() => {
-    landed = land(adding(outside, "2"))
-    expect revise(landed, adding(outside, "1-2", before(landed))).text_at("error") == "final"
+    landed = land(allowing(office, outside, "2"))
+    expect revise(landed, allowing(office, outside, "1-2", before(landed))).text_at("error")
+      == "final"
     expect revise("nothing", removing("nothing")).status() == 404
-    id = pending(adding(outside, "1"))
+    id = pending(allowing(office, outside, "1"))
     expect person("ed").post("/proposals/{id}/revise", removing("nothing")).status() == 403
   })
 }
 
 test "only its author revises or withdraws a proposal" with scenarios {
   with_server(() => {
-    id = pending(adding(outside, "1"))
+    id = pending(allowing(office, outside, "1"))
     for name in ["ed", "olga", "aud"] {
-      expect person(name).post("/proposals/{id}/revise", adding(outside, "2")).status() == 403
+      expect person(name).post("/proposals/{id}/revise", allowing(office, outside, "2")).status()
+        == 403
       expect person(name).post("/proposals/{id}/withdraw", "").status() == 403
     }
   })

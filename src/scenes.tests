@@ -48,39 +48,55 @@ pub fn person(name: Str) -> TestClient {
   as_user(name).with_header("authorization", "Bearer {token_of(name)}")
 }
 
+// Addresses for the two ends of a rule. Olga owns the office, and Walt owns the web zone.
 pub const office = "10.1.0.0/16"
+pub const web = "10.2.0.0/24"
 
-// Only Olga has to approve this traffic, which goes from the office to the outside.
+// These two are in no zone.
 pub const outside = "8.8.8.8"
+pub const partner = "192.0.2.0/24"
 
-// Olga and Walt both have to approve traffic to here.
-pub const web = "10.2.0.1"
+// A draft that adds a rule. `place` is JSON.
+pub fn allowing(
+  source: Str,
+  destination: Str,
+  ports: Str,
+  place: Str = `"last"`,
+  protocol: Str = "tcp",
+) -> Text {
+  adding("allow", source, destination, ports, place, protocol)
+}
 
-// A draft that allows tcp, by default from the office. `place` is JSON.
-pub fn adding(destination: Str, ports: Str, place: Str = `"last"`, source: Str = office) -> Text {
+pub fn blocking(
+  source: Str,
+  destination: Str,
+  ports: Str,
+  place: Str = `"last"`,
+  protocol: Str = "tcp",
+) -> Text {
+  adding("block", source, destination, ports, place, protocol)
+}
+
+fn adding(
+  action: Str,
+  source: Str,
+  destination: Str,
+  ports: Str,
+  place: Str,
+  protocol: Str,
+) -> Text {
   rule = json.object()
-    .put("action", "allow")
+    .put("action", action)
     .put("source", source)
     .put("destination", destination)
-    .put("protocol", "tcp")
+    .put("protocol", protocol)
     .put("ports", ports)
   `{"change":{"kind":"add","rule":` + rule.finish() + `,"place":` + place + "}}"
 }
 
-// These two come from outside every zone.
-pub fn allowing(destination: Str, ports: Str, place: Str = `"last"`) -> Text {
-  adding(destination, ports, place, source: "192.0.2.0/24")
-}
-
-pub fn blocking(destination: Str, ports: Str, place: Str = `"last"`) -> Text {
-  allowing(destination, ports, place).replace("allow", "block")
-}
-
-pub const web_hosts = "10.2.0.0/24"
-
-// A draft for each of these ports.
-pub fn opening(first: Int, last: Int) -> List<Text> {
-  List.filled_by(last - first + 1, n => allowing("10.1.0.1", "{first + n}"))
+// A draft for each of these ports, which only Olga has to approve.
+pub fn allowing_each_port(first: Int, last: Int) -> List<Text> {
+  List.filled_by(last - first + 1, n => allowing(partner, "10.1.0.1", "{first + n}"))
 }
 
 pub fn removing(id: Str) -> Text { `{"change":{"kind":"remove","rule":"` + id + `"}}` }

@@ -2,8 +2,8 @@
 import json
 import server/scenarios { Reply, kill, start }
 import ./scenes {
-  adding, after, approve, before, decline, removing, story, web, withdraw, ed_lands, look_up,
-  moving, office, order, pending, person, with_server, allowing, blocking, web_hosts,
+  after, allowing, approve, before, blocking, decline, ed_lands, look_up, moving, office, order,
+  partner, pending, person, removing, story, web, with_server, withdraw,
 }
 
 fn expect_stale(reply: Reply, current: Int, related_id: Str) {
@@ -17,9 +17,9 @@ data Moved { block: Text, neighbor: Text, opening: Text, move: Text }
 
 // At version 2, `opening` would go below Olga's block. Version 3 moves its neighbor above that.
 fn move_neighbor_above_block() -> Moved {
-  block = ed_lands(blocking(office, "10-22"))
-  neighbor = ed_lands(allowing(web_hosts, "443"), "walt")
-  opening = pending(allowing(office, "20-30", before(neighbor)))
+  block = ed_lands(blocking(partner, office, "10-22"))
+  neighbor = ed_lands(allowing(partner, web, "443"), "walt")
+  opening = pending(allowing(partner, office, "20-30", before(neighbor)))
   Moved { block, neighbor, opening, move: ed_lands(moving(neighbor, `"first"`), "walt") }
 }
 
@@ -58,7 +58,7 @@ test "an unrelated change refuses no approval, which shows the version that was 
     with scenarios {
   with_server(() => {
     id = move_neighbor_above_block().opening
-    _ = ed_lands(allowing(web_hosts, "80"), "walt")
+    _ = ed_lands(allowing(partner, web, "80"), "walt")
     reply = approve("olga", id, version: 3)
     expect reply.int_at("version") == 5 and reply.int_at("approvals.0.version") == 3
     expect person("aud").get("/audit?proposal={id}").json_at("entries.1.event")
@@ -68,9 +68,9 @@ test "an unrelated change refuses no approval, which shows the version that was 
 
 test "an approval from an older version is still checked against the newest order" with scenarios {
   with_server(() => {
-    both = ed_lands(allowing(web_hosts, "8000-8001"), "walt")
-    low = pending(blocking(web_hosts, "8000", `"first"`))
-    high = pending(blocking(web_hosts, "8001", `"first"`))
+    both = ed_lands(allowing(partner, web, "8000-8001"), "walt")
+    low = pending(blocking(partner, web, "8000", `"first"`))
+    high = pending(blocking(partner, web, "8001", `"first"`))
     expect approve("walt", low, version: 1).int_at("version") == 2
 
     reply = approve("walt", high, version: 1)
@@ -83,7 +83,7 @@ test "a change that was undone still refuses an approval after a restart" with s
   with_server(() => {
     Moved { neighbor, opening, .. } = move_neighbor_above_block()
     expect approve("olga", opening).int_at("version") == 4
-    (id, as_read) = (pending(allowing(office, "40", after(neighbor))), order())
+    (id, as_read) = (pending(allowing(partner, office, "40", after(neighbor))), order())
     _ = ed_lands(moving(neighbor, `"last"`), "walt")
     move_back = ed_lands(moving(neighbor, after(opening)), "walt")
     expect order() == as_read
@@ -97,8 +97,8 @@ test "a change that was undone still refuses an approval after a restart" with s
 
 test "a change that landed before the proposal was made refuses an older approval" with scenarios {
   with_server(() => {
-    block = ed_lands(blocking(office, "10-22"))
-    id = pending(allowing(office, "20-30", `"first"`))
+    block = ed_lands(blocking(partner, office, "10-22"))
+    id = pending(allowing(partner, office, "20-30", `"first"`))
     expect_stale(approve("olga", id, version: 0), 1, block)
   })
 }
@@ -106,11 +106,11 @@ test "a change that landed before the proposal was made refuses an older approva
 test "the change that's named is the last related one to land, whenever it was proposed"
     with scenarios {
   with_server(() => {
-    id = pending(allowing(office, "20-30", `"first"`))
-    early = pending(blocking(office, "10-22"))
-    _ = ed_lands(removing(ed_lands(blocking(office, "30-40"))))
+    id = pending(allowing(partner, office, "20-30", `"first"`))
+    early = pending(blocking(partner, office, "10-22"))
+    _ = ed_lands(removing(ed_lands(blocking(partner, office, "30-40"))))
     _ = approve("olga", early)
-    _ = ed_lands(allowing(office, "80"))
+    _ = ed_lands(allowing(partner, office, "80"))
     for version in 0..3 { expect_stale(approve("olga", id, 1, version), 4, early) }
     expect approve("olga", id, version: 3).text_at("status") == "applied"
   })
@@ -119,12 +119,12 @@ test "the change that's named is the last related one to land, whenever it was p
 test "a repeated approval is refused for an old version, and leaves the first as it was"
     with scenarios {
   with_server(() => {
-    neighbor = ed_lands(blocking(office, "22"))
-    id = pending(adding(web, "443", before(neighbor)))
+    neighbor = ed_lands(blocking(partner, office, "22"))
+    id = pending(allowing(office, web, "443", before(neighbor)))
     expect approve("olga", id, version: 1).status() == 200
     expect_stale(approve("olga", id, version: 0), 1, neighbor)
 
-    _ = ed_lands(blocking(office, "23"))
+    _ = ed_lands(blocking(partner, office, "23"))
     expect approve("olga", id, version: 2).int_at("approvals.0.version") == 1
     expect story(id) == "eve proposed, olga approved"
   })
