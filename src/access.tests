@@ -10,7 +10,7 @@ import ./scenes {
 // Everyone shares one list, so what's tested is the roles. The set-up passes through each status.
 fn set_up(name: Str) -> Customer {
   port = if name == access_test.names[0] { "80" } else { "81" }
-  rule = land(allowing(office, outside, port))
+  rule = land(allowing(office, outside, port), author: "eve")
   _ = propose(allowing(office, outside, port))
   _ = pending(moving(rule, `"first"`))
   _ = decline("olga", pending(removing(rule)))

@@ -2,8 +2,8 @@
 import json
 import server/scenarios { kill, start }
 import ./scenes {
-  allowing, approve, before, blocking, land, look_up, moving, office, order, outside, pending,
-  person, propose, removing, story, tokens, web, with_server,
+  allowing, approve, before, blocking, both_owners, land, look_up, moving, office, order, outside,
+  pending, person, propose, removing, story, tokens, web, with_server,
 }
 
 test "a change lands with the last owner's approval, and no sooner" with scenarios {
@@ -130,22 +130,15 @@ test "an engineer who becomes an owner can't approve their own proposal" with sc
   })
 }
 
-fn land_with_both(draft: Str) -> Text {
-  id = pending(draft)
-  _ = approve("olga", id)
-  expect approve("walt", id).text_at("status") == "applied"
-  id
-}
-
 test "approvals lapse when a change to the same traffic lands, and not otherwise" with scenarios {
   with_server(() => {
     id = pending(allowing(office, web, "20-30", `"first"`))
     _ = approve("olga", id)
-    _ = land_with_both(allowing(office, web, "80"))
+    _ = land(allowing(office, web, "80"), both_owners)
     expect story(id) == "eve proposed, olga approved"
 
     // Olga hasn't agreed to override this block.
-    block = land_with_both(blocking(office, web, "10-22"))
+    block = land(blocking(office, web, "10-22"), both_owners)
     expect approve("walt", id).text_at("waiting_for.0.owner") == "olga"
     expect person("aud").get("/audit?proposal={id}").text_at("entries.2.event.because_of") == block
     expect approve("olga", id).text_at("status") == "applied"

@@ -42,7 +42,7 @@ test "an auditor is shown when each approval was given, and for which revision" 
 
 test "paging through one person's entries misses none" with scenarios {
   with_server(() => {
-    ids = List.filled_by(5, n => land(allowing(office, outside, "{n}")))
+    ids = List.filled_by(5, n => land(allowing(office, outside, "{n}"), author: "eve"))
     var seen = List<Text>(), from = ""
     loop {
       page = person("aud").get("/audit?by=eve&limit=2&from={from}")

@@ -2,9 +2,9 @@
 import json
 import server/scenarios { Reply, kill, start }
 import ./scenes {
-  after, allowing, allowing_each_port, approve, before, blocking, current_version, decline,
-  ed_lands, look_up, moving, office, order, partner, pending, person, propose, removing, revise,
-  story, together, web, with_server, withdraw,
+  after, allowing, allowing_each_port, approve, before, blocking, current_version, decline, land,
+  look_up, moving, office, order, partner, pending, person, propose, removing, revise, story,
+  together, web, with_server, withdraw,
 }
 
 // The id of the rule of a proposal's change, where `at` counts from 0.
@@ -19,9 +19,9 @@ data Ids { w: Text, a: Text, x: Text = "", y: Text = "" }
 
 // Leaves W and A at version 4.
 fn merge_halves() -> Ids {
-  low = ed_lands(blocking(partner, "10.1.0.0/17", "22"))
-  high = ed_lands(blocking(partner, "10.1.128.0/17", "22"))
-  a = ed_lands(allowing(partner, office, "any"))
+  low = land(blocking(partner, "10.1.0.0/17", "22"))
+  high = land(blocking(partner, "10.1.128.0/17", "22"))
+  a = land(allowing(partner, office, "any"))
 
   reply =
     propose(together([blocking(partner, office, "22", before(low)), removing(low), removing(high)]))
@@ -171,16 +171,15 @@ test "a landing that's related to any part lapses or refuses approvals, or spoil
       blocking(partner, office, "23", before(a)),
     ]))
     _ = approve("walt", q)
-    u = ed_lands(allowing(partner, web, "53", protocol: "udp"), "walt")
+    u = land(allowing(partner, web, "53", protocol: "udp"), ["walt"])
     expect current_version() == 6 and look_up(q).int_at("approvals.size") == 1
 
     draft = together([
       allowing(partner, web, "123", protocol: "udp"),
       blocking(partner, "10.1.5.0/24", "23", `"first"`),
     ])
-    related = person("ed").post("/proposals", draft).text_at("id")
-    _ = approve("walt", related)
-    expect approve("olga", related).int_at("version") == 7
+    related = land(draft, ["walt", "olga"])
+    expect look_up(related).int_at("version") == 7
     expect look_up(q).int_at("approvals.size") == 0
     expect story(q) == "eve proposed, walt approved, olga approvals_lapsed"
     stale = approve("olga", q, version: 6)
@@ -188,7 +187,7 @@ test "a landing that's related to any part lapses or refuses approvals, or spoil
     expect stale.text_at("message").contains(related)
 
     r = pending(together([blocking(partner, office, "25", `"first"`), removing(u)]))
-    _ = ed_lands(removing(u), "walt")
+    _ = land(removing(u), ["walt"])
     expect approve("olga", r).text_at("rejection.code") == "missing_rule"
 
     kill()
@@ -206,14 +205,14 @@ test "a landing that's related in several ways makes one lapse" with scenarios {
       allowing(partner, web, "1"),
     ]))
     _ = approve("walt", id)
-    _ = ed_lands(together([blocking(partner, office, "9-11"), blocking(partner, office, "15")]))
+    _ = land(together([blocking(partner, office, "9-11"), blocking(partner, office, "15")]))
     expect story(id) == "eve proposed, walt approved, olga approvals_lapsed"
   })
 }
 
 test "an owner has a say in a change that a later one offsets" with scenarios {
   with_server(() => {
-    rule = ed_lands(allowing(partner, web, "80"), "walt")
+    rule = land(allowing(partner, web, "80"), ["walt"])
     id = pending(together([
       allowing(partner, office, "80"),
       removing(rule),

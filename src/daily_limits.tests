@@ -4,19 +4,19 @@ import tasks
 import time
 import server/scenarios { Reply, move_clock, power_loss, start }
 import ./scenes {
-  allowing, allowing_each_port, approve, blocking, decline, ed_lands, look_up, office, order,
-  outside, pending, person, propose, removing, reopen, revise, together, web, with_server, withdraw,
+  allowing, allowing_each_port, approve, blocking, decline, land, look_up, office, order, outside,
+  pending, person, propose, removing, reopen, revise, together, web, with_server, withdraw,
 }
 import ./shadows { Shadow }
 
 // 100 rules for one source each, and then 100 for one destination each, which cross them all.
 fn land_grid() {
   for i in 0..100 {
-    _ = ed_lands(allowing("10.1.0.{i}", "192.0.2.0-192.0.2.100", "any"))
+    _ = land(allowing("10.1.0.{i}", "192.0.2.0-192.0.2.100", "any"))
   }
 
   for i in 0..100 {
-    _ = ed_lands(allowing("10.1.0.0-10.1.0.100", "192.0.2.{i}", "any"))
+    _ = land(allowing("10.1.0.0-10.1.0.100", "192.0.2.{i}", "any"))
   }
 }
 
@@ -59,7 +59,7 @@ test "an engineer who repeats a large rejection is stopped for the day, and nobo
     // The zones, the grid and the ten rejections are all that came before the withdrawal.
     expect person("aud").get("/audit?proposal={rejected}").int_at("entries.2.number")
       == 1 + 200 * 3 + 10 * 2 + 1
-    _ = ed_lands(harmless())
+    _ = land(harmless())
   })
 }
 

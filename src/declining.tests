@@ -1,10 +1,9 @@
 // Declining a proposal that's rejected or withdrawn. Rules are from Olga's office to Walt's web
 // zone, unless a test says otherwise.
 import server/scenarios { Reply, kill, start }
-import ./reopening { land }
 import ./scenes {
-  allowing, approve, blocking, current_version, decline, look_up, office, order, pending, person,
-  removing, reopen, revise, story, web, with_server, withdraw,
+  allowing, approve, blocking, both_owners, current_version, decline, land, look_up, office, order,
+  pending, person, removing, reopen, revise, story, web, with_server, withdraw,
 }
 
 fn refusal(reply: Reply) -> Text { "{reply.status()} {reply.text_at("error")}" }
@@ -34,16 +33,16 @@ test "an owner takes back her approval of a withdrawn proposal" with scenarios {
 
 test "an owner takes back her approval of a rejected proposal" with scenarios {
   with_server(() => {
-    wide = land(allowing(office, web, "1000-1999"))
+    wide = land(allowing(office, web, "1000-1999"), both_owners)
     id = pending(blocking(office, web, "1000-1499", `"first"`))
     _ = approve("olga", id)
-    upper = land(blocking(office, web, "1500-1999", `"first"`))
+    upper = land(blocking(office, web, "1500-1999", `"first"`), both_owners)
     expect approve("walt", id).text_at("rejection.code") == "shadowed"
     reply = decline("olga", id)
     expect reply.status() == 200 and reply.text_at("status") == "declined"
 
     _ = withdraw(id)
-    _ = land(removing(upper))
+    _ = land(removing(upper), both_owners)
     expect reopen(id).text_at("status") == "declined"
     expect current_version() == 3 and order() == [wide]
   })
@@ -58,7 +57,7 @@ test "a withdrawn revision is declined once, by an owner who names it" with scen
     expect refusal(decline("olga", id, 2)) == "409 stale_revision"
     expect decline("olga", id).status() == 200
 
-    applied = land(allowing(office, web, "1000-1999"))
+    applied = land(allowing(office, web, "1000-1999"), both_owners)
     for revision in [1, 2] {
       for it in [id, applied] {
         expect refusal(decline("olga", it, revision)) == "409 not_pending"

@@ -2,16 +2,8 @@
 import json
 import server/scenarios { kill, start, wait }
 import ./scenes {
-  after, allowing, approve, before, blocking, decline, look_up, moving, office, order, pending,
-  person, removing, reopen, revise, story, together, web, with_server, withdraw,
-}
-
-// Ed proposes it, and both owners approve. Returns the proposal's id.
-pub fn land(draft: Str) -> Text {
-  id = person("ed").post("/proposals", draft).text_at("id")
-  _ = approve("olga", id)
-  expect approve("walt", id).text_at("status") == "applied"
-  id
+  after, allowing, approve, before, blocking, both_owners, decline, land, look_up, moving, office,
+  order, pending, person, removing, reopen, revise, story, together, web, with_server, withdraw,
 }
 
 fn count_waiting_for(owner: Str) -> Int {
@@ -41,7 +33,7 @@ fn outlasts_an_unrelated_change_and_a_restart() {
   ]))
   changes = approve("walt", id).json_at("changes")
   _ = withdraw(id)
-  _ = land(allowing(office, web, "53", protocol: "udp"))
+  _ = land(allowing(office, web, "53", protocol: "udp"), both_owners)
 
   kill()
   start([])
@@ -74,7 +66,7 @@ fn is_refused_unless_withdrawn_and_hers(applied: Str) -> Text {
 }
 
 fn is_checked_against_the_newest_order(id: Str) {
-  wide = land(allowing(office, web, "20-30"))
+  wide = land(allowing(office, web, "20-30"), both_owners)
   reply = reopen(id)
   expect reply.status() == 200 and reply.text_at("rejection.code") == "shadowed"
   expect reply.text_at("rejection.shadows.0.rule") == id
@@ -86,15 +78,15 @@ fn is_checked_against_the_newest_order(id: Str) {
 }
 
 fn lands_if_no_owner_is_awaited() {
-  wide = land(allowing(office, web, "1000-1999"))
+  wide = land(allowing(office, web, "1000-1999"), both_owners)
   id = pending(blocking(office, web, "1000-1499", `"first"`))
   _ = approve("olga", id)
-  upper = land(blocking(office, web, "1500-1999", `"first"`))
+  upper = land(blocking(office, web, "1500-1999", `"first"`), both_owners)
   rejected = approve("walt", id)
   expect rejected.text_at("rejection.shadows.0.rule") == wide
   expect rejected.json_at("rejection.shadows.0.caught_by") == json.encode([id, upper])
   _ = withdraw(id)
-  _ = land(removing(upper))
+  _ = land(removing(upper), both_owners)
 
   reply = reopen(id)
   expect reply.status() == 200 and reply.text_at("status") == "applied"
@@ -113,10 +105,10 @@ test "a reopened proposal carries on where it left off, against the newest order
 
 test "a reopened proposal whose neighbor has gone is rejected" with scenarios {
   with_server(() => {
-    neighbor = land(allowing(office, web, "1"))
+    neighbor = land(allowing(office, web, "1"), both_owners)
     id = pending(allowing(office, web, "2", before(neighbor)))
     _ = withdraw(id)
-    _ = land(removing(neighbor))
+    _ = land(removing(neighbor), both_owners)
     expect reopen(id).text_at("rejection.code") == "missing_rule"
     expect reopen(id).text_at("error") == "not_withdrawn"
   })
@@ -138,16 +130,18 @@ test "a reopened proposal waits for a zone's new owner" with scenarios {
 test "an approval from before its neighbor moved doesn't come back to open a blocked port"
     with scenarios {
   with_server(() => {
-    (_, neighbor) =
-      (land(blocking(office, web, "10-22", `"first"`)), land(allowing(office, web, "443")))
+    (_, neighbor) = (
+      land(blocking(office, web, "10-22", `"first"`), both_owners),
+      land(allowing(office, web, "443"), both_owners),
+    )
     id = pending(together([
       allowing(office, web, "8080"),
       allowing(office, web, "20-30", before(neighbor)),
     ]))
     _ = approve("olga", id)
     _ = withdraw(id)
-    move = land(moving(neighbor, `"first"`))
-    _ = land(allowing(office, web, "53"))
+    move = land(moving(neighbor, `"first"`), both_owners)
+    _ = land(allowing(office, web, "53"), both_owners)
 
     reply = reopen(id)
     expect reply.int_at("approvals.size") == 0 and reply.int_at("waiting_for.size") == 2
@@ -166,12 +160,12 @@ test "an approval from before its neighbor moved doesn't come back to open a blo
 test "a related change that landed while a proposal was rejected keeps it from landing"
     with scenarios {
   with_server(() => {
-    wide = land(allowing(office, web, "1000-1999"))
+    wide = land(allowing(office, web, "1000-1999"), both_owners)
     id = pending(blocking(office, web, "1000-1499", `"first"`))
     _ = approve("olga", id)
-    _ = land(blocking(office, web, "1500-1999", `"first"`))
+    _ = land(blocking(office, web, "1500-1999", `"first"`), both_owners)
     expect approve("walt", id).text_at("status") == "rejected"
-    _ = land(removing(wide))
+    _ = land(removing(wide), both_owners)
     _ = withdraw(id)
 
     reply = reopen(id)

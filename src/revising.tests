@@ -48,7 +48,8 @@ test "a rejected proposal can be revised, and each revision is checked" with sce
 
 test "a proposal that's withdrawn or applied is final" with scenarios {
   with_server(() => {
-    (gone, landed) = (pending(allowing(office, outside, "1")), land(allowing(office, outside, "2")))
+    (gone, landed) =
+      (pending(allowing(office, outside, "1")), land(allowing(office, outside, "2"), author: "eve"))
     expect withdraw(gone).text_at("status") == "withdrawn"
     for id in [gone, landed] {
       expect approve("olga", id).status() == 409
@@ -63,7 +64,7 @@ test "a proposal that's withdrawn or applied is final" with scenarios {
 
 test "a revision that isn't allowed is refused as such, whatever its draft names" with scenarios {
   with_server(() => {
-    landed = land(allowing(office, outside, "2"))
+    landed = land(allowing(office, outside, "2"), author: "eve")
     expect revise(landed, allowing(office, outside, "1-2", before(landed))).text_at("error")
       == "final"
     expect revise("nothing", removing("nothing")).status() == 404

@@ -115,11 +115,13 @@ pub fn before(id: Str) -> Text { json.object().put("before", id).finish() }
 
 pub fn after(id: Str) -> Text { json.object().put("after", id).finish() }
 
-pub fn propose(draft: Str) -> Reply { person("eve").post("/proposals", draft) }
+pub fn propose(draft: Str, author: Str = "eve") -> Reply {
+  person(author).post("/proposals", draft)
+}
 
 // Returns the id of a new proposal that passed its first check.
-pub fn pending(draft: Str) -> Text {
-  reply = propose(draft)
+pub fn pending(draft: Str, author: Str = "eve") -> Text {
+  reply = propose(draft, author)
   expect reply.status() == 201 and reply.text_at("status") == "pending"
   reply.text_at("id")
 }
@@ -145,17 +147,14 @@ pub fn withdraw(id: Str) -> Reply { person("eve").post("/proposals/{id}/withdraw
 
 pub fn reopen(id: Str) -> Reply { person("eve").post("/proposals/{id}/reopen", "") }
 
-// Proposes a change that only Olga has to approve, and lands it. Returns the proposal's id.
-pub fn land(draft: Str) -> Text {
-  id = pending(draft)
-  expect approve("olga", id).text_at("status") == "applied"
-  id
-}
+pub const both_owners: [Str] = ["olga", "walt"]
 
-// Like `land`, but Ed proposes it, so that it's none of Eve's doing.
-pub fn ed_lands(draft: Str, owner: Str = "olga") -> Text {
-  id = person("ed").post("/proposals", draft).text_at("id")
-  expect approve(owner, id).text_at("status") == "applied"
+// Proposes the draft, and has these owners approve it in turn. Returns the proposal's id. It's Ed's
+// by default, so that it's none of Eve's doing.
+pub fn land(draft: Str, owners: [Str] = ["olga"], author: Str = "ed") -> Text {
+  id = pending(draft, author)
+  statuses = owners.map(owner => approve(owner, id).text_at("status"))
+  expect statuses.last() == "applied"
   id
 }
 

@@ -2,7 +2,7 @@
 import json
 import server/scenarios { Reply, kill, start }
 import ./scenes {
-  after, allowing, approve, before, blocking, decline, ed_lands, look_up, moving, office, order,
+  after, allowing, approve, before, blocking, decline, land, look_up, moving, office, order,
   partner, pending, person, removing, story, web, with_server, withdraw,
 }
 
@@ -17,10 +17,10 @@ data Moved { block: Text, neighbor: Text, opening: Text, move: Text }
 
 // At version 2, `opening` would go below Olga's block. Version 3 moves its neighbor above that.
 fn move_neighbor_above_block() -> Moved {
-  block = ed_lands(blocking(partner, office, "10-22"))
-  neighbor = ed_lands(allowing(partner, web, "443"), "walt")
+  block = land(blocking(partner, office, "10-22"))
+  neighbor = land(allowing(partner, web, "443"), ["walt"])
   opening = pending(allowing(partner, office, "20-30", before(neighbor)))
-  Moved { block, neighbor, opening, move: ed_lands(moving(neighbor, `"first"`), "walt") }
+  Moved { block, neighbor, opening, move: land(moving(neighbor, `"first"`), ["walt"]) }
 }
 
 test "an approval from before its neighbor moved doesn't open a blocked port" with scenarios {
@@ -58,7 +58,7 @@ test "an unrelated change refuses no approval, which shows the version that was 
     with scenarios {
   with_server(() => {
     id = move_neighbor_above_block().opening
-    _ = ed_lands(allowing(partner, web, "80"), "walt")
+    _ = land(allowing(partner, web, "80"), ["walt"])
     reply = approve("olga", id, version: 3)
     expect reply.int_at("version") == 5 and reply.int_at("approvals.0.version") == 3
     expect person("aud").get("/audit?proposal={id}").json_at("entries.1.event")
@@ -68,7 +68,7 @@ test "an unrelated change refuses no approval, which shows the version that was 
 
 test "an approval from an older version is still checked against the newest order" with scenarios {
   with_server(() => {
-    both = ed_lands(allowing(partner, web, "8000-8001"), "walt")
+    both = land(allowing(partner, web, "8000-8001"), ["walt"])
     low = pending(blocking(partner, web, "8000", `"first"`))
     high = pending(blocking(partner, web, "8001", `"first"`))
     expect approve("walt", low, version: 1).int_at("version") == 2
@@ -84,8 +84,8 @@ test "a change that was undone still refuses an approval after a restart" with s
     Moved { neighbor, opening, .. } = move_neighbor_above_block()
     expect approve("olga", opening).int_at("version") == 4
     (id, as_read) = (pending(allowing(partner, office, "40", after(neighbor))), order())
-    _ = ed_lands(moving(neighbor, `"last"`), "walt")
-    move_back = ed_lands(moving(neighbor, after(opening)), "walt")
+    _ = land(moving(neighbor, `"last"`), ["walt"])
+    move_back = land(moving(neighbor, after(opening)), ["walt"])
     expect order() == as_read
 
     kill()
@@ -97,7 +97,7 @@ test "a change that was undone still refuses an approval after a restart" with s
 
 test "a change that landed before the proposal was made refuses an older approval" with scenarios {
   with_server(() => {
-    block = ed_lands(blocking(partner, office, "10-22"))
+    block = land(blocking(partner, office, "10-22"))
     id = pending(allowing(partner, office, "20-30", `"first"`))
     expect_stale(approve("olga", id, version: 0), 1, block)
   })
@@ -108,9 +108,9 @@ test "the change that's named is the last related one to land, whenever it was p
   with_server(() => {
     id = pending(allowing(partner, office, "20-30", `"first"`))
     early = pending(blocking(partner, office, "10-22"))
-    _ = ed_lands(removing(ed_lands(blocking(partner, office, "30-40"))))
+    _ = land(removing(land(blocking(partner, office, "30-40"))))
     _ = approve("olga", early)
-    _ = ed_lands(allowing(partner, office, "80"))
+    _ = land(allowing(partner, office, "80"))
     for version in 0..3 { expect_stale(approve("olga", id, 1, version), 4, early) }
     expect approve("olga", id, version: 3).text_at("status") == "applied"
   })
@@ -119,12 +119,12 @@ test "the change that's named is the last related one to land, whenever it was p
 test "a repeated approval is refused for an old version, and leaves the first as it was"
     with scenarios {
   with_server(() => {
-    neighbor = ed_lands(blocking(partner, office, "22"))
+    neighbor = land(blocking(partner, office, "22"))
     id = pending(allowing(office, web, "443", before(neighbor)))
     expect approve("olga", id, version: 1).status() == 200
     expect_stale(approve("olga", id, version: 0), 1, neighbor)
 
-    _ = ed_lands(blocking(partner, office, "23"))
+    _ = land(blocking(partner, office, "23"))
     expect approve("olga", id, version: 2).int_at("approvals.0.version") == 1
     expect story(id) == "eve proposed, olga approved"
   })
