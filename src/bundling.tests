@@ -14,25 +14,30 @@ fn waiting_for(reply: Reply) -> List<Text> {
   List.filled_by(reply.int_at("waiting_for.size"), at => reply.text_at("waiting_for.{at}.name"))
 }
 
-// The ids of the rules, by the names that the ticket's cases gave them.
-data Ids { w: Text, a: Text, x: Text = "", y: Text = "" }
+// The ids of four rules, in the order that `add_web_rules` leaves them.
+data RuleIds {
+  web_https: Text,    // allows 443 to the web zone
+  office_ssh: Text,   // blocks 22 to the office
+  web_rest: Text,     // blocks the web zone's other ports
+  office_rest: Text,  // allows the office's other ports
+}
 
-// Leaves W and A at version 4.
-fn merge_halves() -> Ids {
+// Merges two blocks into one, at version 4. Returns the ids of `office_ssh` and `office_rest`.
+fn merge_halves() -> (Text, Text) {
   low = land(blocking(partner, "10.1.0.0/17", "22"))
   high = land(blocking(partner, "10.1.128.0/17", "22"))
-  a = land(allowing(partner, office, "any"))
+  office_rest = land(allowing(partner, office, "any"))
 
   reply =
     propose(together([blocking(partner, office, "22", before(low)), removing(low), removing(high)]))
   expect reply.status() == 201 and reply.text_at("status") == "pending"
   expect waiting_for(reply) == ["office"]
   expect reply.int_at("changes.size") == 3 and not reply.body.contains(`"change"`)
-  expect order() == [low, high, a] and current_version() == 3
+  expect order() == [low, high, office_rest] and current_version() == 3
 
   id = reply.text_at("id")
   expect approve("olga", id).int_at("version") == 4
-  expect order() == [rule_of(id, 0), a] and current_version() == 4
+  expect order() == [rule_of(id, 0), office_rest] and current_version() == 4
   expect story(id) == "eve proposed, olga approved, olga applied"
   log = person("aud").get("/audit?proposal={id}")
   for at in 0..3 {
@@ -41,26 +46,27 @@ fn merge_halves() -> Ids {
 
   expect not log.body.contains(`"change"`)
   expect person("aud").get("/proposals").json_at("proposals.3.changes") == reply.json_at("changes")
-  Ids { w: rule_of(id, 0), a }
+  (rule_of(id, 0), office_rest)
 }
 
-// Goes on to leave X, W, Y and A at version 5.
-fn add_web_rules() -> Ids {
-  Ids { w, a, .. } = merge_halves()
+// Goes on to add two rules and move one, at version 5.
+fn add_web_rules() -> RuleIds {
+  (office_ssh, office_rest) = merge_halves()
   reply = propose(together([
     allowing(partner, web, "443", `"first"`),
     blocking(partner, web, "any", after("#1")),
-    moving(w, before("#2")),
+    moving(office_ssh, before("#2")),
   ]))
 
   id = reply.text_at("id")
-  (x, y) = (rule_of(id, 0), rule_of(id, 1))
-  expect x != y and waiting_for(reply) == ["office", "web"]
-  expect reply.json_at("changes.1.place") == after(x)
-  expect reply.json_at("changes.2.place") == before(y)
-  expect waiting_for(approve("walt", id)) == ["office"] and order() == [w, a]
-  expect approve("olga", id).int_at("version") == 5 and order() == [x, w, y, a]
-  Ids { w, a, x, y }
+  (web_https, web_rest) = (rule_of(id, 0), rule_of(id, 1))
+  expect web_https != web_rest and waiting_for(reply) == ["office", "web"]
+  expect reply.json_at("changes.1.place") == after(web_https)
+  expect reply.json_at("changes.2.place") == before(web_rest)
+  expect waiting_for(approve("walt", id)) == ["office"] and order() == [office_ssh, office_rest]
+  expect approve("olga", id).int_at("version") == 5
+    and order() == [web_https, office_ssh, web_rest, office_rest]
+  RuleIds { web_https, office_ssh, web_rest, office_rest }
 }
 
 test "two rules are merged in one proposal, though its first change alone would shadow them"
@@ -81,13 +87,13 @@ fn expect_refused(drafts: [Text], status: Int, code: Str, number: Int) {
 
 test "a list of changes that makes no sense is refused, and isn't saved" with scenarios {
   with_server(() => {
-    x = add_web_rules().x
+    web_https = add_web_rules().web_https
     saved = ["/proposals", "/audit"].map(path => person("aud").get(path).body)
-    z = allowing(partner, web, "80", `"first"`)
+    good = allowing(partner, web, "80", `"first"`)
 
-    both = z.trim_suffix("}") + "," + together([z]).trim_prefix("\{")
-    with_null = z.trim_suffix("}") + `,"changes":null}`
-    for draft in [both, with_null, `{}`, together([]), together(List.filled(101, z))] {
+    both = good.trim_suffix("}") + "," + together([good]).trim_prefix("\{")
+    with_null = good.trim_suffix("}") + `,"changes":null}`
+    for draft in [both, with_null, `{}`, together([]), together(List.filled(101, good))] {
       expect propose(draft).status() == 400
     }
 
@@ -98,22 +104,28 @@ test "a list of changes that makes no sense is refused, and isn't saved" with sc
       1,
     )
     expect_refused(
-      [removing(x), allowing(partner, web, "80", after("#1"))],
+      [removing(web_https), allowing(partner, web, "80", after("#1"))],
       400,
       "bad_reference",
       2,
     )
-    expect_refused([z, removing("#1")], 400, "bad_reference", 2)
-    expect_refused([z, moving("#1", `"last"`)], 400, "bad_reference", 2)
+    expect_refused([good, removing("#1")], 400, "bad_reference", 2)
+    expect_refused([good, moving("#1", `"last"`)], 400, "bad_reference", 2)
     for name in ["#0", "#2", "#3", "#-1", "#01", "#", "#x", "#99999999999999999999"] {
-      expect_refused([z, moving(x, after(name))], 400, "bad_reference", 2)
+      expect_refused([good, moving(web_https, after(name))], 400, "bad_reference", 2)
     }
 
-    expect_refused([moving(x, `"first"`), removing(x)], 400, "repeated_rule", 2)
-    expect_refused([removing(x), z, removing(x)], 400, "repeated_rule", 3)
-    expect_refused([removing(x), allowing(partner, web, "80", before(x))], 409, "missing_rule", 2)
-    expect_refused([removing("nothing"), z], 409, "missing_rule", 1)
-    expect propose(together([z, moving(x, after(x))])).text_at("error") == "own_neighbor"
+    expect_refused([moving(web_https, `"first"`), removing(web_https)], 400, "repeated_rule", 2)
+    expect_refused([removing(web_https), good, removing(web_https)], 400, "repeated_rule", 3)
+    expect_refused(
+      [removing(web_https), allowing(partner, web, "80", before(web_https))],
+      409,
+      "missing_rule",
+      2,
+    )
+    expect_refused([removing("nothing"), good], 409, "missing_rule", 1)
+    expect propose(together([good, moving(web_https, after(web_https))])).text_at("error")
+      == "own_neighbor"
     expect ["/proposals", "/audit"].map(path => person("aud").get(path).body) == saved
   })
 }
@@ -143,15 +155,15 @@ test "a revision can't name a rule that it adds by its real id" with scenarios {
 
 test "a proposal is rejected whole, for the list that its last change leaves" with scenarios {
   with_server(() => {
-    Ids { w, x, .. } = add_web_rules()
-    drafts: List<Text> = [removing(w), blocking(partner, web, "443", before(x))]
+    RuleIds { office_ssh, web_https, .. } = add_web_rules()
+    drafts: List<Text> = [removing(office_ssh), blocking(partner, web, "443", before(web_https))]
     reply = propose(together(drafts))
     id = reply.text_at("id")
     expect reply.status() == 201 and reply.text_at("rejection.code") == "shadowed"
-    expect reply.text_at("rejection.shadows.0.rule") == x and order().has(w)
+    expect reply.text_at("rejection.shadows.0.rule") == web_https and order().has(office_ssh)
     expect reply.json_at("rejection.shadows.0.caught_by") == json.encode([rule_of(id, 1)])
 
-    revised = revise(id, together(drafts + [removing(x)]))
+    revised = revise(id, together(drafts + [removing(web_https)]))
     expect revised.text_at("status") == "pending" and revised.int_at("revision") == 2
     expect waiting_for(revised) == ["office", "web"]
     expect withdraw(id).text_at("status") == "withdrawn"
@@ -165,14 +177,14 @@ test "a proposal is rejected whole, for the list that its last change leaves" wi
 test "a landing that's related to any part lapses or refuses approvals, or spoils the whole"
     with scenarios {
   with_server(() => {
-    Ids { w, a, x, y } = add_web_rules()
-    q = pending(together([
-      allowing(partner, web, "8080", before(y)),
-      blocking(partner, office, "23", before(a)),
+    RuleIds { web_https, office_ssh, web_rest, office_rest } = add_web_rules()
+    waiting = pending(together([
+      allowing(partner, web, "8080", before(web_rest)),
+      blocking(partner, office, "23", before(office_rest)),
     ]))
-    _ = approve("walt", q)
-    u = land(allowing(partner, web, "53", protocol: "udp"), ["walt"])
-    expect current_version() == 6 and look_up(q).int_at("approvals.size") == 1
+    _ = approve("walt", waiting)
+    dns = land(allowing(partner, web, "53", protocol: "udp"), ["walt"])
+    expect current_version() == 6 and look_up(waiting).int_at("approvals.size") == 1
 
     draft = together([
       allowing(partner, web, "123", protocol: "udp"),
@@ -180,19 +192,20 @@ test "a landing that's related to any part lapses or refuses approvals, or spoil
     ])
     related = land(draft, ["walt", "olga"])
     expect look_up(related).int_at("version") == 7
-    expect look_up(q).int_at("approvals.size") == 0
-    expect story(q) == "eve proposed, walt approved, olga approvals_lapsed"
-    stale = approve("olga", q, version: 6)
+    expect look_up(waiting).int_at("approvals.size") == 0
+    expect story(waiting) == "eve proposed, walt approved, olga approvals_lapsed"
+    stale = approve("olga", waiting, version: 6)
     expect stale.status() == 409 and stale.text_at("error") == "stale_version"
     expect stale.text_at("message").contains(related)
 
-    r = pending(together([blocking(partner, office, "25", `"first"`), removing(u)]))
-    _ = land(removing(u), ["walt"])
-    expect approve("olga", r).text_at("rejection.code") == "missing_rule"
+    spoiled = pending(together([blocking(partner, office, "25", `"first"`), removing(dns)]))
+    _ = land(removing(dns), ["walt"])
+    expect approve("olga", spoiled).text_at("rejection.code") == "missing_rule"
 
     kill()
     start([])
-    expect order() == [rule_of(related, 1), x, w, y, a, rule_of(related, 0)]
+    expect order()
+      == [rule_of(related, 1), web_https, office_ssh, web_rest, office_rest, rule_of(related, 0)]
     expect current_version() == 8
   })
 }

@@ -10,96 +10,97 @@ fn count_waiting_for(owner: Str) -> Int {
   person("aud").get("/proposals?waiting_for={owner}").int_at("proposals.size")
 }
 
-// The ticket's first five cases run in order, on one server.
-fn carries_on_with_its_approval() -> Text {
-  id = pending(allowing(office, web, "443"))
-  approved = approve("olga", id)
-  _ = withdraw(id)
-  wait(1h)
-  reply = reopen(id)
-  expect reply.status() == 200 and reply.body == approved.body
-  expect reply.text_at("status") == "pending" and reply.int_at("revision") == 1
-  expect reply.int_at("waiting_for.size") == 1 and reply.text_at("waiting_for.0.name") == "web"
-  expect approve("walt", id).int_at("version") == 1
-  expect story(id)
-    == "eve proposed, olga approved, eve withdrawn, eve reopened, walt approved, walt applied"
-  id
-}
-
-fn outlasts_an_unrelated_change_and_a_restart() {
-  id = pending(together([
-    allowing(office, web, "8080"),
-    allowing(office, web, "8443", after("#1")),
-  ]))
-  changes = approve("walt", id).json_at("changes")
-  _ = withdraw(id)
-  _ = land(allowing(office, web, "53", protocol: "udp"), both_owners)
-
-  kill()
-  start([])
-  reply = reopen(id)
-  expect reply.text_at("status") == "pending" and reply.json_at("changes") == changes
-  expect count_waiting_for("olga") == 1 and count_waiting_for("walt") == 0
-  expect approve("olga", id).int_at("version") == 3
-
-  log = person("aud").get("/audit?proposal={id}")
-  expect log.json_at("entries.3.event") == `{"kind":"reopened"}`
-  expect log.int_at("entries.3.revision") == 1 and log.json_at("entries.3.changes") == changes
-}
-
-fn is_refused_unless_withdrawn_and_hers(applied: Str) -> Text {
-  id = pending(allowing(office, web, "25"))
-  for reply in [reopen(id), reopen(applied)] {
-    expect reply.status() == 409 and reply.text_at("error") == "not_withdrawn"
-  }
-
-  expect reopen("nothing").status() == 404
-  _ = withdraw(id)
-  for name in ["ed", "olga", "aud"] {
-    expect person(name).post("/proposals/{id}/reopen", "").status() == 403
-  }
-
-  revised = revise(id, allowing(office, web, "26"))
-  expect revised.status() == 409 and revised.text_at("error") == "final"
-  expect story(id) == "eve proposed, eve withdrawn"
-  id
-}
-
-fn is_checked_against_the_newest_order(id: Str) {
-  wide = land(allowing(office, web, "20-30"), both_owners)
-  reply = reopen(id)
-  expect reply.status() == 200 and reply.text_at("rejection.code") == "shadowed"
-  expect reply.text_at("rejection.shadows.0.rule") == id
-  expect reply.json_at("rejection.shadows.0.caught_by") == json.encode([wide])
-  expect story(id) == "eve proposed, eve withdrawn, eve reopened, eve rejected"
-
-  revised = revise(id, allowing(office, web, "587"))
-  expect revised.text_at("status") == "pending" and revised.int_at("revision") == 2
-}
-
-fn lands_if_no_owner_is_awaited() {
-  wide = land(allowing(office, web, "1000-1999"), both_owners)
-  id = pending(blocking(office, web, "1000-1499", `"first"`))
-  _ = approve("olga", id)
-  upper = land(blocking(office, web, "1500-1999", `"first"`), both_owners)
-  rejected = approve("walt", id)
-  expect rejected.text_at("rejection.shadows.0.rule") == wide
-  expect rejected.json_at("rejection.shadows.0.caught_by") == json.encode([id, upper])
-  _ = withdraw(id)
-  _ = land(removing(upper), both_owners)
-
-  reply = reopen(id)
-  expect reply.status() == 200 and reply.text_at("status") == "applied"
-  expect reply.int_at("version") == 8 and reply.int_at("approvals.size") == 2
-  expect order()[0] == id and story(id).ends_with("eve withdrawn, eve reopened, eve applied")
-}
-
-test "a reopened proposal carries on where it left off, against the newest order" with scenarios {
+test "a reopened proposal carries on where it left off, with its approval" with scenarios {
   with_server(() => {
-    applied = carries_on_with_its_approval()
-    outlasts_an_unrelated_change_and_a_restart()
-    is_checked_against_the_newest_order(is_refused_unless_withdrawn_and_hers(applied))
-    lands_if_no_owner_is_awaited()
+    id = pending(allowing(office, web, "443"))
+    approved = approve("olga", id)
+    _ = withdraw(id)
+    wait(1h)
+    reply = reopen(id)
+    expect reply.status() == 200 and reply.body == approved.body
+    expect reply.text_at("status") == "pending" and reply.int_at("revision") == 1
+    expect reply.int_at("waiting_for.size") == 1 and reply.text_at("waiting_for.0.name") == "web"
+    expect approve("walt", id).int_at("version") == 1
+    expect story(id)
+      == "eve proposed, olga approved, eve withdrawn, eve reopened, walt approved, walt applied"
+  })
+}
+
+test "a withdrawn proposal's approval outlasts an unrelated change and a restart" with scenarios {
+  with_server(() => {
+    id = pending(together([
+      allowing(office, web, "8080"),
+      allowing(office, web, "8443", after("#1")),
+    ]))
+    changes = approve("walt", id).json_at("changes")
+    _ = withdraw(id)
+    _ = land(allowing(office, web, "53", protocol: "udp"), both_owners)
+
+    kill()
+    start([])
+    reply = reopen(id)
+    expect reply.text_at("status") == "pending" and reply.json_at("changes") == changes
+    expect count_waiting_for("olga") == 1 and count_waiting_for("walt") == 0
+    expect approve("olga", id).int_at("version") == 2
+
+    log = person("aud").get("/audit?proposal={id}")
+    expect log.json_at("entries.3.event") == `{"kind":"reopened"}`
+    expect log.int_at("entries.3.revision") == 1 and log.json_at("entries.3.changes") == changes
+  })
+}
+
+test "a proposal is reopened only if it's withdrawn, and only by its author" with scenarios {
+  with_server(() => {
+    applied = land(allowing(office, web, "443"), both_owners, author: "eve")
+    id = pending(allowing(office, web, "25"))
+    for reply in [reopen(id), reopen(applied)] {
+      expect reply.status() == 409 and reply.text_at("error") == "not_withdrawn"
+    }
+
+    expect reopen("nothing").status() == 404
+    _ = withdraw(id)
+    for name in ["ed", "olga", "aud"] {
+      expect person(name).post("/proposals/{id}/reopen", "").status() == 403
+    }
+
+    revised = revise(id, allowing(office, web, "26"))
+    expect revised.status() == 409 and revised.text_at("error") == "final"
+    expect story(id) == "eve proposed, eve withdrawn"
+  })
+}
+
+test "a reopened proposal is checked against the newest order" with scenarios {
+  with_server(() => {
+    id = pending(allowing(office, web, "25"))
+    _ = withdraw(id)
+    wide = land(allowing(office, web, "20-30"), both_owners)
+    reply = reopen(id)
+    expect reply.status() == 200 and reply.text_at("rejection.code") == "shadowed"
+    expect reply.text_at("rejection.shadows.0.rule") == id
+    expect reply.json_at("rejection.shadows.0.caught_by") == json.encode([wide])
+    expect story(id) == "eve proposed, eve withdrawn, eve reopened, eve rejected"
+
+    revised = revise(id, allowing(office, web, "587"))
+    expect revised.text_at("status") == "pending" and revised.int_at("revision") == 2
+  })
+}
+
+test "a reopened proposal lands at once if no owner is awaited" with scenarios {
+  with_server(() => {
+    wide = land(allowing(office, web, "1000-1999"), both_owners)
+    id = pending(blocking(office, web, "1000-1499", `"first"`))
+    _ = approve("olga", id)
+    upper = land(blocking(office, web, "1500-1999", `"first"`), both_owners)
+    rejected = approve("walt", id)
+    expect rejected.text_at("rejection.shadows.0.rule") == wide
+    expect rejected.json_at("rejection.shadows.0.caught_by") == json.encode([id, upper])
+    _ = withdraw(id)
+    _ = land(removing(upper), both_owners)
+
+    reply = reopen(id)
+    expect reply.status() == 200 and reply.text_at("status") == "applied"
+    expect reply.int_at("version") == 4 and reply.int_at("approvals.size") == 2
+    expect order()[0] == id and story(id).ends_with("eve withdrawn, eve reopened, eve applied")
   })
 }
 
