@@ -1,18 +1,14 @@
 // Proposals that hold several changes.
 import json
-import server/scenarios { Reply, kill, start }
+import server/scenarios { kill, start }
 import ./scenes {
   after, allowing, allowing_each_port, approve, before, blocking, current_version, decline, land,
   look_up, moving, office, order, partner, pending, person, propose, removing, revise, story,
-  together, web, with_server, withdraw,
+  together, waiting_for, web, with_server, withdraw,
 }
 
 // The id of the rule of a proposal's change, where `at` counts from 0.
 fn rule_of(id: Str, at: Int) -> Text { look_up(id).text_at("changes.{at}.rule.id") }
-
-fn waiting_for(reply: Reply) -> List<Text> {
-  List.filled_by(reply.int_at("waiting_for.size"), at => reply.text_at("waiting_for.{at}.name"))
-}
 
 // The ids of four rules, in the order that `add_web_rules` leaves them.
 data RuleIds {

@@ -1,12 +1,10 @@
 // Declining a proposal that's rejected or withdrawn. Rules are from Olga's office to Walt's web
 // zone, unless a test says otherwise.
-import server/scenarios { Reply, kill, start }
+import server/scenarios { kill, start }
 import ./scenes {
   allowing, approve, blocking, both_owners, current_version, decline, land, look_up, office, order,
-  pending, person, removing, reopen, revise, story, web, with_server, withdraw,
+  pending, person, refusal, removing, reopen, revise, story, web, with_server, withdraw,
 }
-
-fn refusal(reply: Reply) -> Text { "{reply.status()} {reply.text_at("error")}" }
 
 test "an owner takes back her approval of a withdrawn proposal" with scenarios {
   with_server(() => {

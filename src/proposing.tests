@@ -1,4 +1,5 @@
 // Making proposals, and finding them again.
+import json
 import server/scenarios
 import ./scenes {
   allowing, before, look_up, office, outside, pending, person, propose, removing, web, with_server,
@@ -61,5 +62,29 @@ test "proposals are listed in pages, by status and by whom they wait for" with s
     expect page.text_at("proposals.0.id") == first
     last_page = walt.get("/proposals?status=pending&limit=1&from={page.text_at("next")}")
     expect last_page.text_at("proposals.0.id") == second and last_page.json_at("next") == "null"
+  })
+}
+
+fn with_reason(body: Str, reason: Str) -> Text {
+  body.trim_suffix("}") + `,"reason":` + json.quote(reason) + "}"
+}
+
+test "a reason has at most 2,000 bytes, and a body at most 65,536" with scenarios {
+  with_server(() => {
+    (draft, longest) = (allowing(office, web, "22"), "é".repeat(1_000))
+    saved = propose(with_reason(draft, longest))
+    expect saved.status() == 201 and saved.text_at("reason") == longest
+
+    decline_path = "/proposals/{saved.text_at("id")}/decline"
+    for reply in [
+      propose(with_reason(draft, longest + "x")),
+      person("olga").post(decline_path, with_reason(`{"revision":1}`, longest + "x")),
+    ] {
+      expect reply.status() == 400 and reply.text_at("field") == "reason"
+    }
+
+    expect propose(draft.pad_end(65_536)).status() == 201
+    expect propose(draft.pad_end(65_537)).status() == 413
+    expect person("aud").get("/proposals").int_at("proposals.size") == 2
   })
 }

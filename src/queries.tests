@@ -1,6 +1,8 @@
 // A query that can't be honored is refused, and never answered as if part of it weren't there.
 import server/scenarios { anonymous, kill, served_routes, start }
-import ./scenes { allowing, land, office, outside, pending, person, with_server, withdraw }
+import ./scenes {
+  allowing, approve, decline, land, office, outside, pending, person, web, with_server, withdraw,
+}
 
 fn expect_refused(path: Str, field: Str) {
   reply = person("aud").get(path)
@@ -153,5 +155,25 @@ test "a cursor still works once the proposals before it, or all of them, have an
     expect person("aud").get(rest).text_at("proposals.0.id") == ids[1]
     _ = withdraw(ids[1])
     expect person("aud").get(rest).body == `{"proposals":[],"next":null}`
+  })
+}
+
+test "a cursor keeps to both filters, after its own proposal has left and the server has restarted"
+    with scenarios {
+  with_server(() => {
+    ids = ["1", "2", "3", "4"].map(port => pending(allowing(office, web, port)))
+    _ = approve("walt", ids[1])
+    _ = decline("olga", ids[2])
+    inbox = "/proposals?status=pending&waiting_for=walt&limit=1"
+    page = person("aud").get(inbox)
+    expect page.int_at("proposals.size") == 1 and page.text_at("proposals.0.id") == ids[0]
+
+    _ = withdraw(ids[0])
+    start([])
+    rest = person("aud").get("{inbox}&from={page.text_at("next")}")
+    expect rest.int_at("proposals.size") == 1 and rest.text_at("proposals.0.id") == ids[3]
+    expect rest.json_at("next") == "null"
+    expect person("aud").get("/proposals?status=declined&waiting_for=walt").body
+      == `{"proposals":[],"next":null}`
   })
 }

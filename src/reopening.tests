@@ -3,7 +3,8 @@ import json
 import server/scenarios { kill, start, wait }
 import ./scenes {
   after, allowing, approve, before, blocking, both_owners, decline, land, look_up, moving, office,
-  order, pending, person, removing, reopen, revise, story, together, web, with_server, withdraw,
+  order, pending, person, propose, removing, reopen, revise, story, together, web, with_server,
+  withdraw,
 }
 
 fn count_waiting_for(owner: Str) -> Int {
@@ -222,5 +223,23 @@ test "a decline stands even if its owner is no longer awaited" with scenarios {
     kill()
     start(["ZONES=web_moved.json"])
     expect reopen(id).text_at("declined.by") == "walt" and order().is_empty()
+  })
+}
+
+test "a proposal with several grounds for rejection gets the first, at a reopening too"
+    with scenarios {
+  with_server(() => {
+    low = land(allowing(office, web, "1-99"), both_owners)
+    https = land(allowing(office, web, "443"), both_owners)
+    zoneless = allowing("192.0.2.1", "192.0.2.2", "53")
+    reply = propose(together([zoneless, allowing(office, web, "22"), removing(https)]))
+    expect reply.text_at("rejection.code") == "shadowed" and reply.int_at("rejection.count") == 1
+    expect reply.text_at("rejection.shadows.0.rule") == reply.text_at("changes.1.rule.id")
+    expect reply.json_at("rejection.shadows.0.caught_by") == json.encode([low])
+
+    id = reply.text_at("id")
+    _ = withdraw(id)
+    _ = land(removing(https), both_owners)
+    expect reopen(id).text_at("rejection.code") == "missing_rule"
   })
 }

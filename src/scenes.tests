@@ -38,6 +38,8 @@ pub fn with_server(scene: fn()) {
       ("web_to_olga.json", three_zones.replace("walt", "olga")),
       ("olga_has_two.json", three_zones.replace("fd00::/16", "10.1.0.0/24")),
       ("web_moved.json", three_zones.replace("10.2.", "10.3.")),
+      ("office_moved.json", three_zones.replace("10.1.", "10.9.")),
+      ("office_widened.json", three_zones.replace(office, "10.128.0.0/9")),
       ("same_name.json", three_zones.replace("lab", "web")),
     ],
     scene,
@@ -157,6 +159,14 @@ pub fn land(draft: Str, owners: [Str] = ["olga"], author: Str = "ed") -> Text {
   expect statuses.last() == "applied"
   id
 }
+
+// The names of the zones that a proposal waits for.
+pub fn waiting_for(reply: Reply) -> List<Text> {
+  List.filled_by(reply.int_at("waiting_for.size"), at => reply.text_at("waiting_for.{at}.name"))
+}
+
+// An error's status and code, as in "409 not_pending".
+pub fn refusal(reply: Reply) -> Text { "{reply.status()} {reply.text_at("error")}" }
 
 // The ids of the rules, in order.
 pub fn order() -> List<Text> {
