@@ -4,7 +4,7 @@ import format
 import json { Json }
 import ./notation { ShownRule, WrittenRule, show_rule }
 import ./proposal { Proposal, Reason, Refusal, Stage }
-import ./proposal_rules { adds_under_own_id, is_own_id }
+import ./store_rules/landings { adds_under_own_id, is_own_id }
 import ./rule_list { Bundle, Change, Form, Place, Rule }
 import ./ruling { Rejection }
 import ./zones { Approval, Zone, awaited }

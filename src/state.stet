@@ -3,17 +3,17 @@ import time { Date }
 import server/saved_state { Tx }
 import server/store
 import ./audit { Entry }
-import ./log_rules { is_told, is_told_once, is_true, new_entries }
 import ./proposal { Proposal, Refusal, Stage }
-import ./proposal_rules {
-  adds_under_own_id, is_approved_by_owners, is_declined_by_owner, is_numbered_in_order, is_own_id,
-  is_draft, is_reopened, reopens_as_it_was, repeats_no_approval, stands, stays_stopped,
+import ./rule_list { Bundle, Rule, ids_differ }
+import ./shadows { has_no_shadow }
+import ./store_rules/authors { keep_authorship, keep_limits }
+import ./store_rules/landings {
+  adds_no_shadow, adds_under_own_id, keep_consent, keep_landings_whole, rejects_as_ruled,
 }
-import ./rule_list { Bundle, Form, Rule, ids_differ }
-import ./ruling { has_consent, rule_on }
-import ./shadows { has_no_shadow, names_in }
+import ./store_rules/log { keep_log_true }
+import ./store_rules/owners { keep_approvals_valid, keep_declines_standing }
 import ./usage { Usage }
-import ./zones { Zone, awaited }
+import ./zones { Zone }
 
 pub type State {
   // A copy of the operator's file, which is brought up to date at each start.
@@ -28,6 +28,38 @@ pub type State {
 }
 
 pub State is store.Tables
+
+pub const database = saved_state.Database<State>.new()
+
+pub State is saved_state.Stored {
+  // Each line keeps the rule of NOTES.md that's named beside it. Rule 10 is about reads, so
+  // src/queries.stet keeps that one.
+  //
+  // In src/store_rules/, a `keeps_rule` is both run on every write and proved of every route, and a
+  // `guard_rule` is only run. A rule under `if not tx.skips_proof` is only proved. That `if` leaves
+  // out just the tests that break rules on purpose.
+  //
+  // No rule calls src/tribunal.stet, so a slip there can't hide in a rule too.
+  fn rules(before: State, after: State, edit tx: Tx) {
+    // A new field won't compile until it's listed here, which is the time to give it a rule.
+    State { zones: _, rules: _, version: _, proposals: _, log: _, usage: _ } = after
+
+    // Keep a `proved require` here. Without one, this function would have to prove those of the
+    // functions that it calls, and couldn't pass them on to each route.
+    if not tx.skips_proof {
+      proved require adds_no_shadow(before, after)    // 1. Shadows
+      proved require rejects_as_ruled(before, after)  // 2. Rejections
+    }
+
+    keep_consent(before, after, edit tx)            // 3. Consent
+    keep_landings_whole(before, after, edit tx)     // 4. Landings
+    keep_approvals_valid(before, after, edit tx)    // 5. Approvals
+    keep_declines_standing(before, after, edit tx)  // 6. Declines
+    keep_authorship(before, after, edit tx)         // 7. Authors
+    keep_log_true(before, after, edit tx)           // 8. The log
+    keep_limits(before, after, edit tx)             // 9. Limits
+  }
+}
 
 pub data ProposalIndexes {
   stage: store.Index<Text>,
@@ -209,283 +241,4 @@ pub spec fn State.heeds_declines(self) -> Bool {
 
 pub spec fn State.has_allowance(self, engineer: Text, day: Date) -> Bool {
   if @usage.row((engineer, day)) is some(used) { used.drafts < 10_000 and used.names < 100_000 }
-}
-
-spec fn saves_draft(id: Text, before: State, after: State) -> Bool {
-  after.proposals.row(id) is some(now) and is_draft(before.proposals.row(id), now)
-}
-
-// The counts have gone up by this draft's changes, and by the rules that its rejection names.
-spec fn counts_draft(was: Usage?, now: Usage?, draft: Proposal) -> Bool {
-  names = if draft.status is :rejected(:shadowed(report)) { names_in(report.shadows) } else { 0 }
-  now is some(used)
-    and used.drafts == (was?.drafts else 0) + draft.bundle.changes.size
-    and used.names == (was?.names else 0) + names
-}
-
-pub const database = saved_state.Database<State>.new()
-
-pub State is saved_state.Stored {
-  fn rules(before: State, after: State, edit tx: Tx) {
-    // A new field won't compile until it's listed here.
-    State { zones, rules, version, proposals, log, usage } = after
-
-    // The list starts empty, and no change adds a shadow or repeats an id, so it never has either.
-    // These are proved, and not run, which saves checking the whole list twice.
-    if not tx.skips_proof {
-      proved require if has_no_shadow(before.rules) { has_no_shadow(rules) }
-      proved require if before.has_sound_ids() { after.has_sound_ids() }
-    }
-
-    // Once an owner has declined a revision, it never lands. This isn't run either.
-    if not tx.skips_proof {
-      proved require if before.heeds_declines() { after.heeds_declines() }
-    }
-
-    // A saved outcome is right for the list and the zones as they were. This isn't run either.
-    if not tx.skips_proof {
-      proved require every id: Text {
-        if proposals.row(id) is some(now) and before.proposals.row(id) != now {
-          match now.status {
-            :applied(_) => has_consent(before.rules, rules, before.zones, now.approvals)
-            :rejected(why) =>
-              rule_on(now.bundle, now.approvals, before.rules, before.zones) == :reject(why)
-            :pending | :declined(_) | :withdrawn => true
-          }
-        }
-      }
-    }
-
-    // No related change landed between an owner's reading of the list and their approval. One that
-    // lands later makes it lapse, below. This isn't run either.
-    if not tx.skips_proof {
-      proved require every id: Text {
-        if proposals.row(id) is some(now) and before.proposals.row(id) != now {
-          every approval in now.approvals {
-            stands(approval, before.proposals.row(id), now)
-              or (approval.version is some(named) and before.is_fresh(named, now.bundle))
-          }
-        }
-      }
-    }
-
-    // Nor does a reopening bring back an approval that such a change has passed by. Those of a
-    // declined proposal are only kept for the record.
-    if not tx.skips_proof {
-      proved require every id: Text {
-        if proposals.row(id) is some(now) and is_reopened(before.proposals.row(id), now) {
-          now.status is :declined(_) or every approval in now.approvals {
-            if approval.version is some(named) {
-              before.has_nothing_related_since(named, now.bundle)
-            }
-          }
-        }
-      }
-    }
-
-    landings =
-      proposals.total_change(before.proposals, it => if it.status is :applied(_) { 1 } else { 0 })
-    by_landing = rules == before.rules or landings == 1
-    kept_by_landing = tx.keeps_rule("the list changes only when a proposal lands", by_landing)
-    proved require kept_by_landing
-
-    as_approved = proposals.all_changes(before.proposals, (_, _, now) => {
-      proposal = now else return true
-      proposal.status is not :applied(_)
-        or (awaited(zones, proposal.bundle, proposal.approvals).is_empty()
-          and proposal.bundle.applied_to(before.rules) == rules)
-    })
-
-    kept_as_approved = tx.keeps_rule("what lands is what every owner approved", as_approved)
-    proved require kept_as_approved
-
-    // No owner is awaited for a change that touches no zone, or once the zones have been cleared.
-    has_judge = proposals.all_changes(before.proposals, (_, _, now) => {
-      proposal = now else return true
-      proposal.status is not :applied(_)
-        or (zones == before.zones and proposal.bundle.changes.all(change => {
-          zones.any(zone => zone.is_touched_by(change.rule.traffic))
-        }))
-    })
-
-    kept_judge = tx.keeps_rule("what lands touches a zone", has_judge)
-    proved require kept_judge
-
-    own_approvals = proposals.all_changes(before.proposals, (_, was, now) => {
-      proposal = now else return true
-      proposal.approvals.all(
-        approval => approval.by == tx.user_id or stands(approval, was, proposal)
-      )
-    })
-
-    kept_own_approvals =
-      tx.keeps_rule("an approval comes from its giver, for this very change", own_approvals)
-    proved require kept_own_approvals
-
-    by_author = proposals.all_changes(before.proposals, (_, was, now) => {
-      proposal = now else return true
-      is_authors_act =
-        is_draft(was, proposal) or was?.bundle != proposal.bundle or proposal.status is :withdrawn
-      (was?.author else tx.user_id) == proposal.author
-        and (proposal.author == tx.user_id or not is_authors_act)
-    })
-
-    kept_by_author =
-      tx.keeps_rule("only its author writes, withdraws or reopens a proposal", by_author)
-    proved require kept_by_author
-
-    stays_final = proposals.all_changes(before.proposals, (_, was, now) => {
-      now is not none and was?.status is not some(:applied(_))
-    })
-
-    kept_final =
-      tx.keeps_rule("a proposal is never deleted, or edited once it's final", stays_final)
-    proved require kept_final
-
-    as_it_was = proposals.all_changes(before.proposals, (_, was, now) => {
-      reopens_as_it_was(was, now else return true)
-    })
-
-    kept_as_it_was = tx.keeps_rule("a withdrawn proposal is only reopened, as it was", as_it_was)
-    proved require kept_as_it_was
-
-    in_order = proposals.all_changes(before.proposals, (_, was, now) => {
-      is_numbered_in_order(was, now else return true)
-    })
-
-    kept_in_order = tx.keeps_rule("each new text is the next revision", in_order)
-    proved require kept_in_order
-
-    stopped = proposals.all_changes(before.proposals, (_, was, now) => {
-      stays_stopped(was, now else return true)
-    })
-
-    kept_stopped = tx.keeps_rule("a declined or rejected proposal waits for its author", stopped)
-    proved require kept_stopped
-
-    still_declined = proposals.all_changes(before.proposals, (id, was, now) => {
-      proposal = now else return true
-      if not is_reopened(was, proposal) { return true }
-      refusal =
-        before.refusal_of(id, proposal.revision) else return proposal.status is not :declined(_)
-      proposal.status == :declined(refusal)
-    })
-
-    kept_declined =
-      tx.keeps_rule("a reopening neither undoes a decline nor makes one", still_declined)
-    proved require kept_declined
-
-    by_owner = proposals.all_changes(before.proposals, (_, was, now) => {
-      proposal = now else return true
-      is_approved_by_owners(was, proposal, before.zones)
-        and (is_reopened(was, proposal) or is_declined_by_owner(proposal, tx.user_id, before.zones))
-    })
-
-    kept_by_owner =
-      tx.keeps_rule("only a touched zone's owner decides, and never the author", by_owner)
-    proved require kept_by_owner
-
-    is_counted = landings <= 1
-      and i128(version) - i128(before.version) == landings
-      and proposals.all_changes(before.proposals, (_, _, now) => {
-        some(:applied(made)) = now?.status else return true
-        made == version
-      })
-
-    kept_counted = tx.keeps_rule("each landing makes the list's next version", is_counted)
-    proved require kept_counted
-
-    have_lapsed = proposals.all_changes(before.proposals, (_, _, now) => {
-      landed = now else return true
-      landed.status is not :applied(_) or after.has_no_approval_resting_on(landed.bundle)
-    })
-
-    kept_lapsed =
-      tx.keeps_rule("approvals lapse when a change that they rest on lands", have_lapsed)
-    proved require kept_lapsed
-
-    own_id = proposals.all_changes(before.proposals, (id, was, now) => {
-      proposal = now else return true
-      was?.bundle == proposal.bundle or adds_under_own_id(id, proposal.bundle)
-    })
-
-    kept_own_id = tx.keeps_rule("an added rule takes its proposal's id", own_id)
-    proved require kept_own_id
-
-    kept_log = tx.keeps_rule("the log is only added to", log.all_old_rows(before.log, _ => false))
-    proved require kept_log
-
-    is_stamped = log.all_changes(before.log, (number, _, now) => {
-      entry = now else return true
-      before.log.size() < number <= log.size() and entry.by == tx.user_id and entry.at == tx.now
-    })
-
-    kept_stamped =
-      tx.keeps_rule("an entry has the next number, its caller and its time", is_stamped)
-    proved require kept_stamped
-
-    is_truthful =
-      log.all_changes(before.log, (_, _, now) => is_true(now else return true, before, after))
-    kept_truthful = tx.keeps_rule("the log tells only of what happened", is_truthful)
-    proved require kept_truthful
-
-    is_logged = proposals.all_changes(before.proposals, (id, _, _) => is_told(id, before, after))
-    kept_logged = tx.keeps_rule("all that happens to a proposal is in the log", is_logged)
-    proved require kept_logged
-
-    is_once = log.all_changes(before.log, (_, _, now) => {
-      subject = now?.subject else return true
-      is_told_once(new_entries(subject.proposal, before, after))
-    })
-
-    tx.guard_rule("the log tells each thing once, and in order", is_once)
-
-    kept_zones =
-      tx.keeps_rule("no caller changes the zones", zones == before.zones or tx.user_id == "")
-    proved require kept_zones
-
-    are_zones_logged = zones == before.zones
-      or (log.size() > before.log.size() and log.get(log.size())?.event is some(:zones_set(_)))
-    kept_zones_logged = tx.keeps_rule("each change to the zones is in the log", are_zones_logged)
-    proved require kept_zones_logged
-
-    no_repeats = proposals.all_changes(before.proposals, (_, was, now) => {
-      repeats_no_approval(was, now else return true)
-    })
-
-    kept_no_repeats = tx.keeps_rule("approving twice adds nothing", no_repeats)
-    proved require kept_no_repeats
-
-    // A draft is saved only while its author has some of the day's allowance left, and is counted
-    // against it. Nothing else alters anyone's counts. These aren't run.
-    today = time.date(tx.now)
-    if not tx.skips_proof {
-      proved require every id: Text, other: Text {
-        if saves_draft(id, before, after) and saves_draft(other, before, after) { id == other }
-      }
-
-      proved require every id: Text {
-        if proposals.row(id) is some(now) and saves_draft(id, before, after) {
-          before.has_allowance(now.author, today)
-            and counts_draft(
-              before.usage.row((now.author, today)),
-              usage.row((now.author, today)),
-              now,
-            )
-        }
-      }
-
-      proved require every key: (Text, Date) {
-        usage.row(key) == before.usage.row(key)
-          or (key == (tx.user_id, today) and any id: Text { saves_draft(id, before, after) })
-      }
-    }
-
-    pending = proposals.count_by(it => it.pending_author, tx.user_id)
-    tx.guard_rule(
-      "an engineer has at most 1,000 pending proposals",
-      pending <= 1_000,
-      message: "You have too many pending proposals.",
-    )
-  }
 }

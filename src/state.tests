@@ -107,12 +107,12 @@ test "only its author writes or withdraws a proposal" {
   expect broken("ed", state => tamper(edit state, it => it.author = "ed")).contains("its author")
 }
 
-test "a proposal is never deleted, or edited once it's final" {
+test "a proposal is never deleted, or edited once it's applied" {
   expect broken("eve", state => state.proposals.remove("p")).contains("never deleted")
   var landed = half_approved()
   walt_approves(edit landed)
   expect broken("eve", state => tamper(edit state, it => it.status = :pending), landed)
-    .contains("final")
+    .contains("once it's applied")
 }
 
 // Eve has withdrawn "p".

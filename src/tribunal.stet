@@ -4,7 +4,7 @@ import error
 import time
 import server/saved_state { Tx }
 import ./audit { Entry, Event, Grounds, Lapse, Remark, Subject, Version, ZoneList, Consent }
-import ./log_rules { is_told, logs_truly }
+import ./store_rules/log as log_rules { is_told, logs_truly }
 import ./proposal { Proposal, Reason, Refusal, Stage }
 import ./rule_list { Bundle }
 import ./ruling { rule_on }

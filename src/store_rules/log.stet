@@ -1,9 +1,45 @@
-// What the log has to say of one change to the store, for `State.rules`. An auditor relies on two
-// things: that each entry tells of something that happened, and that nothing happens without one.
-import ./audit { Entry, Event, Subject, ZoneList }
-import ./proposal { Proposal }
-import ./proposal_rules { has_say, is_reopened, is_rewritten, stands }
-import ./state { State }
+// The store's rules on the log. An auditor relies on two things: that each entry tells of something
+// that happened, and that nothing happens without one.
+import server/saved_state { Tx }
+import ../audit { Entry, Event, Subject, ZoneList }
+import ../proposal { Proposal }
+import ../state { State }
+import ./edits { has_say, is_reopened, is_rewritten, stands }
+
+pub fn keep_log_true(before: State, after: State, edit tx: Tx) {
+  only_added = after.log.all_old_rows(before.log, _ => false)
+  kept_only_added = tx.keeps_rule("the log is only added to", only_added)
+  proved require kept_only_added
+
+  stamped =
+    all_entries(before, after, (number, entry) => is_stamped(number, entry, tx, before, after))
+  kept_stamped = tx.keeps_rule("an entry has the next number, its caller and its time", stamped)
+  proved require kept_stamped
+
+  truthful = all_entries(before, after, (_, entry) => is_true(entry, before, after))
+  kept_truthful = tx.keeps_rule("the log tells only of what happened", truthful)
+  proved require kept_truthful
+
+  told = after.proposals.all_changes(before.proposals, (id, _, _) => is_told(id, before, after))
+  kept_told = tx.keeps_rule("all that happens to a proposal is in the log", told)
+  proved require kept_told
+
+  zones_told = are_zones_told(before, after)
+  kept_zones_told = tx.keeps_rule("each change to the zones is in the log", zones_told)
+  proved require kept_zones_told
+
+  told_once = all_entries(before, after, (_, entry) => is_told_once(entry, before, after))
+  tx.guard_rule("the log tells each thing once, and in order", told_once)
+}
+
+// Returns whether each entry that the change added or edited passes.
+inline fn all_entries(before: State, after: State, passes: fn(Int, Entry) -> Bool) -> Bool {
+  after.log.all_changes(before.log, (number, _, now) => passes(number, now else return true))
+}
+
+fn is_stamped(number: Int, entry: Entry, tx: Tx, before: State, after: State) -> Bool {
+  before.log.size() < number <= after.log.size() and entry.by == tx.user_id and entry.at == tx.now
+}
 
 pub spec fn logs_truly(before: State, after: State) -> Bool {
   every number: Int {
@@ -14,7 +50,7 @@ pub spec fn logs_truly(before: State, after: State) -> Bool {
 }
 
 // What the entry tells of happened between `before` and `after`.
-pub fn is_true(entry: Entry, before: State, after: State) -> Bool {
+fn is_true(entry: Entry, before: State, after: State) -> Bool {
   subject = entry.subject
     else return entry.by == "" and entry.event == :zones_set(ZoneList { zones: after.zones })
 
@@ -81,7 +117,7 @@ fn is_missed_cause(id: Str, withdrawn: Proposal, before: State) -> Bool {
 }
 
 // The entries about this proposal that were added between `before` and `after`, in order.
-pub fn new_entries(id: Str, before: State, after: State) -> List<Entry> {
+fn new_entries(id: Str, before: State, after: State) -> List<Entry> {
   claim every number: Int {
     if number > before.log.size() and after.log.row(number) is some(entry) {
       if entry.subject?.proposal == id { result.has(entry) }
@@ -128,9 +164,17 @@ fn has_lost_approval(was: Proposal?, now: Proposal) -> Bool {
     and earlier.approvals.any(approval => not now.approvals.has(approval))
 }
 
+fn are_zones_told(before: State, after: State) -> Bool {
+  last = after.log.size()
+  after.zones == before.zones
+    or (last > before.log.size() and after.log.get(last)?.event is some(:zones_set(_)))
+}
+
 // One change may tell of a proposal's text or its reopening, then of an approval or a lapse, and
 // then of what became of it.
-pub fn is_told_once(entries: [Entry]) -> Bool {
+fn is_told_once(entry: Entry, before: State, after: State) -> Bool {
+  subject = entry.subject else return true
+  entries = new_entries(subject.proposal, before, after)
   for at in 1..entries.size {
     if turn_of(entries[at - 1].event) >= turn_of(entries[at].event) { return false }
   }
