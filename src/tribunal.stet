@@ -1,11 +1,12 @@
 // What each act does to the state. Each runs inside one change to the store, so it sees the newest
 // order, and nothing lands between its checks and its edits.
-part lapses
+part lapses, tribunal_claims
 
 import error
 import time
 import server/saved_state { Tx }
 import ./audit { Entry, Event, Grounds, Lapse, Remark, Subject, Version, ZoneList, Consent }
+import ./store_rules/landings { repeats_no_id }
 import ./store_rules/log as log_rules { is_told, logs_truly }
 import ./proposal { Proposal, Reason, Refusal, Stage }
 import ./rule_list { Bundle }
@@ -58,12 +59,6 @@ pub fn withdraw(edit state: State, tx: Tx, id: Str) {
   state.proposals.put(id, proposal)
 }
 
-spec fn may_edit(state: State, engineer: Str, id: Str) -> Bool {
-  state.proposals.row(id) is some(proposal)
-    and proposal.author == engineer
-    and proposal.status is :pending | :rejected(_) | :declined(_)
-}
-
 // Returns the proposal, if this engineer may revise or withdraw it.
 pub fn editable(state: State, engineer: Str, id: Str) -> Proposal {
   proposal = written_by(state, engineer, id)
@@ -89,40 +84,9 @@ pub fn reopen(edit state: State, tx: Tx, id: Str) {
   claim succeeds
     == (may_reopen(old state, tx.user_id, id)
       and (old state).has_allowance(tx.user_id, time.date(tx.now)))
-
-  // It asks for what it did before, and all that can happen to another proposal is a lapse.
-  claim if succeeds {
-    (old state).proposals.row(id) is some(was)
-      and state.proposals.row(id) is some(now)
-      and now.status is not :withdrawn
-      and now == Proposal { ..was, status: now.status, approvals: now.approvals }
-      and (now.approvals == was.approvals or now.approvals.is_empty())
-      and every other: Text {
-        if other != id {
-          state.proposals.row(other) == (old state).proposals.row(other).map(it => {
-            if now.status is :applied(_) { after_landing(it, now.bundle) } else { it }
-          })
-        }
-      }
-  }
-
-  // It has been checked against the newest order.
-  claim if succeeds and state.proposals.row(id) is some(now) {
-    ruling = rule_on(now.bundle, now.approvals, (old state).rules, state.zones)
-    match now.status {
-      :pending => ruling is :wait
-      :applied(made) => ruling == :land(state.rules) and made == state.version
-      :rejected(_) | :declined(_) | :withdrawn => true
-    }
-  }
-
-  // What `State.rules` asks of the log and of a landing, as in `approve`.
-  claim if succeeds { logs_truly(old state, state) }
-  claim if succeeds {
-    every any_id: Text { is_told(any_id, old state, state) }
-  }
-
-  claim if succeeds and (old state).has_sound_ids() { state.has_sound_ids() }
+  claim if succeeds { carries_on(old state, state, id) }
+  claim if succeeds { was_heard(old state, state, id) }
+  claim if succeeds { keeps_log_and_ids(old state, state) }
 
   proof added_ids_are_new(state, id)
   var proposal = written_by(state, tx.user_id, id)
@@ -148,53 +112,12 @@ pub fn reopen(edit state: State, tx: Tx, id: Str) {
   count_draft(edit state, tx, id)
 }
 
-spec fn may_reopen(state: State, engineer: Str, id: Str) -> Bool {
-  state.proposals.row(id) is some(proposal)
-    and proposal.author == engineer
-    and proposal.status is :withdrawn
-}
-
 // An owner who approves twice adds nothing, but the proposal is checked again.
 pub fn approve(edit state: State, tx: Tx, id: Str, revision: Int, version: Int) {
-  claim succeeds
-    == (may_decide(old state, tx.user_id, id, revision)
-      and (old state).proposals.row(id) is some(was)
-      and was.status is :pending
-      and (old state).is_fresh(version, was.bundle))
-
-  // The approval is saved, and the proposal waits only if another is needed.
-  claim if succeeds {
-    state.proposals.row(id) is some(now)
-      and now.revision == revision
-      and (any approval in now.approvals { approval.by == tx.user_id })
-      and match now.status {
-        :pending => any zone in state.zones {
-          zone.owner != tx.user_id
-            and zone.is_touched_by_any(now.bundle)
-            and not zone.has_approved(now.approvals)
-        }
-        :applied(_) | :rejected(_) => true
-        :declined(_) | :withdrawn => false
-      }
-  }
-
-  // What `State.rules` asks of the log, since that's too much to work out for the route at once.
-  claim if succeeds { logs_truly(old state, state) }
-  claim if succeeds {
-    every any_id: Text { is_told(any_id, old state, state) }
-  }
-
-  // The same for what it asks of a landing.
-  claim if succeeds and (old state).has_sound_ids() { state.has_sound_ids() }
-  claim if succeeds {
-    every any_id: Text {
-      if state.proposals.row(any_id) is some(now)
-          and now.status is :applied(made)
-          and (old state).proposals.row(any_id) != now {
-        any_id == id and made == state.version and state.has_no_approval_resting_on(now.bundle)
-      }
-    }
-  }
+  claim succeeds == may_approve(old state, tx.user_id, id, revision, version)
+  claim if succeeds { has_approval(state, tx.user_id, id, revision) }
+  claim if succeeds { lands_no_other(old state, state, id) }
+  claim if succeeds { keeps_log_and_ids(old state, state) }
 
   proof added_ids_are_new(state, id)
   if not (0 <= version <= state.version) {
@@ -242,19 +165,8 @@ fn stale_version(current: Int, related_id: Str) -> error.Error {
 // Any owner with a say can stop a revision until it lands, even one that they've approved. That
 // includes one that's rejected or withdrawn, since its author could reopen it.
 pub fn decline(edit state: State, tx: Tx, id: Str, revision: Int, reason: Reason) {
-  claim succeeds
-    == (may_decide(old state, tx.user_id, id, revision)
-      and (old state).proposals.row(id) is some(was)
-      and was.status is not :applied(_) | :declined(_)
-      and not (old state).has_declined(id, revision))
-
-  // `State.rules` sees to it that the revision then never lands.
-  claim if succeeds { state.has_declined(id, revision) }
-  claim if succeeds {
-    (old state).proposals.row(id) is some(was)
-      and state.proposals.row(id) is some(now)
-      and if was.status is :withdrawn { now == was } else { now.status is :declined(_) }
-  }
+  claim succeeds == may_decline(old state, tx.user_id, id, revision)
+  claim if succeeds { has_decline(old state, state, id, revision) }
 
   var proposal = error.found(state.proposals.get(id))
   _ = zones_to_answer_for(state, tx.user_id, proposal)
@@ -267,16 +179,6 @@ pub fn decline(edit state: State, tx: Tx, id: Str, revision: Int, reason: Reason
   if proposal.status is :withdrawn { return }
   proposal.status = :declined(Refusal { by: tx.user_id, reason })
   state.proposals.put(id, proposal)
-}
-
-// The proposal is at the revision that the owner read, and they have a say in it.
-spec fn may_decide(state: State, owner: Str, id: Str, revision: Int) -> Bool {
-  state.proposals.row(id) is some(proposal)
-    and proposal.revision == revision
-    and proposal.author != owner
-    and any zone in state.zones {
-      zone.owner == owner and zone.is_touched_by_any(proposal.bundle)
-    }
 }
 
 // Returns the names of the owner's zones that the proposal touches. Fails if they have no say.
