@@ -13,8 +13,8 @@ pub data Refusal is Json { by: Text, reason: Reason }
 pub type Status = pending | applied(Int) | rejected(Rejection) | declined(Refusal) | withdrawn
 
 // A status without its details, for lists and replies.
-// Its author can still revise or withdraw a proposal that isn't final. One that's withdrawn has to
-// be reopened first.
+// *Final* means what it does in the API's error code: the proposal can't be revised or withdrawn.
+// One that's withdrawn can still be reopened.
 pub table Stage | is_final: Bool {
   pending       | false
   applied       | true

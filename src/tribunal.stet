@@ -1,17 +1,20 @@
 // What each act does to the state. Each runs inside one change to the store, so it sees the newest
 // order, and nothing lands between its checks and its edits.
+//
+// Keep each act short, with its tests in helpers. The routes' proofs have to see inside it, and of
+// a longer function they know only its claims.
 part lapses, tribunal_claims
 
 import error
 import time
 import server/saved_state { Tx }
-import ./audit { Entry, Event, Grounds, Lapse, Remark, Subject, Version, ZoneList, Consent }
-import ./store_rules/landings { repeats_no_id }
-import ./store_rules/log as log_rules { is_told, logs_truly }
+import ./audit { Consent, Entry, Event, Grounds, Lapse, Remark, Subject, Version, ZoneList }
 import ./proposal { Proposal, Reason, Refusal, Stage }
 import ./rule_list { Bundle }
 import ./ruling { rule_on }
 import ./state { State, added_ids_are_new }
+import ./store_rules/landings { repeats_no_id }
+import ./store_rules/log as log_rules { is_told, logs_truly }
 import ./usage { Usage }
 import ./zones { Approval, Zone, has_approved_for }
 
@@ -120,15 +123,12 @@ pub fn approve(edit state: State, tx: Tx, id: Str, revision: Int, version: Int) 
   claim if succeeds { keeps_log_and_ids(old state, state) }
 
   proof added_ids_are_new(state, id)
-  if not (0 <= version <= state.version) {
-    fail error.bad_request("The list has never had version {version}.", code: "unknown_version")
-  }
-
+  require_known_version(state, version)
   var proposal = error.found(state.proposals.get(id))
-  zones = zones_to_approve_for(state, tx.user_id, proposal, revision)
-  if state.newest_related(version, proposal.bundle) is some(related) {
-    fail stale_version(state.version, related)
-  }
+  zones = zones_to_answer_for(state, tx.user_id, proposal)
+  require_pending(proposal)
+  require_revision(proposal, revision)
+  require_fresh(state, version, proposal.bundle)
 
   if not zones.all(name => has_approved_for(tx.user_id, name, proposal.approvals)) {
     approval = Approval { by: tx.user_id, zones, at: tx.now, version }
@@ -147,19 +147,24 @@ pub fn approve(edit state: State, tx: Tx, id: Str, revision: Int, version: Int) 
   }
 }
 
-fn zones_to_approve_for(state: State, owner: Str, proposal: Proposal, revision: Int) -> List<Text> {
-  zones = zones_to_answer_for(state, owner, proposal)
-  if proposal.status is not :pending { fail not_pending(proposal.status.stage()) }
-  require_revision(proposal, revision)
-  zones
+fn require_known_version(state: State, version: Int) {
+  if not (0 <= version <= state.version) {
+    fail error.bad_request("The list has never had version {version}.", code: "unknown_version")
+  }
 }
 
-// The id is safe in a reply and in the server's log, since the store made it.
-fn stale_version(current: Int, related_id: Str) -> error.Error {
+fn require_pending(proposal: Proposal) {
+  if proposal.status is not :pending { fail not_pending(proposal.status.stage()) }
+}
+
+fn require_fresh(state: State, version: Int, bundle: Bundle) {
+  related_id = state.newest_related(version, bundle) else return
+
+  // The id is safe in a reply and in the server's log, since the store made it.
   message = error.any_text(
-    "The list is at version {current}. Proposal {related_id} landed after you read it, and may alter this one."
+    "The list is at version {state.version}. Proposal {related_id} landed after you read it, and may alter this one."
   )
-  error.conflict(message, code: "stale_version")
+  fail error.conflict(message, code: "stale_version")
 }
 
 // Any owner with a say can stop a revision until it lands, even one that they've approved. That
@@ -170,8 +175,8 @@ pub fn decline(edit state: State, tx: Tx, id: Str, revision: Int, reason: Reason
 
   var proposal = error.found(state.proposals.get(id))
   _ = zones_to_answer_for(state, tx.user_id, proposal)
-  if proposal.status is :applied(_) | :declined(_) { fail not_pending(proposal.status.stage()) }
-  if state.refusal_of(id, proposal.revision) is not none { fail not_pending(:declined) }
+  if proposal.status is :applied(_) { fail not_pending(:applied) }
+  if is_declined(state, id, proposal) { fail not_pending(:declined) }
   require_revision(proposal, revision)
   record(edit state, tx, id, proposal, :declined(Remark { reason }))
 
@@ -179,6 +184,11 @@ pub fn decline(edit state: State, tx: Tx, id: Str, revision: Int, reason: Reason
   if proposal.status is :withdrawn { return }
   proposal.status = :declined(Refusal { by: tx.user_id, reason })
   state.proposals.put(id, proposal)
+}
+
+// A decline shows in its proposal's status until that's withdrawn, and then only in the log.
+fn is_declined(state: State, id: Str, proposal: Proposal) -> Bool {
+  proposal.status is :declined(_) or state.refusal_of(id, proposal.revision) is not none
 }
 
 // Returns the names of the owner's zones that the proposal touches. Fails if they have no say.
