@@ -33,18 +33,6 @@ pub fn Status.stage(self) -> Stage {
   }
 }
 
-pub fn Stage.example(self) -> Status {
-  claim result.stage() == self
-
-  match self {
-    :pending => :pending
-    :applied => :applied(1)
-    :rejected => :rejected(:no_zone)
-    :declined => :declined(Refusal { by: "", reason: "" })
-    :withdrawn => :withdrawn
-  }
-}
-
 pub data Proposal {
   author: Text,
   revision: Int,

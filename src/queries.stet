@@ -1,10 +1,9 @@
 // The server library passes over any part of a query that it can't use, and the reply then looks
-// like an answer to all of it. These refuse such a query.
+// like an answer to all of it. These refuse such a query, and src/paging.stet refuses a bad cursor.
 import error
 import format
 import url
 import server/http { Request }
-import server/store { InMemory, Iter }
 
 // A query's record also needs `null_is_none = false`, or an empty value is read as left out.
 pub type Filter = Text where not it.is_empty(), "can't be empty"
@@ -20,19 +19,6 @@ pub fn require_known_names<Q: http.Query>(request: Request) {
   }
 }
 
-// Fails unless `from` is empty, or is the `next` of a page of these rows. The store takes anything
-// else to mean the first page, whereas a real cursor is past the first row, if that's still there.
-pub fn require_cursor<K: store.SavedKey + Equal, V: Copy + Owned, O: store.Order<K, V, InMemory>>(
-  from: Str,
-  rows: Iter<K, V, InMemory, O>,
-) {
-  if from == "" { return }
-  first = (copy rows).page("", 1, (key, _) => key).items
-  if (copy rows).page(from, 1, (key, _) => key).items == first {
-    fail bad_field("from", "it isn't the next of one of this list's pages")
-  }
-}
-
-fn bad_field(name: Str, why: error.Sentence) -> error.Error {
+pub fn bad_field(name: Str, why: error.Sentence) -> error.Error {
   error.with_field(error.bad_request(why), name)
 }

@@ -8,8 +8,9 @@ import ./access { Auditor, Engineer, Owner }
 import ./audit { Entry, ShownEntry, show_entry }
 import ./messages { Draft, ShownProposal, show_proposal }
 import ./notation { ShownRule, show_rule }
+import ./paging { page_at_stage, page_of }
 import ./proposal { Proposal, Reason, Stage }
-import ./queries { Filter, NoQuery, require_cursor, require_known_names }
+import ./queries { Filter, NoQuery, require_known_names }
 import ./state { database, State }
 import ./stops
 import ./tribunal
@@ -79,31 +80,15 @@ Proposals is Json { writes_null = true }
 fn list_proposals(_: SignedIn<Text>, request: Request, query: ProposalQuery) -> Proposals {
   require_known_names<ProposalQuery>(request)
   database.read(request, state => {
+    ProposalQuery { from, limit, .. } = query
     page = if query.status is some(stage) {
-      require_cursor_for(stage, query.from, state)
-      state.proposals
-        .all_with_key(it => it.stage, stage.name)
-        .page(query.from, query.limit, (id, proposal) => query.show(id, proposal, state.zones))
+      page_at_stage(state, stage, from, limit, (id, it) => query.show(id, it, state.zones))
     } else {
-      require_cursor(query.from, state.proposals.all())
-      state.proposals.all()
-        .page(query.from, query.limit, (id, proposal) => query.show(id, proposal, state.zones))
+      page_of(state.proposals.all(), from, limit, (id, it) => query.show(id, it, state.zones))
     }
 
     Proposals { proposals: page.items, next: page.next }
   })
-}
-
-// Proposals leave the list for a status, so a real cursor may come before all that are left. It's
-// tried on a snapshot that has one more in that list, ahead of any real id.
-fn require_cursor_for(stage: Stage, from: Str, state: State) {
-  var proposals = copy state.proposals
-  if proposals.all().limit(1).values() is [first] {
-    // allow(lost-edit): the extra row mustn't be saved.
-    proposals.insert("", Proposal { ..first, status: stage.example() })
-  }
-
-  require_cursor(from, proposals.all_with_key(it => it.stage, stage.name))
 }
 
 // Returns none if the query leaves this proposal out.
@@ -115,10 +100,10 @@ fn ProposalQuery.show(self, id: Str, proposal: Proposal, zones: [Zone]) -> Shown
 
 fn get_proposal(_: SignedIn<Text>, request: Request, id: Str) -> ShownProposal {
   require_known_names<NoQuery>(request)
-  database.read(request, state => shown(state, id))
+  database.read(request, state => show_saved(state, id))
 }
 
-fn shown(state: State, id: Str) -> ShownProposal {
+fn show_saved(state: State, id: Str) -> ShownProposal {
   show_proposal(id, error.found(state.proposals.get(id)), state.zones)
 }
 
@@ -137,13 +122,12 @@ Entries is Json { writes_null = true }
 fn list_entries(_: Auditor, request: Request, query: AuditQuery) -> Entries {
   require_known_names<AuditQuery>(request)
   database.read(request, state => {
+    AuditQuery { from, limit, .. } = query
     page = if query.proposal is some(id) {
       rows = state.log.all_with_key(it => it.proposal, id)
-      require_cursor(query.from, rows)
-      rows.page(query.from, query.limit, (number, entry) => query.show(number, entry))
+      page_of(rows, from, limit, (number, entry) => query.show(number, entry))
     } else {
-      require_cursor(query.from, state.log.all())
-      state.log.all().page(query.from, query.limit, (number, entry) => query.show(number, entry))
+      page_of(state.log.all(), from, limit, (number, entry) => query.show(number, entry))
     }
 
     Entries { entries: page.items, next: page.next }
@@ -159,7 +143,7 @@ fn propose(engineer: Engineer, request: Request, draft: Draft) -> Response {
   database.write(request, engineer.caller, (state, tx) => {
     id = tx.new_id()
     tribunal.propose(edit state, tx, id, draft.resolve(state.rules, id), draft.reason)
-    http.json_of(201, shown(state, id))
+    http.json_of(201, show_saved(state, id))
   })
 }
 
@@ -168,14 +152,14 @@ fn revise(engineer: Engineer, request: Request, id: Str, draft: Draft) -> Respon
     // This comes first, since a draft's faults are beside the point if it couldn't be saved anyway.
     _ = tribunal.editable(state, tx.user_id, id)
     tribunal.revise(edit state, tx, id, draft.resolve(state.rules, id), draft.reason)
-    http.json_of(200, shown(state, id))
+    http.json_of(200, show_saved(state, id))
   })
 }
 
 fn withdraw(engineer: Engineer, request: Request, id: Str) -> Response {
   stops.make(id, () => database.write(request, engineer.caller, (state, tx) => {
     tribunal.withdraw(edit state, tx, id)
-    http.json_of(200, shown(state, id))
+    http.json_of(200, show_saved(state, id))
   }))
 }
 
@@ -183,7 +167,7 @@ fn reopen(engineer: Engineer, request: Request, id: Str) -> Response {
   stops.wait_for_earlier(id)
   database.write(request, engineer.caller, (state, tx) => {
     tribunal.reopen(edit state, tx, id)
-    http.json_of(200, shown(state, id))
+    http.json_of(200, show_saved(state, id))
   })
 }
 
@@ -196,13 +180,13 @@ fn approve(owner: Owner, request: Request, id: Str, body: Approving) -> Response
   stops.wait_for_earlier(id)
   database.write(request, owner.caller, (state, tx) => {
     tribunal.approve(edit state, tx, id, body.revision, body.version)
-    http.json_of(200, shown(state, id))
+    http.json_of(200, show_saved(state, id))
   })
 }
 
 fn decline(owner: Owner, request: Request, id: Str, body: Declining) -> Response {
   stops.make(id, () => database.write(request, owner.caller, (state, tx) => {
     tribunal.decline(edit state, tx, id, body.revision, body.reason)
-    http.json_of(200, shown(state, id))
+    http.json_of(200, show_saved(state, id))
   }))
 }

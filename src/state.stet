@@ -33,7 +33,7 @@ pub const database = saved_state.Database<State>.new()
 
 pub State is saved_state.Stored {
   // Each line keeps the rule of NOTES.md that's named beside it. Rule 10 is about reads, so
-  // src/queries.stet keeps that one.
+  // src/queries.stet and src/paging.stet keep that one.
   //
   // In src/store_rules/, a `keeps_rule` is both run on every write and proved of every route, and a
   // `guard_rule` is only run. A rule under `if not tx.skips_proof` is only proved. That `if` leaves
