@@ -47,12 +47,6 @@ pub spec fn Bundle.adds_new_ids(self, rules: [Rule]) -> Bool {
   }
 }
 
-// The rules that none of these changes adds, moves or removes.
-spec fn left_alone(rules: [Rule], changes: [Change]) -> [Rule] {
-  last = changes.last() else return rules
-  left_alone(without(rules, last.rule), changes[..changes.size - 1])
-}
-
 // Returns the list with each change made in turn, or none if one names a rule that isn't there at
 // its turn.
 pub fn Bundle.applied_to(self, rules: [Rule]) -> List<Rule>? {

@@ -15,57 +15,6 @@ pub proof fn does_what_was_approved(bundle: Bundle, other: Bundle, rules: [Rule]
   decides_alike(bundle.changes, other.changes, rules, packet)
 }
 
-// The other rules stay, in the same order.
-pub proof fn leaves_other_rules(bundle: Bundle, rules: [Rule]) {
-  claim if bundle.applied_to(rules) is some(changed) {
-    left_alone(changed, bundle.changes) == left_alone(rules, bundle.changes)
-  }
-
-  all_leave_others(bundle.changes, rules)
-}
-
-proof fn all_leave_others(changes: [Change], rules: [Rule]) {
-  claim left_alone(all_made(changes, rules), changes) == left_alone(rules, changes)
-
-  if changes.last() is some(last) {
-    earlier = changes[..changes.size - 1]
-    all_leave_others(earlier, rules)
-    leaves_others(last, all_made(earlier, rules))
-    in_either_order(all_made(earlier, rules), earlier, last.rule)
-    in_either_order(rules, earlier, last.rule)  // The same for the claim's other side.
-  }
-}
-
-proof fn in_either_order(rules: [Rule], changes: [Change], other: Rule) {
-  claim left_alone(without(rules, other), changes) == without(left_alone(rules, changes), other)
-
-  if changes.last() is some(last) {
-    two_in_either_order(rules, other, last.rule)
-    in_either_order(without(rules, last.rule), changes[..changes.size - 1], other)
-  }
-}
-
-proof fn two_in_either_order(rules: [Rule], one: Rule, other: Rule) {
-  claim without(without(rules, one), other) == without(without(rules, other), one)
-
-  if rules.last() is some(last) {
-    earlier = rules[..rules.size - 1]
-    two_in_either_order(earlier, one, other)
-  }
-}
-
-proof fn leaves_others(change: Change, rules: [Rule]) {
-  claim without(made(change, rules), change.rule) == without(rules, change.rule)
-
-  prove without(taken_out(rules, change.rule), change.rule) == without(rules, change.rule)
-
-  if change.place() is some(place) { putting_leaves_others(rules, change.rule, place) }
-}
-
-proof fn putting_leaves_others(rules: [Rule], rule: Rule, place: Place) {
-  claim without(put_in(rules, rule, place), rule) == without(rules, rule)
-}
-
 spec fn never_names(changes: [Change], other: Rule) -> Bool {
   every change in changes {
     change.rule != other and change.place()?.neighbor() != other.id
@@ -100,41 +49,6 @@ proof fn all_ignore(changes: [Change], rules: [Rule], other: Rule) {
     all_ignore(changes[..changes.size - 1], rules, other)
     ignores(last, all_made(changes[..changes.size - 1], rules), other)
   }
-}
-
-spec fn without(rules: [Rule], other: Rule) -> [Rule] { rules.filter(rule => rule != other) }
-
-// A plain version of `applied_to`, for a change whose rules are there.
-spec fn made(change: Change, rules: [Rule]) -> [Rule] {
-  match change.step {
-    :add(place) => put_in(rules, change.rule, place)
-    :move(place) => put_in(taken_out(rules, change.rule), change.rule, place)
-    :remove => taken_out(rules, change.rule)
-  }
-}
-
-spec fn all_made(changes: [Change], rules: [Rule]) -> [Rule] {
-  last = changes.last() else return rules
-  made(last, all_made(changes[..changes.size - 1], rules))
-}
-
-spec fn taken_out(rules: [Rule], rule: Rule) -> [Rule] {
-  at = rules.find(rule) else return rules
-  rules[..at] + rules[at + 1..]
-}
-
-spec fn put_in(rules: [Rule], rule: Rule, place: Place) -> [Rule] {
-  match place {
-    :first => [rule] + rules
-    :last => rules + [rule]
-    :before(id) => put_by(rules, rule, id, false)
-    :after(id) => put_by(rules, rule, id, true)
-  }
-}
-
-spec fn put_by(rules: [Rule], rule: Rule, id: Str, is_after: Bool) -> [Rule] {
-  at = rules.find_where(it => it.id == id) else return rules
-  rules[..at] + (if is_after { [rules[at], rule] } else { [rule, rules[at]] }) + rules[at + 1..]
 }
 
 // A change does the same to the other rules, wherever a rule that it doesn't name may be.

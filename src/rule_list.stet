@@ -1,5 +1,6 @@
-// The ordered list of firewall rules, and the changes that can be made to it.
-part bundle, independence, reach
+// The ordered list of firewall rules, and the changes that can be made to it. src/effects.stet says
+// in plain terms what a change does.
+part bundle, effects, independence, other_rules, reach
 
 import json { Json }
 import ./shadows { has_no_shadow, is_clear_away_from }
