@@ -1,4 +1,4 @@
 // The same as slow/lapses.stet, but it's a reopening that lands.
-import ../test/support/fill
+import ../test/support/mass_lapse
 
-fn main() { fill.lapse_thousands(:reopening) }
+fn main() { mass_lapse.lapse_thousands(:reopening) }

@@ -1,4 +1,4 @@
 // Runs the built server with a long list. slow/full_list.stet does the same with a full one.
-import ./support/fill
+import ./support/crossing_list
 
-fn main() { fill.fill_and_restart(1_000) }
+fn main() { crossing_list.fill_and_restart(1_000) }
