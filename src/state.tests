@@ -1,53 +1,28 @@
-// These tests break each rule in `State.rules` on purpose. The routes never do, so nothing else
-// would notice if a rule were weakened or removed.
-import error
+// These tests break each rule that `State.rules` runs, on purpose. The routes never do, so nothing
+// else would notice if a rule were weakened or removed.
 import json
-import ./audit { Event, Grounds, Lapse, Remark, Subject, Version, ZoneList, Consent }
+import ./audit { Consent, Event, Grounds, Lapse, Remark, Subject, Version, ZoneList }
 import ./proposal { Refusal, Status }
-import ./rule_list { Change }
-import ./small_world { port_rule }
+import ./small_store {
+  adding, broken, eve_reopens, half_approved, removing, shelved, tx_of, walt_approves, with_rival,
+  with_rival_landed,
+}
 import ./tribunal
 import ./zones { Approval }
 
-// Eve's proposal "p" needs Olga and Walt, and Olga has approved it.
-fn half_approved() -> State {
-  var state = State {}
-  state.zones = json.decode<List<Zone>>(
-    `[{"name":"a","addresses":"0.0.0.1","owner":"olga"},{"name":"b","addresses":"0.0.0.2","owner":"walt"}]`
-  )
-  tribunal.propose(edit state, tx_of("eve"), "p", adding(80), "")
-  tribunal.approve(edit state, tx_of("olga"), "p", 1, 0)
-  state
-}
+fn append(edit state: State, entry: Entry) { state.log.insert(state.log.size() + 1, entry) }
 
-fn adding(port: Int, id: Str = "p") -> Bundle {
-  Bundle.single(Change { rule: port_rule(id, port, port), step: :add(:last) })
-}
-
-fn removing(port: Int) -> Bundle {
-  Bundle.single(Change { rule: port_rule("p", port, port), step: :remove })
-}
-
-fn tx_of(name: Str) -> Tx { saved_state.fake_tx(name, Moment.epoch()) }
-
-// Returns the rule that refuses this edit, or "" if it's allowed.
-fn broken(name: Str, make_edit: fn(edit State), start: State? = none) -> Text {
-  before = start else half_approved()
-  var after = copy before, tx = tx_of(name)
-  make_edit(edit after)
-  saved_state.run_rules(before, after, edit tx)
-  tx.broken_rule.map(failure => "{failure.text()}") else ""
+// Logs this about "p", whether or not it happened.
+fn tell(edit state: State, by: Str, event: Event, revision: Int = 1) {
+  subject = Subject { proposal: "p", revision, bundle: adding(80) }
+  append(edit state, Entry { at: Moment.epoch(), by, subject, event })
 }
 
 // Edits "p" and logs something about it, as a route with a bug might.
 fn tamper(edit state: State, change: fn(edit Proposal)) {
   _ = state.proposals.update("p", change)
-  subject = Subject { proposal: "p", revision: 1, bundle: adding(80) }
-  entry = Entry { at: Moment.epoch(), by: "", subject, event: :revised(Remark { reason: "" }) }
-  state.log.insert(state.log.size() + 1, entry)
+  tell(edit state, "", :revised(Remark { reason: "" }))
 }
-
-fn walt_approves(edit state: State) { tribunal.approve(edit state, tx_of("walt"), "p", 1, 0) }
 
 test "the list changes only by what every owner approved" {
   expect broken("walt", state => walt_approves(edit state)) == ""
@@ -114,14 +89,6 @@ test "a proposal is never deleted, or edited once it's applied" {
   expect broken("eve", state => tamper(edit state, it => it.status = :pending), landed)
     .contains("once it's applied")
 }
-
-// Eve has withdrawn "p".
-fn shelved(take state: State) -> State {
-  tribunal.withdraw(edit state, tx_of("eve"), "p")
-  state
-}
-
-fn eve_reopens(edit state: State) { tribunal.reopen(edit state, tx_of("eve"), "p") }
 
 test "only its author reopens a proposal, and only as it was" {
   start = some(shelved(half_approved()))
@@ -204,8 +171,7 @@ test "a reopening neither undoes a decline nor makes one" {
 
   as_her_own = broken("eve", start: start, make_edit: it => {
     eve_reopens(edit it)
-    last = it.log.get(it.log.size()) else panic("it was logged")
-    it.log.insert(it.log.size() + 1, Entry { ..last, event: :declined(Remark { reason: "no" }) })
+    tell(edit it, "eve", :declined(Remark { reason: "no" }))
   })
 
   expect as_her_own.contains("only of what happened")
@@ -213,9 +179,7 @@ test "a reopening neither undoes a decline nor makes one" {
 
 // Logs that "p" was declined, and does nothing else.
 fn log_decline(edit state: State, by: Str, revision: Int = 1) {
-  subject = Subject { proposal: "p", revision, bundle: adding(80) }
-  entry = Entry { at: Moment.epoch(), by, subject, event: :declined(Remark { reason: "" }) }
-  state.log.insert(state.log.size() + 1, entry)
+  tell(edit state, by, :declined(Remark { reason: "" }), revision)
 }
 
 test "an entry alone declines only a withdrawn revision, once, for an owner with a say" {
@@ -286,19 +250,6 @@ test "each landing makes the list's next version, and nothing else does" {
 
     expect miscounted.contains("next version")
   }
-}
-
-// Like `half_approved`, but Olga has also approved "q", which makes this change.
-fn with_rival(bundle: Bundle) -> State {
-  var state = half_approved()
-  tribunal.propose(edit state, tx_of("ed"), "q", bundle, "")
-  tribunal.approve(edit state, tx_of("olga"), "q", 1, 0)
-  state
-}
-
-fn with_rival_landed(take state: State) -> State {
-  tribunal.approve(edit state, tx_of("walt"), "q", 1, 0)
-  state
 }
 
 test "approvals don't outlast a landing that they rest on" {
@@ -412,7 +363,7 @@ fn Act.broken_by(self, rewrite_log: fn(edit List<Entry>)) -> Text {
     var entries = state.log.all().after(size).values()
     for number in state.log.all().after(size).keys() { state.log.remove(number) }
     rewrite_log(edit entries)
-    for entry in entries { state.log.insert(state.log.size() + 1, entry) }
+    for entry in entries { append(edit state, entry) }
   })
 }
 
@@ -522,9 +473,7 @@ test "a reopening doesn't lapse approvals for an unrelated change, or one that t
   lapsed = broken("eve", start: start, make_edit: state => {
     eve_reopens(edit state)
     _ = state.proposals.update("p", it => it.approvals.clear())
-    last = state.log.get(state.log.size()) else panic("it was logged")
-    event: Event = :approvals_lapsed(Lapse { owners: ["olga"], because_of: "q" })
-    state.log.insert(state.log.size() + 1, Entry { ..last, event })
+    tell(edit state, "eve", :approvals_lapsed(Lapse { owners: ["olga"], because_of: "q" }))
   })
 
   expect lapsed.contains("only of what happened")
@@ -536,16 +485,8 @@ test "the log doesn't have a reopening that didn't happen" {
 }
 
 test "the log doesn't have an approval that nobody gave, or an old one as new" {
-  subject = Subject { proposal: "p", revision: 1, bundle: adding(80) }
   (by, zone) = each(("walt", "b"), ("olga", "a"))
-  entry = Entry {
-    at: Moment.epoch(),
-    by,
-    subject,
-    event: :approved(Consent { zones: [zone], version: 0 }),
-  }
-
-  expect broken(by, state => state.log.insert(state.log.size() + 1, entry))
+  expect broken(by, state => tell(edit state, by, :approved(Consent { zones: [zone], version: 0 })))
     .contains("only of what happened")
 }
 
@@ -567,34 +508,6 @@ test "an owner's approval isn't added again" {
   expect again.contains("twice adds nothing")
 }
 
-test "an approval that was saved without a version shows none, and still counts" {
-  var state = half_approved()
-  _ = state.proposals.update("p", it => it.approvals[0].version = none)
-  expect broken("walt", it => walt_approves(edit it), copy state) == ""
-
-  walt_approves(edit state)
-  landed = state.proposals.get("p") else panic("it was proposed")
-  expect landed.status == :applied(1)
-  expect landed.approvals.map(it => json.encode(it).contains("version")) == [false, true]
-}
-
-test "at a reopening, such an approval lapses only for a related change that landed after it" {
-  var state = with_rival_landed(with_rival(adding(80, "q")))
-  bundle = Bundle.single(Change { rule: port_rule("p", 80, 81), step: :add(:last) })
-  tribunal.revise(edit state, tx_of("eve"), "p", bundle, "")
-  tribunal.approve(edit state, tx_of("olga"), "p", 2, 1)
-  _ = state.proposals.update("p", it => it.approvals[0].version = none)
-  state = shelved(state)
-
-  port = each(22, 81)
-  tribunal.propose(edit state, tx_of("ed"), "r", adding(port, "r"), "")
-  for owner in ["olga", "walt"] { tribunal.approve(edit state, tx_of(owner), "r", 1, 1) }
-  expect state.version == 2 and broken("eve", it => eve_reopens(edit it), copy state) == ""
-
-  eve_reopens(edit state)
-  expect state.proposals.get("p")?.approvals.size == if port == 22 { 1 } else { 0 }
-}
-
 fn propose_more(edit state: State, count: Int) {
   for n in 0..count {
     tribunal.propose(edit state, tx_of("eve"), "{n}", adding(80, "{n}"), "")
@@ -613,36 +526,4 @@ test "a reopened proposal counts among the 1,000" {
     refusal = broken("eve", state => eve_reopens(edit state), start)
     expect if is_refused { refusal.contains("too many") } else { refusal == "" }
   }
-}
-
-fn eves_usage(state: State) -> Usage? { state.usage.get(("eve", time.date(Moment.epoch()))) }
-
-test "the draft that just reaches a daily limit is the last to be saved" {
-  var state = half_approved()
-  walt_approves(edit state)
-  used = each(Usage { drafts: 9_999 }, Usage { names: 99_999 })
-  state.usage.put(("eve", time.date(Moment.epoch())), used)
-  tribunal.propose(edit state, tx_of("eve"), "q", adding(80, "q"), "")
-  tribunal.propose(edit state, tx_of("ed"), "r", adding(80, "r"), "")
-  expect eves_usage(state) == Usage { drafts: used.drafts + 1, names: used.names + 1 }
-  expect tribunal.revise(edit state, tx_of("eve"), "q", adding(22, "q"), "") fails error.Error {
-    status: 429,
-    ..,
-  }
-}
-
-test "reopening a declined proposal counts as a draft too" {
-  var state = half_approved()
-  tribunal.decline(edit state, tx_of("walt"), "p", 1, "no")
-  state = shelved(state)
-  eve_reopens(edit state)
-  expect eves_usage(state) == Usage { drafts: 2 }
-}
-
-test "a rejection that an approval brings about counts against nobody" {
-  var state = with_rival(adding(80, "q"))
-  walt_approves(edit state)
-  tribunal.approve(edit state, tx_of("olga"), "q", 1, 1)
-  expect state.proposals.get("q")?.status is some(:rejected(:shadowed(_)))
-  expect state.usage.all().values() == [Usage { drafts: 1 }, Usage { drafts: 1 }]
 }
