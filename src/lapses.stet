@@ -8,7 +8,8 @@ fn lapse_approvals(edit state: State, tx: Tx, landed_id: Str, landed: Bundle) {
     state.proposals.row(id) == (old state).proposals.row(id).map(it => after_landing(it, landed))
   }
 
-  claim state.has_no_approval_resting_on(landed)
+  claim state.has_lapsed_for(landed)
+  claim state.proposals.sum_change((old state).proposals, landings_in) == 0
   claim only_adds_lapses(state, old state, tx, landed_id, landed)
   claim logs_each_lapse(state, old state)
 
@@ -20,6 +21,7 @@ fn lapse_approvals(edit state: State, tx: Tx, landed_id: Str, landed: Bundle) {
       })
     }
 
+    invariant state.proposals.sum_change((old state).proposals, landings_in) == 0
     invariant only_adds_lapses(state, old state, tx, landed_id, landed)
     invariant logs_each_lapse(state, old state)
 

@@ -122,13 +122,18 @@ pub proof fn new_state_is_sound() {
   claim State {}.has_sound_ids() and has_no_shadow(State {}.rules) and State {}.heeds_declines()
 }
 
-// This reads one proposal at a time, since a copy of them all may not fit in a request's memory.
-pub fn State.has_no_approval_resting_on(self, landed: Bundle) -> Bool {
-  claim result == every id: Text {
+// No pending proposal has an approval that's related to `landed`.
+pub spec fn State.has_lapsed_for(self, landed: Bundle) -> Bool {
+  every id: Text {
     if @proposals.row(id) is some(proposal) and proposal.status is :pending {
       proposal.approvals.is_empty() or not proposal.bundle.depends_on(landed)
     }
   }
+}
+
+// This reads one proposal at a time, since a copy of them all may not fit in a request's memory.
+pub fn State.has_no_approval_resting_on(self, landed: Bundle) -> Bool {
+  claim result == @has_lapsed_for(landed)
 
   @proposals.all_with_key(it => it.stage, Stage.pending.name).keys().all(id => {
     proposal = @proposals.get(id) else panic("the index has only stored proposals")

@@ -13,7 +13,8 @@ import ./proposal { Proposal, Reason, Refusal, Stage }
 import ./rule_list { Bundle }
 import ./ruling { rule_on }
 import ./state { State, added_ids_are_new }
-import ./store_rules/landings { repeats_no_id }
+import ./store_rules/authors { counts_draft }
+import ./store_rules/landings { landings_in, repeats_no_id }
 import ./store_rules/log as log_rules { is_told, logs_truly }
 import ./usage { Usage }
 import ./zones { Approval, Zone, has_approved_for }
@@ -90,6 +91,9 @@ pub fn reopen(edit state: State, tx: Tx, id: Str) {
   claim if succeeds { carries_on(old state, state, id) }
   claim if succeeds { was_heard(old state, state, id) }
   claim if succeeds { keeps_log_and_ids(old state, state) }
+  claim if succeeds { is_counted(old state, state, tx, id) }
+  claim if succeeds { counts_its_landing(old state, state, id) }
+  claim if succeeds { only_adds_entries(old state, state, tx) }
 
   proof added_ids_are_new(state, id)
   var proposal = written_by(state, tx.user_id, id)

@@ -88,12 +88,15 @@ spec fn has_decline(before: State, after: State, id: Str, revision: Int) -> Bool
     and if was.status is :withdrawn { now == was } else { now.status is :declined(_) }
 }
 
-// The last two repeat parts of the store's rules. For an act that can land a proposal, those are
+// The rest repeat parts of the store's rules. For an act that can land a proposal, those are
 // too much for its route's proof to work out at once, so the act claims them first.
 
+// `is_told` is ordinary code, so a spec function has to suppose that it returns.
 spec fn keeps_log_and_ids(before: State, after: State) -> Bool {
   logs_truly(before, after)
-    and (every id: Text { is_told(id, before, after) })
+    and (every id: Text {
+      if is_told(id, before, after) returns told { told }
+    })
     and repeats_no_id(before, after)
 }
 
@@ -103,7 +106,34 @@ spec fn lands_no_other(before: State, after: State, id: Str) -> Bool {
     if after.proposals.row(any_id) is some(now)
         and now.status is :applied(made)
         and before.proposals.row(any_id) != now {
-      any_id == id and made == after.version and after.has_no_approval_resting_on(now.bundle)
+      any_id == id and made == after.version and after.has_lapsed_for(now.bundle)
     }
+  }
+}
+
+// The list and its version are as they were, unless the proposal `id` has landed.
+spec fn counts_its_landing(before: State, after: State, id: Str) -> Bool {
+  after.proposals.row(id) is some(now)
+    and after.proposals.sum_change(before.proposals, landings_in) == landings_in(now)
+    and after.version == before.version + landings_in(now)
+    and (now.status is :applied(_) or after.rules == before.rules)
+}
+
+// The proposal `id` has been added to its caller's counts for today, and no others have changed.
+spec fn is_counted(before: State, after: State, tx: Tx, id: Str) -> Bool {
+  key = (tx.user_id, time.date(tx.now))
+  after.usage.differs_only_at(before.usage, key)
+    and after.proposals.row(id) is some(now)
+    and counts_draft(before.usage.row(key), after.usage.row(key), now)
+}
+
+spec fn only_adds_entries(before: State, after: State, tx: Tx) -> Bool {
+  every number: Int {
+    after.log.row(number) == before.log.row(number)
+      or (before.log.row(number) is none
+        and before.log.size() < number <= after.log.size()
+        and after.log.row(number) is some(entry)
+        and entry.by == tx.user_id
+        and entry.at == tx.now)
   }
 }

@@ -98,7 +98,7 @@ spec fn saves_draft(id: Text, before: State, after: State) -> Bool {
 }
 
 // The counts have gone up by this draft's changes, and by the rules that its rejection names.
-spec fn counts_draft(was: Usage?, now: Usage?, draft: Proposal) -> Bool {
+pub spec fn counts_draft(was: Usage?, now: Usage?, draft: Proposal) -> Bool {
   names = if draft.status is :rejected(:shadowed(report)) { names_in(report.shadows) } else { 0 }
   now is some(used)
     and used.drafts == (was?.drafts else 0) + draft.bundle.changes.size

@@ -74,12 +74,7 @@ pub fn keep_landings_whole(before: State, after: State, edit tx: Tx) {
     tx.keeps_rule("a proposal is never deleted, or edited once it's applied", for_good)
   proved require kept_for_good
 
-  landings = after.proposals.total_change(before.proposals, it => if it.status is :applied(_) {
-    1
-  } else {
-    0
-  })
-
+  landings = after.proposals.total_change(before.proposals, landings_in)
   by_landing = after.rules == before.rules or landings == 1
   kept_by_landing = tx.keeps_rule("the list changes only when a proposal lands", by_landing)
   proved require kept_by_landing
@@ -99,6 +94,11 @@ pub fn keep_landings_whole(before: State, after: State, edit tx: Tx) {
 
 fn is_for_good(was: Proposal?, now: Proposal?) -> Bool {
   now is not none and was?.status is not some(:applied(_))
+}
+
+// Its total over all proposals is how many have landed.
+pub fn landings_in(proposal: Proposal) -> Int {
+  if proposal.status is :applied(_) { 1 } else { 0 }
 }
 
 fn counts_landings(landings: i128, before: State, after: State) -> Bool {
