@@ -27,9 +27,9 @@ fn first_key<K: store.SavedKey, V: Copy + Owned, O: store.Order<K, V, InMemory>>
   (copy rows).page(from, 1, (key, _) => key).items.first()
 }
 
-// The same for the proposals at one stage. They come and go, so a real cursor may be before all
-// that are left, where it would look like a bad one. To give this list a first row that stays, a
-// copy of the table gets a placeholder, whose id is before any real one. It's never shown or saved.
+// Like `page_of`, for the proposals at one stage. They come and go, so a real cursor may be before
+// all that are left, where it would look like a bad one. To give this list a first row that stays,
+// a copy of the table gets a placeholder, whose id is before any real one. Nobody sees it.
 pub fn page_at_stage<Item: Owned>(
   state: State,
   stage: Stage,

@@ -1,7 +1,7 @@
 // The store's rules on what may land, and on what's rejected instead.
 import server/saved_state { Tx }
 import ../proposal { Proposal }
-import ../rule_list { Bundle, Form, Rule }
+import ../rule_list { Bundle, Form }
 import ../ruling { has_consent, rule_on }
 import ../shadows { has_no_shadow }
 import ../state { State }
