@@ -43,6 +43,7 @@ or is the neighbor that gives one of them its place.
   rule's zones.
 - Each person has one role, and each zone has one owner. The server won't start if two roles share a
   name or a token, two zones share a name, or a zone's owner has no token.
+- Nobody approves or declines their own proposal, even after becoming an owner.
 
 ### Drafts
 - A reason has at most 2,000 bytes. A body of over 64 KiB gets 413, whatever it holds. A `change` or
@@ -64,6 +65,7 @@ or is the neighbor that gives one of them its place.
 - Approving twice adds nothing, and keeps the first approval's `version`, unless the owner has since
   been given another touched zone. But it checks the proposal again, which is how to land one whose
   last awaited zone the operator has removed.
+- A request that gets an HTTP error has no entry in the log, and nor does an approval that adds nothing.
 - An approval of a version that the list has never had gets 400 `unknown_version` before its
   proposal is looked at.
 - A pending proposal that another change has spoiled stays pending until its next approval or

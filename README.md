@@ -1,58 +1,115 @@
 # Rule Change Tribunal
 
-An HTTP service where zone owners approve changes to an ordered list of firewall rules. Engineers
-propose adding, moving or removing rules. A proposal lands when the owner of every zone that it
-touches has approved, and is rejected if it would leave any rule shadowed. Auditors read the log.
-A change touches each zone that shares an address with its rule's source or destination.
+This is an HTTP service that keeps an ordered list of firewall rules, and lets nobody change it alone.
+Engineers propose adding, moving or removing rules. A *zone* is a named range of addresses, and a
+change *touches* each zone that shares an address with its rule's source or destination. A proposal
+*lands* in the list once the owner of every zone that it touches has approved. It's rejected if it
+would leave a rule *shadowed*, which means that earlier rules catch all of that rule's traffic.
+Auditors read a log of who did what.
 
-## Running it
-Build it with `stet build`. List the zones in zones.json, and give each role its `name:token` pairs:
+## An example
+Eve, an engineer, wants to let the office browse. Olga owns that zone, and Aud is an auditor. Run
+these in one `bash` session, from the top of a new checkout. They need `curl`, `jq` and `openssl`. Each
+line that begins with `#` is what comes back.
 
+Build the server, and start it with one zone and a token for each person. The first build takes
+a few minutes.
+
+    stet build
     echo '[{"name": "office", "addresses": "10.1.0.0/16", "owner": "olga"}]' > zones.json
-    export EVE=$(openssl rand -hex 16) OLGA=$(openssl rand -hex 16) AUD=$(openssl rand -hex 16)
-    ENGINEER_TOKENS=eve:$EVE OWNER_TOKENS=olga:$OLGA AUDITOR_TOKENS=aud:$AUD tmp/main &
+    EVE=$(openssl rand -hex 16) OLGA=$(openssl rand -hex 16) AUD=$(openssl rand -hex 16)
+    ENGINEER_TOKENS=eve:$EVE OWNER_TOKENS=olga:$OLGA AUDITOR_TOKENS=aud:$AUD tmp/main > server.log 2>&1 &
+    curl -s --retry 5 --retry-connrefused -w '\n' 127.0.0.1:8080/healthz
+    # ok
 
-**After that first start, set `DATA_THERE=1` for every later one:**
+Eve proposes a rule. The reply is her proposal, and shows that it waits for Olga.
 
-    export DATA_THERE=1
+    DRAFT='{"reason": "Let the office browse", "change": {"kind": "add", "place": "last",
+      "rule": {"action": "allow", "source": "10.1.0.0/16", "destination": "0.0.0.0/0",
+        "protocol": "tcp", "ports": "443"}}}'
+    PROPOSAL=$(curl -s 127.0.0.1:8080/proposals -H "Authorization: Bearer $EVE" --json "$DRAFT")
+    ID=$(jq -r .id <<< "$PROPOSAL")
+    jq -c '{status, revision, waiting_for}' <<< "$PROPOSAL"
+    # {"status":"pending","revision":1,"waiting_for":[{"name":"office","addresses":"10.1.0.0/16","owner":"olga"}]}
 
-The server then refuses to start if `DATA` has no store. Without it, a mistyped `DATA` or a disk that
-isn't mounted starts an empty one. `/healthz` would be fine and `GET /rules` would give 200 with no
-rules, so a firewall that's loaded from it would lose them all.
+Olga reads the list, and approves, naming the revision and the version that she read. No other owner
+is needed, so the proposal lands, and the list has its rule.
 
-Separate a role's pairs with commas. To change people or zones, restart it. `HOST` and `PORT` default
-to 127.0.0.1 and 8080, `DATA` to data, and `ZONES` to zones.json. It speaks plain HTTP, so put it
-behind a proxy for TLS. **We rely on your firewall to keep IPv4 and IPv6 apart:** an IPv6 rule, even
-for `::/0`, needs no IPv4 zone's approval, so it must never match an IPv4 packet.
+    curl -s 127.0.0.1:8080/rules -H "Authorization: Bearer $OLGA" | jq -c .
+    # {"version":0,"rules":[]}
+    curl -s 127.0.0.1:8080/proposals/$ID/approve -H "Authorization: Bearer $OLGA" \
+      --json '{"revision": 1, "version": 0}' | jq -c '{status, version}'
+    # {"status":"applied","version":1}
+    curl -s 127.0.0.1:8080/rules -H "Authorization: Bearer $EVE" | jq -c '.rules[] | del(.id)'
+    # {"action":"allow","source":"10.1.0.0/16","destination":"0.0.0.0/0","protocol":"tcp","ports":"443"}
 
-    ID=$(curl -s 127.0.0.1:8080/proposals -H "Authorization: Bearer $EVE" --json '{
-      "reason": "Let the office browse",
-      "change": {"kind": "add", "place": "last", "rule": {"action": "allow",
-        "source": "10.1.0.0/16", "destination": "0.0.0.0/0", "protocol": "tcp", "ports": "443"}}
-    }' | cut -d'"' -f4)
-    curl 127.0.0.1:8080/rules -H "Authorization: Bearer $OLGA"
-    curl 127.0.0.1:8080/proposals/$ID/approve -H "Authorization: Bearer $OLGA" \
-      --json '{"revision": 1, "version": 0}'
-    curl 127.0.0.1:8080/rules -H "Authorization: Bearer $EVE"
-    curl "127.0.0.1:8080/audit?by=olga" -H "Authorization: Bearer $AUD"
+If Eve proposes the same rule again, the first would shadow it, so it's rejected.
 
-**If writes get 507,** the disk is full, or three quarters of the memory limit is in use. Reads still
-work, and nothing saved is lost. Proposals and the log are kept for good, in memory too, so the daily
-limits below only slow their growth. Make room on `DATA`'s disk, or restart the server with more
-memory, as in `STET_MEMORY=2G`. Without that setting its limit is the container's or the machine's.
-Aim for twice what it uses, and don't delete anything in `DATA`. If one engineer's script is the
-cause, which `GET /audit` will show, take their token out of `ENGINEER_TOKENS` until it's mended.
+    curl -s 127.0.0.1:8080/proposals -H "Authorization: Bearer $EVE" --json "$DRAFT" |
+      jq -c '{status, why: .rejection.code}'
+    # {"status":"rejected","why":"shadowed"}
 
-**A large landing needs more memory,** since it saves all of its lapses at once, while other writes
-wait. Lapsing 5,000 proposals of 100 changes each took 3 s and 1 GB of memory, and 12,000 took 8 s
-and 2.5 GB. If memory runs short, the request gets 503 or 507 and saves nothing. Twice the memory in
-use can be too little: a landing that lapsed 5,000 of the largest proposals got 507 with
-`STET_MEMORY=900M` and 503 with 1200M, and landed with 2G.
+Aud reads all of this in the log, whose first entry is the operator's. Then stop the server.
 
-**Back up `DATA` before upgrading** from a build without `changes` or reopening. Its data opens as it
-is, but that build may not open it again afterward.
+    curl -s 127.0.0.1:8080/audit -H "Authorization: Bearer $AUD" |
+      jq -c '.entries[] | [.number, .by, .event.kind]'
+    # [1,null,"zones_set"]
+    # [2,"eve","proposed"]
+    # [3,"olga","approved"]
+    # [4,"olga","applied"]
+    # [5,"eve","proposed"]
+    # [6,"eve","rejected"]
+    kill $!
+
+Before you run it for real, read [Operating it](#operating-it).
+
+## What's proved, and what's tested
+`stet prove --thorough` checks the proofs, and `stet test --thorough --scripts` runs the tests. A change
+is *related* to a proposal if its rule shares traffic with one of the proposal's changes, or is the
+neighbor that gives one its place.
+
+**These are proved of the saved data,** for every input and every route, including any added later:
+- The list never has a shadowed rule, or two rules with one id.
+- The list changes only when a proposal lands, and then by just that proposal's changes, each
+  at its place.
+- A proposal lands only if the owner of every zone that it touches has approved that revision. Only
+  those owners approve or decline it, and never its author.
+- An approval isn't saved if a related change has landed since the version that it names. If one lands
+  later, the approval doesn't count toward a landing, even after a withdrawal and a reopening.
+- A declined revision never lands.
+- Only its author revises, withdraws or reopens a proposal, and only a revision alters what it asks for.
+- A proposal is rejected only for the reason that's saved. For each shadowed rule that a rejection
+  lists, it names exactly the earlier rules that take that rule's traffic.
+- An engineer's draft is saved only while they're under both daily limits, and counts toward them.
+- Each log entry is true, and all that happens to a proposal or the zones has one. No entry is ever
+  edited or deleted, and nor is an applied proposal.
+
+It's also proved that a check lets the list reach 5,000 rules and no more, and that the functions
+which approve, decline, withdraw and reopen accept exactly the requests that the API allows. Such a
+request can still fail on sign-in or its body, at the limit on pending proposals, for lack of disk,
+memory or time, or by a panic, and it then saves nothing.
+
+The proofs trust the store to save changes one at a time and to keep its indexes, and sign-in to name
+the caller. They take `Traffic.has` and `Zone.is_involved_in` as defining which packets are a rule's
+and a zone's. They're about each write, starting from an empty store, so older data isn't checked
+against a newer rule.
+
+**Two rules are checked on every write, and aren't proved.** The log tells each thing about a proposal
+once and in order, and an engineer has at most 1,000 pending proposals.
+
+**These are only tested,** partly by comparing the server with a plain model:
+- Settings, sign-in and roles work, and addresses, ports and the rest of the JSON are read correctly.
+- A request acts on the proposal in its path and saves what was sent. A removed rule's id isn't reused.
+- Replies, errors and pages show what they should, and a bad query is refused.
+- Each draft and approval is checked at once, in the times that are given below.
+- A decline or a withdrawal keeps its place on a busy server.
+- Races, repeats, crashes and disk faults lose nothing that was acknowledged, and show no reader part
+  of a proposal.
+- Older data reads the same, and an old approval that names no version lapses when it should.
 
 ## The API
+Callers send their token as `Authorization: Bearer TOKEN`, and bodies are JSON.
+
 | Route | Who | Body or filters |
 |-|-|-|
 | `GET /rules`, `GET /zones`, `GET /proposals/:id` | any role | |
@@ -88,14 +145,11 @@ is the first page, and a filter that matches nothing gives an empty page. A 401 
 **`changes` is a list of 1 to 100 changes, which land together** as one version, or not at all. So to
 edit a rule, add its new form beside it and remove the old one. The new form has a new id.
 
-    curl 127.0.0.1:8080/proposals -H "Authorization: Bearer $EVE" --json '{
-      "reason": "Widen the ports",
-      "changes": [
-        {"kind": "add", "place": {"before": "'$ID'"}, "rule": {"action": "allow",
-          "source": "10.1.0.0/16", "destination": "0.0.0.0/0", "protocol": "tcp", "ports": "443-444"}},
-        {"kind": "remove", "rule": "'$ID'"}
-      ]
-    }'
+    {"reason": "Widen the ports", "changes": [
+      {"kind": "add", "place": {"before": ID}, "rule": {"action": "allow",
+        "source": "10.1.0.0/16", "destination": "0.0.0.0/0", "protocol": "tcp", "ports": "443-444"}},
+      {"kind": "remove", "rule": ID}
+    ]}
 
 - The changes are made in order, and only the list after the last is checked for shadows and size.
 - A place names a rule that an earlier change adds by that change's number, from 1, as in
@@ -103,7 +157,7 @@ edit a rule, add its new form beside it and remove the old one. The new form has
   400 `repeated_rule`, and naming a rule that isn't in the list at that turn gets 409
   `missing_rule`. Each message gives the change's number.
 - Every change has to touch a zone. Each owner of a zone that any of them touches approves or
-  declines the whole. Two proposals are related if any of their changes are.
+  declines the whole.
 - Replies, lists and the log show that revision's `changes` in place of `change`, with real ids for
   `#N`. A revision may switch forms.
 
@@ -113,10 +167,12 @@ edit a rule, add its new form beside it and remove the old one. The new form has
 
     "rejection": {"code": "shadowed", "count": 1, "shadows": [{"rule": ID, "caught_by": [ID, ID]}]}
 
+`count` covers every shadowed rule, but `shadows` stops once it has named 10,000 rules as responsible.
+
 A proposal is checked against the newest order when it's made, revised, reopened or approved. Its
 author may revise or withdraw it unless it's applied or withdrawn. **Approvals have to be given again**
-after any revision, and when another change lands whose rule shares traffic with one of this
-proposal's, or is the neighbor that gives its place. A zone's new owner has to approve for themselves.
+after any revision, and they *lapse* when a related change lands. A zone's new owner has to approve
+for themselves.
 
 **An owner can decline a revision until it lands,** even after approving it, and even while it's
 rejected or withdrawn. A rejected proposal becomes `declined`. A withdrawn one stays `withdrawn`, and
@@ -145,98 +201,46 @@ included. The request that reaches one is saved whole. After it, their proposals
 reopenings get 429 `daily_limit` and save nothing until 00:00 UTC, even after a restart. The message
 says which limit and when it ends, and `Retry-After` gives the seconds left. A refused request, a
 repeated `Idempotency-Key` and a rejection that an approval brings about cost nothing. Withdrawing,
-approving, declining and reading are never limited.
+approving, declining and reading are never limited. An engineer may also have at most 1,000 pending
+proposals, and the list holds at most 5,000 rules.
 
-## What's proved, and what's tested
-Here, a change is *related* to a proposal if its rule shares traffic with one of the proposal's
-changes, or is the neighbor that gives one its place.
+## Operating it
+List the zones in zones.json, and give each role its `name:token` pairs, separated by commas, as in the
+example. The server reads them only when it starts, so restart it to change people or zones. `HOST`
+and `PORT` default to 127.0.0.1 and 8080, `DATA` to data, and `ZONES` to zones.json. It speaks plain
+HTTP, so put it behind a proxy for TLS.
 
-**Proved of the saved data,** for every input and every route, including any that's added later:
-- The list never has a shadowed rule, or two rules with one id.
-- The list changes only when a proposal lands, and then by all of that proposal's changes, in order,
-  and nothing else. Each rule goes to the place that it names at its turn, the other rules keep their
-  order, and the version goes up by one.
-- Each change that lands touches a zone, and the owner of every zone that it touches has approved.
-  If a proposal alters which rule decides a packet, the owners of all zones at either end of that
-  packet have approved it.
-- Only a touched zone's owner approves or declines a proposal, and never its author. Nobody approves
-  for someone else. An approval doesn't carry over to another revision or proposal, and approving
-  again for the same zones adds nothing.
-- An approval is saved only if the list has had its version, and no related change has landed since.
-- When a change lands, each pending proposal that it's related to loses its approvals. Any other
-  proposal that can still land would do just what it would have before to its own traffic.
-- Only its author revises, withdraws or reopens a proposal, and each new text gets the next revision
-  number.
-- A revision that's been declined is never again pending, and never lands, even if it's withdrawn and
-  reopened. A rejected proposal lands only after it's revised, or withdrawn and reopened.
-- A reopened proposal keeps its author, revision, changes and reason, and all of its approvals or
-  none. It keeps none if a related change has landed since a version that one of them names, unless
-  it comes back declined. If they all name a version, it loses them for no other reason.
-- Proposing, revising or reopening is saved only while its author is under both daily limits. It adds
-  its changes, and the `caught_by` ids of any rejection, to their counts. Nothing else alters those.
-- A proposal is rejected only for the reason that's saved. For shadows, that counts every shadowed
-  rule, lists them all until it has named 10,000 rules as responsible, and for each one names
-  exactly the earlier rules that take its traffic.
-- Each new log entry is true. It has its caller's name, its time, the next number, and the right
-  proposal, revision, changes and details.
-- Each proposal, revision, withdrawal, reopening, approval, decline, lapse, rejection and landing has
-  an entry, and so does each change to the zones, which no signed-in caller can make. A request that
-  gets an HTTP error, such as 403 or 409, has no entry, and nor does an approval that adds nothing.
-- Proposals are never deleted, or edited once applied. A withdrawn one is altered only by
-  reopening it. Log entries are never edited or deleted.
+**After the first start, set `DATA_THERE=1` for every later one:**
 
-**Proved of the functions that today's routes call:**
-- `tribunal.approve` accepts exactly when the proposal is pending at the revision that the request
-  names, the caller owns a touched zone and isn't its author, and the list has had the request's
-  version, with no related change since.
-- `tribunal.decline` accepts exactly when such a caller names the current revision, and that has
-  neither landed nor been declined. The log then has the decline.
-- After an approval, a proposal is still pending only if another owner is awaited.
-- `tribunal.reopen` accepts exactly when the caller wrote the proposal, it's withdrawn, and they're
-  under both daily limits. It's left pending only if it has just passed the check below.
-- The daily limits stop only an engineer who has reached one that day, and never stop a withdrawal.
-- A proposal that passes the check against the newest order shadows no rule, and names no missing
-  one. That's as of the check: a later landing can spoil it, and it then still shows as pending.
-- The check lets the list reach 5,000 rules and no more. It gives `list_full` only if the list would
-  be longer than that after the last change.
+    export DATA_THERE=1
 
-**Where the proofs stop:**
-- A request that those functions would accept can still fail and save nothing: on sign-in or its
-  body, at the limit on pending proposals, for lack of disk, memory or time, or by a panic.
-- A new route that didn't call those functions would still have to keep the rules on saved data. But
-  those rules can't see which revision or version a request named.
-- The proofs trust the store to save changes one at a time and to keep its indexes, and sign-in to
-  name the caller.
-- They're about each write, so data that was saved before a rule was written isn't checked against
-  it. "No shadow" and "no two rules with one id" rest on the list having started empty, and so does a
-  check's finding every shadow. "A declined revision never lands" rests on the same for the log.
-- `Traffic.has` and `Zone.is_involved_in` define which packets a rule matches and which are a zone's,
-  so read those as part of the claims.
+The server then refuses to start if `DATA` has no store. Without it, a mistyped `DATA` or a disk that
+isn't mounted starts an empty one. `/healthz` would be fine and `GET /rules` would give 200 with no
+rules, so a firewall that's loaded from it would lose them all.
 
-**Checked on every write, and not proved:** the log tells each thing about a proposal once, and in
-order, and an engineer has at most 1,000 pending proposals.
+**We rely on your firewall to keep IPv4 and IPv6 apart.** An IPv6 rule, even for `::/0`, needs no IPv4
+zone's approval, so it must never match an IPv4 packet.
 
-**Only tested:**
-- Reading and showing addresses, protocols, ports and the rest of the JSON. Sign-in, roles and
-  settings, including that the saved zones are those in the operator's file.
-- That a valid request is accepted, acts on the proposal in its path, and saves the changes or the
-  version that was sent, with the right id for each `#N`. That a removed rule's id isn't given again.
-- That a proposal is checked each time it's made, revised or approved, even while it still waits for
-  owners, and how long that takes.
-- Each HTTP error's status, code and message, including which proposal `stale_version` names.
-- That replies, lists and the log's pages show what's saved, and that a bad query is refused.
-- That older data reads the same, and whether an approval that names no version outlasts a reopening.
-- That a decline or a withdrawal keeps its place on a busy server.
-- Repeated and racing requests, crashes and disk faults, including that no reader sees part of a
-  proposal.
+**If writes get 507,** the disk is full, or three quarters of the memory limit is in use. Reads still
+work, and nothing saved is lost. Proposals and the log are kept for good, in memory too, so the daily
+limits only slow their growth. Make room on `DATA`'s disk, or restart the server with more
+memory, as in `STET_MEMORY=2G`. Without that setting its limit is the container's or the machine's.
+Aim for twice what it uses, and don't delete anything in `DATA`. If one engineer's script is the
+cause, which `GET /audit` will show, take their token out of `ENGINEER_TOKENS` until it's mended.
 
-src/model.tests compares the whole server with a plain model on generated requests, too few to reach
-a daily limit.
+**A large landing needs more memory,** since it saves all of its lapses at once, while other writes
+wait. Lapsing 5,000 proposals of 100 changes each took 3 s and 1 GB of memory, and 12,000 took 8 s
+and 2.5 GB. If memory runs short, the request gets 503 or 507 and saves nothing. Twice the memory in
+use can be too little: a landing that lapsed 5,000 of the largest proposals got 507 with
+`STET_MEMORY=900M` and 503 with 1200M, and landed with 2G.
 
-## How long a check takes
-The list holds up to 5,000 rules, and other writes wait while a proposal, a revision, a reopening or
-an approval is checked. A check searches only the rules that share traffic with one that the proposal
-adds or moves, since no other can become shadowed.
+**Back up `DATA` before upgrading** from a build without `changes` or reopening. Its data opens as it
+is, but that build may not open it again afterward.
+
+### How long a check takes
+Other writes wait while a proposal, a revision, a reopening or an approval is checked. A check searches
+only the rules that share traffic with one that the proposal adds or moves, since no other can become
+shadowed.
 
 **So on any list it takes under a second if each change is a removal, or adds or moves a rule that
 shares no traffic with any other.** On a nearly full list, one such change took 0.005 s, and 100 took
@@ -249,6 +253,7 @@ about a second for broad rules that all cross each other. Thousands of rules for
 followed by thousands of broad ones, took 4 to 9 s, and a list that was built to be slow passed the
 limit. A rule is searched once, however many changes a proposal has.
 
+### On a busy server
 **A decline or a withdrawal waits its turn, however long that takes,** even if its client leaves. An
 approval or a reopening of that proposal which arrives later waits behind it. An overload can still
 lose one in these ways, so send it again unless you got 200:
