@@ -19,7 +19,7 @@ proof fn all_keep_clear(changes: [Change], rules: [Rule], placed: [Traffic]) {
     earlier = changes[..changes.size - 1]
     all_keep_clear(earlier, rules, placed)
     older = all_made(earlier, rules)
-    taking_keeps_clear(older, last.rule, placed)
+    taking_keeps_clear(older, last.rule, placed)  // Removing a rule shadows nothing.
     if last.place() is some(place) {
       // An addition puts its rule into the whole list, and a move into the list without it.
       putting_keeps_clear(older, last.rule, place, placed)
